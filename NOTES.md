@@ -1,0 +1,37 @@
+# Notes
+
+## Open questions about the spec
+- **Who is "anyone"?** We take it to be anyone who is signed in. A stranger's tests would move the shop's cutting lengths, so people only get an account when a foreman invites them.
+- **Is there just one foreman?** A shop may have one for each shift, so a foreman can appoint others. They all have the same powers.
+- **What is "the range that past bends suggest"?** We use the lowest and the highest difference among the tests that count, as if every bend of the part took that much. It isn't a statistical tolerance.
+- **May people exclude their own tests?** We say yes, and that they needn't give a reason.
+- **What if the formula gives a length that can't be bent?** Short enough legs make it zero or less. We give no length for a part unless each leg is longer than the median difference.
+
+## Rules that must always hold
+Who may see and do what:
+- A visitor who isn't signed in sees nothing of the shop, and changes nothing.
+- An operator sees every setup, test and saved part. They report tests, exclude their own, get cutting lengths and save parts.
+- A foreman can do all that too. Only a foreman lists, edits or retires a setup, manages accounts, or sees email addresses.
+
+Tests:
+- Nobody reports a test in someone else's name.
+- A test's legs add up to more than its flat length. The difference is what the bend took.
+- A test is never deleted, altered or moved to another setup. A wrong one is excluded.
+- Only a foreman can exclude another person's test, and must give a reason.
+- A test that someone else has excluded can only be put back by a foreman.
+- Who excluded a test or put it back, when and why, stays on record.
+
+Setups:
+- No two setups in use have the same metal, thickness and tooling.
+- Once a setup has a test, its metal, thickness, unit and tooling never change.
+- A setup is never deleted, and one that's retired takes no more tests.
+
+Cutting lengths:
+- The cutting length is the sum of the outside legs, minus the setup's median difference once for each bend.
+- The median comes from all of that setup's tests that aren't excluded, and from nothing else. If it has none, there's no cutting length.
+- Nobody is told to cut a length of zero or less, or one outside the range that's shown with it.
+- Only the person who saved a part, or a foreman, can remove it.
+
+## Other rules that a user would notice
+- Each setup is in millimeters or in inches, and so are its tests and parts. Nothing is converted.
+- With an even number of tests, the median is halfway between the middle two.
