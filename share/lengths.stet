@@ -1,0 +1,30 @@
+// Lengths, and how they're written. They're exact decimals, so no sum is ever rounded.
+
+// `places` is how many decimals a caliper usually shows.
+pub table Unit | symbol: Str | label: Str    | places: Int {
+  mm           | "mm"        | "Millimeters" | 2
+  inch         | "in"        | "Inches"      | 3
+}
+
+// A length in the unit of whichever setup it belongs to.
+pub type Length = Decimal(4)
+
+// A length that someone has entered. A form shows the message that follows the `where`.
+pub type Measurement = Length where 0 < it <= 100_000, "Enter a length above 0, up to 100,000."
+
+// Writes a length with its unit's usual decimals, and with any more that it needs to be exact.
+pub fn Unit.figure<D: Decimal>(self, length: D) -> Text {
+  var text = length.text()
+  for _ in @places..D.places {
+    if text.ends_with("0") { text.truncate(text.size - 1) }
+  }
+
+  text
+}
+
+pub fn Unit.show<D: Decimal>(self, length: D) -> Text { "{@figure(length)} {@symbol}" }
+
+expect Unit.mm.show(Length(100)) == "100.00 mm"
+expect Unit.mm.show(Length(2.645)) == "2.645 mm"
+expect Unit.inch.show(Length(0.06)) == "0.060 in"
+expect Unit.inch.show(Length(0.0005)) == "0.0005 in"
