@@ -6,6 +6,10 @@
 
 .logo { width: 1.5rem; height: 1.5rem; fill: none; stroke: var(--primary-text); stroke-width: 4.5 }
 
+.columns { align-items: start }
+.with-sidebar { display: grid; grid-template-columns: minmax(0, 1fr); gap: 1.5rem; align-items: start }
+@media (min-width: 56rem) { .with-sidebar { grid-template-columns: minmax(0, 1fr) 21rem } }
+
 .doorway { max-width: 28rem; padding-top: 10vh }
 .doorway > .brand { display: flex; gap: 0.6rem; align-items: center; font-size: 1.5rem; font-weight: 700; color: inherit; text-decoration: none }
 

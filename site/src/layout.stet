@@ -2,6 +2,7 @@
 import avatar { Avatar }
 import icons { Icon }
 import router
+import widgets/toasts
 import ../../src/account
 import ./sign_in { SignInAgain }
 
@@ -28,7 +29,7 @@ pub view Doorway(children: view()) in Layout {
 // Goes around the screens of someone who is signed in.
 pub view Shell(children: view()) in Layout {
   live name = await Server.account.my_name()
-  live is_staff = await Server.account.is_staff()
+  live is_foreman = await Server.account.is_foreman()
   live section = router.segments().first() else "setups"
 
   // Shows what the rest of the shop has done meanwhile.
@@ -41,7 +42,7 @@ pub view Shell(children: view()) in Layout {
         <a href="/" aria-current={if @section == "setups" { "page" }}>
           <Icon name={icons.layers}/>"Setups"
         </a>
-        if @is_staff {
+        if @is_foreman {
           <a href="/people" aria-current={if @section == "people" { "page" }}>
             <Icon name={icons.users}/>"People"
           </a>
@@ -59,6 +60,7 @@ pub view Shell(children: view()) in Layout {
     </header>
     <main class="flow">children()</main>
   </div>
+  <toasts.ToastList/>
 }
 
 view Brand() {
