@@ -12,3 +12,25 @@ pub data Spec { metal: Metal, thickness: Measurement, unit: Unit = :mm, tooling:
 
 // The sheet alone, as in "1.50 mm Mild steel".
 pub fn Spec.sheet(self) -> Text { "{@unit.show(@thickness)} {unicode.trim(@metal)}" }
+
+pub fn Spec.name(self) -> Text { "{@sheet()}, {unicode.trim(@tooling)}" }
+
+// The thickness in hundred-thousandths of a millimeter, by which specs in either unit compare.
+pub fn Spec.true_thickness(self) -> Int {
+  @thickness.units * (if @unit is :inch { 254 } else { 10 })
+}
+
+pub type SpecKey = (Text, Int, Text)
+
+// Two specs have the same key if they differ only in case, in spacing, or in the unit that the same
+// thickness is given in.
+pub fn Spec.key(self) -> SpecKey { (name_key(@metal), @true_thickness(), name_key(@tooling)) }
+
+fn name_key(name: Str) -> Text {
+  var key = ""
+  for character in unicode.name_key(name).chars {
+    if not character.is_space() { key.push_char(character) }
+  }
+
+  key
+}

@@ -42,7 +42,7 @@ fn set_up_users(name: Str) -> Customer {
   Customer {
     people: [operator],
     staff: [foreman],
-    staff_only: ["/_calls/people/*"],
+    staff_only: ["/_calls/people/*", "/_calls/setups/add"],
     refused: [(signed_out, needs_an_account), (leaver, needs_an_account)],
   }
 }

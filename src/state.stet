@@ -3,7 +3,7 @@
 import server/members
 import server/saved_state
 import server/store
-import ../share/specs { Spec }
+import ../share/specs { Spec, SpecKey }
 import ./roles { Role }
 
 // A form shows the message that follows each `where`.
@@ -14,11 +14,18 @@ pub type Note = Text where it.char_count() <= 300, "Keep this to 300 characters.
 
 pub data Setup { spec: Spec, note: Note = "" }
 
+pub data SetupIndexes { spec: store.Index<SpecKey> }
+
+pub SetupIndexes is store.Indexes<Text, Setup> {
+  // If a setup were listed twice, its tests would be split between the two.
+  fn add_keys(edit self, _id: Text, setup: Setup) { @spec.add_unique(setup.spec.key()) }
+}
+
 // Everyone in the shop may see all of these rows, so none is private.
 pub type State {
   // By user id. Show these to others, and not email addresses.
   pub names: store.Table<Text, UserName> = store.Table(),
-  pub setups: store.Table<Text, Setup> = store.Table(),  // by id
+  pub setups: store.Table<Text, Setup, store.InMemory, SetupIndexes> = store.Table(),  // by id
 }
 
 pub State is store.Tables
@@ -43,12 +50,14 @@ pub State is saved_state.Stored {
   // This runs after every change, whichever mutation, job or sign-up made it. If a rule is broken,
   // nothing is saved.
   fn rules(before: State, after: State, edit tx: saved_state.Tx) {
-    State { names, setups: _ } = after
+    State { names, setups } = after
+    is_foreman = roles.is_foreman(tx.role)
 
     only_own_name = names.all_changes(before.names, (member_id, _, _) => member_id == tx.user_id)
-    tx.guard_rule(
-      "only a foreman can set someone else's name",
-      only_own_name or roles.is_foreman(tx.role),
-    )
+    tx.guard_rule("only a foreman can set someone else's name", only_own_name or is_foreman)
+
+    foreman_lists = setups.all_changes(before.setups, (_, _, _) => is_foreman)
+    kept_foreman_lists = tx.keeps_rule("only a foreman lists or changes a setup", foreman_lists)
+    proved require kept_foreman_lists
   }
 }

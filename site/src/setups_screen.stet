@@ -1,12 +1,16 @@
 // The first screen, which lists the shop's setups.
 import fields
+import icons { Icon }
 import extra/data_table { DataTable }
-import ../../share/lengths { Length, Unit }
+import ../../src/account
 import ../../src/setups { ListedSetup }
 import ./layout { Shell }
+import ./setup_forms { NewSetupDialog }
 
 view SetupsScreen() at "/" in Shell {
   live listed = await Server.setups.list()
+  live is_foreman = await Server.account.is_foreman()
+  var is_adding = false
 
   <title>"Setups"</title>
   <header>
@@ -14,7 +18,13 @@ view SetupsScreen() at "/" in Shell {
       <h1>"Setups"</h1>
       <p>"What a right-angle bend takes, for each metal, thickness and tooling."</p>
     </hgroup>
+    if @is_foreman {
+      <button class="primary" on.click={@is_adding = true}>
+        <Icon name={icons.plus}/>"List a setup"
+      </button>
+    }
   </header>
+  if @is_adding { <NewSetupDialog on.close={@is_adding = false}/> }
   if @listed.is_empty() {
     <p class="empty">"No setups have been listed yet."</p>
   } else {
@@ -22,7 +32,7 @@ view SetupsScreen() at "/" in Shell {
   }
 }
 
-data Row { id: Text, metal: Text, thickness: Length, unit: Unit, tooling: Text }
+data Row { id: Text, metal: Text, true_thickness: Int, thickness: Text, tooling: Text }
 
 Row is fields.Fields
 
@@ -30,8 +40,8 @@ fn Row.new(setup: ListedSetup) -> Row {
   Row {
     id: setup.id,
     metal: setup.spec.metal,
-    thickness: setup.spec.thickness,
-    unit: setup.spec.unit,
+    true_thickness: setup.spec.true_thickness(),
+    thickness: setup.spec.unit.show(setup.spec.thickness),
     tooling: setup.spec.tooling,
   }
 }
@@ -39,16 +49,20 @@ fn Row.new(setup: ListedSetup) -> Row {
 view SetupsTable(listed: List<ListedSetup>) {
   live columns = [
     data_table.column("metal", "Metal", filter: true),
-    data_table.column("thickness", "Thickness"),
+    data_table.column("true_thickness", "Thickness", also_shows: ["thickness"]),
     data_table.column("tooling", "Tooling", cell_class: "wrap"),
   ]
-  live table =
-    data_table.table(listed.map(Row.new), row => row.id, @columns, default_sort: "metal,thickness")
+  live table = data_table.table(
+    listed.map(Row.new),
+    row => row.id,
+    @columns,
+    default_sort: "metal,true_thickness",
+  )
 
   <DataTable table={@table} label="Setups">
     view cell(row, field) {
       match field {
-        "thickness" => "{row.unit.show(row.thickness)}"
+        "true_thickness" => "{row.thickness}"
         else => "{@table.cell_text(row, field)}"
       }
     }
