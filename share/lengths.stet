@@ -12,6 +12,18 @@ pub type Length = Decimal(4)
 // A length that someone has entered. A form shows the message that follows the `where`.
 pub type Measurement = Length where 0 < it <= 100_000, "Enter a length above 0, up to 100,000."
 
+// A length that has been worked out. It has one more decimal, since a median may fall halfway
+// between two measurements.
+pub type FineLength = Decimal(5)
+
+pub fn fine(length: Measurement) -> FineLength { FineLength.units(length.units * 10) }
+
+claim fine(1.2345) == 1.2345
+
+pub fn halfway(a: Measurement, b: Measurement) -> FineLength {
+  FineLength.units((a.units + b.units) * 5)
+}
+
 // Writes a length with its unit's usual decimals, and with any more that it needs to be exact.
 pub fn Unit.figure<D: Decimal>(self, length: D) -> Text {
   var text = length.text()
