@@ -1,9 +1,12 @@
 import server/access_test { Customer }
 import server/scenarios { anonymous }
 import server/two_worlds
+import ../share/specs { Spec }
 import ./account { joined, signed_in }
 import ./main { play }
 import ./people { invited }
+import ./setups { add_setup, steel }
+import ./strips { report_all }
 
 // The whole shop works on the same data, so what this checks is the roles. It finds each export by
 // itself, and fails if an operator or someone who has signed out can use one that isn't for them.
@@ -39,6 +42,7 @@ fn set_up_users(name: Str) -> Customer {
   expect signed_out.post("/_calls/sign_out", "").status() == 204
   (leaver, leaver_id) = invited("left-{name}", :foreman)
   foreman.send(Server.people.set_disabled(leaver_id, true))
+  report_all(operator, add_setup(foreman, Spec { ..steel, tooling: name }), [2.5])
   Customer {
     people: [operator],
     staff: [foreman],

@@ -7,6 +7,7 @@ import ./people
 import ./reset
 import ./setups
 import ./state { database }
+import ./strips
 
 pub fn config() -> http.Config {
   http.Config {
@@ -20,6 +21,7 @@ pub fn add(edit router: backend.Router) {
   people.add_routes(edit router)
   reset.add_routes(edit router)
   setups.add_routes(edit router)
+  strips.add_routes(edit router)
   backend.add_sign_out(edit router, database)
   router.background(() => account_mail.send_codes(database))
   router.background(() => account_mail.send_links(database))

@@ -1,24 +1,64 @@
 // These tests break each rule in `State.rules` on purpose. The mutations never do, so nothing else
 // would notice if a rule were weakened or removed.
 
-const steel = Setup { spec: Spec { metal: "Steel", thickness: 1.5, tooling: "V12" } }
+fn setup_of(metal: Str) -> Setup {
+  Setup { spec: Spec { metal, thickness: 1.5, tooling: "V12" } }
+}
 
-// Returns whether the rules let `user_id` make this edit.
-fn is_allowed(user_id: Str, role: Int = 0, make_edit: fn(edit State)) -> Bool {
-  before = State {}
-  var after = copy before, tx = saved_state.fake_tx(user_id, Moment.epoch(), role)
+fn strip_by(author_id: Str) -> Strip {
+  Strip { bend: Bend { flat: 100, leg_a: 51, leg_b: 52 }, author_id, reported_at: Moment.epoch() }
+}
+
+// Ann has tested the steel, and nobody has tested the brass.
+fn sample_state() -> State {
+  var sample = State {}
+  for metal in ["steel", "brass"] { sample.setups.insert(metal, setup_of(metal)) }
+  sample.strips.insert(("steel", 1), strip_by("ann"))
+  sample
+}
+
+// Returns whether the rules let `user_id` make this edit to the sample. Fay is the foreman.
+fn is_allowed(user_id: Str, make_edit: fn(edit State)) -> Bool {
+  before = sample_state()
+  role: Role = if user_id == "fay" { :foreman } else { :operator }
+  var after = copy before, tx = saved_state.fake_tx(user_id, Moment.epoch(), role.rank())
   make_edit(edit after)
   saved_state.run_rules(before, after, edit tx)
   tx.broken_rule is none
 }
 
 test "only a foreman can set someone else's name" {
-  expect is_allowed("ann", current => current.names.put("ann", "Ann"))
-  expect not is_allowed("bo", current => current.names.put("ann", "Ann"))
-  expect is_allowed("bo", Role.foreman.rank(), current => current.names.put("ann", "Ann"))
+  expect is_allowed(each("ann", "fay"), db => db.names.put("ann", "Ann"))
+  expect not is_allowed("bo", db => db.names.put("ann", "Ann"))
 }
 
 test "only a foreman lists or changes a setup" {
-  expect is_allowed("fay", Role.foreman.rank(), current => current.setups.put("new", steel))
-  expect not is_allowed("ann", current => current.setups.put("new", steel))
+  id = each("brass", "zinc")
+  expect is_allowed("fay", db => db.setups.put(id, setup_of("zinc")))
+  expect not is_allowed("ann", db => db.setups.put(id, setup_of("zinc")))
+}
+
+test "a setup is never deleted, and a test fixes its spec" {
+  expect not is_allowed("fay", db => db.setups.remove("brass"))
+  expect not is_allowed("fay", db => db.setups.put("steel", setup_of("zinc")))
+  expect is_allowed("fay", db => db.setups.put("steel", Setup {
+    ..setup_of("steel"),
+    note: "Oily",
+  }))
+}
+
+test "nobody reports a test in someone else's name" {
+  expect is_allowed("ann", db => db.strips.put(("brass", 1), strip_by("ann")))
+  expect not is_allowed(each("bo", "fay"), db => db.strips.put(("brass", 1), strip_by("ann")))
+}
+
+test "a test is never deleted, altered or moved" {
+  user_id = each("ann", "fay")
+  altered = Strip { ..strip_by("ann"), bend: Bend { flat: 100, leg_a: 51, leg_b: 51 } }
+  expect not is_allowed(user_id, db => db.strips.remove(("steel", 1)))
+  expect not is_allowed(user_id, db => db.strips.put(("steel", 1), altered))
+}
+
+test "a new test is of a setup that's in use" {
+  expect not is_allowed("ann", db => db.strips.put(("zinc", 1), strip_by("ann")))
 }
