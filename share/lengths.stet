@@ -36,6 +36,10 @@ pub fn Unit.figure<D: Decimal>(self, length: D) -> Text {
 
 pub fn Unit.show<D: Decimal>(self, length: D) -> Text { "{@figure(length)} {@symbol}" }
 
+pub fn Unit.show_range<D: Decimal>(self, low: D, high: D) -> Text {
+  if low.units == high.units { @show(low) } else { "{@figure(low)} – {@show(high)}" }
+}
+
 expect Unit.mm.show(Length(100)) == "100.00 mm"
 expect Unit.mm.show(Length(2.645)) == "2.645 mm"
 expect Unit.inch.show(Length(0.06)) == "0.060 in"

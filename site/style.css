@@ -11,6 +11,14 @@
 .with-sidebar { display: grid; grid-template-columns: minmax(0, 1fr); gap: 1.5rem; align-items: start }
 @media (min-width: 56rem) { .with-sidebar { grid-template-columns: minmax(0, 1fr) 21rem } }
 
+.note { white-space: pre-line; overflow-wrap: anywhere }
+
+/* Sketches of sheet metal, in the manner of a shop drawing. */
+.drawing { display: block; width: 100%; height: auto; overflow: visible }
+.drawing .sheet { fill: none; stroke: var(--foreground); stroke-width: 6; stroke-linejoin: round }
+.drawing .dimension { fill: none; stroke: var(--input) }
+.drawing text { fill: var(--muted-foreground); font-size: 13px; text-anchor: middle; dominant-baseline: central }
+
 .doorway { max-width: 28rem; padding-top: 10vh }
 .doorway > .brand { display: flex; gap: 0.6rem; align-items: center; font-size: 1.5rem; font-weight: 700; color: inherit; text-decoration: none }
 

@@ -6,6 +6,7 @@ import ./layout { Doorway }
 import ./account_screen
 import ./people_screen
 import ./reset_screens
+import ./setup_screen
 import ./setups_screen
 import ./sign_in { SignInForm }
 

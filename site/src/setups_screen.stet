@@ -32,37 +32,45 @@ view SetupsScreen() at "/" in Shell {
   }
 }
 
-data Row { id: Text, metal: Text, true_thickness: Int, thickness: Text, tooling: Text }
+data Row { setup: ListedSetup, true_thickness: Int, thickness: Text, count: Int }
 
 Row is fields.Fields
 
 fn Row.new(setup: ListedSetup) -> Row {
   Row {
-    id: setup.id,
-    metal: setup.spec.metal,
+    setup,
     true_thickness: setup.spec.true_thickness(),
     thickness: setup.spec.unit.show(setup.spec.thickness),
-    tooling: setup.spec.tooling,
+    count: setup.summary?.count else 0,
   }
 }
 
 view SetupsTable(listed: List<ListedSetup>) {
   live columns = [
-    data_table.column("metal", "Metal", filter: true),
+    data_table.column("setup.spec.metal", "Metal", filter: true),
     data_table.column("true_thickness", "Thickness", also_shows: ["thickness"]),
-    data_table.column("tooling", "Tooling", cell_class: "wrap"),
+    data_table.column("setup.spec.tooling", "Tooling", cell_class: "wrap"),
+    data_table.column("count", "Tests", searchable: false),
+    data_table.column("median", "Median difference", numeric: true, has_data: false),
+    data_table.column("range", "Range", numeric: true, has_data: false),
   ]
   live table = data_table.table(
     listed.map(Row.new),
-    row => row.id,
+    row => row.setup.id,
     @columns,
-    default_sort: "metal,true_thickness",
+    default_sort: "setup.spec.metal,true_thickness",
   )
 
   <DataTable table={@table} label="Setups">
     view cell(row, field) {
+      ListedSetup { id, spec, summary, .. } = row.setup
       match field {
+        "setup.spec.metal" => <a class="row-link" href="/setups/{id}" aria-label={spec.name()}>
+          {spec.metal}
+        </a>
         "true_thickness" => "{row.thickness}"
+        "median" => if summary is some(it) { <strong>{spec.unit.show(it.median)}</strong> }
+        "range" => if summary is some(it) { "{spec.unit.show_range(it.lowest, it.highest)}" }
         else => "{@table.cell_text(row, field)}"
       }
     }

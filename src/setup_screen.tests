@@ -1,0 +1,83 @@
+// Scenes on a setup's screen.
+import test_tabs { BrowserTab, css }
+import server/scenarios { becomes_true, wait }
+import ./account { joined, signed_in }
+import ./main { play }
+import ./setups { add_setup, aluminum, steel }
+import ./strips { report_all, summary_of }
+
+with scenarios
+
+fn measure(tab: BrowserTab, flat: Str, leg_a: Str, leg_b: Str) {
+  tab.type("Flat (mm)", flat)
+  tab.type("Leg A (mm)", leg_a)
+  tab.type("Leg B (mm)", leg_b)
+}
+
+pub fn figures(tab: BrowserTab) -> List<Text> { tab.texts(css(".stats dd")) }
+
+// The cells of a table's row, which counts from 1.
+pub fn row(tab: BrowserTab, number: Int) -> List<Text> {
+  tab.texts(css("tbody tr:nth-child({number}) > *"))
+}
+
+test "an operator reports a test, and a colleague's screen follows" with test_tabs {
+  play(() => {
+    (bo, id) = (joined("bo"), add_setup(signed_in("foreman"), steel))
+    report_all(bo, id, [2.5, 2.9, 2.6])
+    (tab, watching) = (joined("ann").open_tab("/"), bo.open_tab("/setups/{id}"))
+    tab.click("1.50 mm Mild steel, V12 die")
+    measure(tab, "120", "70.4", "52.25")
+    tab.type("Note (optional)", "New coil")
+    expect tab.is_visible("This bend took 2.65 mm.")
+    tab.click("Report test")
+
+    expect tab.is_visible("Saved as test 4.") and tab.value("Flat (mm)") == ""
+    expect row(tab, 1)
+      == ["4", "ann", "Mar 1, 2027", "120.00", "70.40", "52.25", "2.65 mm", "New coil"]
+    expect becomes_true(5s, () => figures(watching) == ["2.625 mm", "2.50 – 2.90 mm", "4"])
+  })
+}
+
+test "the form warns of an unlikely test, and refuses an impossible one" with test_tabs {
+  play(() => {
+    foreman = signed_in("foreman")
+    id = add_setup(foreman, steel)
+    report_all(foreman, id, [2.5, 2.9, 2.6])
+    tab = foreman.open_tab("/setups/{id}")
+    measure(tab, "100", "51.3", "53.1")
+    expect tab.is_visible(
+      "This bend took 4.40 mm. The median is 2.60 mm, so check your numbers first."
+    )
+
+    measure(tab, "100", "49.8", "49.8")
+    tab.click("Report test")
+    expect tab.has_text(css(".form-error"), "Measure them on the outside.")
+    expect tab.value("Leg A (mm)") == "49.8" and summary_of(foreman, id)?.count == 3
+  })
+}
+
+test "a test is reported once, whatever the network does" with test_tabs {
+  play(() => {
+    foreman = signed_in("foreman")
+    id = add_setup(foreman, steel)
+    tab = foreman.open_tab("/setups/{id}")
+    expect tab.is_visible("No test counts yet, so this setup can't give a cutting length.")
+    measure(tab, "100", "51.3", "51.3")
+    tab.set_network(each(:lost_request(1), :lost_reply(1), :repeat(5s)))
+    tab.click("Report test")
+    wait(45s)
+    expect figures(tab) == ["2.60 mm", "2.60 mm", "1"]
+  })
+}
+
+test "the list gives each setup's own figures, in its own unit" with test_tabs {
+  play(() => {
+    foreman = signed_in("foreman")
+    report_all(foreman, add_setup(foreman, aluminum), [0.21, 0.205, 0.23, 0.215])
+    _ = add_setup(foreman, steel)
+    tab = foreman.open_tab("/")
+    expect row(tab, 1) == ["Aluminum", "0.125 in", "1 in die", "4", "0.2125 in", "0.205 – 0.230 in"]
+    expect row(tab, 2) == ["Mild steel", "1.50 mm", "V12 die", "0", "", ""]
+  })
+}
