@@ -81,3 +81,29 @@ test "the list gives each setup's own figures, in its own unit" with test_tabs {
     expect row(tab, 2) == ["Mild steel", "1.50 mm", "V12 die", "0", "", ""]
   })
 }
+
+// Reads an attribute such as "37.5%", to one decimal.
+pub fn percent(tab: BrowserTab, selector: Str, name: Str) -> Text {
+  written = tab.attribute(css(selector), name) else panic("it has no such attribute")
+  (written.cut('%').0.to_float() else panic("it isn't a number")).to_fixed(1)
+}
+
+test "the plot puts each test, the median and the range at their heights" with test_tabs {
+  play(() => {
+    (ann, bo, id) = (joined("ann"), joined("bo"), add_setup(signed_in("foreman"), steel))
+    report_all(ann, id, [2.55, 2.95])
+    report_all(bo, id, [2.7, 2.6])
+    tab = ann.open_tab("/setups/{id}")
+    expect tab.texts(css(".plot .tick")) == ["2.50", "2.60", "2.70", "2.80", "2.90", "3.00"]
+    expect percent(tab, ".tick:nth-of-type(2)", "y") == "80.0"
+
+    marks = [1, 2, 3, 4].map(number => ".mark:nth-of-type({number})")
+    expect marks.map(mark => percent(tab, mark, "x")) == ["12.5", "37.5", "62.5", "87.5"]
+    expect marks.map(mark => percent(tab, mark, "y")) == ["90.0", "10.0", "60.0", "80.0"]
+    expect percent(tab, "line.median", "y1") == "70.0"
+    expect ["y", "height"].map(name => percent(tab, "rect.range", name)) == ["10.0", "80.0"]
+
+    expect tab.texts(css(".legend li:has(.color-1)")) == ["bo"]
+    expect tab.attribute(css("{marks[2]}.color-1 circle"), "data-tip") == "Test 3 by bo: 2.70 mm"
+  })
+}

@@ -3,6 +3,7 @@ import avatar { Avatar }
 import icons { Icon }
 import router
 import widgets/toasts
+import widgets/tooltips
 import ../../src/account
 import ./sign_in { SignInAgain }
 
@@ -53,7 +54,12 @@ pub view Shell(children: view()) in Layout {
           <Avatar name={@name}/>
           <span class="wide-only">{@name}</span>
         </a>
-        <button class="ghost icon" aria-label="Sign out" on.click={Server.sign_out("/")}>
+        <button
+          class="ghost icon"
+          aria-label="Sign out"
+          data-tip="Sign out"
+          on.click={Server.sign_out("/")}
+        >
           <Icon name={icons.log_out}/>
         </button>
       </div>
@@ -61,6 +67,7 @@ pub view Shell(children: view()) in Layout {
     <main class="flow">children()</main>
   </div>
   <toasts.ToastList/>
+  <tooltips.Tooltips/>
 }
 
 view Brand() {

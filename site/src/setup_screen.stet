@@ -4,6 +4,7 @@ import ../../share/lengths { Unit }
 import ../../src/setups
 import ../../src/strips
 import ./layout { Shell }
+import ./plot { Plot }
 import ./report_form { ReportForm }
 import ./strips_table { StripsTable }
 
@@ -21,6 +22,7 @@ view SetupScreen(id: Text) at "/setups/{id}" in Shell {
     <div class="stack">
       if @setup.summary is some(summary) {
         <Figures summary={summary} unit={@unit}/>
+        <Plot tests={@tests} summary={summary} unit={@unit}/>
       } else {
         <p class="empty">"No test counts yet, so this setup can't give a cutting length."</p>
       }

@@ -1,0 +1,72 @@
+// A setup's differences, in the order that they were reported. Each person has a color, which shows
+// whether someone measures differently from the rest.
+import ../../share/bends { Summary }
+import ../../share/lengths { Unit }
+import ../../src/strips { ListedStrip }
+import ./axis { Axis }
+
+const color_count = 8
+const most_labels = 10
+
+pub view Plot(tests: List<ListedStrip>, summary: Summary, unit: Unit) {
+  live scale = Axis.around(summary.lowest, summary.highest, unit)
+  live authors = Set.of(tests.map(test => test.author)).into_list()
+  live label_step = max(1, tests.size.ceil_div(most_labels))
+
+  <figure class="card plot">
+    <figcaption>"What each bend took, in {unit.label.lower_ascii()}, by test number"</figcaption>
+    <div class="frame">
+      <svg role="group" aria-label="Plot of the differences">
+        <Backdrop scale={@scale} summary={summary} unit={unit}/>
+        for i, test in tests {
+          x = 100.0 * (F64(i) + 0.5) / F64(tests.size)
+          if test.number % @label_step == 0 {
+            <text class="test-number" x="{x}%" y="100%" dy="20">{test.number}</text>
+          }
+          y = @scale.percent_down(F64(test.bend.difference()))
+          <svg
+            class="mark color-{(@authors.find(test.author) else 0) % color_count}"
+            x="{x}%"
+            y="{y}%"
+          >
+            <Mark test={test} unit={unit}/>
+          </svg>
+        }
+      </svg>
+    </div>
+    <Legend authors={@authors}/>
+  </figure>
+}
+
+// The range, the axis and the median.
+view Backdrop(scale: Axis, summary: Summary, unit: Unit) {
+  (top, bottom) =
+    (scale.percent_down(F64(summary.highest)), scale.percent_down(F64(summary.lowest)))
+
+  <rect class="range" width="100%" y="{top}%" height="{bottom - top}%"/>
+  for i, tick in scale.ticks() key i {
+    y = scale.percent_down(F64(tick))
+    <line class="rule" x2="100%" y1="{y}%" y2="{y}%"/>
+    <text class="tick" x="-8" y="{y}%">{unit.figure(tick)}</text>
+  }
+
+  middle = scale.percent_down(F64(summary.median))
+
+  <line class="median" x2="100%" y1="{middle}%" y2="{middle}%"/>
+}
+
+view Mark(test: ListedStrip, unit: Unit) {
+  label = "Test {test.number} by {test.author}: {unit.show(test.bend.difference())}"
+
+  <circle r="6" role="img" aria-label={label} data-tip={label}/>
+}
+
+view Legend(authors: List<Text>) {
+  <ul class="legend">
+    <li><i class="median"></i>"Median"</li>
+    <li><i class="range"></i>"Range"</li>
+    for i, author in authors key author {
+      <li><i class="dot color-{i % color_count}"></i>{author}</li>
+    }
+  </ul>
+}
