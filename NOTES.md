@@ -18,7 +18,7 @@ Tests:
 - A test's legs add up to more than its flat length. The difference is what the bend took.
 - A test is never deleted, altered or moved to another setup. A wrong one is excluded.
 - Only a foreman can exclude another person's test, and must give a reason.
-- A test that someone else has excluded can only be put back by a foreman.
+- An operator can only put back a test of their own that they excluded themselves. A foreman can put back any.
 - Who excluded a test or put it back, when and why, stays on record.
 
 Setups:

@@ -2,7 +2,8 @@
 // test the user themselves. Each takes a User, so a visitor who isn't signed in gets no rows.
 import calls
 import server/backend { User }
-import ./state { Setup, State, Strip, StripKey }
+import ./roles
+import ./state { Setup, State, Strip, StripKey, Verdict }
 
 pub fn setups(db: State, _user: User) -> List<(Text, Setup)> { db.setups.all().to_list() }
 
@@ -23,4 +24,39 @@ pub fn strips(db: State, _user: User, setup_id: Str) -> List<(StripKey, Strip)> 
   }
 
   db.strips.all().under(setup_id).to_list()
+}
+
+// Says why `user` may not give this verdict on a test, or returns none if they may. The list asks
+// this too, so the page offers only what the server would allow.
+pub fn ruling_refusal(user: User, saved: Strip, verdict: Verdict) -> Str? {
+  // The store's rules would all hold if everyone were refused, so this claims who isn't.
+  claim if verdict is :exclude {
+    (result is none) == (roles.is_foreman(user.role) or saved.author_id == user.id)
+  }
+
+  ruling_table(
+    verdict,
+    is_foreman: roles.is_foreman(user.role),
+    is_author: saved.author_id == user.id,
+    ruled_last: saved.rulings.last()?.by_id == user.id,
+  )
+}
+
+// The first row that matches wins.
+table ruling_table(verdict: Verdict, is_foreman: Bool, is_author: Bool, ruled_last: Bool) -> Str? {
+  _        | true | _     | _    => none
+  :exclude | _    | true  | _    => none
+  :exclude | _    | false | _    => "Only a foreman can exclude another person's test."
+  :restore | _    | true  | true => none
+  :restore | _    | _     | _    => "Only a foreman can put this test back."
+}
+
+pub fn needs_reason(user: User, saved: Strip, verdict: Verdict) -> Bool {
+  verdict is :exclude and saved.author_id != user.id
+}
+
+pub fn strip_to_rule_on(db: State, user: User, key: StripKey, verdict: Verdict) -> Strip {
+  saved = db.strips.get(key) else fail calls.not_found("There's no such test.")
+  if ruling_refusal(user, saved, verdict) is some(why) { fail calls.forbidden(why) }
+  saved
 }

@@ -9,8 +9,9 @@ import ./state { Note, Setup, State }
 // What a foreman enters.
 pub data Details { spec: Spec, note: Note = "" }
 
-// `summary` is none until the setup has a test that counts.
-pub data ListedSetup { key id: Text, spec: Spec, note: Note, summary: Summary? }
+// `summary` is none until the setup has a test that counts. `far_count` is how many of those
+// are far from the median.
+pub data ListedSetup { key id: Text, spec: Spec, note: Note, summary: Summary?, far_count: Int }
 
 export query list(user: User, db: State) -> List<ListedSetup> {
   access.setups(db, user).map(((id, setup)) => describe(db, user, id, setup))
@@ -21,12 +22,19 @@ export query one(user: User, db: State, id: Text) -> ListedSetup {
 }
 
 fn describe(db: State, user: User, id: Str, setup: Setup) -> ListedSetup {
-  spec own = access.strips(db, user, id)
-  claim result.id == id
-    and result.summary == bends.summarize(own.map(row => row.1.bend.difference()))
+  // The median comes from this setup's tests that aren't excluded, and from nothing else.
+  spec counted =
+    access.strips(db, user, id).filter(row => row.1.rulings.last()?.verdict != :exclude)
+  claim result.id == id and result.spec == setup.spec
+  claim result.summary == bends.summarize(counted.map(row => row.1.bend.difference()))
 
-  differences = access.strips(db, user, id).map(row => row.1.bend.difference())
-  ListedSetup { id, spec: setup.spec, note: setup.note, summary: bends.summarize(differences) }
+  differences = access.strips(db, user, id)
+    .filter(row => not row.1.is_excluded())
+    .map(row => row.1.bend.difference())
+  summary = bends.summarize(differences)
+  far_count =
+    differences.count(difference => summary is some(usual) and usual.is_far_from(difference))
+  ListedSetup { id, spec: setup.spec, note: setup.note, summary, far_count }
 }
 
 // Returns the new setup's id.

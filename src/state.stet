@@ -1,11 +1,12 @@
-// What the server saves, and the rules that it follows. Rows are held in memory, and each change is
-// synced to a log on disk before the reply is sent.
+// What the server saves. Rows are held in memory, and each change is synced to a log on disk
+// before the reply is sent.
 import server/members
 import server/saved_state
 import server/store
 import ../share/bends { Bend }
 import ../share/specs { Spec, SpecKey }
 import ./roles { Role }
+import ./rules
 
 // A form shows the message that follows each `where`.
 pub type UserName = Text
@@ -22,8 +23,21 @@ pub SetupIndexes is store.Indexes<Text, Setup> {
   fn add_keys(edit self, _id: Text, setup: Setup) { @spec.add_unique(setup.spec.key()) }
 }
 
-// A test strip that someone has bent and measured.
-pub data Strip { bend: Bend, note: Note = "", author_id: Text, reported_at: Moment }
+pub type Verdict = exclude | restore
+
+// Someone's decision to exclude a test, or to put it back.
+pub data Ruling { verdict: Verdict, reason: Note, by_id: Text, at: Moment }
+
+// A test strip that someone has bent and measured. Its rulings are oldest first.
+pub data Strip {
+  bend: Bend,
+  note: Note = "",
+  author_id: Text,
+  reported_at: Moment,
+  rulings: List<Ruling> = [],
+}
+
+pub fn Strip.is_excluded(self) -> Bool { @rulings.last()?.verdict == :exclude }
 
 // The setup's id, and the test's number within that setup, which counts from 1.
 pub type StripKey = (Text, Int)
@@ -56,36 +70,62 @@ pub State is saved_state.Stored {
   staff_role = Role.foreman.rank()  // The lowest rank for an export that takes `Staff`.
 
   // This runs after every change, whichever mutation, job or sign-up made it. If a rule is broken,
-  // nothing is saved.
+  // nothing is saved. Each `proved require` shows that no mutation can break its rule.
   fn rules(before: State, after: State, edit tx: saved_state.Tx) {
-    State { names, setups, strips } = after
-    is_foreman = roles.is_foreman(tx.role)
+    // A new table won't compile until it's listed here, which is the time to give it rules.
+    State { names: _, setups: _, strips: _ } = after
 
-    only_own_name = names.all_changes(before.names, (member_id, _, _) => member_id == tx.user_id)
-    tx.guard_rule("only a foreman can set someone else's name", only_own_name or is_foreman)
+    tx.guard_rule(
+      "only a foreman can set someone else's name",
+      rules.names_are_own(before, after, tx),
+    )
 
-    foreman_lists = setups.all_changes(before.setups, (_, _, _) => is_foreman)
-    kept_foreman_lists = tx.keeps_rule("only a foreman lists or changes a setup", foreman_lists)
-    proved require kept_foreman_lists
+    kept_listing = tx.keeps_rule(
+      "only a foreman lists or changes a setup",
+      rules.foreman_lists_setups(before, after, tx),
+    )
+    proved require kept_listing
 
-    spec_is_fixed = setups.all_changes(before.setups, (id, old_setup, new_setup) => {
-      was = old_setup else return true
-      new_setup is some(now) and (now.spec == was.spec or before.strips.count_under(id) == 0)
-    })
+    kept_specs = tx.keeps_rule(
+      "a setup is never deleted, and a test fixes its spec",
+      rules.specs_are_fixed(before, after),
+    )
+    proved require kept_specs
 
-    kept_spec = tx.keeps_rule("a setup is never deleted, and a test fixes its spec", spec_is_fixed)
-    proved require kept_spec
-
-    is_author = strips.all_new_values(before.strips, it => it.author_id, id => id == tx.user_id)
-    kept_authors = tx.keeps_rule("nobody reports a test in someone else's name", is_author)
+    kept_authors = tx.keeps_rule(
+      "nobody reports a test in someone else's name",
+      rules.reports_are_own(before, after, tx),
+    )
     proved require kept_authors
 
-    report_is_fixed = strips.all_old_rows(before.strips, _ => false)
-    kept_reports = tx.keeps_rule("a test is never deleted, altered or moved", report_is_fixed)
+    kept_reports = tx.keeps_rule(
+      "a test is never deleted, altered or moved",
+      rules.reports_are_fixed(before, after),
+    )
     proved require kept_reports
 
-    has_setup = strips.all_changes(before.strips, (key, _, _) => setups.has(key.0))
-    kept_has_setup = tx.keeps_rule("a new test is of a setup that's in use", has_setup)
-    proved require kept_has_setup
+    kept_in_use = tx.keeps_rule(
+      "a new test is of a setup that's in use",
+      rules.reports_have_setups(before, after),
+    )
+    proved require kept_in_use
+
+    kept_excluding = tx.keeps_rule(
+      "only a foreman excludes another's test, with a reason",
+      rules.exclusions_are_allowed(before, after, tx),
+    )
+    proved require kept_excluding
+
+    kept_restoring = tx.keeps_rule(
+      "an operator only undoes their own exclusion",
+      rules.exclusions_are_respected(before, after, tx),
+    )
+    proved require kept_restoring
+
+    kept_record = tx.keeps_rule(
+      "each ruling stays on record, under its maker's name",
+      rules.rulings_are_recorded(before, after, tx),
+    )
+    proved require kept_record
   }
 }

@@ -6,12 +6,27 @@ import ../share/lengths { Measurement }
 import ../share/specs { Spec }
 import ./access
 import ./account
-import ./state { Note, State, Strip }
+import ./state { Note, Ruling, State, Strip }
 
 // What an operator enters.
 pub data Report { flat: Measurement, leg_a: Measurement, leg_b: Measurement, note: Note = "" }
 
-pub data ListedStrip { key number: Int, bend: Bend, note: Text, author: Text, reported_at: Moment }
+pub type Verdict = state.Verdict
+pub data ListedRuling { verdict: Verdict, reason: Text, by: Text, at: Moment }
+
+// The verdict that would change whether a test counts, and whether this user can give it.
+pub data Offer { verdict: Verdict, refusal: Text?, needs_reason: Bool }
+
+pub data ListedStrip {
+  key number: Int,
+  bend: Bend,
+  note: Text,
+  author: Text,
+  reported_at: Moment,
+  is_excluded: Bool,
+  rulings: List<ListedRuling>,
+  offer: Offer,
+}
 
 // Gives a setup's tests, oldest first.
 export query list(user: User, db: State, setup_id: Text) -> List<ListedStrip> {
@@ -21,7 +36,21 @@ export query list(user: User, db: State, setup_id: Text) -> List<ListedStrip> {
     note: strip.note,
     author: account.name_of(db, strip.author_id),
     reported_at: strip.reported_at,
+    is_excluded: strip.is_excluded(),
+    rulings: strip.rulings.map(ruling => describe_ruling(db, ruling)),
+    offer: offer_to(user, strip),
   })
+}
+
+fn describe_ruling(db: State, ruling: Ruling) -> ListedRuling {
+  Ruling { verdict, reason, by_id, at } = ruling
+  ListedRuling { verdict, reason, by: account.name_of(db, by_id), at }
+}
+
+fn offer_to(user: User, strip: Strip) -> Offer {
+  verdict: Verdict = if strip.is_excluded() { :restore } else { :exclude }
+  refusal = access.ruling_refusal(user, strip, verdict).map(why => Text(why))
+  Offer { verdict, refusal, needs_reason: access.needs_reason(user, strip, verdict) }
 }
 
 // Returns the test's number. `seen` keeps it from being filed under a setup that has been changed
@@ -49,4 +78,32 @@ export mutation report(
   })
 
   number
+}
+
+// Excludes a test, or puts it back. `seen_rulings` is how many rulings the person was shown, so
+// that a late request can't undo a newer one.
+export mutation rule_on(
+  user: User,
+  edit db: State,
+  edit tx: Tx,
+  setup_id: Text,
+  number: Int,
+  seen_rulings: Seen<Int>,
+  verdict: Verdict,
+  reason: Note,
+) {
+  var strip = access.strip_to_rule_on(db, user, (setup_id, number), verdict)
+  seen_rulings.check_unchanged(strip.rulings.size)
+  match (verdict, strip.is_excluded()) {
+    (:exclude, true) => fail calls.invalid("That test is already excluded.")
+    (:restore, false) => fail calls.invalid("That test already counts.")
+    else => {}
+  }
+
+  if reason.is_blank() and access.needs_reason(user, strip, verdict) {
+    fail calls.invalid("Give a reason for excluding another person's test.", field: "reason")
+  }
+
+  strip.rulings.push(Ruling { verdict, reason, by_id: tx.user_id, at: tx.now })
+  db.strips.put((setup_id, number), strip)
 }

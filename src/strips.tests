@@ -26,6 +26,18 @@ pub fn summary_of(client: TestClient, setup_id: Str) -> Summary? {
   client.send(Server.setups.one(setup_id)).summary
 }
 
+// Rules on a test as it stands now.
+pub fn send_ruling(
+  client: TestClient,
+  setup_id: Str,
+  number: Int,
+  verdict: Verdict,
+  reason: Note = "",
+) {
+  seen = Seen.of(Int(client.send(Server.strips.list(setup_id))[number - 1].rulings.size))
+  client.send(Server.strips.rule_on(setup_id, number, seen, verdict, reason))
+}
+
 test "everyone's tests are pooled, and they last through a restart" {
   play(() => {
     (ann, bo, id) = (joined("ann"), joined("bo"), add_setup(signed_in("foreman"), steel))

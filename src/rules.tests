@@ -1,5 +1,9 @@
-// These tests break each rule in `State.rules` on purpose. The mutations never do, so nothing else
+// These tests break each rule on purpose. The mutations never do, so nothing else
 // would notice if a rule were weakened or removed.
+import ../share/bends { Bend }
+import ../share/specs { Spec }
+import ./roles { Role }
+import ./state { Note, Ruling, Setup, Verdict }
 
 fn setup_of(metal: Str) -> Setup {
   Setup { spec: Spec { metal, thickness: 1.5, tooling: "V12" } }
@@ -9,11 +13,20 @@ fn strip_by(author_id: Str) -> Strip {
   Strip { bend: Bend { flat: 100, leg_a: 51, leg_b: 52 }, author_id, reported_at: Moment.epoch() }
 }
 
-// Ann has tested the steel, and nobody has tested the brass.
+// Adds a ruling to one of the steel's tests, without any of the mutation's checks.
+fn force_ruling(edit db: State, number: Int, by_id: Str, verdict: Verdict, reason: Note = "") {
+  ruling = Ruling { verdict, reason, by_id, at: Moment.epoch() }
+  expect db.strips.update(("steel", number), strip => strip.rulings.push(ruling))
+}
+
+// Nobody has tested the brass, and Ann has tested the steel three times. She has excluded the
+// second of those, and Fay the third.
 fn sample_state() -> State {
   var sample = State {}
   for metal in ["steel", "brass"] { sample.setups.insert(metal, setup_of(metal)) }
-  sample.strips.insert(("steel", 1), strip_by("ann"))
+  for number in 1..=3 { sample.strips.insert(("steel", number), strip_by("ann")) }
+  force_ruling(edit sample, 2, "ann", :exclude)
+  force_ruling(edit sample, 3, "fay", :exclude, "Overbent")
   sample
 }
 
@@ -61,4 +74,23 @@ test "a test is never deleted, altered or moved" {
 
 test "a new test is of a setup that's in use" {
   expect not is_allowed("ann", db => db.strips.put(("zinc", 1), strip_by("ann")))
+}
+
+test "only a foreman excludes another's test, with a reason" {
+  expect is_allowed("ann", db => force_ruling(edit db, 1, "ann", :exclude))
+  expect is_allowed("fay", db => force_ruling(edit db, 1, "fay", :exclude, "Overbent"))
+  expect not is_allowed("fay", db => force_ruling(edit db, 1, "fay", :exclude, each("", " \n")))
+  expect not is_allowed("bo", db => force_ruling(edit db, 1, "bo", :exclude, "Overbent"))
+}
+
+test "an operator only undoes their own exclusion" {
+  expect is_allowed("ann", db => force_ruling(edit db, 2, "ann", :restore))
+  expect is_allowed("fay", db => force_ruling(edit db, each(2, 3), "fay", :restore))
+  expect not is_allowed("ann", db => force_ruling(edit db, 3, "ann", each(:restore, :exclude)))
+  expect not is_allowed("bo", db => force_ruling(edit db, 2, "bo", :restore))
+}
+
+test "each ruling stays on record, under its maker's name" {
+  expect not is_allowed("fay", db => force_ruling(edit db, 1, "ann", :exclude, "Overbent"))
+  expect not is_allowed("fay", db => db.strips.put(("steel", 3), strip_by("ann")))
 }

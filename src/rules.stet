@@ -1,0 +1,68 @@
+// The rules that every change has to keep. Each compares the State before and after a change, and
+// `State.rules` has the list of them.
+import server/saved_state { Tx }
+import ./roles { is_foreman }
+import ./state { State, Strip }
+
+pub fn names_are_own(before: State, after: State, tx: Tx) -> Bool {
+  after.names.all_changes(before.names, (id, _, _) => id == tx.user_id or is_foreman(tx.role))
+}
+
+// ## Setups
+
+pub fn foreman_lists_setups(before: State, after: State, tx: Tx) -> Bool {
+  after.setups.all_changes(before.setups, (_, _, _) => is_foreman(tx.role))
+}
+
+pub fn specs_are_fixed(before: State, after: State) -> Bool {
+  after.setups.all_changes(before.setups, (id, old_setup, new_setup) => {
+    was = old_setup else return true
+    new_setup is some(now) and (now.spec == was.spec or before.strips.count_under(id) == 0)
+  })
+}
+
+// ## Tests
+
+pub fn reports_are_own(before: State, after: State, tx: Tx) -> Bool {
+  after.strips.all_new_values(before.strips, strip => strip.author_id, id => id == tx.user_id)
+}
+
+pub fn reports_are_fixed(before: State, after: State) -> Bool {
+  after.strips.all_changes(before.strips, (_, old_strip, new_strip) => {
+    was = old_strip else return true
+    new_strip is some(now) and now == Strip { ..was, rulings: now.rulings }
+  })
+}
+
+pub fn reports_have_setups(before: State, after: State) -> Bool {
+  after.strips.all_changes(before.strips, (key, old_strip, _) => {
+    old_strip is not none or after.setups.has(key.0)
+  })
+}
+
+// ## Exclusions
+
+pub fn exclusions_are_allowed(before: State, after: State, tx: Tx) -> Bool {
+  after.strips.all_changes(before.strips, (_, _, new_strip) => {
+    now = new_strip else return true
+    has_reason = now.rulings.last() is some(ruling) and not ruling.reason.is_blank()
+    not now.is_excluded() or now.author_id == tx.user_id or (is_foreman(tx.role) and has_reason)
+  })
+}
+
+pub fn exclusions_are_respected(before: State, after: State, tx: Tx) -> Bool {
+  after.strips.all_old_rows(before.strips, was => {
+    is_own = was.author_id == tx.user_id and was.rulings.last()?.by_id == tx.user_id
+    not was.is_excluded() or is_foreman(tx.role) or is_own
+  })
+}
+
+pub fn rulings_are_recorded(before: State, after: State, tx: Tx) -> Bool {
+  after.strips.all_changes(before.strips, (_, old_strip, new_strip) => {
+    now = new_strip else return false
+    was = old_strip else return now.rulings.is_empty()
+    added = now.rulings.last() else return false
+    keeps_the_rest = now.rulings[..now.rulings.size - 1] == was.rulings
+    keeps_the_rest and added.by_id == tx.user_id and added.at == tx.now
+  })
+}
