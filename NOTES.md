@@ -35,3 +35,7 @@ Cutting lengths:
 ## Other rules that a user would notice
 - Each setup is in millimeters or in inches, and so are its tests and parts. Nothing is converted.
 - With an even number of tests, the median is halfway between the middle two.
+- A report is refused if a leg is as long as the flat strip, since no right-angle bend gives that.
+- Once three tests count, one that's more than a fifth away from the median is marked "far off". It counts until someone excludes it.
+- The plot's axis spans the tests that count. An excluded test that's beyond it is drawn at the edge, with an arrow.
+- Metals and toolings are compared without regard to case or spaces, and 0.125 in is the same thickness as 3.175 mm.

@@ -11,6 +11,11 @@
 .with-sidebar { display: grid; grid-template-columns: minmax(0, 1fr); gap: 1.5rem; align-items: start }
 @media (min-width: 56rem) { .with-sidebar { grid-template-columns: minmax(0, 1fr) 21rem } }
 
+tr:has(.status.excluded) { --row-background: var(--muted); color: var(--muted-foreground) }
+tr:has(.status.excluded) strong { font-weight: normal; text-decoration: line-through }
+
+/* A sum that's written out, so that it can be checked by hand. */
+.working { padding: 0.6rem 0.8rem; border-radius: var(--radius); background: var(--secondary); font-variant-numeric: tabular-nums }
 .note { white-space: pre-line; overflow-wrap: anywhere }
 
 /* Sketches of sheet metal, in the manner of a shop drawing. */

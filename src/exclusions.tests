@@ -1,11 +1,13 @@
 // Excluding tests and putting them back.
 import calls { Seen }
 import tasks
-import server/scenarios { TestClient }
+import test_tabs { css }
+import server/scenarios { TestClient, becomes_true, wait }
 import ../share/bends { Summary }
 import ./account { joined, signed_in }
 import ./main { play }
 import ./people { invited }
+import ./setup_screen { figures, percent, row }
 import ./setups { add_setup, steel }
 import ./strips { report_all, send_ruling, summary_of }
 
@@ -89,5 +91,67 @@ test "of two people who exclude a test at once, just one goes on record" {
     })
 
     expect people[0].send(Server.strips.list(id))[1].rulings.size == 1
+  })
+}
+
+// ## Through the page
+
+test "the foreman is led to a far test, and excludes it for all to see" with test_tabs {
+  play(() => {
+    (foreman, ann, id) = shop_with_a_bad_test()
+    tab = foreman.open_tab("/")
+    expect tab.is_visible("1 test far off")
+    tab.click(steel.name())
+    expect tab.texts(css("td .status")) == ["Counts", "Counts, but far off", "Counts"]
+    tab.click(css(".mark:nth-of-type(2) g"))
+    expect tab.is_visible("50.00 + 54.40 − 100.00 = 4.40 mm")
+    tab.click("Exclude this test")
+    expect tab.is_visible("Give a reason for excluding another person's test.")
+    tab.type("Reason", "Overbent")
+    tab.click("Exclude this test")
+
+    expect tab.count(css("dialog")) == 0 and figures(tab) == ["2.60 mm", "2.50 – 2.70 mm", "2"]
+    expect tab.count(css(".counted")) == 2 and percent(tab, ".mark:has(.cross)", "y") == "0.0"
+    expect tab.texts(css(".mark text")) == ["↑"]
+
+    anns = ann.open_tab("/setups/{id}")
+    expect row(anns, 2)[6..] == ["4.40 mm", "Excluded", "Excluded by Foreman: Overbent"]
+    anns.click("Open test 2")
+    expect anns.is_visible("Only a foreman can put this test back.")
+    expect not anns.is_visible("Put this test back")
+  })
+}
+
+test "an operator is only offered their own tests, and each ruling is listed" with test_tabs {
+  play(() => {
+    (_, ann, id) = shop_with_a_bad_test()
+    (tab, bos) = (ann.open_tab("/setups/{id}"), joined("bo").open_tab("/setups/{id}"))
+    bos.click("Open test 2")
+    expect not bos.is_visible("Exclude this test")
+
+    tab.click("Open test 2")
+    tab.click("Exclude this test")
+    tab.click("Open test 2")
+    tab.type("Reason (optional)", "It was right")
+    tab.click("Put this test back")
+    expect becomes_true(5s, () => bos.count(css(".history li")) == 2)
+    history = bos.texts(css(".history li"))
+    expect history[0].starts_with("Excluded by ann")
+    expect history[1].starts_with("Put back by ann: It was right")
+  })
+}
+
+test "someone whose exclusion is overtaken by another's is told so" with test_tabs {
+  play(() => {
+    (foreman, ann, id) = shop_with_a_bad_test()
+    tab = foreman.open_tab("/setups/{id}")
+    tab.click("Open test 2")
+    tab.type("Reason", "Overbent")
+    tab.set_network(:late_request(2s))
+    tab.click("Exclude this test")
+    send_ruling(ann, id, 2, :exclude)
+    wait(5s)
+    expect tab.has_text(css("body"), "changed since you saw it")
+    expect tab.has_text(css(".history"), "Excluded by ann") and tab.count(css(".history li")) == 1
   })
 }

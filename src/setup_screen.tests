@@ -34,7 +34,7 @@ test "an operator reports a test, and a colleague's screen follows" with test_ta
 
     expect tab.is_visible("Saved as test 4.") and tab.value("Flat (mm)") == ""
     expect row(tab, 1)
-      == ["4", "ann", "Mar 1, 2027", "120.00", "70.40", "52.25", "2.65 mm", "New coil"]
+      == ["4", "ann", "Mar 1, 2027", "120.00", "70.40", "52.25", "2.65 mm", "Counts", "New coil"]
     expect becomes_true(5s, () => figures(watching) == ["2.625 mm", "2.50 – 2.90 mm", "4"])
   })
 }
@@ -77,8 +77,9 @@ test "the list gives each setup's own figures, in its own unit" with test_tabs {
     report_all(foreman, add_setup(foreman, aluminum), [0.21, 0.205, 0.23, 0.215])
     _ = add_setup(foreman, steel)
     tab = foreman.open_tab("/")
-    expect row(tab, 1) == ["Aluminum", "0.125 in", "1 in die", "4", "0.2125 in", "0.205 – 0.230 in"]
-    expect row(tab, 2) == ["Mild steel", "1.50 mm", "V12 die", "0", "", ""]
+    expect row(tab, 1)
+      == ["Aluminum", "0.125 in", "1 in die", "4", "0.2125 in", "0.205 – 0.230 in", "Ready"]
+    expect row(tab, 2) == ["Mild steel", "1.50 mm", "V12 die", "0", "", "", "Needs a test"]
   })
 }
 
@@ -104,6 +105,6 @@ test "the plot puts each test, the median and the range at their heights" with t
     expect ["y", "height"].map(name => percent(tab, "rect.range", name)) == ["10.0", "80.0"]
 
     expect tab.texts(css(".legend li:has(.color-1)")) == ["bo"]
-    expect tab.attribute(css("{marks[2]}.color-1 circle"), "data-tip") == "Test 3 by bo: 2.70 mm"
+    expect tab.attribute(css("{marks[2]}.color-1 g"), "data-tip") == "Test 3 by bo: 2.70 mm"
   })
 }

@@ -11,7 +11,11 @@ text { fill: var(--muted-foreground); font-size: 0.8rem; font-variant-numeric: t
 .rule { stroke: var(--border) }
 rect.range { fill: var(--band) }
 line.median { stroke: var(--foreground); stroke-width: 2 }
-circle { fill: currentColor; stroke: var(--card); stroke-width: 1.5 }
+.mark { cursor: pointer }
+.target { fill: transparent }
+.mark:hover .target { fill: color-mix(in srgb, currentColor 20%, transparent) }
+.counted { fill: currentColor; stroke: var(--card); stroke-width: 1.5 }
+.cross { stroke: var(--muted-foreground); stroke-width: 2 }
 
 .legend { display: flex; flex-wrap: wrap; gap: 0.25rem 1rem; margin: 0; padding: 0; font-size: 0.85rem }
 .legend li { display: flex; gap: 0.4rem; align-items: center; margin: 0; color: var(--muted-foreground) }

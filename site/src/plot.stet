@@ -8,7 +8,7 @@ import ./axis { Axis }
 const color_count = 8
 const most_labels = 10
 
-pub view Plot(tests: List<ListedStrip>, summary: Summary, unit: Unit) {
+pub view Plot(tests: List<ListedStrip>, summary: Summary, unit: Unit, on.open: Int) {
   live scale = Axis.around(summary.lowest, summary.highest, unit)
   live authors = Set.of(tests.map(test => test.author)).into_list()
   live label_step = max(1, tests.size.ceil_div(most_labels))
@@ -29,12 +29,12 @@ pub view Plot(tests: List<ListedStrip>, summary: Summary, unit: Unit) {
             x="{x}%"
             y="{y}%"
           >
-            <Mark test={test} unit={unit}/>
+            <Mark test={test} scale={@scale} unit={unit} on.click={on.open(test.number)}/>
           </svg>
         }
       </svg>
     </div>
-    <Legend authors={@authors}/>
+    <Legend authors={@authors} has_excluded={tests.any(test => test.is_excluded)}/>
   </figure>
 }
 
@@ -55,18 +55,31 @@ view Backdrop(scale: Axis, summary: Summary, unit: Unit) {
   <line class="median" x2="100%" y1="{middle}%" y2="{middle}%"/>
 }
 
-view Mark(test: ListedStrip, unit: Unit) {
-  label = "Test {test.number} by {test.author}: {unit.show(test.bend.difference())}"
-
-  <circle r="6" role="img" aria-label={label} data-tip={label}/>
+// The axis only spans the tests that count, so that one wild entry doesn't flatten the rest. The
+// table has the same tests, for those who use a keyboard.
+view Mark(test: ListedStrip, scale: Axis, unit: Unit, ...g) {
+  difference = test.bend.difference()
+  aside = if test.is_excluded { " (excluded)" } else { "" }
+  label = "Test {test.number} by {test.author}: {unit.show(difference)}{aside}"
+  <g role="img" aria-label={label} data-tip={label} ...>
+    <circle class="target" r="14"/>
+    if not test.is_excluded {
+      <circle class="counted" r="6"/>
+    } else {
+      <path class="cross" d="M-4-4 4 4M4-4-4 4"/>
+      if difference > scale.top { <text x="7" y="4">"↑"</text> }
+      if difference < scale.bottom { <text x="7" y="4">"↓"</text> }
+    }
+  </g>
 }
 
-view Legend(authors: List<Text>) {
+view Legend(authors: List<Text>, has_excluded: Bool) {
   <ul class="legend">
     <li><i class="median"></i>"Median"</li>
     <li><i class="range"></i>"Range"</li>
     for i, author in authors key author {
       <li><i class="dot color-{i % color_count}"></i>{author}</li>
     }
+    if has_excluded { <li>"✕ Excluded"</li> }
   </ul>
 }

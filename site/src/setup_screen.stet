@@ -6,12 +6,14 @@ import ../../src/strips
 import ./layout { Shell }
 import ./plot { Plot }
 import ./report_form { ReportForm }
+import ./strip_dialog { StripDialog }
 import ./strips_table { StripsTable }
 
 view SetupScreen(id: Text) at "/setups/{id}" in Shell {
   live setup = await Server.setups.one(id)
   live tests = await Server.strips.list(id)
   live unit = @setup.spec.unit
+  var opened: Int? = none
 
   <title>{@setup.spec.name()}</title>
   <header>
@@ -22,7 +24,7 @@ view SetupScreen(id: Text) at "/setups/{id}" in Shell {
     <div class="stack">
       if @setup.summary is some(summary) {
         <Figures summary={summary} unit={@unit}/>
-        <Plot tests={@tests} summary={summary} unit={@unit}/>
+        <Plot tests={@tests} summary={summary} unit={@unit} on.open={@opened = value}/>
       } else {
         <p class="empty">"No test counts yet, so this setup can't give a cutting length."</p>
       }
@@ -30,7 +32,21 @@ view SetupScreen(id: Text) at "/setups/{id}" in Shell {
     <ReportForm setup_id={id} spec={@setup.spec} summary={@setup.summary}/>
   </div>
   if not @tests.is_empty() {
-    <section><h2>"Tests"</h2><StripsTable tests={@tests} unit={@unit}/></section>
+    <section>
+      <hgroup>
+        <h2>"Tests"</h2><p>"Open one to see its history, exclude it or put it back."</p>
+      </hgroup>
+      <StripsTable tests={@tests} summary={@setup.summary} unit={@unit} on.open={@opened = value}/>
+    </section>
+  }
+  if @tests.first_where(it => it.number == @opened) is some(test) {
+    <StripDialog
+      setup_id={id}
+      test={test}
+      unit={@unit}
+      on.close={@opened = none}
+      key={test.number}
+    />
   }
 }
 

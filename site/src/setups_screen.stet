@@ -2,6 +2,7 @@
 import fields
 import icons { Icon }
 import extra/data_table { DataTable }
+import ../../share/bends
 import ../../src/account
 import ../../src/setups { ListedSetup }
 import ./layout { Shell }
@@ -53,6 +54,7 @@ view SetupsTable(listed: List<ListedSetup>) {
     data_table.column("count", "Tests", searchable: false),
     data_table.column("median", "Median difference", numeric: true, has_data: false),
     data_table.column("range", "Range", numeric: true, has_data: false),
+    data_table.column("status", "Status", has_data: false),
   ]
   live table = data_table.table(
     listed.map(Row.new),
@@ -71,8 +73,24 @@ view SetupsTable(listed: List<ListedSetup>) {
         "true_thickness" => "{row.thickness}"
         "median" => if summary is some(it) { <strong>{spec.unit.show(it.median)}</strong> }
         "range" => if summary is some(it) { "{spec.unit.show_range(it.lowest, it.highest)}" }
+        "status" => <Status setup={row.setup}/>
         else => "{@table.cell_text(row, field)}"
       }
     }
   </DataTable>
+}
+
+// Says how far a setup's median can be trusted.
+view Status(setup: ListedSetup) {
+  count = setup.summary?.count else 0
+
+  if count == 0 {
+    <span class="status">"Needs a test"</span>
+  } else if count < bends.enough_tests {
+    <span class="status">"Needs more tests"</span>
+  } else if setup.far_count > 0 {
+    <span class="status warning">"{setup.far_count.with_noun("test", "tests")} far off"</span>
+  } else {
+    <span class="status success">"Ready"</span>
+  }
 }

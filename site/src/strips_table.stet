@@ -1,16 +1,31 @@
 // A setup's tests, newest first.
 import fields
 import locale
-import extra/data_table { DataTable }
+import extra/data_table { DataTable, FilterOption }
+import ../../share/bends { Summary }
 import ../../share/lengths { Length, Unit }
 import ../../src/strips { ListedStrip }
+import ./strip_dialog
 
-data Row { test: ListedStrip, difference: Length }
+table Standing | label: Str            | tone: Literal {
+  counts       | "Counts"              | "success"
+  far          | "Counts, but far off" | "warning"
+  excluded     | "Excluded"            | "excluded"
+}
+
+data Row { test: ListedStrip, difference: Length, standing: Standing }
 
 Row is fields.Fields
 
-pub view StripsTable(tests: List<ListedStrip>, unit: Unit) {
-  live rows = tests.map(test => Row { test, difference: test.bend.difference() })
+fn Row.new(test: ListedStrip, summary: Summary?) -> Row {
+  difference = test.bend.difference()
+  is_far = summary is some(usual) and usual.is_far_from(difference)
+  standing: Standing = if test.is_excluded { :excluded } else if is_far { :far } else { :counts }
+  Row { test, difference, standing }
+}
+
+pub view StripsTable(tests: List<ListedStrip>, summary: Summary?, unit: Unit, on.open: Int) {
+  live rows = tests.map(test => Row(test, summary))
   live columns = [
     data_table.column("test.number", "Test"),
     data_table.column("test.author", "By", filter: true),
@@ -19,6 +34,10 @@ pub view StripsTable(tests: List<ListedStrip>, unit: Unit) {
     data_table.column("test.bend.leg_a", "Leg A"),
     data_table.column("test.bend.leg_b", "Leg B"),
     data_table.column("difference", "Difference"),
+    data_table.column("standing", "Status", options: Standing.all.map(it => FilterOption {
+      value: it.name,
+      label: it.label,
+    })),
     data_table.column("test.note", "Note", cell_class: "wrap"),
   ]
   live table =
@@ -26,14 +45,33 @@ pub view StripsTable(tests: List<ListedStrip>, unit: Unit) {
 
   <DataTable table={@table} label="Tests">
     view cell(row, field) {
+      number = row.test.number
       match field {
+        "test.number" => <button
+          class="link row-link"
+          aria-label="Open test {number}"
+          on.click={on.open(number)}
+        >
+          {number}
+        </button>
         "test.reported_at" => "{locale.moment_date(row.test.reported_at)}"
         "test.bend.flat" => "{unit.figure(row.test.bend.flat)}"
         "test.bend.leg_a" => "{unit.figure(row.test.bend.leg_a)}"
         "test.bend.leg_b" => "{unit.figure(row.test.bend.leg_b)}"
         "difference" => <strong>{unit.show(row.difference)}</strong>
+        "standing" => <span class="status {row.standing.tone}">{row.standing.label}</span>
+        "test.note" => "{remark(row.test)}"
         else => "{@table.cell_text(row, field)}"
       }
     }
   </DataTable>
+}
+
+// Why a test was excluded matters more than its own note, which its dialog still has.
+fn remark(test: ListedStrip) -> Text {
+  if test.is_excluded and test.rulings.last() is some(ruling) {
+    strip_dialog.describe(ruling)
+  } else {
+    test.note
+  }
 }
