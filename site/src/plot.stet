@@ -29,7 +29,7 @@ pub view Plot(tests: List<ListedStrip>, summary: Summary, unit: Unit, on.open: I
             x="{x}%"
             y="{y}%"
           >
-            <Mark test={test} scale={@scale} unit={unit} on.click={on.open(test.number)}/>
+            <Mark test={test} scale={@scale} unit={unit} on.open={on.open(test.number)}/>
           </svg>
         }
       </svg>
@@ -55,13 +55,13 @@ view Backdrop(scale: Axis, summary: Summary, unit: Unit) {
   <line class="median" x2="100%" y1="{middle}%" y2="{middle}%"/>
 }
 
-// The axis only spans the tests that count, so that one wild entry doesn't flatten the rest. The
-// table has the same tests, for those who use a keyboard.
-view Mark(test: ListedStrip, scale: Axis, unit: Unit, ...g) {
+// The axis only spans the tests that count, so that one wild entry doesn't flatten the rest. Tab
+// skips the marks, since there may be hundreds, and the table opens the same tests.
+view Mark(test: ListedStrip, scale: Axis, unit: Unit, on.open) {
   difference = test.bend.difference()
   aside = if test.is_excluded { " (excluded)" } else { "" }
   label = "Test {test.number} by {test.author}: {unit.show(difference)}{aside}"
-  <g role="img" aria-label={label} data-tip={label} ...>
+  <g role="button" tabindex="-1" aria-label={label} data-tip={label} on.click={on.open()} on.keydown.enter={on.open()}>
     <circle class="target" r="14"/>
     if not test.is_excluded {
       <circle class="counted" r="6"/>
