@@ -9,7 +9,10 @@
 .fields { display: grid; grid-auto-flow: column; grid-auto-columns: minmax(0, 1fr); gap: 0.75rem; align-items: start }
 .columns { align-items: start }
 .with-sidebar { display: grid; grid-template-columns: minmax(0, 1fr); gap: 1.5rem; align-items: start }
-@media (min-width: 56rem) { .with-sidebar { grid-template-columns: minmax(0, 1fr) 21rem } }
+@media (min-width: 56rem) {
+  .with-sidebar { grid-template-columns: minmax(0, 1fr) 21rem }
+  .with-sidebar.sidebar-first { grid-template-columns: 23rem minmax(0, 1fr) }
+}
 
 tr:has(.status.excluded) { --row-background: var(--muted); color: var(--muted-foreground) }
 tr:has(.status.excluded) strong { font-weight: normal; text-decoration: line-through }

@@ -4,6 +4,7 @@ import calls { CallError }
 import site
 import ./layout { Doorway }
 import ./account_screen
+import ./cut_screen
 import ./people_screen
 import ./reset_screens
 import ./setup_screen

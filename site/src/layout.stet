@@ -31,7 +31,6 @@ pub view Doorway(children: view()) in Layout {
 pub view Shell(children: view()) in Layout {
   live name = await Server.account.my_name()
   live is_foreman = await Server.account.is_foreman()
-  live section = router.segments().first() else "setups"
 
   // Shows what the rest of the shop has done meanwhile.
   task live { await Server.follow_changes() }
@@ -40,13 +39,10 @@ pub view Shell(children: view()) in Layout {
     <header>
       <Brand/>
       <nav>
-        <a href="/" aria-current={if @section == "setups" { "page" }}>
-          <Icon name={icons.layers}/>"Setups"
-        </a>
+        <NavLink href="/" section="setups"><Icon name={icons.layers}/>"Setups"</NavLink>
+        <NavLink href="/cut" section="cut"><Icon name={icons.ruler}/>"Cut a part"</NavLink>
         if @is_foreman {
-          <a href="/people" aria-current={if @section == "people" { "page" }}>
-            <Icon name={icons.users}/>"People"
-          </a>
+          <NavLink href="/people" section="people"><Icon name={icons.users}/>"People"</NavLink>
         }
       </nav>
       <div class="row">
@@ -68,6 +64,14 @@ pub view Shell(children: view()) in Layout {
   </div>
   <toasts.ToastList/>
   <tooltips.Tooltips/>
+}
+
+view NavLink(section: Str, children: view(), ...a) {
+  live current = router.segments().first() else "setups"
+
+  <a aria-current={if @current == section { "page" }} ...>
+    children()
+  </a>
 }
 
 view Brand() {

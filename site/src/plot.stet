@@ -61,7 +61,15 @@ view Mark(test: ListedStrip, scale: Axis, unit: Unit, on.open) {
   difference = test.bend.difference()
   aside = if test.is_excluded { " (excluded)" } else { "" }
   label = "Test {test.number} by {test.author}: {unit.show(difference)}{aside}"
-  <g role="button" tabindex="-1" aria-label={label} data-tip={label} on.click={on.open()} on.keydown.enter={on.open()}>
+
+  <g
+    role="button"
+    tabindex="-1"
+    aria-label={label}
+    data-tip={label}
+    on.click={on.open()}
+    on.keydown.enter={on.open()}
+  >
     <circle class="target" r="14"/>
     if not test.is_excluded {
       <circle class="counted" r="6"/>

@@ -1,4 +1,5 @@
 // One setup: what its bends take, the tests that say so, and the form for another.
+import icons { Icon }
 import ../../share/bends { Summary }
 import ../../share/lengths { Unit }
 import ../../src/setups
@@ -18,6 +19,7 @@ view SetupScreen(id: Text) at "/setups/{id}" in Shell {
   <title>{@setup.spec.name()}</title>
   <header>
     <hgroup><h1>{@setup.spec.sheet()}</h1><p>{@setup.spec.tooling}</p></hgroup>
+    <a class="button" href="/cut?setup={id}"><Icon name={icons.ruler}/>"Get a cutting length"</a>
   </header>
   if not @setup.note.is_blank() { <p class="alert note">{@setup.note}</p> }
   <div class="with-sidebar">

@@ -1,0 +1,67 @@
+// A part's cutting length, with the sum that gives it and anything that should make one wary of it.
+import ../../share/bends { Summary }
+import ../../share/cutting { Cut, Legs }
+import ../../share/lengths { Unit }
+import ../../share/profiles { Profile }
+import ../../src/setups { ListedSetup }
+
+pub view CutSheet(setup: ListedSetup, profile: Profile?) {
+  unit = setup.spec.unit
+
+  match (setup.summary, profile) {
+    (none, _) => <div class="empty">
+      <p>"No test of this setup counts yet, and a length is never borrowed from another."</p>
+      <a class="button" href="/setups/{setup.id}">"Go to its tests"</a>
+    </div>
+    (_, none) => <p class="empty">"Enter every leg, measured on the outside."</p>
+    (some(summary), some(part)) => {
+      if cutting.cut(part.legs, summary) is some(cut) {
+        <Answer cut={cut} legs={part.legs} summary={summary} setup={setup}/>
+        <Cautions setup={setup} count={summary.count}/>
+      } else if cutting.short_leg(part.legs, summary) is some(position) {
+        <p class="alert danger">
+          "Leg {position + 1} is too short to bend. It has to be longer than the {unit.show(summary.median)} that a bend takes."
+        </p>
+      }
+    }
+  }
+}
+
+view Answer(cut: Cut, legs: Legs, summary: Summary, setup: ListedSetup) {
+  unit = setup.spec.unit
+
+  <div class="answer dark">
+    <dl aria-live="polite">
+      <div><dt>"Cut the flat to"</dt><dd class="length">{unit.show(cut.length)}</dd></div>
+      <div>
+        <dt>"Past bends suggest"</dt>
+        <dd class="range">{unit.show_range(cut.shortest, cut.longest)}</dd>
+      </div>
+    </dl>
+    <p class="working">{working(legs, summary, unit)}</p>
+    <p class="basis">
+      "From the median of "
+      <a href="/setups/{setup.id}">
+        "{summary.count.with_noun("test", "tests")} of {setup.spec.name()}"
+      </a>
+    </p>
+  </div>
+}
+
+fn working(legs: Legs, summary: Summary, unit: Unit) -> Text {
+  sum = legs.map(leg => unit.figure(leg)).join(" + ")
+  "{sum} − {(legs.size - 1).with_noun("bend", "bends")} × {unit.figure(summary.median)}"
+}
+
+view Cautions(setup: ListedSetup, count: Int) {
+  if count < bends.enough_tests {
+    <p class="alert warning">
+      "This rests on only {count.with_noun("test", "tests")}, so bends may vary more than the range shows."
+    </p>
+  }
+  if setup.far_count > 0 {
+    <p class="alert warning">
+      "The range is widened by {setup.far_count.with_noun("test", "tests")} far off the median."
+    </p>
+  }
+}

@@ -1,0 +1,105 @@
+// The fields for a new part's legs. What's in them lasts while the person looks at other screens.
+import icons { Icon }
+import ../../share/cutting { Legs, most_legs }
+import ../../share/lengths { Measurement }
+import ../../share/profiles { Fold, Profile }
+
+// `fold` is the bend that comes before the leg, so the first row's isn't used.
+data LegRow { key id: Int, length: Measurement? = none, fold: Fold = :up }
+
+var rows: List<LegRow> = [LegRow { id: 0 }, LegRow { id: 1 }]
+var next_id = 2
+
+// This is none while any leg is blank, since leaving one out would give too short a length.
+pub live profile = to_profile(@rows)
+
+fn to_profile(entered: [LegRow]) -> Profile? {
+  if entered.any(row => row.length is none) { return none }
+  legs = try Legs.of(entered.filter_map(row => row.length))
+  Profile { legs, folds: entered[1..].map(row => row.fold) }
+}
+
+fn add_row(length: Measurement?, fold: Fold) {
+  @rows.push(LegRow { id: @next_id, length, fold })
+  @next_id += 1
+}
+
+table Shape | label: Str | outline: Literal {
+  angle     | "Angle"    | "M6 4v15h14"
+  channel   | "Channel"  | "M4 6v12h16V6"
+  zed       | "Zed"      | "M3 6h9v12h9"
+  hat       | "Hat"      | "M1 18h6V7h10v11h6"
+}
+
+fn Shape.folds(self) -> List<Fold> {
+  match self {
+    :angle => [:up]
+    :channel => [:up, :up]
+    :zed => [:down, :up]
+    :hat => [:up, :down, :down, :up]
+  }
+}
+
+// Keeps the lengths of as many legs as the new shape has.
+fn reshape(shape: Shape) {
+  folds = shape.folds()
+  @rows.truncate(folds.size + 1)
+  while @rows.size <= folds.size { add_row(none, :up) }
+  for i, fold in folds { @rows[i + 1].fold = fold }
+}
+
+pub view LegsEditor(symbol: Str) {
+  <ShapeButtons/>
+  <div class="legs">
+    for i, row in @rows {
+      <LegFields
+        row={edit @rows[i]}
+        number={i + 1}
+        symbol={symbol}
+        can_remove={@rows.size > 2}
+        on.remove={@rows.retain(other => other.id != row.id)}
+      />
+    }
+  </div>
+  <button type="button" disabled={@rows.size >= most_legs} on.click={add_row(none, :up)}>
+    <Icon name={icons.plus}/>"Add a leg"
+  </button>
+}
+
+view ShapeButtons() {
+  live folds = @rows[1..].map(row => row.fold)
+
+  <div class="shapes" role="group" aria-label="Shape">
+    for shape in Shape.all {
+      <button type="button" aria-pressed={shape.folds() == @folds} on.click={reshape(shape)}>
+        <svg viewBox="0 0 24 24" aria-hidden="true"><path d={shape.outline}/></svg>
+        {shape.label}
+      </button>
+    }
+  </div>
+}
+
+view LegFields(edit row: LegRow, number: Int, symbol: Str, can_remove: Bool, on.remove) {
+  <div class="leg">
+    <label for="leg-{@row.id}">"Leg {number}"</label>
+    <div class="input">
+      <input id="leg-{@row.id}" inputmode="decimal" autocomplete="off" value={edit @row.length}/>
+      {symbol}
+    </div>
+    if number > 1 {
+      <select aria-label="Bend before leg {number}" value={edit @row.fold}>
+        <option value="up">"Up"</option>
+        <option value="down">"Down"</option>
+      </select>
+    }
+    <button
+      type="button"
+      class="ghost icon"
+      aria-label="Remove leg {number}"
+      disabled={not can_remove}
+      on.click={on.remove()}
+    >
+      <Icon name={icons.x}/>
+    </button>
+  </div>
+}

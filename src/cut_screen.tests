@@ -1,0 +1,89 @@
+// Scenes on the screen that gives a cutting length.
+import test_tabs { BrowserTab, css }
+import server/scenarios { TestClient, becomes_true }
+import ./account { joined, signed_in }
+import ./main { play }
+import ./setups { add_setup, aluminum, steel }
+import ./strips { report_all, send_ruling }
+
+with scenarios
+
+// Returns a setup whose median is 2.65, though its mean is 2.675.
+pub fn tested_steel(foreman: TestClient) -> Text {
+  id = add_setup(foreman, steel)
+  report_all(foreman, id, [2.9, 2.5, 2.7, 2.6])
+  id
+}
+
+pub fn enter_legs(tab: BrowserTab, legs: [Str]) {
+  for i, leg in legs { tab.type("Leg {i + 1}", leg) }
+}
+
+// The cutting length and its range, or nothing if there's none.
+pub fn answer(tab: BrowserTab) -> List<Text> { tab.texts(css(".answer dd")) }
+
+test "an operator gets a length and a range, which follow the legs" with test_tabs {
+  play(() => {
+    tab = joined("ann").open_tab("/setups/{tested_steel(signed_in("foreman"))}")
+    tab.click("Get a cutting length")
+    enter_legs(tab, ["40", "60"])
+    expect answer(tab) == ["97.35 mm", "97.10 – 97.50 mm"] and tab.count(css(".alert")) == 0
+
+    tab.click("Add a leg")
+    expect answer(tab).is_empty()
+    tab.type("Leg 3", "25.5")
+    expect answer(tab) == ["120.20 mm", "119.70 – 120.50 mm"]
+    expect tab.is_visible("40.00 + 60.00 + 25.50 − 2 bends × 2.65")
+    expect tab.is_visible("4 tests of 1.50 mm Mild steel, V12 die")
+
+    tab.click("Remove leg 1")
+    expect answer(tab) == ["82.85 mm", "82.60 – 83.00 mm"] and tab.is_disabled("Remove leg 1")
+  })
+}
+
+test "no length is shown while a leg is too short, or isn't a length" with test_tabs {
+  play(() => {
+    foreman = signed_in("foreman")
+    tab = foreman.open_tab("/cut?setup={tested_steel(foreman)}")
+    for slip in ["", "6o", "-60", "0", "2.65"] {
+      enter_legs(tab, ["40", "60"])
+      tab.type("Leg 2", slip)
+      expect answer(tab).is_empty()
+    }
+
+    expect tab.has_text(css(".alert"), "Leg 2 is too short to bend.")
+  })
+}
+
+test "each setup gives its own length, and an untested one gives none" with test_tabs {
+  play(() => {
+    foreman = signed_in("foreman")
+    (steel_id, aluminum_id) = (tested_steel(foreman), add_setup(foreman, aluminum))
+    tab = foreman.open_tab("/cut")
+    enter_legs(tab, ["4", "6"])
+    expect answer(tab).is_empty()
+    tab.type("Setup", steel_id)
+    expect answer(tab)[0] == "7.35 mm"
+    tab.type("Setup", aluminum_id)
+    expect answer(tab).is_empty() and tab.has_text(css(".empty"), "never borrowed")
+
+    report_all(foreman, aluminum_id, [0.21, 0.215])
+    expect becomes_true(5s, () => answer(tab) == ["9.7875 in", "9.785 – 9.790 in"])
+    expect tab.has_text(css(".alert"), "This rests on only 2 tests")
+  })
+}
+
+test "an open screen's length follows a new test, and then its exclusion" with test_tabs {
+  play(() => {
+    (foreman, ann) = (signed_in("foreman"), joined("ann"))
+    id = tested_steel(foreman)
+    tab = ann.open_tab("/cut?setup={id}")
+    tab.click("Hat")
+    enter_legs(tab, ["20", "30", "50", "30", "20"])
+    report_all(ann, id, [4.4])
+    expect becomes_true(5s, () => answer(tab) == ["139.20 mm", "132.40 – 140.00 mm"])
+    expect tab.is_visible("The range is widened by 1 test far off the median.")
+    send_ruling(foreman, id, 5, :exclude, "Overbent")
+    expect becomes_true(5s, () => answer(tab) == ["139.40 mm", "138.40 – 140.00 mm"])
+  })
+}
