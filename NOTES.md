@@ -42,3 +42,4 @@ Cutting lengths:
 - Lengths are entered with up to four decimals, up to 100,000. Medians and cutting lengths are never rounded.
 - A part has 2 to 20 legs, and gets no length while one is blank. Which way each bend goes doesn't change the length.
 - If a wild test would take a range below zero, it starts at zero.
+- A bend line marks the middle of its bend, and is rounded to 0.01 mm or 0.001 in.

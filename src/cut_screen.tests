@@ -3,6 +3,7 @@ import test_tabs { BrowserTab, css }
 import server/scenarios { TestClient, becomes_true }
 import ./account { joined, signed_in }
 import ./main { play }
+import ./setup_screen { percent }
 import ./setups { add_setup, aluminum, steel }
 import ./strips { report_all, send_ruling }
 
@@ -85,5 +86,26 @@ test "an open screen's length follows a new test, and then its exclusion" with t
     expect tab.is_visible("The range is widened by 1 test far off the median.")
     send_ruling(foreman, id, 5, :exclude, "Overbent")
     expect becomes_true(5s, () => answer(tab) == ["139.40 mm", "138.40 – 140.00 mm"])
+  })
+}
+
+test "the drawings are to scale, and a bend's direction changes only them" with test_tabs {
+  play(() => {
+    foreman = signed_in("foreman")
+    tab = foreman.open_tab("/cut?setup={tested_steel(foreman)}")
+    tab.click("Channel")
+    enter_legs(tab, ["20", "100", "30"])
+    expect answer(tab)[0] == "144.70 mm"
+    expect tab.attribute(css(".bent polyline"), "points")
+      == "-100.0,-10.0 -100.0,30.0 100.0,30.0 100.0,-30.0"
+    expect tab.texts(css(".bent text")) == ["20.00", "100.00", "30.00"]
+    expect tab.texts(css(".bend-lines strong")) == ["18.68 mm", "116.03 mm"]
+    expect [1, 2].map(n => percent(tab, ".flat line:nth-of-type({n})", "x1")) == ["12.9", "80.2"]
+
+    tab.type("Bend before leg 3", "down")
+    expect answer(tab)[0] == "144.70 mm"
+    expect tab.attribute(css(".bent polyline"), "points")
+      == "-100.0,-50.0 -100.0,-10.0 100.0,-10.0 100.0,50.0"
+    expect tab.texts(css(".bend-lines div")) == ["Bend 1, up", "Bend 2, down"]
   })
 }

@@ -4,6 +4,7 @@ import ../../share/cutting { Cut, Legs }
 import ../../share/lengths { Unit }
 import ../../share/profiles { Profile }
 import ../../src/setups { ListedSetup }
+import ./part_drawings { PartDrawings }
 
 pub view CutSheet(setup: ListedSetup, profile: Profile?) {
   unit = setup.spec.unit
@@ -18,6 +19,7 @@ pub view CutSheet(setup: ListedSetup, profile: Profile?) {
       if cutting.cut(part.legs, summary) is some(cut) {
         <Answer cut={cut} legs={part.legs} summary={summary} setup={setup}/>
         <Cautions setup={setup} count={summary.count}/>
+        <PartDrawings profile={part} median={summary.median} length={cut.length} unit={unit}/>
       } else if cutting.short_leg(part.legs, summary) is some(position) {
         <p class="alert danger">
           "Leg {position + 1} is too short to bend. It has to be longer than the {unit.show(summary.median)} that a bend takes."
