@@ -59,13 +59,15 @@ test "no length is shown while a leg is too short, or isn't a length" with test_
 test "each setup gives its own length, and an untested one gives none" with test_tabs {
   play(() => {
     foreman = signed_in("foreman")
-    (steel_id, aluminum_id) = (tested_steel(foreman), add_setup(foreman, aluminum))
+    (_, aluminum_id) = (tested_steel(foreman), add_setup(foreman, aluminum))
     tab = foreman.open_tab("/cut")
     enter_legs(tab, ["4", "6"])
     expect answer(tab).is_empty()
-    tab.type("Setup", steel_id)
+    tab.click("Choose a setup")
+    tab.click(steel.name())
     expect answer(tab)[0] == "7.35 mm"
-    tab.type("Setup", aluminum_id)
+    tab.click(css(".setup-select"))
+    tab.click(aluminum.name())
     expect answer(tab).is_empty() and tab.has_text(css(".empty"), "never borrowed")
 
     report_all(foreman, aluminum_id, [0.21, 0.215])

@@ -1,5 +1,7 @@
 // Where anyone enters a new part's legs, and gets its cutting length as they type.
 import locale
+import widgets/menus
+import ../../share/specs { Spec }
 import ../../src/setups { ListedSetup }
 import ./cut_sheet { CutSheet }
 import ./layout { Shell }
@@ -18,12 +20,14 @@ view CutScreen(edit setup: Text = "") at "/cut" in Shell {
   </header>
   <div class="with-sidebar sidebar-first">
     <div class="card stack">
-      <SetupSelect listed={@listed} id={edit @setup}/>
+      <SetupSelect listed={@listed} chosen={@chosen} on.choose={@setup = value}/>
       <LegsEditor symbol={@chosen?.spec.unit.symbol else ""}/>
     </div>
     <div class="stack">
       if @chosen is some(chosen) {
         <CutSheet setup={chosen} profile={legs_editor.profile}/>
+      } else if @listed.is_empty() {
+        <p class="empty">"No setups have been listed yet."</p>
       } else {
         <p class="empty">"Choose the setup that will bend this part."</p>
       }
@@ -31,16 +35,22 @@ view CutScreen(edit setup: Text = "") at "/cut" in Shell {
   </div>
 }
 
-view SetupSelect(listed: List<ListedSetup>, edit id: Text) {
-  <label>
-    "Setup"
-    <select value={edit @id}>
-      <option value="">"Choose…"</option>
-      for setup in by_metal_and_thickness(listed) {
-        <option value={setup.id}>{setup.spec.name()}</option>
-      }
-    </select>
-  </label>
+// A plain select would cut off the tooling, which may be all that tells two setups apart.
+view SetupSelect(listed: List<ListedSetup>, chosen: ListedSetup?, on.choose: Text) {
+  <menus.Select class="setup-select" popup_label="Setup" disabled={listed.is_empty()}>
+    view label() {
+      if chosen is some(setup) { <SpecLines spec={setup.spec}/> } else { "Choose a setup" }
+    }
+    for setup in by_metal_and_thickness(listed) {
+      <menus.Option selected={setup.id == chosen?.id} aria-label={setup.spec.name()} on.click={on.choose(setup.id)}>
+        <SpecLines spec={setup.spec}/>
+      </menus.Option>
+    }
+  </menus.Select>
+}
+
+view SpecLines(spec: Spec) {
+  <span class="spec-lines"><strong>{spec.sheet()}</strong><small>{spec.tooling}</small></span>
 }
 
 fn by_metal_and_thickness(listed: [ListedSetup]) -> List<ListedSetup> {

@@ -84,7 +84,7 @@ view LegFields(edit row: LegRow, number: Int, symbol: Str, can_remove: Bool, on.
     <label for="leg-{@row.id}">"Leg {number}"</label>
     <div class="input">
       <input id="leg-{@row.id}" inputmode="decimal" autocomplete="off" value={edit @row.length}/>
-      {symbol}
+      <span>{symbol}</span>
     </div>
     if number > 1 {
       <select aria-label="Bend before leg {number}" value={edit @row.fold}>
