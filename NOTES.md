@@ -43,3 +43,4 @@ Cutting lengths:
 - A part has 2 to 20 legs, and gets no length while one is blank. Which way each bend goes doesn't change the length.
 - If a wild test would take a range below zero, it starts at zero.
 - A bend line marks the middle of its bend, and is rounded to 0.01 mm or 0.001 in.
+- A retired setup isn't offered for new parts, but still gives lengths, with a warning. If it's listed again, the new one starts with no tests.

@@ -1,13 +1,16 @@
 // Who may see and do what. Queries and mutations get their rows from these functions, and don't
-// test the user themselves. Each takes a User, so a visitor who isn't signed in gets no rows.
+// test the user themselves. Each takes the caller, so a visitor who isn't signed in gets no rows.
 import calls
-import server/backend { User }
+import server/backend { Staff, User }
 import ./roles
 import ./state { Setup, State, Strip, StripKey, Verdict }
 
 pub fn setups(db: State, _user: User) -> List<(Text, Setup)> { db.setups.all().to_list() }
 
-pub fn setup(db: State, _user: User, id: Str) -> Setup {
+pub fn setup(db: State, _user: User, id: Str) -> Setup { find_setup(db, id) }
+pub fn setup_to_change(db: State, _foreman: Staff, id: Str) -> Setup { find_setup(db, id) }
+
+fn find_setup(db: State, id: Str) -> Setup {
   db.setups.get(id) else fail calls.not_found("There's no such setup.")
 }
 

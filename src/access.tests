@@ -46,7 +46,10 @@ fn set_up_users(name: Str) -> Customer {
   Customer {
     people: [operator],
     staff: [foreman],
-    staff_only: ["/_calls/people/*", "/_calls/setups/add"],
+    staff_only: [
+      "/_calls/people/*", "/_calls/setups/add", "/_calls/setups/update",
+      "/_calls/setups/set_retired",
+    ],
     refused: [(signed_out, needs_an_account), (leaver, needs_an_account)],
   }
 }

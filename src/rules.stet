@@ -36,7 +36,7 @@ pub fn reports_are_fixed(before: State, after: State) -> Bool {
 
 pub fn reports_have_setups(before: State, after: State) -> Bool {
   after.strips.all_changes(before.strips, (key, old_strip, _) => {
-    old_strip is not none or after.setups.has(key.0)
+    old_strip is not none or after.setups.get(key.0)?.is_retired == false
   })
 }
 

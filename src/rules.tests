@@ -20,10 +20,11 @@ fn force_ruling(edit db: State, number: Int, by_id: Str, verdict: Verdict, reaso
 }
 
 // Nobody has tested the brass, and Ann has tested the steel three times. She has excluded the
-// second of those, and Fay the third.
+// second of those, and Fay the third. The lead is retired.
 fn sample_state() -> State {
   var sample = State {}
   for metal in ["steel", "brass"] { sample.setups.insert(metal, setup_of(metal)) }
+  sample.setups.insert("lead", Setup { ..setup_of("lead"), is_retired: true })
   for number in 1..=3 { sample.strips.insert(("steel", number), strip_by("ann")) }
   force_ruling(edit sample, 2, "ann", :exclude)
   force_ruling(edit sample, 3, "fay", :exclude, "Overbent")
@@ -73,7 +74,7 @@ test "a test is never deleted, altered or moved" {
 }
 
 test "a new test is of a setup that's in use" {
-  expect not is_allowed("ann", db => db.strips.put(("zinc", 1), strip_by("ann")))
+  expect not is_allowed("ann", db => db.strips.put((each("zinc", "lead"), 1), strip_by("ann")))
 }
 
 test "only a foreman excludes another's test, with a reason" {

@@ -1,17 +1,27 @@
 // The shop's setups. Only a foreman can call an export that takes `Staff`.
-import calls
+import calls { Edit, Seen }
 import server/backend { Staff, Tx, User }
 import ../share/bends { Summary }
 import ../share/specs { Spec }
 import ./access
-import ./state { Note, Setup, State }
+import ./state { Setup, State }
+
+pub type Note = state.Note
 
 // What a foreman enters.
 pub data Details { spec: Spec, note: Note = "" }
 
 // `summary` is none until the setup has a test that counts. `far_count` is how many of those
 // are far from the median.
-pub data ListedSetup { key id: Text, spec: Spec, note: Note, summary: Summary?, far_count: Int }
+pub data ListedSetup {
+  key id: Text,
+  spec: Spec,
+  note: Note,
+  is_retired: Bool,
+  is_spec_fixed: Bool,
+  summary: Summary?,
+  far_count: Int,
+}
 
 export query list(user: User, db: State) -> List<ListedSetup> {
   access.setups(db, user).map(((id, setup)) => describe(db, user, id, setup))
@@ -34,8 +44,20 @@ fn describe(db: State, user: User, id: Str, setup: Setup) -> ListedSetup {
   summary = bends.summarize(differences)
   far_count =
     differences.count(difference => summary is some(usual) and usual.is_far_from(difference))
-  ListedSetup { id, spec: setup.spec, note: setup.note, summary, far_count }
+  Setup { spec, note, is_retired } = setup
+  ListedSetup {
+    id,
+    spec,
+    note,
+    is_retired,
+    is_spec_fixed: is_spec_fixed(db, id),
+    summary,
+    far_count,
+  }
 }
+
+// Otherwise a setup's tests could be passed off as those of another metal, thickness or tooling.
+fn is_spec_fixed(db: State, id: Str) -> Bool { db.strips.count_under(id) > 0 }
 
 // Returns the new setup's id.
 export mutation add(_: Staff, edit db: State, edit tx: Tx, details: Details) -> Text {
@@ -43,6 +65,34 @@ export mutation add(_: Staff, edit db: State, edit tx: Tx, details: Details) -> 
   check_is_unique(db, id, setup)
   db.setups.insert(id, setup)
   id
+}
+
+export mutation update(staff: Staff, edit db: State, id: Text, change: Edit<Details>) -> Details {
+  saved = access.setup_to_change(db, staff, id)
+  details = change.over(Details { spec: saved.spec, note: saved.note })
+  if details.spec != saved.spec and is_spec_fixed(db, id) {
+    fail calls.invalid("This setup has tests, so only its note can change. List a new one instead.")
+  }
+
+  save(edit db, id, Setup { ..saved, spec: details.spec, note: details.note })
+  details
+}
+
+export mutation set_retired(
+  staff: Staff,
+  edit db: State,
+  id: Text,
+  seen: Seen<Spec>,
+  is_retired: Bool,
+) {
+  saved = access.setup_to_change(db, staff, id)
+  seen.check_unchanged(saved.spec)
+  save(edit db, id, Setup { ..saved, is_retired })
+}
+
+fn save(edit db: State, id: Str, take setup: Setup) {
+  check_is_unique(db, id, setup)
+  db.setups.put(id, setup)
 }
 
 // The table's index would refuse a duplicate too, but wouldn't say why.

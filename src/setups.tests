@@ -1,7 +1,8 @@
 import test_tabs { BrowserTab, css, open_tab }
-import server/scenarios { TestClient, anonymous }
+import server/scenarios { TestClient, anonymous, wait }
 import ./account { joined, signed_in }
 import ./main { play }
+import ./strips { report_all, send_ruling, strip_with, summary_of }
 
 with scenarios
 
@@ -84,10 +85,95 @@ test "a setup can't be listed again in another spelling or unit" {
   })
 }
 
-test "an operator can't list a setup" with test_tabs {
+fn editing(id: Str, was: Spec, now: Spec) -> calls.ExportCall<Details> {
+  Server.setups.update(id, Edit.of(Details { spec: was }, Details { spec: now }))
+}
+
+test "an operator can't list, edit or retire a setup" with test_tabs {
   play(() => {
-    ann = joined("ann")
-    expect not ann.open_tab("/").is_visible("List a setup")
-    expect add_setup(ann, steel) fails e and e.kind is :forbidden
+    (ann, id) = (joined("ann"), add_setup(signed_in("foreman"), steel))
+    tab = ann.open_tab("/")
+    expect not tab.is_visible("List a setup")
+    tab.click(steel.name())
+    expect not tab.is_visible("Edit") and not tab.is_visible("Retire")
+    expect add_setup(ann, aluminum) fails e and e.kind is :forbidden
+    expect ann.send(editing(id, steel, aluminum)) fails e and e.kind is :forbidden
+    expect ann.send(Server.setups.set_retired(id, Seen.of(steel), true)) fails e
+      and e.kind is :forbidden
+  })
+}
+
+test "a spec can be corrected until it has a test, even an excluded one" {
+  play(() => {
+    (foreman, thicker) = (signed_in("foreman"), Spec { ..steel, thickness: 2 })
+    (id, _) = (add_setup(foreman, steel), add_setup(foreman, aluminum))
+    expect foreman.send(editing(id, steel, aluminum)) fails e
+      and e.message.contains("already in use")
+    _ = foreman.send(editing(id, steel, thicker))
+
+    stale_report = Server.strips.report(id, Seen.of(steel), strip_with(2.5))
+    expect foreman.send(stale_report) fails e and e.code == "changed_elsewhere"
+    report_all(foreman, id, [3.5])
+    send_ruling(foreman, id, 1, :exclude)
+    expect foreman.send(editing(id, thicker, steel)) fails e and e.message.contains("only its note")
+  })
+}
+
+test "a foreman who is editing when the first test arrives can only save the note" with test_tabs {
+  play(() => {
+    (foreman, ann) = (signed_in("foreman"), joined("ann"))
+    id = add_setup(foreman, steel)
+    tab = foreman.open_tab("/setups/{id}")
+    tab.click("Edit")
+    tab.type("Thickness", "2")
+    tab.type("Note for operators (optional)", "Wipe the die first.")
+    report_all(ann, id, [2.5])
+    wait(2s)
+    tab.click("Save setup")
+    expect tab.has_text(css(".form-error"), "only its note can change")
+
+    tab.type("Thickness", "1.5")
+    tab.click("Save setup")
+    expect tab.texts(css("h1, .note")) == ["1.50 mm Mild steel", "Wipe the die first."]
+  })
+}
+
+test "a retired setup takes no tests, and its successor inherits none" with test_tabs {
+  play(() => {
+    foreman = signed_in("foreman")
+    id = add_setup(foreman, steel)
+    report_all(foreman, id, [2.5])
+    tab = foreman.open_tab("/setups/{id}")
+    tab.click("Retire")
+    tab.click("Retire it")
+    expect not tab.is_visible("Report test")
+    expect report_all(foreman, id, [2.6]) fails e and e.message.contains("retired")
+
+    successor = add_setup(foreman, steel)
+    expect summary_of(foreman, successor) is none
+    tab.click("Put back in use")
+    expect tab.has_text(css("body"), "already in use")
+    foreman.send(Server.setups.set_retired(successor, Seen.of(steel), true))
+    tab.click("Put back in use")
+    expect tab.is_visible("Report test")
+  })
+}
+
+test "a retired setup is out of the way, and its lengths come with a warning" with test_tabs {
+  play(() => {
+    foreman = signed_in("foreman")
+    (id, _) = (add_setup(foreman, steel), add_setup(foreman, aluminum))
+    report_all(foreman, id, [2.5])
+    foreman.send(Server.setups.set_retired(id, Seen.of(steel), true))
+    tab = foreman.open_tab("/")
+    expect tab.texts(css("td .status")) == ["Needs a test"]
+    tab.click("Show retired")
+    expect tab.texts(css("td .status")) == ["Needs a test", "Retired"]
+
+    tab.visit("/cut?setup={id}")
+    for leg in ["Leg 1", "Leg 2"] { tab.type(leg, "40") }
+    expect tab.is_visible("This setup is retired, so its tests may no longer hold.")
+    tab.click(css(".setup-select"))
+    expect tab.texts(css("[role=option] strong")) == ["0.125 in Aluminum"]
   })
 }

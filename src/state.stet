@@ -14,13 +14,17 @@ pub type UserName = Text
 
 pub type Note = Text where it.char_count() <= 300, "Keep this to 300 characters."
 
-pub data Setup { spec: Spec, note: Note = "" }
+// A setup is retired when its tests no longer tell what a bend will take, as after a die is
+// reground. The same spec can then be listed afresh.
+pub data Setup { spec: Spec, note: Note = "", is_retired: Bool = false }
 
 pub data SetupIndexes { spec: store.Index<SpecKey> }
 
 pub SetupIndexes is store.Indexes<Text, Setup> {
   // If a setup were listed twice, its tests would be split between the two.
-  fn add_keys(edit self, _id: Text, setup: Setup) { @spec.add_unique(setup.spec.key()) }
+  fn add_keys(edit self, _id: Text, setup: Setup) {
+    if not setup.is_retired { @spec.add_unique(setup.spec.key()) }
+  }
 }
 
 pub type Verdict = exclude | restore

@@ -65,6 +65,10 @@ export mutation report(
 ) -> Int {
   setup = access.setup(db, user, setup_id)
   seen.check_unchanged(setup.spec)
+  if setup.is_retired {
+    fail calls.invalid("This setup has been retired, so it takes no more tests.")
+  }
+
   Report { flat, leg_a, leg_b, note } = measured
   if bends.objection(flat, leg_a, leg_b) is some(why) { fail calls.invalid(why) }
 

@@ -9,6 +9,7 @@ import ./legs_editor { LegsEditor }
 
 view CutScreen(edit setup: Text = "") at "/cut" in Shell {
   live listed = await Server.setups.list()
+  live in_use = @listed.filter(it => not it.is_retired)
   live chosen = @listed.first_where(it => it.id == @setup)
 
   <title>"Cut a part"</title>
@@ -20,14 +21,14 @@ view CutScreen(edit setup: Text = "") at "/cut" in Shell {
   </header>
   <div class="with-sidebar sidebar-first">
     <div class="card stack">
-      <SetupSelect listed={@listed} chosen={@chosen} on.choose={@setup = value}/>
+      <SetupSelect listed={@in_use} chosen={@chosen} on.choose={@setup = value}/>
       <LegsEditor symbol={@chosen?.spec.unit.symbol else ""}/>
     </div>
     <div class="stack">
       if @chosen is some(chosen) {
         <CutSheet setup={chosen} profile={legs_editor.profile}/>
-      } else if @listed.is_empty() {
-        <p class="empty">"No setups have been listed yet."</p>
+      } else if @in_use.is_empty() {
+        <p class="empty">"No setups are in use. A foreman has to list one first."</p>
       } else {
         <p class="empty">"Choose the setup that will bend this part."</p>
       }
@@ -42,7 +43,11 @@ view SetupSelect(listed: List<ListedSetup>, chosen: ListedSetup?, on.choose: Tex
       if chosen is some(setup) { <SpecLines spec={setup.spec}/> } else { "Choose a setup" }
     }
     for setup in by_metal_and_thickness(listed) {
-      <menus.Option selected={setup.id == chosen?.id} aria-label={setup.spec.name()} on.click={on.choose(setup.id)}>
+      <menus.Option
+        selected={setup.id == chosen?.id}
+        aria-label={setup.spec.name()}
+        on.click={on.choose(setup.id)}
+      >
         <SpecLines spec={setup.spec}/>
       </menus.Option>
     }

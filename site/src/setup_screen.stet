@@ -1,24 +1,30 @@
 // One setup: what its bends take, the tests that say so, and the form for another.
+import calls
 import icons { Icon }
+import widgets/dialog
 import ../../share/bends { Summary }
 import ../../share/lengths { Unit }
-import ../../src/setups
+import ../../src/account
+import ../../src/setups { ListedSetup }
 import ../../src/strips
 import ./layout { Shell }
 import ./plot { Plot }
 import ./report_form { ReportForm }
+import ./setup_forms { EditSetupDialog }
 import ./strip_dialog { StripDialog }
 import ./strips_table { StripsTable }
 
 view SetupScreen(id: Text) at "/setups/{id}" in Shell {
   live setup = await Server.setups.one(id)
   live tests = await Server.strips.list(id)
+  live is_foreman = await Server.account.is_foreman()
   live unit = @setup.spec.unit
   var opened: Int? = none
 
   <title>{@setup.spec.name()}</title>
   <header>
     <hgroup><h1>{@setup.spec.sheet()}</h1><p>{@setup.spec.tooling}</p></hgroup>
+    if @is_foreman { <ForemanButtons setup={@setup}/> }
     <a class="button" href="/cut?setup={id}"><Icon name={icons.ruler}/>"Get a cutting length"</a>
   </header>
   if not @setup.note.is_blank() { <p class="alert note">{@setup.note}</p> }
@@ -31,7 +37,13 @@ view SetupScreen(id: Text) at "/setups/{id}" in Shell {
         <p class="empty">"No test counts yet, so this setup can't give a cutting length."</p>
       }
     </div>
-    <ReportForm setup_id={id} spec={@setup.spec} summary={@setup.summary}/>
+    if @setup.is_retired {
+      <p class="alert warning">
+        "This setup is retired. Its tests stay on record, and it takes no more."
+      </p>
+    } else {
+      <ReportForm setup_id={id} spec={@setup.spec} summary={@setup.summary}/>
+    }
   </div>
   if not @tests.is_empty() {
     <section>
@@ -59,3 +71,27 @@ view Figures(summary: Summary, unit: Unit) {
     <div><dt>"Tests that count"</dt><dd>{summary.count}</dd></div>
   </dl>
 }
+
+view ForemanButtons(setup: ListedSetup) {
+  live decision = calls.deciding_on(setup.spec)
+  var is_editing = false
+
+  <button class="ghost" on.click={@is_editing = true}>"Edit"</button>
+  <button
+    class="ghost"
+    on.click={
+      if setup.is_retired {
+        await Server.setups.set_retired(setup.id, @decision.seen, false)
+      } else if await dialog.confirm("Retire this setup?", about_retiring, accept: "Retire it") {
+        await Server.setups.set_retired(setup.id, @decision.seen, true)
+      }
+    }
+  >
+    if setup.is_retired { "Put back in use" } else { "Retire" }
+  </button>
+  if @is_editing {
+    <EditSetupDialog setup={setup} on.close={@is_editing = false}/>
+  }
+}
+
+const about_retiring = "It will take no more tests. If its tooling has been reground or replaced, you can then list it again and start afresh."

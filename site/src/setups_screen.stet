@@ -8,7 +8,7 @@ import ../../src/setups { ListedSetup }
 import ./layout { Shell }
 import ./setup_forms { NewSetupDialog }
 
-view SetupsScreen() at "/" in Shell {
+view SetupsScreen(edit show_retired: Bool = false) at "/" in Shell {
   live listed = await Server.setups.list()
   live is_foreman = await Server.account.is_foreman()
   var is_adding = false
@@ -29,7 +29,7 @@ view SetupsScreen() at "/" in Shell {
   if @listed.is_empty() {
     <p class="empty">"No setups have been listed yet."</p>
   } else {
-    <SetupsTable listed={@listed}/>
+    <SetupsTable listed={@listed} show_retired={edit @show_retired}/>
   }
 }
 
@@ -46,7 +46,8 @@ fn Row.new(setup: ListedSetup) -> Row {
   }
 }
 
-view SetupsTable(listed: List<ListedSetup>) {
+view SetupsTable(listed: List<ListedSetup>, edit show_retired: Bool) {
+  live rows = listed.filter(setup => @show_retired or not setup.is_retired).map(Row.new)
   live columns = [
     data_table.column("setup.spec.metal", "Metal", filter: true),
     data_table.column("true_thickness", "Thickness", also_shows: ["thickness"]),
@@ -57,13 +58,18 @@ view SetupsTable(listed: List<ListedSetup>) {
     data_table.column("status", "Status", has_data: false),
   ]
   live table = data_table.table(
-    listed.map(Row.new),
+    @rows,
     row => row.setup.id,
     @columns,
     default_sort: "setup.spec.metal,true_thickness",
   )
 
   <DataTable table={@table} label="Setups">
+    view filters() {
+      if listed.any(setup => setup.is_retired) {
+        <label><input type="checkbox" checked={edit @show_retired}/>"Show retired"</label>
+      }
+    }
     view cell(row, field) {
       ListedSetup { id, spec, summary, .. } = row.setup
       match field {
@@ -84,7 +90,9 @@ view SetupsTable(listed: List<ListedSetup>) {
 view Status(setup: ListedSetup) {
   count = setup.summary?.count else 0
 
-  if count == 0 {
+  if setup.is_retired {
+    <span class="status danger">"Retired"</span>
+  } else if count == 0 {
     <span class="status">"Needs a test"</span>
   } else if count < bends.enough_tests {
     <span class="status">"Needs more tests"</span>
