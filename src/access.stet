@@ -3,7 +3,9 @@
 import calls
 import server/backend { Staff, User }
 import ./roles
-import ./state { Setup, State, Strip, StripKey, Verdict }
+import ./state { Part, Setup, State, Strip, StripKey, Verdict }
+
+// ## Setups
 
 pub fn setups(db: State, _user: User) -> List<(Text, Setup)> { db.setups.all().to_list() }
 
@@ -13,6 +15,8 @@ pub fn setup_to_change(db: State, _foreman: Staff, id: Str) -> Setup { find_setu
 fn find_setup(db: State, id: Str) -> Setup {
   db.setups.get(id) else fail calls.not_found("There's no such setup.")
 }
+
+// ## Tests
 
 // A setup's tests, oldest first.
 pub fn strips(db: State, _user: User, setup_id: Str) -> List<(StripKey, Strip)> {
@@ -62,4 +66,16 @@ pub fn strip_to_rule_on(db: State, user: User, key: StripKey, verdict: Verdict) 
   saved = db.strips.get(key) else fail calls.not_found("There's no such test.")
   if ruling_refusal(user, saved, verdict) is some(why) { fail calls.forbidden(why) }
   saved
+}
+
+// ## Parts
+
+pub fn parts(db: State, _user: User) -> List<(Text, Part)> { db.parts.all().to_list() }
+
+pub fn part(db: State, _user: User, id: Str) -> Part {
+  db.parts.get(id) else fail calls.not_found("That part has been removed.")
+}
+
+pub fn may_remove(user: User, saved: Part) -> Bool {
+  saved.author_id == user.id or roles.is_foreman(user.role)
 }

@@ -1,9 +1,10 @@
 import server/access_test { Customer }
-import server/scenarios { anonymous }
+import server/scenarios { TestClient, anonymous }
 import server/two_worlds
 import ../share/specs { Spec }
 import ./account { joined, signed_in }
 import ./main { play }
+import ./parts { save_channel }
 import ./people { invited }
 import ./setups { add_setup, steel }
 import ./strips { report_all }
@@ -27,6 +28,7 @@ test "only a foreman can tell what someone's email address is" with scenarios {
       () => foreman.post_call(Server.people.invite("Ann", "ann@example.com", :operator)),
       () => foreman.post_call(Server.people.invite("Ann", "amy@example.com", :operator)),
     )
+    add_shop_data(foreman, bo, "bo")
   })
 }
 
@@ -42,7 +44,7 @@ fn set_up_users(name: Str) -> Customer {
   expect signed_out.post("/_calls/sign_out", "").status() == 204
   (leaver, leaver_id) = invited("left-{name}", :foreman)
   foreman.send(Server.people.set_disabled(leaver_id, true))
-  report_all(operator, add_setup(foreman, Spec { ..steel, tooling: name }), [2.5])
+  add_shop_data(foreman, operator, name)
   Customer {
     people: [operator],
     staff: [foreman],
@@ -52,4 +54,11 @@ fn set_up_users(name: Str) -> Customer {
     ],
     refused: [(signed_out, needs_an_account), (leaver, needs_an_account)],
   }
+}
+
+// Gives each route something to work on.
+fn add_shop_data(foreman: TestClient, operator: TestClient, name: Str) {
+  setup_id = add_setup(foreman, Spec { ..steel, tooling: name })
+  report_all(operator, setup_id, [2.5])
+  _ = save_channel(operator, setup_id, name)
 }

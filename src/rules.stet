@@ -66,3 +66,13 @@ pub fn rulings_are_recorded(before: State, after: State, tx: Tx) -> Bool {
     keeps_the_rest and added.by_id == tx.user_id and added.at == tx.now
   })
 }
+
+// ## Parts
+
+pub fn parts_are_own(before: State, after: State, tx: Tx) -> Bool {
+  after.parts.all_changes(before.parts, (_, old_part, new_part) => {
+    was_own = old_part is none or old_part?.author_id == tx.user_id
+    now = new_part else return was_own or is_foreman(tx.role)
+    was_own and now.author_id == tx.user_id
+  })
+}

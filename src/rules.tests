@@ -1,9 +1,10 @@
 // These tests break each rule on purpose. The mutations never do, so nothing else
 // would notice if a rule were weakened or removed.
 import ../share/bends { Bend }
+import ../share/profiles { Profile }
 import ../share/specs { Spec }
 import ./roles { Role }
-import ./state { Note, Ruling, Setup, Verdict }
+import ./state { Note, Part, Ruling, Setup, Verdict }
 
 fn setup_of(metal: Str) -> Setup {
   Setup { spec: Spec { metal, thickness: 1.5, tooling: "V12" } }
@@ -11,6 +12,18 @@ fn setup_of(metal: Str) -> Setup {
 
 fn strip_by(author_id: Str) -> Strip {
   Strip { bend: Bend { flat: 100, leg_a: 51, leg_b: 52 }, author_id, reported_at: Moment.epoch() }
+}
+
+fn part_by(author_id: Str, name: Str) -> Part {
+  profile = Profile { legs: [20, 30], folds: [:up] }
+  Part {
+    name,
+    setup_id: "steel",
+    profile,
+    length_when_saved: 47,
+    author_id,
+    saved_at: Moment.epoch(),
+  }
 }
 
 // Adds a ruling to one of the steel's tests, without any of the mutation's checks.
@@ -28,6 +41,7 @@ fn sample_state() -> State {
   for number in 1..=3 { sample.strips.insert(("steel", number), strip_by("ann")) }
   force_ruling(edit sample, 2, "ann", :exclude)
   force_ruling(edit sample, 3, "fay", :exclude, "Overbent")
+  sample.parts.insert("clip", part_by("ann", "Clip"))
   sample
 }
 
@@ -94,4 +108,12 @@ test "an operator only undoes their own exclusion" {
 test "each ruling stays on record, under its maker's name" {
   expect not is_allowed("fay", db => force_ruling(edit db, 1, "ann", :exclude, "Overbent"))
   expect not is_allowed("fay", db => db.strips.put(("steel", 3), strip_by("ann")))
+}
+
+test "a part is its author's, though a foreman can remove it" {
+  expect is_allowed("bo", db => db.parts.put("rail", part_by("bo", "Rail")))
+  expect not is_allowed(each("bo", "fay"), db => db.parts.put("rail", part_by("ann", "Rail")))
+  expect not is_allowed("bo", db => db.parts.put("clip", part_by("bo", "Clip")))
+  expect is_allowed(each("ann", "fay"), db => db.parts.remove("clip"))
+  expect not is_allowed("bo", db => db.parts.remove("clip"))
 }

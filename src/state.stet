@@ -1,9 +1,12 @@
 // What the server saves. Rows are held in memory, and each change is synced to a log on disk
 // before the reply is sent.
+import unicode
 import server/members
 import server/saved_state
 import server/store
 import ../share/bends { Bend }
+import ../share/lengths { FineLength }
+import ../share/profiles { Profile }
 import ../share/specs { Spec, SpecKey }
 import ./roles { Role }
 import ./rules
@@ -46,12 +49,31 @@ pub fn Strip.is_excluded(self) -> Bool { @rulings.last()?.verdict == :exclude }
 // The setup's id, and the test's number within that setup, which counts from 1.
 pub type StripKey = (Text, Int)
 
+pub type PartName = Text
+  where not it.is_blank() and it.char_count() <= 80, "Name the part, in up to 80 characters."
+
+pub data Part {
+  name: PartName,
+  setup_id: Text,
+  profile: Profile,
+  length_when_saved: FineLength,
+  author_id: Text,
+  saved_at: Moment,
+}
+
+pub data PartIndexes { name: store.Index<Text> }
+
+pub PartIndexes is store.Indexes<Text, Part> {
+  fn add_keys(edit self, _id: Text, part: Part) { @name.add_unique(unicode.name_key(part.name)) }
+}
+
 // Everyone in the shop may see all of these rows, so none is private.
 pub type State {
   // By user id. Show these to others, and not email addresses.
   pub names: store.Table<Text, UserName> = store.Table(),
   pub setups: store.Table<Text, Setup, store.InMemory, SetupIndexes> = store.Table(),  // by id
   pub strips: store.Table<StripKey, Strip> = store.Table(),
+  pub parts: store.Table<Text, Part, store.InMemory, PartIndexes> = store.Table(),  // by id
 }
 
 pub State is store.Tables
@@ -77,7 +99,7 @@ pub State is saved_state.Stored {
   // nothing is saved. Each `proved require` shows that no mutation can break its rule.
   fn rules(before: State, after: State, edit tx: saved_state.Tx) {
     // A new table won't compile until it's listed here, which is the time to give it rules.
-    State { names: _, setups: _, strips: _ } = after
+    State { names: _, setups: _, strips: _, parts: _ } = after
 
     tx.guard_rule(
       "only a foreman can set someone else's name",
@@ -131,5 +153,11 @@ pub State is saved_state.Stored {
       rules.rulings_are_recorded(before, after, tx),
     )
     proved require kept_record
+
+    kept_parts = tx.keeps_rule(
+      "a part is its author's, though a foreman can remove it",
+      rules.parts_are_own(before, after, tx),
+    )
+    proved require kept_parts
   }
 }
