@@ -28,6 +28,8 @@ tr:has(.status.excluded) strong { font-weight: normal; text-decoration: line-thr
 .drawing .dimension { fill: none; stroke: var(--input) }
 .drawing text { fill: var(--muted-foreground); font-size: 13px; text-anchor: middle; dominant-baseline: central }
 
+@media print { main > header button, main form, .shell > header { display: none } }
+
 .doorway { max-width: 28rem; padding-top: 10vh }
 .doorway > .brand { display: flex; gap: 0.6rem; align-items: center; font-size: 1.5rem; font-weight: 700; color: inherit; text-decoration: none }
 

@@ -1,8 +1,10 @@
+import test_tabs { css }
 import server/scenarios { TestClient, kill, start }
 import ./account { joined, signed_in }
-import ./cut_screen { tested_steel }
+import ./cut_screen { answer, enter_legs, tested_steel }
 import ./main { play }
-import ./setups { add_setup, aluminum }
+import ./setup_screen { row }
+import ./setups { add_setup, aluminum, steel }
 import ./strips { report_all, send_ruling }
 
 with scenarios
@@ -57,5 +59,58 @@ test "only its author or a foreman removes a part" {
       remover.send(removing)
       expect remover.send(removing) fails e and e.kind is :not_found
     }
+  })
+}
+
+// ## Through the page
+
+test "one shift saves a part, and the next is told that its length has moved" with test_tabs {
+  play(() => {
+    (ann, bo, id) = (joined("ann"), joined("bo"), tested_steel(signed_in("foreman")))
+    tab = ann.open_tab("/cut?setup={id}")
+    enter_legs(tab, ["40", "60"])
+    tab.type("Part name", "Clip")
+    tab.click("Save part")
+    expect tab.texts(css("h1")) == ["Clip"] and answer(tab) == ["97.35 mm", "97.10 – 97.50 mm"]
+    expect tab.count(css(".alert")) == 0
+
+    report_all(ann, id, [2.8])
+    bos = bo.open_tab("/parts")
+    expect row(bos, 1) == ["Clip", steel.name(), "40.00 + 60.00", "97.30 mm", "Was 97.35 mm"]
+    bos.click("Clip")
+    expect answer(bos)[0] == "97.30 mm" and bos.has_text(css(".alert"), "was 97.35 mm")
+    expect not bos.is_visible("Remove")
+  })
+}
+
+test "a part is copied with its legs and bends, and then removed" with test_tabs {
+  play(() => {
+    (ann, id) = (joined("ann"), tested_steel(signed_in("foreman")))
+    zed = Profile { legs: [20, 100, 30], folds: [:down, :up] }
+    tab = ann.open_tab("/parts/{ann.send(Server.parts.save(id, zed, "Rail"))}")
+    tab.click("Copy to a new part")
+    expect answer(tab)[0] == "144.70 mm"
+    expect tab.texts(css(".bend-lines div")) == ["Bend 1, down", "Bend 2, up"]
+
+    tab.click("Saved parts")
+    expect tab.is_visible("Unchanged")
+    tab.click("Rail")
+    tab.click("Remove")
+    tab.click("Remove it")
+    expect tab.address() == "/parts" and tab.has_text(css(".empty"), "you can save it here")
+  })
+}
+
+test "the list warns of a part whose setup is retired, or has lost its tests" with test_tabs {
+  play(() => {
+    foreman = signed_in("foreman")
+    (steel_id, aluminum_id) = (tested_steel(foreman), add_setup(foreman, aluminum))
+    report_all(foreman, aluminum_id, [0.21])
+    _ = (save_channel(foreman, steel_id, "Rail"), save_channel(foreman, aluminum_id, "Tray"))
+    foreman.send(Server.setups.set_retired(steel_id, calls.Seen.of(steel), true))
+    send_ruling(foreman, aluminum_id, 1, :exclude)
+    tab = foreman.open_tab("/parts")
+    expect row(tab, 1)[3..] == ["144.70 mm", "Setup retired"]
+    expect row(tab, 2)[3..] == ["", "No length now"]
   })
 }

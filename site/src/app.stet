@@ -5,6 +5,8 @@ import site
 import ./layout { Doorway }
 import ./account_screen
 import ./cut_screen
+import ./part_screen
+import ./parts_screen
 import ./people_screen
 import ./reset_screens
 import ./setup_screen

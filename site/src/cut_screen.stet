@@ -1,7 +1,11 @@
 // Where anyone enters a new part's legs, and gets its cutting length as they type.
 import locale
+import router
 import widgets/menus
+import ../../share/cutting
+import ../../share/profiles { Profile }
 import ../../share/specs { Spec }
+import ../../src/parts
 import ../../src/setups { ListedSetup }
 import ./cut_sheet { CutSheet }
 import ./layout { Shell }
@@ -27,6 +31,11 @@ view CutScreen(edit setup: Text = "") at "/cut" in Shell {
     <div class="stack">
       if @chosen is some(chosen) {
         <CutSheet setup={chosen} profile={legs_editor.profile}/>
+        if chosen.summary is some(summary)
+            and legs_editor.profile is some(profile)
+            and cutting.cut(profile.legs, summary) is not none {
+          <SaveForm setup_id={chosen.id} profile={profile}/>
+        }
       } else if @in_use.is_empty() {
         <p class="empty">"No setups are in use. A foreman has to list one first."</p>
       } else {
@@ -34,6 +43,28 @@ view CutScreen(edit setup: Text = "") at "/cut" in Shell {
       }
     </div>
   </div>
+}
+
+view SaveForm(setup_id: Str, profile: Profile) {
+  <form
+    class="card row"
+    on.submit={
+      id = await Server.parts.save(setup_id, profile, form)
+      form.reset()
+      router.push("/parts/{id}")
+    }
+  >
+    <div>
+      <input
+        name="name"
+        aria-label="Part name"
+        placeholder="Part name or drawing number"
+        autocomplete="off"
+        required
+      />
+    </div>
+    <button class="primary">"Save part"</button>
+  </form>
 }
 
 // A plain select would cut off the tooling, which may be all that tells two setups apart.

@@ -42,6 +42,7 @@ pub view Shell(children: view()) in Layout {
       <nav>
         <NavLink href="/" section="setups"><Icon name={icons.layers}/>"Setups"</NavLink>
         <NavLink href="/cut" section="cut"><Icon name={icons.ruler}/>"Cut a part"</NavLink>
+        <NavLink href="/parts" section="parts"><Icon name={icons.bookmark}/>"Saved parts"</NavLink>
         if @is_foreman {
           <NavLink href="/people" section="people"><Icon name={icons.users}/>"People"</NavLink>
         }

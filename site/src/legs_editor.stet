@@ -24,6 +24,13 @@ fn add_row(length: Measurement?, fold: Fold) {
   @next_id += 1
 }
 
+pub fn start_from(saved: Profile) {
+  @rows.clear()
+  for i, leg in saved.legs {
+    add_row(leg, if i == 0 { :up } else { saved.folds[i - 1] })
+  }
+}
+
 table Shape | label: Str | outline: Literal {
   angle     | "Angle"    | "M6 4v15h14"
   channel   | "Channel"  | "M4 6v12h16V6"
