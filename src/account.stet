@@ -2,6 +2,7 @@
 import calls { Edit }
 import server/backend { Password, Session, User }
 import ../share/joining { anyone_may_join }
+import ../share/names { name_key }
 import ./account_mail
 import ./roles
 import ./state { database, State }
@@ -20,8 +21,19 @@ export query is_foreman(user: User) -> Bool { roles.is_foreman(user.role) }
 
 export mutation rename(user: User, edit db: State, name: Edit<UserName>) -> UserName {
   new_name = name.over(own_name(db, user))
-  db.names.put(user.id, new_name)
+  set_name(edit db, user.id, new_name)
   new_name
+}
+
+// The shop only sees names, so someone who could take a colleague's could pass tests off as theirs.
+pub fn set_name(edit db: State, user_id: Str, name: UserName) {
+  for row in db.names.all() {
+    if row.key() != user_id and name_key(row.value()) == name_key(name) {
+      fail calls.invalid("Someone else has that name. Add a surname or an initial.")
+    }
+  }
+
+  db.names.put(user_id, name)
 }
 
 // The page calls this twice: the first call mails a code, and the second brings it. Without that, a

@@ -74,3 +74,14 @@ test "the first foreman replaces the name that the server gave them" with scenar
     expect foreman.send(Server.account.my_name()) == "Marta Kowal"
   })
 }
+
+test "nobody takes a colleague's name, or is invited under it" with scenarios {
+  play(() => {
+    (_, bo) = (joined("ann"), joined("bo"))
+    expect bo.send(Server.account.rename(Edit.of("bo", "Ann "))) fails e
+      and e.message.contains("has that name")
+    inviting = Server.people.invite("ANN", "other@example.com", :operator)
+    expect signed_in("foreman").send(inviting) fails e and e.message.contains("has that name")
+    expect bo.send(Server.account.rename(Edit.of("bo", "Bo"))) == "Bo"
+  })
+}
