@@ -19,6 +19,7 @@ tr:has(.status.excluded) strong { font-weight: normal; text-decoration: line-thr
 
 /* A sum that's written out, so that it can be checked by hand. */
 .working { padding: 0.6rem 0.8rem; border-radius: var(--radius); background: var(--secondary); font-variant-numeric: tabular-nums }
+.stats dd { font-size: clamp(1.2rem, 2vw, 1.6rem) }
 .alert, .empty, .working { max-width: none }
 .note { white-space: pre-line; overflow-wrap: anywhere }
 

@@ -9,7 +9,7 @@ import ../../src/account
 import ./sign_in { SignInAgain }
 
 // Goes around every screen.
-view Layout(children: view()) {
+pub view Layout(children: view()) {
   <title>"What the Bend Took"</title>
   if Server.session_ended { <SignInAgain/> }
 
@@ -37,7 +37,7 @@ pub view Shell(children: view()) in Layout {
   task live { await Server.follow_changes() }
 
   <div class="shell">
-    <header>
+    <header class="dark">
       <Brand/>
       <nav>
         <NavLink href="/" section="setups"><Icon name={icons.layers}/>"Setups"</NavLink>

@@ -1,6 +1,8 @@
 // The foreman's list of accounts. For anyone else the query is refused, and they get the error
 // page.
 import avatar { Avatar }
+import icons { Icon }
+import widgets/menus { Menu, MenuItem }
 import ../../src/people { Person }
 import ../../src/roles { Role }
 import ./layout { Field, Shell }
@@ -54,37 +56,23 @@ view PersonRow(person: Person) {
       </span>
       <small>{person.email}</small>
     </div>
-    if person.may_change { <PersonButtons person={person}/> }
+    if person.may_change { <PersonMenu person={person}/> }
   </li>
 }
 
-view PersonButtons(person: Person) {
-  for role in Role.all.filter(it => it != person.role) key role {
-    <button
-      class="small"
-      aria-label="Make {person.email} {role.name}"
-      on.click={await Server.people.set_role(person.id, role)}
-    >
-      "Make {role.name}"
-    </button>
-  }
-
-  verb = if person.is_disabled { "Enable" } else { "Disable" }
-
-  <button
-    class="small"
-    aria-label="{verb} {person.email}"
-    on.click={await Server.people.set_disabled(person.id, not person.is_disabled)}
-  >
-    {verb}
-  </button>
-  if person.is_invited {
-    <button
-      class="small"
-      aria-label="Delete {person.email}"
-      on.click={await Server.people.withdraw(person.id)}
-    >
-      "Delete"
-    </button>
-  }
+view PersonMenu(person: Person) {
+  <Menu class="ghost icon" aria-label="Manage {person.name}">
+    view label() { <Icon name={icons.ellipsis}/> }
+    for role in Role.all.filter(it => it != person.role) key role {
+      <MenuItem on.click={await Server.people.set_role(person.id, role)}>
+        "Make {role.name}"
+      </MenuItem>
+    }
+    <MenuItem on.click={await Server.people.set_disabled(person.id, not person.is_disabled)}>
+      if person.is_disabled { "Enable" } else { "Disable" }
+    </MenuItem>
+    if person.is_invited {
+      <MenuItem on.click={await Server.people.withdraw(person.id)}>"Withdraw invitation"</MenuItem>
+    }
+  </Menu>
 }

@@ -61,7 +61,7 @@ view Preview(typed: Report, unit: Unit, summary: Summary?) {
   }
 }
 
-view HowToMeasure() {
+pub view HowToMeasure() {
   <svg
     class="drawing"
     viewBox="0 0 300 92"

@@ -30,10 +30,10 @@ pub view StripsTable(tests: List<ListedStrip>, summary: Summary?, unit: Unit, on
     data_table.column("test.number", "Test"),
     data_table.column("test.author", "By", filter: true),
     data_table.column("test.reported_at", "Date"),
-    data_table.column("test.bend.flat", "Flat"),
-    data_table.column("test.bend.leg_a", "Leg A"),
-    data_table.column("test.bend.leg_b", "Leg B"),
-    data_table.column("difference", "Difference"),
+    data_table.column("test.bend.flat", "Flat", cell_class: "wide-only"),
+    data_table.column("test.bend.leg_a", "Leg A", cell_class: "wide-only"),
+    data_table.column("test.bend.leg_b", "Leg B", cell_class: "wide-only"),
+    data_table.column("difference", "Difference", cell_class: "card-top"),
     data_table.column("standing", "Status", options: Standing.all.map(it => FilterOption {
       value: it.name,
       label: it.label,
