@@ -3,7 +3,7 @@ import test_tabs { BrowserTab, css }
 import server/scenarios { TestClient, becomes_true }
 import ./account { joined, signed_in }
 import ./main { play }
-import ./setup_screen { percent }
+import ./setup_screen { position }
 import ./setups { add_setup, aluminum, steel }
 import ./strips { report_all, send_ruling }
 
@@ -102,7 +102,7 @@ test "the drawings are to scale, and a bend's direction changes only them" with 
       == "-100.0,-10.0 -100.0,30.0 100.0,30.0 100.0,-30.0"
     expect tab.texts(css(".bent text")) == ["20.00", "100.00", "30.00"]
     expect tab.texts(css(".bend-lines strong")) == ["18.68 mm", "116.03 mm"]
-    expect [1, 2].map(n => percent(tab, ".flat line:nth-of-type({n})", "x1")) == ["12.9", "80.2"]
+    expect [1, 2].map(n => position(tab, ".flat line:nth-of-type({n})", "x1")) == ["12.9", "80.2"]
 
     tab.type("Bend before leg 3", "down")
     expect answer(tab)[0] == "144.70 mm"

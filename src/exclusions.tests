@@ -7,7 +7,7 @@ import ../share/bends { Summary }
 import ./account { joined, signed_in }
 import ./main { play }
 import ./people { invited }
-import ./setup_screen { figures, percent, row }
+import ./setup_screen { figures, position, row }
 import ./setups { add_setup, steel }
 import ./strips { report_all, send_ruling, summary_of }
 
@@ -111,7 +111,7 @@ test "the foreman is led to a far test, and excludes it for all to see" with tes
     tab.click("Exclude this test")
 
     expect tab.count(css("dialog")) == 0 and figures(tab) == ["2.60 mm", "2.50 – 2.70 mm", "2"]
-    expect tab.count(css(".counted")) == 2 and percent(tab, ".mark:has(.cross)", "y") == "0.0"
+    expect tab.count(css(".counted")) == 2 and position(tab, ".mark:has(.cross)", "y") == "0.0"
     expect tab.texts(css(".mark text")) == ["↑"]
 
     anns = ann.open_tab("/setups/{id}")

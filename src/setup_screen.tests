@@ -78,13 +78,15 @@ test "the list gives each setup's own figures, in its own unit" with test_tabs {
     _ = add_setup(foreman, steel)
     tab = foreman.open_tab("/")
     expect row(tab, 1)
-      == ["Aluminum", "0.125 in", "1 in die", "4", "0.2125 in", "0.205 – 0.230 in", "Ready"]
-    expect row(tab, 2) == ["Mild steel", "1.50 mm", "V12 die", "0", "", "", "Needs a test"]
+      == ["Aluminum", "0.125 in", "1 in die", "4", "0.2125 in", "0.205 – 0.230 in", "", "Ready"]
+    expect row(tab, 2) == ["Mild steel", "1.50 mm", "V12 die", "0", "", "", "", "Needs a test"]
+    dots = [1, 2, 3, 4].map(n => position(tab, ".scatter circle:nth-of-type({n})", "cx"))
+    expect dots == ["-2.9", "-8.8", "20.6", "2.9"]
   })
 }
 
-// Reads an attribute such as "37.5%", to one decimal.
-pub fn percent(tab: BrowserTab, selector: Str, name: Str) -> Text {
+// Reads an attribute such as "37.5" or "37.5%", to one decimal.
+pub fn position(tab: BrowserTab, selector: Str, name: Str) -> Text {
   written = tab.attribute(css(selector), name) else panic("it has no such attribute")
   (written.cut('%').0.to_float() else panic("it isn't a number")).to_fixed(1)
 }
@@ -96,13 +98,13 @@ test "the plot puts each test, the median and the range at their heights" with t
     report_all(bo, id, [2.7, 2.6])
     tab = ann.open_tab("/setups/{id}")
     expect tab.texts(css(".plot .tick")) == ["2.50", "2.60", "2.70", "2.80", "2.90", "3.00"]
-    expect percent(tab, ".tick:nth-of-type(2)", "y") == "80.0"
+    expect position(tab, ".tick:nth-of-type(2)", "y") == "80.0"
 
     marks = [1, 2, 3, 4].map(number => ".mark:nth-of-type({number})")
-    expect marks.map(mark => percent(tab, mark, "x")) == ["12.5", "37.5", "62.5", "87.5"]
-    expect marks.map(mark => percent(tab, mark, "y")) == ["90.0", "10.0", "60.0", "80.0"]
-    expect percent(tab, "line.median", "y1") == "70.0"
-    expect ["y", "height"].map(name => percent(tab, "rect.range", name)) == ["10.0", "80.0"]
+    expect marks.map(mark => position(tab, mark, "x")) == ["12.5", "37.5", "62.5", "87.5"]
+    expect marks.map(mark => position(tab, mark, "y")) == ["90.0", "10.0", "60.0", "80.0"]
+    expect position(tab, "line.median", "y1") == "70.0"
+    expect ["y", "height"].map(name => position(tab, "rect.range", name)) == ["10.0", "80.0"]
 
     expect tab.texts(css(".legend li:has(.color-1)")) == ["bo"]
     expect tab.attribute(css("{marks[2]}.color-1 g"), "data-tip") == "Test 3 by bo: 2.70 mm"

@@ -2,6 +2,7 @@
 import calls { Edit, Seen }
 import server/backend { Staff, Tx, User }
 import ../share/bends { Summary }
+import ../share/lengths { Measurement }
 import ../share/specs { Spec }
 import ./access
 import ./state { Setup, State }
@@ -21,7 +22,10 @@ pub data ListedSetup {
   is_spec_fixed: Bool,
   summary: Summary?,
   far_count: Int,
+  latest_differences: List<Measurement>,
 }
+
+const latest_count = 30
 
 export query list(user: User, db: State) -> List<ListedSetup> {
   access.setups(db, user).map(((id, setup)) => describe(db, user, id, setup))
@@ -53,6 +57,7 @@ fn describe(db: State, user: User, id: Str, setup: Setup) -> ListedSetup {
     is_spec_fixed: is_spec_fixed(db, id),
     summary,
     far_count,
+    latest_differences: differences[max(0, differences.size - latest_count)..],
   }
 }
 

@@ -17,6 +17,10 @@ line.median { stroke: var(--foreground); stroke-width: 2 }
 .counted { fill: currentColor; stroke: var(--card); stroke-width: 1.5 }
 .cross { stroke: var(--muted-foreground); stroke-width: 2 }
 
+.scatter { display: block; width: 108px; height: 20px }
+.scatter circle { fill: var(--chart-1); opacity: 0.55 }
+.scatter .far { fill: var(--warning-mark); opacity: 1 }
+
 .legend { display: flex; flex-wrap: wrap; gap: 0.25rem 1rem; margin: 0; padding: 0; font-size: 0.85rem }
 .legend li { display: flex; gap: 0.4rem; align-items: center; margin: 0; color: var(--muted-foreground) }
 i.median { width: 1.1rem; height: 2px; background: var(--foreground) }

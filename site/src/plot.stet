@@ -1,7 +1,7 @@
 // A setup's differences, in the order that they were reported. Each person has a color, which shows
 // whether someone measures differently from the rest.
 import ../../share/bends { Summary }
-import ../../share/lengths { Unit }
+import ../../share/lengths { Measurement, Unit }
 import ../../src/strips { ListedStrip }
 import ./axis { Axis }
 
@@ -90,4 +90,22 @@ view Legend(authors: List<Text>, has_excluded: Bool) {
     }
     if has_excluded { <li>"✕ Excluded"</li> }
   </ul>
+}
+
+// A thumbnail for a table's row. Each spans a fifth of its median either way, so that setups can be
+// compared for how well they repeat.
+pub view Scatter(differences: [Measurement], summary: Summary) {
+  <svg
+    class="scatter"
+    viewBox="-54 -10 108 20"
+    role="img"
+    aria-label="The latest differences, around their median"
+  >
+    <line class="rule" x1="-50" x2="50"/>
+    <line class="median" y1="-9" y2="9"/>
+    for i, difference in differences key i {
+      x = (250.0 * (F64(difference) / F64(summary.median) - 1.0)).clamp(-50.0, 50.0)
+      <circle class.far={summary.is_far_from(difference)} cx={x} r="3.5"/>
+    }
+  </svg>
 }

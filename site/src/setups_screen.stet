@@ -6,6 +6,7 @@ import ../../share/bends
 import ../../src/account
 import ../../src/setups { ListedSetup }
 import ./layout { Shell }
+import ./plot { Scatter }
 import ./setup_forms { NewSetupDialog }
 
 view SetupsScreen(edit show_retired: Bool = false) at "/" in Shell {
@@ -55,6 +56,7 @@ view SetupsTable(listed: List<ListedSetup>, edit show_retired: Bool) {
     data_table.column("count", "Tests", searchable: false),
     data_table.column("median", "Median difference", numeric: true, has_data: false),
     data_table.column("range", "Range", numeric: true, has_data: false),
+    data_table.column("scatter", "Latest tests", cell_class: "wide-only", has_data: false),
     data_table.column("status", "Status", has_data: false),
   ]
   live table = data_table.table(
@@ -79,6 +81,9 @@ view SetupsTable(listed: List<ListedSetup>, edit show_retired: Bool) {
         "true_thickness" => "{row.thickness}"
         "median" => if summary is some(it) { <strong>{spec.unit.show(it.median)}</strong> }
         "range" => if summary is some(it) { "{spec.unit.show_range(it.lowest, it.highest)}" }
+        "scatter" => if summary is some(it) {
+          <Scatter differences={row.setup.latest_differences} summary={it}/>
+        }
         "status" => <Status setup={row.setup}/>
         else => "{@table.cell_text(row, field)}"
       }
