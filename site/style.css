@@ -21,13 +21,24 @@ tr:has(.status.excluded) strong { font-weight: normal; text-decoration: line-thr
 .working { padding: 0.6rem 0.8rem; border-radius: var(--radius); background: var(--secondary); font-variant-numeric: tabular-nums }
 .stats dd { font-size: clamp(1.2rem, 2vw, 1.6rem) }
 .alert, .empty, .working { max-width: none }
+.empty { border: 1px dashed var(--input); border-radius: calc(var(--radius) * 1.5) }
 .note { white-space: pre-line; overflow-wrap: anywhere }
 
 /* Sketches of sheet metal, in the manner of a shop drawing. */
 .drawing { display: block; width: 100%; height: auto; overflow: visible }
+form .drawing { max-width: 21rem }
 .drawing .sheet { fill: none; stroke: var(--foreground); stroke-width: 6; stroke-linejoin: round }
 .drawing .dimension { fill: none; stroke: var(--input) }
 .drawing text { fill: var(--muted-foreground); font-size: 13px; text-anchor: middle; dominant-baseline: central }
+
+/* On a tablet, the bar and the tables leave out what another screen also shows. */
+.user-name { max-width: 10rem; overflow: hidden; text-overflow: ellipsis }
+@media (max-width: 72rem) { .user-name { display: none } }
+@media screen and (40rem < width <= 72rem) {
+  .setups tr > :is(:nth-child(6), :nth-child(7)),
+  .strips tr > :is(:nth-child(4), :nth-child(5), :nth-child(6)) { display: none }
+}
+@media (40rem < width <= 54rem) { .shell .brand span { display: none } }
 
 @media print { main > header button, main form, .shell > header { display: none } }
 

@@ -59,6 +59,7 @@ view Cautions(setup: ListedSetup, count: Int) {
   if setup.is_retired {
     <p class="alert danger">"This setup is retired, so its tests may no longer hold."</p>
   }
+  if not setup.note.is_blank() { <p class="alert note">{setup.note}</p> }
   if count < bends.enough_tests {
     <p class="alert warning">
       "This rests on only {count.with_noun("test", "tests")}, so bends may vary more than the range shows."

@@ -50,7 +50,7 @@ pub view Shell(children: view()) in Layout {
       <div class="row">
         <a class="button ghost" href="/account" aria-label="Your account">
           <Avatar name={@name}/>
-          <span class="wide-only">{@name}</span>
+          <span class="user-name">{@name}</span>
         </a>
         <button
           class="ghost icon"
@@ -78,11 +78,11 @@ view NavLink(section: Str, children: view(), ...a) {
 }
 
 view Brand() {
-  <a class="brand" href="/">
+  <a class="brand" href="/" aria-label="What the Bend Took">
     <svg class="logo" viewBox="0 0 24 24" aria-hidden="true">
       <path d="M5 2v11a6 6 0 0 0 6 6h11"/>
     </svg>
-    "What the Bend Took"
+    <span>"What the Bend Took"</span>
   </a>
 }
 

@@ -11,7 +11,7 @@ view PartsScreen() at "/parts" in Shell {
   <title>"Saved parts"</title>
   <header>
     <hgroup>
-      <h1>"Saved parts"</h1><p>"Each length is today's, from its setup's latest tests."</p>
+      <h1>"Saved parts"</h1><p>"Each length follows its setup's median as tests come and go."</p>
     </hgroup>
     <a class="button primary" href="/cut"><Icon name={icons.plus}/>"New part"</a>
   </header>

@@ -28,7 +28,13 @@ view SetupsScreen(edit show_retired: Bool = false) at "/" in Shell {
   </header>
   if @is_adding { <NewSetupDialog on.close={@is_adding = false}/> }
   if @listed.is_empty() {
-    <p class="empty">"No setups have been listed yet."</p>
+    <div class="empty">
+      <Icon name={icons.layers}/>
+      <h2>"No setups have been listed yet."</h2>
+      <p>
+        "A foreman lists each metal, thickness and tooling, and then operators report test strips for it."
+      </p>
+    </div>
   } else {
     <SetupsTable listed={@listed} show_retired={edit @show_retired}/>
   }
@@ -50,11 +56,11 @@ fn Row.new(setup: ListedSetup) -> Row {
 view SetupsTable(listed: List<ListedSetup>, edit show_retired: Bool) {
   live rows = listed.filter(setup => @show_retired or not setup.is_retired).map(Row.new)
   live columns = [
-    data_table.column("setup.spec.metal", "Metal", filter: true),
+    data_table.column("setup.spec.metal", "Metal", filter: true, cell_class: "wrap"),
     data_table.column("true_thickness", "Thickness", also_shows: ["thickness"]),
     data_table.column("setup.spec.tooling", "Tooling", cell_class: "wrap"),
     data_table.column("count", "Tests", searchable: false),
-    data_table.column("median", "Median difference", numeric: true, has_data: false),
+    data_table.column("median", "Median", numeric: true, has_data: false),
     data_table.column("range", "Range", numeric: true, has_data: false),
     data_table.column("scatter", "Latest tests", cell_class: "wide-only", has_data: false),
     data_table.column("status", "Status", has_data: false),
@@ -66,7 +72,7 @@ view SetupsTable(listed: List<ListedSetup>, edit show_retired: Bool) {
     default_sort: "setup.spec.metal,true_thickness",
   )
 
-  <DataTable table={@table} label="Setups">
+  <DataTable table={@table} label="Setups" class="setups">
     view filters() {
       if listed.any(setup => setup.is_retired) {
         <label><input type="checkbox" checked={edit @show_retired}/>"Show retired"</label>

@@ -43,7 +43,7 @@ pub view StripsTable(tests: List<ListedStrip>, summary: Summary?, unit: Unit, on
   live table =
     data_table.table(@rows, row => "{row.test.number}", @columns, default_sort: "-test.number")
 
-  <DataTable table={@table} label="Tests">
+  <DataTable table={@table} label="Tests" class="strips">
     view cell(row, field) {
       number = row.test.number
       match field {
