@@ -1,0 +1,106 @@
+#!/usr/bin/env python3
+"""Gives the built server years' worth of tests, kills it, and checks its figures against Python's."""
+import json
+import os
+import random
+import statistics
+import subprocess
+import tempfile
+import time
+import urllib.error
+import urllib.request
+import uuid
+from concurrent.futures import ThreadPoolExecutor
+from contextlib import contextmanager
+from decimal import Decimal
+
+TESTS_PER_SETUP = [2000] + [30, 31] * 50
+FOREMAN = {"email": "foreman@example.com", "password": "a-long-test-password"}
+LARGEST_PART = {"legs": [100_000] * 20, "folds": ["up"] * 19}
+
+browser = urllib.request.build_opener(
+    urllib.request.HTTPCookieProcessor(), urllib.request.ProxyHandler({})
+)
+
+
+def call(path, **arguments):
+    request = urllib.request.Request(
+        f"{os.environ['URL']}/_calls/{path}",
+        json.dumps(arguments, default=float).encode(),
+        {"Content-Type": "application/json", "Idempotency-Key": str(uuid.uuid4())},
+    )
+    with browser.open(request, timeout=60) as reply:
+        return json.loads(reply.read() or "null", parse_float=Decimal)
+
+
+@contextmanager
+def server(folder):
+    settings = {"DATA": folder, "ADMIN_EMAIL": FOREMAN["email"], "ADMIN_PASSWORD": FOREMAN["password"]}
+    process = subprocess.Popen(
+        os.environ["PROGRAM"], env=os.environ | settings, stdout=subprocess.PIPE, stderr=subprocess.DEVNULL
+    )
+    try:
+        assert process.stdout.readline().startswith(b"ready"), "the server didn't start"
+        call("account/sign_in", **FOREMAN)
+        yield
+    finally:
+        process.kill()
+        process.wait()
+
+
+def fill_setup(seed, count):
+    """Reports tests and excludes every tenth. Returns the setup's id and the differences that count."""
+    dice = random.Random(seed)
+    spec = {"metal": "Steel", "thickness": 1.5, "unit": "mm", "tooling": f"Die {seed}"}
+    setup_id = call("setups/add", details={"spec": spec})
+    counted = []
+    for _ in range(count):
+        leg_a, leg_b = (Decimal(dice.randrange(510_000, 520_000)) / 10_000 for _ in range(2))
+        measured = {"flat": 100, "leg_a": leg_a, "leg_b": leg_b, "note": "n" * 300}
+        number = call("strips/report", setup_id=setup_id, seen=spec, measured=measured)
+        if number % 10 == 0:
+            ruling = {"seen_rulings": 0, "verdict": "exclude", "reason": ""}
+            call("strips/rule_on", setup_id=setup_id, number=number, **ruling)
+        else:
+            counted.append(leg_a + leg_b - 100)
+    return setup_id, counted
+
+
+def check_summaries(expected):
+    started = time.monotonic()
+    summaries = {setup["id"]: setup["summary"] for setup in call("setups/list")}
+    print(f"listing {len(summaries)} setups took {time.monotonic() - started:.3f} s")
+    for setup_id, counted in expected.items():
+        assert summaries[setup_id] == {
+            "count": len(counted),
+            "lowest": min(counted),
+            "median": statistics.median(counted),
+            "highest": max(counted),
+        }
+
+
+def check_largest_part(setup_id, counted):
+    part_id = call("parts/save", setup_id=setup_id, profile=LARGEST_PART, name="Largest")
+    assert call("parts/one", id=part_id)["cut"]["length"] == 2_000_000 - 19 * statistics.median(counted)
+
+
+def check_malformed_parts(setup_id):
+    """The page can't send these, since they don't fit a Profile."""
+    for legs, fold_count in [([], 0), ([50], 0), ([50] * 21, 20), ([50, 50], 0), ([50, -50], 1)]:
+        try:
+            call("parts/save", setup_id=setup_id, profile={"legs": legs, "folds": ["up"] * fold_count}, name="Odd")
+        except urllib.error.HTTPError as refusal:
+            assert refusal.code == 400, refusal
+        else:
+            raise AssertionError(f"a part with legs {legs} was saved")
+
+
+with tempfile.TemporaryDirectory() as data:
+    with server(data), ThreadPoolExecutor(8) as pool:
+        expected = dict(pool.map(fill_setup, range(len(TESTS_PER_SETUP)), TESTS_PER_SETUP))
+    with server(data):
+        busiest = next(iter(expected))
+        assert len(call("strips/list", setup_id=busiest)) == TESTS_PER_SETUP[0]
+        check_summaries(expected)
+        check_largest_part(busiest, expected[busiest])
+        check_malformed_parts(busiest)
