@@ -111,3 +111,17 @@ test "the drawings are to scale, and a bend's direction changes only them" with 
     expect tab.texts(css(".bend-lines div")) == ["Bend 1, up", "Bend 2, down"]
   })
 }
+
+test "a screen that has lost the server says that it's out of date, and catches up" with test_tabs {
+  play(() => {
+    (foreman, ann) = (signed_in("foreman"), joined("ann"))
+    id = tested_steel(foreman)
+    tab = ann.open_tab("/cut?setup={id}")
+    enter_legs(tab, ["40", "60"])
+    tab.set_network(:offline)
+    send_ruling(foreman, id, 1, :exclude)
+    expect becomes_true(1m, () => tab.has_text(css("body"), "couldn't be brought up to date"))
+    tab.set_network(:ok)
+    expect becomes_true(1m, () => answer(tab) == ["97.40 mm", "97.30 – 97.50 mm"])
+  })
+}

@@ -1,9 +1,10 @@
 // Scenes on a setup's screen.
 import test_tabs { BrowserTab, css }
 import server/scenarios { becomes_true, wait }
+import ../share/specs { Spec }
 import ./account { joined, signed_in }
 import ./main { play }
-import ./setups { add_setup, aluminum, steel }
+import ./setups { add_setup, aluminum, editing, steel }
 import ./strips { report_all, summary_of }
 
 with scenarios
@@ -108,5 +109,20 @@ test "the plot puts each test, the median and the range at their heights" with t
 
     expect tab.texts(css(".legend li:has(.color-1)")) == ["bo"]
     expect tab.attribute(css("{marks[2]}.color-1 g"), "data-tip") == "Test 3 by bo: 2.70 mm"
+  })
+}
+
+test "a test that's typed while the foreman changes the setup is held back once" with test_tabs {
+  play(() => {
+    (foreman, ann) = (signed_in("foreman"), joined("ann"))
+    id = add_setup(foreman, steel)
+    tab = ann.open_tab("/setups/{id}")
+    measure(tab, "100", "51.3", "51.3")
+    _ = foreman.send(editing(id, steel, Spec { ..steel, thickness: 2 }))
+    wait(2s)
+    tab.click("Report test")
+    expect tab.has_text(css("body"), "has changed since") and summary_of(ann, id) is none
+    tab.click("Report test")
+    expect summary_of(ann, id)?.count == 1
   })
 }

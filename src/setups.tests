@@ -85,7 +85,7 @@ test "a setup can't be listed again in another spelling or unit" {
   })
 }
 
-fn editing(id: Str, was: Spec, now: Spec) -> calls.ExportCall<Details> {
+pub fn editing(id: Str, was: Spec, now: Spec) -> calls.ExportCall<Details> {
   Server.setups.update(id, Edit.of(Details { spec: was }, Details { spec: now }))
 }
 
