@@ -12,6 +12,7 @@ text { fill: var(--muted-foreground); font-size: 0.8rem; font-variant-numeric: t
 rect.range { fill: var(--band) }
 line.median { stroke: var(--foreground); stroke-width: 2 }
 .mark { cursor: pointer }
+.crowded g { scale: 0.55 }
 .target { fill: transparent }
 .mark:hover .target { fill: color-mix(in srgb, currentColor 20%, transparent) }
 .counted { fill: currentColor; stroke: var(--card); stroke-width: 1.5 }

@@ -6,14 +6,15 @@ import ../../src/strips { ListedStrip }
 import ./axis { Axis }
 
 const color_count = 8
-const most_labels = 10
+const most_labels = 6
+const most_large_marks = 60
 
 pub view Plot(tests: List<ListedStrip>, summary: Summary, unit: Unit, on.open: Int) {
   live scale = Axis.around(summary.lowest, summary.highest, unit)
   live authors = Set.of(tests.map(test => test.author)).into_list()
   live label_step = max(1, tests.size.ceil_div(most_labels))
 
-  <figure class="card plot">
+  <figure class="card plot" class.crowded={tests.size > most_large_marks}>
     <figcaption>"What each bend took, in {unit.label.lower_ascii()}, by test number"</figcaption>
     <div class="frame">
       <svg role="group" aria-label="Plot of the differences">
