@@ -4,7 +4,7 @@ import server/scenarios { TestClient, becomes_true }
 import ./account { joined, signed_in }
 import ./main { play }
 import ./setup_screen { position }
-import ./setups { add_setup, aluminum, steel }
+import ./setups { Details, add_setup, aluminum, steel }
 import ./strips { report_all, send_ruling }
 
 with scenarios
@@ -123,5 +123,21 @@ test "a screen that has lost the server says that it's out of date, and catches 
     expect becomes_true(1m, () => tab.has_text(css("body"), "couldn't be brought up to date"))
     tab.set_network(:ok)
     expect becomes_true(1m, () => answer(tab) == ["97.40 mm", "97.30 – 97.50 mm"])
+  })
+}
+
+test "a setup is ready at its third test, and then only its note comes with a length"
+    with test_tabs {
+  play(() => {
+    foreman = signed_in("foreman")
+    id = foreman.send(Server.setups.add(Details { spec: steel, note: "Wipe the die first." }))
+    report_all(foreman, id, [2.5, 2.6])
+    tab = foreman.open_tab("/")
+    expect tab.is_visible("Needs more tests")
+    report_all(foreman, id, [2.7])
+    expect becomes_true(5s, () => tab.is_visible("Ready"))
+    tab.visit("/cut?setup={id}")
+    enter_legs(tab, ["40", "60"])
+    expect tab.texts(css(".alert")) == ["Wipe the die first."]
   })
 }

@@ -155,3 +155,15 @@ test "someone whose exclusion is overtaken by another's is told so" with test_ta
     expect tab.has_text(css(".history"), "Excluded by ann") and tab.count(css(".history li")) == 1
   })
 }
+
+test "the plot has an excluded test at its height, or at the edge with an arrow" with test_tabs {
+  play(() => {
+    foreman = signed_in("foreman")
+    id = add_setup(foreman, steel)
+    report_all(foreman, id, [2.55, 2.95, 2.6, 0.4])
+    for number in [3, 4] { send_ruling(foreman, id, number, :exclude) }
+    tab = foreman.open_tab("/setups/{id}")
+    expect [3, 4].map(n => position(tab, ".mark:nth-of-type({n})", "y")) == ["80.0", "100.0"]
+    expect tab.count(css(".cross")) == 2 and tab.texts(css(".mark text")) == ["↓"]
+  })
+}

@@ -104,3 +104,15 @@ test "a report that's sent again counts once, even if the server crashes or its 
     expect summary_of(foreman, id)?.count == 1
   })
 }
+
+test "the list's thumbnail has the latest 30 tests, though all of them count" {
+  play(() => {
+    foreman = signed_in("foreman")
+    id = add_setup(foreman, steel)
+    latest = List.filled(30, Measurement(2.5))
+    report_all(foreman, id, [2.4])
+    report_all(foreman, id, latest)
+    expect foreman.send(Server.setups.one(id)).latest_differences == latest
+    expect summary_of(foreman, id)?.lowest == 2.4
+  })
+}
