@@ -72,11 +72,7 @@ pub proof fn a_minority_cannot_drag_the_median(differences: [Measurement], limit
   if differences.is_empty() { return }
   ranked = differences.sorted()
   (lower, upper) = ((ranked.size + 1) / 2, ranked.size / 2)
-  prove ranked == ranked[..upper] + ranked[upper..]
-  prove ranked == ranked[..lower] + ranked[lower..]
   count_join(ranked[..upper], ranked[upper..], it => it <= limit)
-  count_range(ranked[upper..], it => it <= limit)
-  count_join(ranked[..lower], ranked[lower..], it => it >= limit)
   count_range(ranked[..lower], it => it >= limit)
   prove if differences.count(it => it <= limit) * 2 > differences.size { ranked[upper] <= limit }
   prove if differences.count(it => it >= limit) * 2 > differences.size {
