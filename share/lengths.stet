@@ -16,7 +16,12 @@ pub type Measurement = Length where 0 < it <= 100_000, "Enter a length above 0, 
 // between two measurements.
 pub type FineLength = Decimal(5)
 
-pub fn fine(length: Measurement) -> FineLength { FineLength.units(length.units * 10) }
+pub fn fine(length: Measurement) -> FineLength {
+  // The claims about medians and cuts call this too, so they wouldn't notice a mistake in it.
+  claim result.units * 10_000 == length.units * 100_000
+
+  FineLength.units(length.units * 10)
+}
 
 claim fine(1.2345) == 1.2345
 
