@@ -45,75 +45,91 @@ fn sample_state() -> State {
   sample
 }
 
-// Returns whether the rules let `user_id` make this edit to the sample. Fay is the foreman.
-fn is_allowed(user_id: Str, make_edit: fn(edit State)) -> Bool {
+// Returns the name of the rule that `user_id` breaks by making this edit to the sample, if any. The
+// rules overlap, so a test that only expected a refusal might not miss one. Fay is the foreman.
+fn broken_by(user_id: Str, make_edit: fn(edit State)) -> Text? {
   before = sample_state()
   role: Role = if user_id == "fay" { :foreman } else { :operator }
   var after = copy before, tx = saved_state.fake_tx(user_id, Moment.epoch(), role.rank())
   make_edit(edit after)
   saved_state.run_rules(before, after, edit tx)
-  tx.broken_rule is none
+  tx.broken_rule.map(rule => "{rule}")
 }
 
 test "only a foreman can set someone else's name" {
-  expect is_allowed(each("ann", "fay"), db => db.names.put("ann", "Ann"))
-  expect not is_allowed("bo", db => db.names.put("ann", "Ann"))
+  rule = "only a foreman can set someone else's name"
+  expect broken_by(each("ann", "fay"), db => db.names.put("ann", "Ann")) is none
+  expect broken_by("bo", db => db.names.put("ann", "Ann")) == rule
 }
 
 test "only a foreman lists or changes a setup" {
-  id = each("brass", "zinc")
-  expect is_allowed("fay", db => db.setups.put(id, setup_of("zinc")))
-  expect not is_allowed("ann", db => db.setups.put(id, setup_of("zinc")))
+  (rule, id) = ("only a foreman lists or changes a setup", each("brass", "zinc"))
+  expect broken_by("fay", db => db.setups.put(id, setup_of("zinc"))) is none
+  expect broken_by("ann", db => db.setups.put(id, setup_of("zinc"))) == rule
 }
 
 test "a setup is never deleted, and a test fixes its spec" {
-  expect not is_allowed("fay", db => db.setups.remove("brass"))
-  expect not is_allowed("fay", db => db.setups.put("steel", setup_of("zinc")))
-  expect is_allowed("fay", db => db.setups.put("steel", Setup {
-    ..setup_of("steel"),
-    note: "Oily",
-  }))
+  rule = "a setup is never deleted, and a test fixes its spec"
+  oily = Setup { ..setup_of("steel"), note: "Oily" }
+  expect broken_by("fay", db => db.setups.remove("brass")) == rule
+  expect broken_by("fay", db => db.setups.put("steel", setup_of("zinc"))) == rule
+  expect broken_by("fay", db => db.setups.put("steel", oily)) is none
 }
 
 test "nobody reports a test in someone else's name" {
-  expect is_allowed("ann", db => db.strips.put(("brass", 1), strip_by("ann")))
-  expect not is_allowed(each("bo", "fay"), db => db.strips.put(("brass", 1), strip_by("ann")))
+  rule = "nobody reports a test in someone else's name"
+  expect broken_by("ann", db => db.strips.put(("brass", 1), strip_by("ann"))) is none
+  expect broken_by(each("bo", "fay"), db => db.strips.put(("brass", 1), strip_by("ann"))) == rule
 }
 
 test "a test is never deleted, altered or moved" {
-  user_id = each("ann", "fay")
-  altered = Strip { ..strip_by("ann"), bend: Bend { flat: 100, leg_a: 51, leg_b: 51 } }
-  expect not is_allowed(user_id, db => db.strips.remove(("steel", 1)))
-  expect not is_allowed(user_id, db => db.strips.put(("steel", 1), altered))
+  (rule, user_id) = ("a test is never deleted, altered or moved", each("ann", "fay"))
+  altered = each(
+    Strip { ..strip_by("ann"), bend: Bend { flat: 100, leg_a: 51, leg_b: 51 } },
+    Strip { ..strip_by("ann"), note: "Oily" },
+    Strip { ..strip_by("ann"), reported_at: Moment.epoch() + 1h },
+  )
+  expect broken_by(user_id, db => db.strips.remove(("steel", 1))) == rule
+  expect broken_by(user_id, db => db.strips.put(("steel", 1), altered)) == rule
 }
 
 test "a new test is of a setup that's in use" {
-  expect not is_allowed("ann", db => db.strips.put((each("zinc", "lead"), 1), strip_by("ann")))
+  rule = "a new test is of a setup that's in use"
+  expect broken_by("ann", db => db.strips.put((each("zinc", "lead"), 1), strip_by("ann"))) == rule
 }
 
 test "only a foreman excludes another's test, with a reason" {
-  expect is_allowed("ann", db => force_ruling(edit db, 1, "ann", :exclude))
-  expect is_allowed("fay", db => force_ruling(edit db, 1, "fay", :exclude, "Overbent"))
-  expect not is_allowed("fay", db => force_ruling(edit db, 1, "fay", :exclude, each("", " \n")))
-  expect not is_allowed("bo", db => force_ruling(edit db, 1, "bo", :exclude, "Overbent"))
+  rule = "only a foreman excludes another's test, with a reason"
+  expect broken_by("ann", db => force_ruling(edit db, 1, "ann", :exclude)) is none
+  expect broken_by("fay", db => force_ruling(edit db, 1, "fay", :exclude, "Overbent")) is none
+  expect broken_by("fay", db => force_ruling(edit db, 1, "fay", :exclude, each("", " \n"))) == rule
+  expect broken_by("bo", db => force_ruling(edit db, 1, "bo", :exclude, "Overbent")) == rule
 }
 
 test "an operator only undoes their own exclusion" {
-  expect is_allowed("ann", db => force_ruling(edit db, 2, "ann", :restore))
-  expect is_allowed("fay", db => force_ruling(edit db, each(2, 3), "fay", :restore))
-  expect not is_allowed("ann", db => force_ruling(edit db, 3, "ann", each(:restore, :exclude)))
-  expect not is_allowed("bo", db => force_ruling(edit db, 2, "bo", :restore))
+  rule = "an operator only undoes their own exclusion"
+  expect broken_by("ann", db => force_ruling(edit db, 2, "ann", :restore)) is none
+  expect broken_by("fay", db => force_ruling(edit db, each(2, 3), "fay", :restore)) is none
+  expect broken_by("ann", db => force_ruling(edit db, 3, "ann", each(:restore, :exclude))) == rule
+  expect broken_by("bo", db => force_ruling(edit db, 2, "bo", :restore)) == rule
 }
 
 test "each ruling stays on record, under its maker's name" {
-  expect not is_allowed("fay", db => force_ruling(edit db, 1, "ann", :exclude, "Overbent"))
-  expect not is_allowed("fay", db => db.strips.put(("steel", 3), strip_by("ann")))
+  rule = "each ruling stays on record, under its maker's name"
+  restoring = Ruling { verdict: :restore, reason: "", by_id: "fay", at: Moment.epoch() }
+  misdated = Strip { ..strip_by("ann"), rulings: [Ruling { ..restoring, at: Moment.epoch() + 1h }] }
+  rewritten = Strip { ..strip_by("ann"), rulings: [restoring, restoring] }
+  expect broken_by("fay", db => force_ruling(edit db, 1, "ann", :exclude, "Overbent")) == rule
+  expect broken_by("fay", db => db.strips.put(("steel", 3), strip_by("ann"))) == rule
+  expect broken_by("fay", db => db.strips.put(("steel", 3), rewritten)) == rule
+  expect broken_by("fay", db => db.strips.put(("steel", 1), misdated)) == rule
 }
 
 test "a part is its author's, though a foreman can remove it" {
-  expect is_allowed("bo", db => db.parts.put("rail", part_by("bo", "Rail")))
-  expect not is_allowed(each("bo", "fay"), db => db.parts.put("rail", part_by("ann", "Rail")))
-  expect not is_allowed("bo", db => db.parts.put("clip", part_by("bo", "Clip")))
-  expect is_allowed(each("ann", "fay"), db => db.parts.remove("clip"))
-  expect not is_allowed("bo", db => db.parts.remove("clip"))
+  rule = "a part is its author's, though a foreman can remove it"
+  expect broken_by("bo", db => db.parts.put("rail", part_by("bo", "Rail"))) is none
+  expect broken_by(each("bo", "fay"), db => db.parts.put("rail", part_by("ann", "Rail"))) == rule
+  expect broken_by("bo", db => db.parts.put("clip", part_by("bo", "Clip"))) == rule
+  expect broken_by(each("ann", "fay"), db => db.parts.remove("clip")) is none
+  expect broken_by("bo", db => db.parts.remove("clip")) == rule
 }
