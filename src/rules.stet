@@ -1,5 +1,5 @@
 // The rules that every change has to keep. Each compares the State before and after a change, and
-// `State.rules` has the list of them.
+// `State.rules` and `State.invariants` have the list of them.
 import server/saved_state { Tx }
 import ./roles { is_foreman }
 import ./state { State, Strip }
@@ -75,4 +75,15 @@ pub fn parts_are_own(before: State, after: State, tx: Tx) -> Bool {
     now = new_part else return was_own or is_foreman(tx.role)
     was_own and now.author_id == tx.user_id
   })
+}
+
+pub fn parts_are_fixed(before: State, after: State) -> Bool {
+  after.parts.all_changes(before.parts, (_, old_part, new_part) => {
+    old_part is none or new_part is none or new_part == old_part
+  })
+}
+
+// `specs_are_fixed` keeps the setup from being deleted later.
+pub fn parts_have_setups(before: State, after: State) -> Bool {
+  after.parts.all_new_values(before.parts, part => part.setup_id, id => after.setups.has(id))
 }

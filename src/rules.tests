@@ -133,3 +133,21 @@ test "a part is its author's, though a foreman can remove it" {
   expect broken_by(each("ann", "fay"), db => db.parts.remove("clip")) is none
   expect broken_by("bo", db => db.parts.remove("clip")) == rule
 }
+
+test "a saved part is never edited, even by its author" {
+  clip = part_by("ann", "Clip")
+  edited = each(
+    Part { ..clip, profile: Profile { legs: [20, 31], folds: [:up] } },
+    Part { ..clip, profile: Profile { legs: [20, 30], folds: [:down] } },
+    Part { ..clip, setup_id: "brass" },
+    Part { ..clip, length_when_saved: 48 },
+    Part { ..clip, name: "Rail" },
+  )
+  expect broken_by("ann", db => db.parts.put("clip", edited)) == "a saved part is never edited"
+}
+
+test "a saved part's setup exists, though it may be retired" {
+  (rule, rail) = ("a saved part's setup exists", part_by("bo", "Rail"))
+  expect broken_by("bo", db => db.parts.put("rail", Part { ..rail, setup_id: "lead" })) is none
+  expect broken_by("bo", db => db.parts.put("rail", Part { ..rail, setup_id: "zinc" })) == rule
+}

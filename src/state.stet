@@ -159,5 +159,16 @@ pub State is saved_state.Stored {
       rules.parts_are_own(before, after, tx),
     )
     proved require kept_parts
+
+    kept_profiles =
+      tx.keeps_rule("a saved part is never edited", rules.parts_are_fixed(before, after))
+    proved require kept_profiles
+  }
+
+  // This runs after every change too, and a new release first tests it on the rows that it finds.
+  fn invariants(before: State, after: State, edit checks: saved_state.Checks) {
+    kept_part_setups =
+      checks.keeps_rule("a saved part's setup exists", rules.parts_have_setups(before, after))
+    proved require kept_part_setups
   }
 }
