@@ -1,8 +1,10 @@
 // Parts that people have saved, for the next shift or the next order. A part's cutting length
 // follows its setup's tests.
 import calls
+import unicode
 import server/backend { Tx, User }
-import ../share/cutting { Cut }
+import ../share/bends
+import ../share/cutting { Cut, Legs }
 import ../share/lengths { FineLength }
 import ../share/profiles { Profile }
 import ./access
@@ -25,7 +27,27 @@ pub data ListedPart {
   may_remove: Bool,
 }
 
+// The cut that this setup's own tests give for these legs, or none if they give none.
+spec fn cut_by(db: State, user: User, setup_id: Str, legs: Legs) -> Cut? {
+  summary = bends.summarize(setups.counted(db, user, setup_id)) else return none
+  cutting.cut(legs, summary)
+}
+
+// Whether this shows the part that's saved under its id, with its own setup and that setup's cut.
+spec fn ListedPart.is_true_to(self, db: State, user: User) -> Bool {
+  db.parts.row(@id) is some(saved)
+    and @name == saved.name
+    and @profile == saved.profile
+    and @length_when_saved == saved.length_when_saved
+    and @setup.id == saved.setup_id
+    and @setup.is_true_to(db, user)
+    and @cut == cut_by(db, user, saved.setup_id, saved.profile.legs)
+}
+
 export query list(user: User, db: State) -> List<ListedPart> {
+  claim succeeds and result.map(listed => listed.id) == db.parts.entries().map(row => row.0)
+  claim succeeds and every listed in result { listed.is_true_to(db, user) }
+
   setups_by_id = Map.of(setups.list(user, db), setup => (setup.id, setup))
   access.parts(db, user).map(((id, part)) => {
     setup = setups_by_id.get(part.setup_id) else panic("a setup is never deleted")
@@ -34,6 +56,9 @@ export query list(user: User, db: State) -> List<ListedPart> {
 }
 
 export query one(user: User, db: State, id: Text) -> ListedPart {
+  claim succeeds == (db.parts.row(id) is some(saved) and db.setups.row(saved.setup_id) is not none)
+  claim if succeeds { result.id == id and result.is_true_to(db, user) }
+
   part = access.part(db, user, id)
   describe(db, user, id, part, setups.one(user, db, part.setup_id))
 }
@@ -65,6 +90,30 @@ export mutation save(
   profile: Profile,
   name: PartName,
 ) -> Text {
+  // A part is accepted just when its setup gives it a length, and its name is free.
+  spec is_name_free = (old db).parts.rows_with(it => it.name, unicode.name_key(name)).size() == 0
+  claim succeeds
+    == ((old db).setups.has(setup_id)
+      and cut_by(old db, user, setup_id, profile.legs) is not none
+      and is_name_free)
+
+  // It's added as it was entered, with that length, and no other part changes.
+  claim if succeeds {
+    cut_by(old db, user, setup_id, profile.legs) is some(due)
+      and db.parts.row(result) == Part {
+        name,
+        setup_id,
+        profile,
+        length_when_saved: due.length,
+        author_id: tx.user_id,
+        saved_at: tx.now,
+      }
+  }
+
+  claim if succeeds {
+    (old db).parts.row(result) is none and db.parts.differs_only_at(old db.parts, result)
+  }
+
   summary = setups.one(user, db, setup_id).summary
     else fail calls.invalid("No test of this setup counts, so it gives no cutting length.")
   cut = cutting.cut(profile.legs, summary) else fail calls.invalid("A leg is too short to bend.")
@@ -79,7 +128,7 @@ export mutation save(
     saved_at: tx.now,
   }
 
-  if db.parts.has_conflict(id, part) {
+  if db.parts.find(it => it.name, unicode.name_key(name)) is not none {
     fail calls.invalid("Another part has that name.", field: "name")
   }
 

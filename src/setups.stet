@@ -27,20 +27,37 @@ pub data ListedSetup {
 
 const latest_count = 30
 
+// The differences of this setup's tests that aren't excluded, and of nothing else.
+pub spec fn counted(db: State, user: User, id: Str) -> [Measurement] {
+  access.strips(db, user, id)
+    .filter(row => row.1.rulings.last()?.verdict != :exclude)
+    .map(row => row.1.bend.difference())
+}
+
+// Whether this shows the setup that's saved under its id, with the median of that setup's tests.
+pub spec fn ListedSetup.is_true_to(self, db: State, user: User) -> Bool {
+  db.setups.row(@id) == Setup { spec: @spec, note: @note, is_retired: @is_retired }
+    and @summary == bends.summarize(counted(db, user, @id))
+}
+
 export query list(user: User, db: State) -> List<ListedSetup> {
+  claim succeeds and result.map(listed => listed.id) == db.setups.entries().map(row => row.0)
+  claim succeeds and every listed in result { listed.is_true_to(db, user) }
+
   access.setups(db, user).map(((id, setup)) => describe(db, user, id, setup))
 }
 
 export query one(user: User, db: State, id: Text) -> ListedSetup {
+  claim succeeds == (db.setups.row(id) is not none)
+  claim if succeeds { result.id == id and result.is_true_to(db, user) }
+
   describe(db, user, id, access.setup(db, user, id))
 }
 
 fn describe(db: State, user: User, id: Str, setup: Setup) -> ListedSetup {
-  // The median comes from this setup's tests that aren't excluded, and from nothing else.
-  spec counted =
-    access.strips(db, user, id).filter(row => row.1.rulings.last()?.verdict != :exclude)
   claim result.id == id and result.spec == setup.spec
-  claim result.summary == bends.summarize(counted.map(row => row.1.bend.difference()))
+  claim result.note == setup.note and result.is_retired == setup.is_retired
+  claim result.summary == bends.summarize(counted(db, user, id))
 
   differences = access.strips(db, user, id)
     .filter(row => not row.1.is_excluded())
