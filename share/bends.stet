@@ -7,6 +7,9 @@ pub data Bend { flat: Measurement, leg_a: Measurement, leg_b: Measurement }
 
 // Says why no right-angle bend could give these measurements, or returns none if one could.
 pub fn objection(flat: Measurement, leg_a: Measurement, leg_b: Measurement) -> Str? {
+  // It passes every possible bend, and nothing else.
+  claim (result is none) == (leg_a + leg_b > flat and leg_a < flat and leg_b < flat)
+
   if leg_a + leg_b <= flat {
     return "The legs should add up to more than the flat length. Measure them on the outside."
   }
@@ -16,6 +19,10 @@ pub fn objection(flat: Measurement, leg_a: Measurement, leg_b: Measurement) -> S
   }
 
   none
+}
+
+pub proof fn no_bend_is_objected_to(bend: Bend) {
+  claim objection(bend.flat, bend.leg_a, bend.leg_b) is none
 }
 
 pub fn Bend.difference(self) -> Measurement {

@@ -41,6 +41,13 @@ pub fn ruling_refusal(user: User, saved: Strip, verdict: Verdict) -> Str? {
     (result is none) == (roles.is_foreman(user.role) or saved.author_id == user.id)
   }
 
+  // An operator puts back just those of their own tests that they excluded themselves.
+  claim if verdict is :restore and saved.rulings.last() is some(exclusion) {
+    (result is none)
+      == (roles.is_foreman(user.role)
+        or (saved.author_id == user.id and exclusion.by_id == user.id))
+  }
+
   ruling_table(
     verdict,
     is_foreman: roles.is_foreman(user.role),

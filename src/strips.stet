@@ -7,6 +7,7 @@ import ../share/specs { Spec }
 import ./access
 import ./account
 import ./state { Note, Ruling, State, Strip }
+import ./roles
 
 // What an operator enters.
 pub data Report { flat: Measurement, leg_a: Measurement, leg_b: Measurement, note: Note = "" }
@@ -30,6 +31,11 @@ pub data ListedStrip {
 
 // Gives a setup's tests, oldest first.
 export query list(user: User, db: State, setup_id: Text) -> List<ListedStrip> {
+  // The plot and the table get the same tests that the median is taken from.
+  claim succeeds
+    and result.map(listed => (listed.number, listed.bend, listed.is_excluded))
+      == access.strips(db, user, setup_id).map(row => (row.0.1, row.1.bend, row.1.is_excluded()))
+
   access.strips(db, user, setup_id).map(((key, strip)) => ListedStrip {
     number: key.1,
     bend: strip.bend,
@@ -63,6 +69,32 @@ export mutation report(
   seen: Seen<Spec>,
   measured: Report,
 ) -> Int {
+  // Any possible bend is accepted, from anyone, for a setup that's in use and is as they saw it.
+  spec is_open = (old db).setups.row(setup_id) is some(saved)
+    and not saved.is_retired
+    and saved.spec == seen.value
+  claim succeeds
+    == (is_open and bends.objection(measured.flat, measured.leg_a, measured.leg_b) is none)
+
+  // It's saved as it was entered, under the setup that was named, and no other test changes.
+  claim if succeeds {
+    db.strips.row((setup_id, result)) is some(strip)
+      and measured == Report {
+        flat: strip.bend.flat,
+        leg_a: strip.bend.leg_a,
+        leg_b: strip.bend.leg_b,
+        note: strip.note,
+      }
+      and strip.author_id == tx.user_id
+      and strip.reported_at == tx.now
+      and not strip.is_excluded()
+  }
+
+  claim if succeeds {
+    (old db).strips.row((setup_id, result)) is none
+      and db.strips.differs_only_at(old db.strips, (setup_id, result))
+  }
+
   setup = access.setup(db, user, setup_id)
   seen.check_unchanged(setup.spec)
   if setup.is_retired {
@@ -96,6 +128,20 @@ export mutation rule_on(
   verdict: Verdict,
   reason: Note,
 ) {
+  // A ruling is accepted just when it's allowed, and the person has seen all the earlier ones.
+  spec was = (old db).strips.row((setup_id, number))
+  claim succeeds
+    == (was is some(saved)
+      and saved.rulings.size == seen_rulings.value
+      and is_allowed(user, saved, verdict, reason))
+
+  // It's recorded as it was given, on the test that was named, and no other test changes.
+  claim if succeeds {
+    db.strips.row((setup_id, number)) is some(ruled)
+      and ruled.rulings.last() == Ruling { verdict, reason, by_id: tx.user_id, at: tx.now }
+      and db.strips.differs_only_at(old db.strips, (setup_id, number))
+  }
+
   var strip = access.strip_to_rule_on(db, user, (setup_id, number), verdict)
   seen_rulings.check_unchanged(strip.rulings.size)
   match (verdict, strip.is_excluded()) {
@@ -110,4 +156,14 @@ export mutation rule_on(
 
   strip.rulings.push(Ruling { verdict, reason, by_id: tx.user_id, at: tx.now })
   db.strips.put((setup_id, number), strip)
+}
+
+// Who may give which verdict, as NOTES.md has it. Keep this apart from the code in access.stet.
+spec fn is_allowed(user: User, strip: Strip, verdict: Verdict, reason: Str) -> Bool {
+  (is_foreman, is_own) = (roles.is_foreman(user.role), strip.author_id == user.id)
+  match verdict {
+    :exclude => not strip.is_excluded() and (is_own or (is_foreman and not reason.is_blank()))
+    :restore =>
+      strip.is_excluded() and (is_foreman or (is_own and strip.rulings.last()?.by_id == user.id))
+  }
 }
