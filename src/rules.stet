@@ -40,6 +40,14 @@ pub fn reports_have_setups(before: State, after: State) -> Bool {
   })
 }
 
+// A report takes the number after its setup's count. If a test had that already, the setup could
+// never take another.
+pub fn reports_are_numbered(before: State, after: State) -> Bool {
+  after.strips.all_changes(before.strips, (key, old_strip, _) => {
+    old_strip is not none or 1 <= key.1 <= after.strips.count_under(key.0)
+  })
+}
+
 // ## Exclusions
 
 pub fn exclusions_are_allowed(before: State, after: State, tx: Tx) -> Bool {

@@ -98,6 +98,12 @@ test "a new test is of a setup that's in use" {
   expect broken_by("ann", db => db.strips.put((each("zinc", "lead"), 1), strip_by("ann"))) == rule
 }
 
+test "a setup's tests are numbered from 1, with no gaps" {
+  rule = "a setup's tests are numbered from 1, with no gaps"
+  expect broken_by("ann", db => db.strips.put(("steel", 4), strip_by("ann"))) is none
+  expect broken_by("ann", db => db.strips.put(("steel", each(0, 5)), strip_by("ann"))) == rule
+}
+
 test "only a foreman excludes another's test, with a reason" {
   rule = "only a foreman excludes another's test, with a reason"
   expect broken_by("ann", db => force_ruling(edit db, 1, "ann", :exclude)) is none

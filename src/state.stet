@@ -167,6 +167,9 @@ pub State is saved_state.Stored {
 
   // This runs after every change too, and a new release first tests it on the rows that it finds.
   fn invariants(before: State, after: State, edit checks: saved_state.Checks) {
+    kept_numbers = checks.keeps_rule("a setup's tests are numbered from 1, with no gaps", rules.reports_are_numbered(before, after))
+    proved require kept_numbers
+
     kept_part_setups =
       checks.keeps_rule("a saved part's setup exists", rules.parts_have_setups(before, after))
     proved require kept_part_setups
