@@ -11,6 +11,7 @@ import ./access
 import ./account
 import ./setups { ListedSetup }
 import ./state { Part, State }
+import ./roles
 
 pub type PartName = state.PartName
 
@@ -138,6 +139,13 @@ export mutation save(
 
 // A part is never edited, so its id is enough to say what the person saw.
 export mutation remove(user: User, edit db: State, id: Text) {
+  claim succeeds
+    == ((old db).parts.row(id) is some(saved)
+      and (saved.author_id == user.id or roles.is_foreman(user.role)))
+  claim if succeeds {
+    db.parts.row(id) is none and db.parts.differs_only_at(old db.parts, id)
+  }
+
   if not access.may_remove(user, access.part(db, user, id)) {
     fail calls.forbidden("Only the person who saved a part, or a foreman, can remove it.")
   }

@@ -81,8 +81,21 @@ fn describe(db: State, user: User, id: Str, setup: Setup) -> ListedSetup {
 // Otherwise a setup's tests could be passed off as those of another metal, thickness or tooling.
 fn is_spec_fixed(db: State, id: Str) -> Bool { db.strips.count_under(id) > 0 }
 
+// Whether a change has saved this setup under this id, and left the others alone.
+spec fn has_saved(before: State, after: State, id: Str, setup: Setup) -> Bool {
+  after.setups.row(id) == setup and after.setups.differs_only_at(before.setups, id)
+}
+
 // Returns the new setup's id.
 export mutation add(_: Staff, edit db: State, edit tx: Tx, details: Details) -> Text {
+  claim if succeeds {
+    (old db).setups.row(result) is none and has_saved(old db, db, result, Setup {
+      spec: details.spec,
+      note: details.note,
+      is_retired: false,
+    })
+  }
+
   (id, setup) = (tx.new_id(), Setup { spec: details.spec, note: details.note })
   check_is_unique(db, id, setup)
   db.setups.insert(id, setup)
@@ -90,6 +103,12 @@ export mutation add(_: Staff, edit db: State, edit tx: Tx, details: Details) -> 
 }
 
 export mutation update(staff: Staff, edit db: State, id: Text, change: Edit<Details>) -> Details {
+  claim if succeeds {
+    (old db).setups.row(id) is some(was)
+      and result == change.over(Details { spec: was.spec, note: was.note })
+      and has_saved(old db, db, id, Setup { ..was, spec: result.spec, note: result.note })
+  }
+
   saved = access.setup_to_change(db, staff, id)
   details = change.over(Details { spec: saved.spec, note: saved.note })
   if details.spec != saved.spec and is_spec_fixed(db, id) {
@@ -107,6 +126,10 @@ export mutation set_retired(
   seen: Seen<Spec>,
   is_retired: Bool,
 ) {
+  claim if succeeds {
+    (old db).setups.row(id) is some(was) and has_saved(old db, db, id, Setup { ..was, is_retired })
+  }
+
   saved = access.setup_to_change(db, staff, id)
   seen.check_unchanged(saved.spec)
   save(edit db, id, Setup { ..saved, is_retired })

@@ -167,7 +167,10 @@ pub State is saved_state.Stored {
 
   // This runs after every change too, and a new release first tests it on the rows that it finds.
   fn invariants(before: State, after: State, edit checks: saved_state.Checks) {
-    kept_numbers = checks.keeps_rule("a setup's tests are numbered from 1, with no gaps", rules.reports_are_numbered(before, after))
+    kept_numbers = checks.keeps_rule(
+      "a setup's tests are numbered from 1, with no gaps",
+      rules.reports_are_numbered(before, after),
+    )
     proved require kept_numbers
 
     kept_part_setups =
