@@ -31,6 +31,11 @@ pub fn halfway(a: Measurement, b: Measurement) -> FineLength {
 
 // Writes a length with its unit's usual decimals, and with any more that it needs to be exact.
 pub fn Unit.figure<D: Decimal>(self, length: D) -> Text {
+  // It's never rounded. All that it leaves off are zeros, from beyond the unit's usual decimals.
+  spec dropped = length.text().size - result.size
+  claim result.bytes + repeated_byte('0', dropped) == length.text().bytes
+  claim dropped <= max(0, D.places - @places)
+
   var text = length.text()
   for _ in @places..D.places {
     if text.ends_with("0") { text.truncate(text.size - 1) }
@@ -49,3 +54,14 @@ expect Unit.mm.show(Length(100)) == "100.00 mm"
 expect Unit.mm.show(Length(2.645)) == "2.645 mm"
 expect Unit.inch.show(Length(0.06)) == "0.060 in"
 expect Unit.inch.show(Length(0.0005)) == "0.0005 in"
+
+test "a length reads back exactly, with its unit" (unit: Unit, length: FineLength) {
+  expect unit.show(length).strip_suffix(" {unit.symbol}") is some(figure)
+    and FineLength.read(figure) == length
+}
+
+test "a range has both of its ends, unless they're exactly the same" {
+  expect Unit.mm.show_range(FineLength(97.1), 97.1) == "97.10 mm"
+  expect Unit.mm.show_range(FineLength(97.1), 97.10001) == "97.10 – 97.10001 mm"
+  expect Unit.inch.show_range(FineLength(0), 10) == "0.000 – 10.000 in"
+}
