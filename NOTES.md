@@ -16,6 +16,7 @@ Who may see and do what:
 Tests:
 - Nobody reports a test in someone else's name.
 - A test's legs add up to more than its flat length. The difference is what the bend took.
+- A setup's tests are numbered from 1, with no gaps.
 - A test is never deleted, altered or moved to another setup. A wrong one is excluded.
 - Only a foreman can exclude another person's test, and must give a reason.
 - An operator can only put back a test of their own that they excluded themselves. A foreman can put back any.
@@ -30,6 +31,10 @@ Cutting lengths:
 - The cutting length is the sum of the outside legs, minus the setup's median difference once for each bend.
 - The median comes from all of that setup's tests that aren't excluded, and from nothing else. If it has none, there's no cutting length.
 - Nobody is told to cut a length of zero or less, or one outside the range that's shown with it.
+- A part's bend lines are in order, apart from each other, and inside the flat.
+
+Saved parts:
+- A saved part is never edited, and its setup always exists.
 - Only the person who saved a part, or a foreman, can remove it.
 
 ## Other rules that a user would notice
@@ -42,7 +47,7 @@ Cutting lengths:
 - Lengths are entered with up to four decimals, up to 100,000. Medians and cutting lengths are never rounded.
 - A part has 2 to 20 legs, and gets no length while one is blank. Which way each bend goes doesn't change the length.
 - If a wild test would take a range below zero, it starts at zero.
-- A bend line marks the middle of its bend, and is rounded to 0.01 mm or 0.001 in.
+- A bend line marks the middle of its bend, and is rounded to 0.01 mm or 0.001 in. If a leg is closer than that to the median difference, the part's lines have up to five decimals, so that they stay apart.
 - A retired setup isn't offered for new parts, but still gives lengths, with a warning. If it's listed again, the new one starts with no tests.
 - A saved part needs a name that no other part has. Its cutting length follows its setup's tests, and it says so when that differs from the length it was saved with.
 - People can change their own names, but nobody can take, or be invited under, a name that's in use.

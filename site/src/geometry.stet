@@ -1,4 +1,5 @@
 // Where things go in the drawings of a part.
+import ../../share/bends { Summary }
 import ../../share/cutting { Legs }
 import ../../share/lengths { FineLength, Unit, fine }
 import ../../share/profiles { Profile }
@@ -48,12 +49,68 @@ fn extent(values: [F64]) -> (F64, F64) {
 }
 
 // Returns how far the middle of each bend is from the flat's first edge. A bend takes half of the
-// median from each of its legs. These are marks to scribe, so they're rounded as a caliper's are.
+// median from each of its legs. These are marks to scribe, so they're rounded as a caliper's are,
+// unless a leg is so short that rounding could put two together, or one on an edge.
 pub fn bend_lines(legs: Legs, median: FineLength, unit: Unit) -> List<FineLength> {
+  // Each line is at the step that's nearest its bend's middle, and a tie goes to the farther one.
+  spec is_cramped = any leg in legs { fine(leg) - median < caliper_step(unit) }
+  spec step = if is_cramped { FineLength.units(1) } else { caliper_step(unit) }
+  claim result.size == legs.size - 1
+  claim every line in result { line.units % step.units == 0 }
+  claim every bend, line in result {
+    if twice_the_middle(legs, median, bend) > 0 {
+      -step < line * 2 - twice_the_middle(legs, median, bend) <= step
+    }
+  }
+
+  has_room = legs.all(leg => fine(leg) - median >= caliper_step(unit))
+  places = if has_room { unit.places } else { FineLength.places }
   List.filled_by(legs.size - 1, bend => {
     doubled = legs[..bend + 1].sum(fine) * 2 - median * (2 * bend + 1)
-    doubled.div_to_places(2, unit.places, :half_up) else panic("a half is less than the whole")
+    doubled.div_to_places(2, places, :half_up) else panic("a half is less than the whole")
   })
+}
+
+table caliper_step(unit: Unit) -> FineLength {
+  :mm   => 0.01
+  :inch => 0.001
+}
+
+// A bend's middle comes after the legs before it, less all of the earlier bends and half of its
+// own. That may need a sixth decimal, so this doubles it.
+spec fn twice_the_middle(legs: Legs, median: FineLength, bend: Int) -> FineLength {
+  require 0 <= bend < legs.size
+
+  (legs[..bend + 1].sum(fine) - median * bend) * 2 - median
+}
+
+// Nobody is told to scribe a line on an edge or off the flat, or two that are together or swapped.
+pub proof fn lines_are_in_order_inside_the_flat(
+  legs: Legs,
+  summary: Summary,
+  unit: Unit,
+  bend: Size,
+) {
+  require bend < legs.size - 1
+
+  spec lines = bend_lines(legs, summary.median, unit)
+  claim if cutting.cut(legs, summary) is some(cut) {
+    0 < lines[bend] < cut.length and (bend == 0 or lines[bend - 1] < lines[bend])
+  }
+
+  if cutting.cut(legs, summary) is none { return }
+  median = summary.median
+  prove legs[..bend].sum(fine) >= median * bend
+  prove legs[..bend + 1].sum(fine) == legs[..bend].sum(fine) + fine(legs[bend])
+  prove twice_the_middle(legs, median, bend) >= fine(legs[bend]) * 2 - median
+  prove legs[bend + 2..].sum(fine) >= median * (legs.size - bend - 2)
+  prove legs.sum(fine)
+    == legs[..bend + 1].sum(fine) + fine(legs[bend + 1]) + legs[bend + 2..].sum(fine)
+  if bend > 0 {
+    prove twice_the_middle(legs, median, bend - 1) > 0
+    prove twice_the_middle(legs, median, bend)
+      == twice_the_middle(legs, median, bend - 1) + (fine(legs[bend]) - median) * 2
+  }
 }
 
 test "a channel lies on its base, and a zed's flanges point opposite ways" {
@@ -65,3 +122,11 @@ test "a channel lies on its base, and a zed's flanges point opposite ways" {
 
 expect bend_lines([20, 50, 30], 2.65, :mm) == [18.68, 66.03]
 expect bend_lines([1, 2], 0.2125, :inch) == [0.894]
+
+test "lines aren't rounded where that could put two together, or one off the flat" {
+  expect bend_lines([20, 2.66, 30], 2.65, :mm) == [18.68, 18.69]
+  expect bend_lines([20, 2.651, 30], 2.65, :mm) == [18.675, 18.676]
+  expect bend_lines([1, 0.2126, 2], 0.2125, :inch) == [0.89375, 0.89385]
+  expect bend_lines([0.004, 50], 0.001, :mm) == [0.0035]
+  expect bend_lines([50.006, 0.002], 0.001, :mm) == [50.0055]
+}
