@@ -40,7 +40,14 @@ form .drawing { max-width: 21rem }
 }
 @media (40rem < width <= 54rem) { .shell .brand span { display: none } }
 
-@media print { main > header button, main form, .shell > header { display: none } }
+@media screen { .print-only { display: none } }
+@media print {
+  main > header button, main form, .shell > header { display: none }
+  hgroup, .basis { overflow-wrap: anywhere }
+
+  /* A printer usually leaves out backgrounds, which are all that marks a warning on a screen. */
+  .alert { border: 1px solid; break-inside: avoid }
+}
 
 .doorway { max-width: 28rem; padding-top: 10vh }
 .doorway > .brand { display: flex; gap: 0.6rem; align-items: center; font-size: 1.5rem; font-weight: 700; color: inherit; text-decoration: none }

@@ -1,0 +1,131 @@
+// Scenes that read a part as it's printed, since that's what is taken to the shear.
+import calls { Seen }
+import test_tabs { BrowserTab, css }
+import server/scenarios { TestClient, becomes_true, wait }
+import ../share/cutting { most_legs }
+import ../share/lengths { Measurement }
+import ../share/profiles { Fold, Profile }
+import ../share/specs { Spec }
+import ./account { joined, signed_in }
+import ./cut_screen { answer, tested_steel }
+import ./main { play }
+import ./parts { save_channel }
+import ./setups { Details, aluminum }
+import ./strips { report_all, send_ruling }
+
+with scenarios
+
+// The tab is as large as a sheet of A4 or Letter is inside its margins. Its `texts` leave out
+// whatever isn't printed.
+fn print_part(client: TestClient, part_id: Str) -> BrowserTab {
+  paper = client.open_tab("/parts/{part_id}")
+  paper.resize(700, 960)
+  paper.set_printing(true)
+  paper
+}
+
+fn warnings(paper: BrowserTab) -> List<Text> { paper.texts(css(".alert")) }
+
+test "a printed part has its setup, length, range and bend lines, and no controls" with test_tabs {
+  play(() => {
+    ann = joined("ann")
+    paper = print_part(ann, save_channel(ann, tested_steel(signed_in("foreman")), "Rail"))
+    expect paper.texts(css("hgroup > *"))
+      == ["Rail", "1.50 mm Mild steel, V12 die. Saved by ann on Mar 1, 2027."]
+    expect paper.texts(css(".answer :is(dt, dd, p)")) == [
+      "Cut the flat to",
+      "144.70 mm",
+      "Past bends suggest",
+      "144.20 – 145.00 mm",
+      "20.00 + 100.00 + 30.00 − 2 bends × 2.65",
+      "From the median of 4 tests of 1.50 mm Mild steel, V12 die",
+    ]
+    expect paper.texts(css(".bent text")) == ["20.00", "100.00", "30.00"]
+    expect paper.texts(css(".bend-lines li")) == ["Bend 1, up 18.68 mm", "Bend 2, up 116.03 mm"]
+    expect warnings(paper).is_empty() and paper.texts(css("button, nav")).is_empty()
+  })
+}
+
+test "each warning is printed, on the same sheet as the length" with test_tabs {
+  play(() => {
+    foreman = signed_in("foreman")
+    id = foreman.send(Server.setups.add(Details { spec: aluminum, note: "Wipe the die first." }))
+    report_all(foreman, id, [0.21, 0.215])
+    paper = print_part(foreman, save_channel(foreman, id, "Tray"))
+    expect paper.texts(css(".bend-lines strong")) == ["19.894 in", "119.681 in"]
+    expect warnings(paper) == [
+      "Wipe the die first.",
+      "This rests on only 2 tests, so bends may vary more than the range shows.",
+    ]
+
+    report_all(foreman, id, [0.4])
+    foreman.send(Server.setups.set_retired(id, Seen.of(aluminum), true))
+    wait(5s)
+    expect answer(paper) == ["149.570 in", "149.200 – 149.580 in"]
+    expect warnings(paper) == [
+      "The setup's tests have changed since this part was saved, when its length was 149.575 in.",
+      "This setup is retired, so its tests may no longer hold.",
+      "Wipe the die first.",
+      "The range is widened by 1 test far off the median.",
+    ]
+    expect paper.bounding_boxes(css(".alert, .answer")).all(box => box.y + box.height <= 960.0)
+  })
+}
+
+test "a part whose setup has lost its tests is printed with no length to cut" with test_tabs {
+  play(() => {
+    foreman = signed_in("foreman")
+    id = tested_steel(foreman)
+    part_id = save_channel(foreman, id, "Rail")
+    for number in 1..=4 { send_ruling(foreman, id, number, :exclude) }
+    paper = print_part(foreman, part_id)
+    expect paper.texts(css(".answer, .bend-lines")).is_empty()
+    expect paper.is_visible(
+      "No test of this setup counts yet, and a length is never borrowed from another."
+    )
+  })
+}
+
+test "a part that's printed during an outage says that it may be out of date" with test_tabs {
+  set_time_limit(2m)
+  play(() => {
+    (foreman, ann) = (signed_in("foreman"), joined("ann"))
+    id = tested_steel(foreman)
+    paper = print_part(ann, save_channel(ann, id, "Rail"))
+    paper.set_network(:offline)
+    send_ruling(foreman, id, 1, :exclude)
+    wait(1m)
+    stale =
+      "This was printed while the server couldn't be reached, so its figures may be out of date."
+    expect answer(paper)[0] == "144.70 mm" and warnings(paper) == [stale]
+
+    paper.set_printing(false)
+    expect warnings(paper).is_empty()
+    if each(false, true) { paper.click("Dismiss") }
+    wait(10s)
+    paper.set_printing(true)
+    expect warnings(paper) == [stale]
+
+    paper.set_network(:ok)
+    expect becomes_true(1m, () => not warnings(paper).has(stale))
+    expect answer(paper)[0] == "144.80 mm"
+  })
+}
+
+test "the largest part, with the longest names, fits across the paper" with test_tabs {
+  play(() => {
+    foreman = signed_in("foreman")
+    spec = Spec { metal: "W".repeat(60), thickness: 1.5, tooling: "W".repeat(100) }
+    id = foreman.send(Server.setups.add(Details { spec, note: "W".repeat(300) }))
+    report_all(foreman, id, [2.5001, 2.6002])
+    largest = Profile {
+      legs: List.filled(most_legs, Measurement(99_999.9999)),
+      folds: List.filled(most_legs - 1, Fold.up),
+    }
+
+    paper = print_part(foreman, foreman.send(Server.parts.save(id, largest, "W".repeat(80))))
+    expect answer(paper) == ["1999951.54515 mm", "1999950.5942 – 1999952.4961 mm"]
+    expect paper.texts(css(".bend-lines li")).size == 19
+    expect not paper.overflows_horizontally(css("html, .answer, .alert"))
+  })
+}
