@@ -1,3 +1,4 @@
+import tasks
 import test_tabs { css }
 import server/scenarios { TestClient, kill, start }
 import ./account { joined, signed_in }
@@ -59,6 +60,20 @@ test "only its author or a foreman removes a part" {
       remover.send(removing)
       expect remover.send(removing) fails e and e.kind is :not_found
     }
+  })
+}
+
+test "of two people who save parts under one name at once, the later is told that it's taken" {
+  play(() => {
+    people = [signed_in("foreman"), joined("ann")]
+    saving = Server.parts.save(tested_steel(people[0]), channel, "Rail")
+    simulate(only: [], () => {
+      replies = tasks.map_index(2, i => people[i].post_call(saving))
+      expect replies.count(reply => reply.status() == 200) == 1
+      expect replies.count(reply => reply.contains("Another part has that name.")) == 1
+    })
+
+    expect people[0].send(Server.parts.list()).size == 1
   })
 }
 

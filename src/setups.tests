@@ -1,3 +1,4 @@
+import tasks
 import test_tabs { BrowserTab, css, open_tab }
 import server/scenarios { TestClient, anonymous, wait }
 import ./account { joined, signed_in }
@@ -116,6 +117,28 @@ test "a spec can be corrected until it has a test, even an excluded one" {
     report_all(foreman, id, [3.5])
     send_ruling(foreman, id, 1, :exclude)
     expect foreman.send(editing(id, thicker, steel)) fails e and e.message.contains("only its note")
+  })
+}
+
+test "a report that races a correction is never filed under the new thickness" {
+  play(() => {
+    (foreman, ann, thicker) = (signed_in("foreman"), joined("ann"), Spec { ..steel, thickness: 2 })
+    id = add_setup(foreman, steel)
+    reporting = Server.strips.report(id, Seen.of(steel), strip_with(2.5))
+    simulate(only: [], () => {
+      replies = tasks.map_index(2, i => {
+        if i == 0 {
+          ann.post_call(reporting)
+        } else {
+          foreman.post_call(editing(id, steel, thicker))
+        }
+      })
+
+      expect replies.count(reply => reply.status() == 200) == 1
+    })
+
+    setup = ann.send(Server.setups.one(id))
+    expect setup.spec == if setup.summary is none { thicker } else { steel }
   })
 }
 
