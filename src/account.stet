@@ -27,13 +27,19 @@ export mutation rename(user: User, edit db: State, name: Edit<UserName>) -> User
 
 // The shop only sees names, so someone who could take a colleague's could pass tests off as theirs.
 pub fn set_name(edit db: State, user_id: Str, name: UserName) {
-  for row in db.names.all() {
-    if row.key() != user_id and name_key(row.value()) == name_key(name) {
-      fail calls.invalid("Someone else has that name. Add a surname or an initial.")
-    }
+  if is_name_taken(db, user_id, name) {
+    fail calls.invalid("Someone else has that name. Add a surname or an initial.")
   }
 
   db.names.put(user_id, name)
+}
+
+pub fn is_name_taken(db: State, user_id: Str, name: Str) -> Bool {
+  for row in db.names.all() {
+    if row.key() != user_id and name_key(row.value()) == name_key(name) { return true }
+  }
+
+  false
 }
 
 // The page calls this twice: the first call mails a code, and the second brings it. Without that, a

@@ -21,8 +21,21 @@ pub fn add_first_foreman() {
     "ADMIN_PASSWORD",
     database,
     Role.foreman.rank(),
-    (draft, foreman) => { draft.state.names.insert(foreman.id, "Foreman") },
+    (draft, foreman) => {
+      draft.state.names.insert(foreman.id, unused_name(draft.state, foreman.id))
+    },
   )
+}
+
+// Rulings are shown by name, so two foremen mustn't both be "Foreman".
+fn unused_name(db: State, foreman_id: Str) -> UserName {
+  var name = "Foreman", number = 1
+  while account.is_name_taken(db, foreman_id, name) {
+    number += 1
+    name = "Foreman {number}"
+  }
+
+  name
 }
 
 pub data Person {

@@ -1,5 +1,5 @@
 import test_tabs { open_tab }
-import server/scenarios { TestClient, anonymous, checkpoint }
+import server/scenarios { TestClient, anonymous, checkpoint, start }
 import ./account { mailed_code, signed_in }
 import ./main { play }
 import ./people
@@ -57,5 +57,13 @@ test "a foreman can disable another, even the first, but not themselves" with sc
     ann.send(Server.people.set_disabled(id_of(ann, "foreman"), true))
     expect first.send(Server.people.list()) fails e and e.kind is :signed_out
     expect ann.send(Server.people.set_disabled(ann_id, true)) fails e and e.kind is :forbidden
+  })
+}
+
+test "a foreman who is added by a new ADMIN_EMAIL gets a name that isn't in use" with scenarios {
+  play(() => {
+    for name in ["gil", "hal"] { start(["ADMIN_EMAIL={name}@example.com"]) }
+    names = signed_in("hal").send(Server.people.list()).map(person => person.name)
+    expect names.sorted() == ["Foreman", "Foreman 2", "Foreman 3"]
   })
 }
