@@ -52,6 +52,9 @@ fn extent(values: [F64]) -> (F64, F64) {
 // median from each of its legs. These are marks to scribe, so they're rounded as a caliper's are,
 // unless a leg is so short that rounding could put two together, or one on an edge.
 pub fn bend_lines(legs: Legs, median: FineLength, unit: Unit) -> List<FineLength> {
+  require 0 < median <= 100_000
+  claim never panics
+
   // Each line is at the step that's nearest its bend's middle, and a tie goes to the farther one.
   spec is_cramped = any leg in legs { fine(leg) - median < caliper_step(unit) }
   spec step = if is_cramped { FineLength.units(1) } else { caliper_step(unit) }
