@@ -101,19 +101,12 @@ pub proof fn lines_are_in_order_inside_the_flat(
     0 < lines[bend] < cut.length and (bend == 0 or lines[bend - 1] < lines[bend])
   }
 
+  // On each side of the bend, the legs add up to more than their own bends take.
   if cutting.cut(legs, summary) is none { return }
   median = summary.median
   prove legs[..bend].sum(fine) >= median * bend
   prove legs[..bend + 1].sum(fine) == legs[..bend].sum(fine) + fine(legs[bend])
-  prove twice_the_middle(legs, median, bend) >= fine(legs[bend]) * 2 - median
   prove legs[bend + 2..].sum(fine) >= median * (legs.size - bend - 2)
-  prove legs.sum(fine)
-    == legs[..bend + 1].sum(fine) + fine(legs[bend + 1]) + legs[bend + 2..].sum(fine)
-  if bend > 0 {
-    prove twice_the_middle(legs, median, bend - 1) > 0
-    prove twice_the_middle(legs, median, bend)
-      == twice_the_middle(legs, median, bend - 1) + (fine(legs[bend]) - median) * 2
-  }
 }
 
 test "a channel lies on its base, and a zed's flanges point opposite ways" {
