@@ -24,22 +24,41 @@ For every change that the server can make (src/rules.stet):
 - Only a foreman excludes another person's test, and never with a blank reason.
 - An operator only puts back a test of their own that they excluded themselves.
 - Each exclusion or putting back stays on record, with who did it and when.
-- A test is saved under the account that reports it, for a setup that's in use. It's never deleted, altered or moved.
+- A test is saved under the account that reports it, for a setup that's in use. It's never deleted, altered or moved, and a setup's tests are numbered with no gaps.
 - Only a foreman lists or changes a setup. None is deleted, and once it has a test, its metal, thickness, unit and tooling are fixed.
-- Only a part's author or a foreman removes it.
+- A saved part is never edited, and its setup exists. Only its author or a foreman removes it.
+
+For any request from someone who is signed in (src/strips.stet, src/parts.stet and src/setups.stet):
+- A report is accepted just when it's a possible bend, for a setup that's in use and is as the operator saw it. A bend is possible if its legs add up to more than the flat, and each is shorter than it. It's saved as it was entered, under that setup.
+- An exclusion or a putting back is accepted just when NOTES.md allows it, it changes whether the test counts, and the person has seen the earlier rulings. It's recorded as it was given, on that test.
+- A part is accepted just when its setup gives it a length and its name is free. It's saved as it was entered, with that length. Its author or a foreman can always remove it.
+- The length and range that the server gives for a part, alone, in the list or as it's saved, are worked out as below, from that part's legs and its own setup's tests.
+- The lists leave out no setup, part or test, and the plot is sent the same tests that the median is taken from.
+- If a foreman's change to a setup is accepted, it saves what they entered, and changes no other setup.
 
 For any tests and any legs:
 - A setup's median and range come from all of its own tests that aren't excluded, each taken once, and from no others. With no such test it has neither.
 - The median is the middle difference, or halfway between the middle two. A minority of wild tests can't drag it outside the rest.
 - The cutting length is the sum of the legs, minus the median once for each bend. There is one just when every leg is longer than the median, and it's above zero and within its range.
+- A length's figure is never rounded. It only leaves off zeros from beyond the unit's usual decimals.
+- Each bend line is at the middle of its bend, rounded as NOTES.md says. The lines are in order, apart, and inside the flat (site/src/geometry.stet).
 
-The proofs take Stet's store and sign-in at their word.
+Where the proofs stop:
+- They take Stet's store, its sign-in and its passing of requests and replies at their word, and only cover calls that don't panic.
+- They end at the server's reply, and at the functions that the page calls. The page works out the length on a part's sheet again, with the proved function. That it passes the right setup and legs, and shows the answer, is only tested.
+- The rules about changes say nothing of rows that another release saved.
+
+## What's checked at run time
+- Every change is checked again against the rules in src/rules.stet. One of those isn't proved: that only a foreman sets someone else's name.
+- The store refuses a second setup in use with the same metal, thickness and tooling, and a second part with the same name.
+- A new release won't start on saved rows in which a part has no setup, or the tests' numbers have a gap.
 
 ## What's only tested
-- All that the page shows. It works out a length with the proved function, but that it passes the chosen setup and the typed legs is only tested, as are the plot, the drawings and the bend lines. So is a saved part's use of its own setup.
-- That valid requests succeed, and save the numbers that were entered.
+- All that the page shows, including the plot, the drawings, the units and when each warning appears.
+- That a printed part has its setup, length, range, bend lines and warnings, and fits across the paper. src/printing.tests reads it with Chromium's print styles, which don't split it into sheets. No test sees its colors.
+- That a foreman's valid changes to setups and accounts are accepted.
 - That visitors see and change nothing, and that operators see no email addresses. Everything else is shared by the whole shop, so no table is `Private`.
-- That no setup or name is used twice, and that impossible measurements are refused.
+- That no two people have one name, and which spellings count as the same setup or name.
 - Stale screens, simultaneous calls, lost replies, crashes and restarts. test/large_shop.py gives the built server 5,000 tests, and compares its medians with Python's.
 
 ## Stet's parts
