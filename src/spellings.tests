@@ -1,13 +1,17 @@
 // Which spellings count as one name. People tell colleagues, setups and parts apart by reading
 // them.
 import calls { Edit }
+import unicode
 import server/scenarios
+import ../share/profiles { Profile }
 import ../share/specs { Spec }
+import ./account
 import ./account { joined, signed_in }
 import ./cut_screen { tested_steel }
 import ./main { play }
 import ./parts { save_channel }
 import ./setups { add_setup, steel }
+import ./state { Part, Setup, State }
 
 test "an invisible character doesn't free a colleague's name" with scenarios {
   play(() => {
@@ -34,4 +38,97 @@ test "a doubled space doesn't free a part's name" with scenarios {
     expect save_channel(foreman, id, "Rail  A") fails e
       and e.message == "Another part has that name."
   })
+}
+
+// ## Any name
+
+type Kind = person | metal | tooling | part
+
+// Whether `second` is refused as this kind of name, once `first` is in use.
+fn is_taken(kind: Kind, first: Str, second: Str) -> Bool {
+  var db = State {}
+  match kind {
+    :person => {
+      db.names.insert("first", first)
+      account.is_name_taken(db, "second", second)
+    }
+    :metal | :tooling => {
+      db.setups.insert("first", setup_named(kind, first))
+      db.setups.has_conflict("second", setup_named(kind, second))
+    }
+    :part => {
+      db.parts.insert("first", part_named(first))
+      db.parts.has_conflict("second", part_named(second))
+    }
+  }
+}
+
+fn setup_named(kind: Kind, name: Str) -> Setup {
+  spec = if kind is :metal {
+    Spec { ..steel, metal: name }
+  } else {
+    Spec { ..steel, tooling: name }
+  }
+
+  Setup { spec }
+}
+
+fn part_named(name: Str) -> Part {
+  Part {
+    name,
+    setup_id: "steel",
+    profile: Profile { legs: [20, 30], folds: [:up] },
+    length_when_saved: 47,
+    author_id: "ann",
+    saved_at: Moment.epoch(),
+  }
+}
+
+table Word | text: Str {
+  rail     | "Rail"
+  accented | "Zoe\u{308}"
+  one      | "1"
+  fraction | "1/16"
+  die      | "V12"
+}
+
+type Words = List<Word> where 1 <= it.size <= 4
+
+fn spell(words: Words, gap: Str) -> Text { words.map(word => word.text).join(gap) }
+
+// The first and the last character of each run that has this Unicode property.
+fn samples_of(property: Str) -> List<Char> {
+  codes = unicode.property_ranges(property) else panic("there's no such property")
+  codes.filter_map(code => Char.of(u32(code)))
+}
+
+// Controls draw nothing either, and nor does the placeholder that a pasted picture leaves.
+fn invisibles() -> List<Char> {
+  samples_of("Default_Ignorable_Code_Point") + samples_of("Cc") + ['\u{fffb}', '\u{fffc}']
+}
+
+// Braille's blank isn't white space to Unicode, but looks like it.
+fn spaces() -> List<Char> { samples_of("White_Space") + ['\u{2800}'] }
+
+test "no invisible character, anywhere in a name, makes it another" (
+  kind: Kind,
+  words: Words,
+  position: u8,
+) {
+  name = spell(words, " ")
+  before = name.first_bytes(Int(position) % (name.size + 1))
+  for hidden in invisibles() {
+    expect is_taken(kind, name, "{before}{hidden}{name[before.size..]}")
+  }
+}
+
+test "no kind or number of spaces, around a name's words, makes it another" (
+  kind: Kind,
+  words: Words,
+  is_doubled: Bool,
+) {
+  for space in spaces() {
+    gap = if is_doubled { "{space}\u{200b}{space}" } else { "{space}" }
+    expect is_taken(kind, spell(words, " "), "{gap}{spell(words, gap)}{gap}")
+  }
 }
