@@ -1,12 +1,31 @@
-// Comparing names that people have typed.
+// Comparing names that people have typed. They tell names apart by reading them.
 import unicode
 
-// Two names have the same key if they differ only in case or in spacing.
-pub fn name_key(name: Str) -> Text {
-  var key = ""
-  for character in unicode.name_key(name).chars {
-    if not character.is_space() { key.push_char(character) }
+// Two names have the same key if they read the same on a page, apart from case.
+pub fn name_key(name: Str) -> Text { unicode.name_key(as_read(name)) }
+
+// Like `name_key`, but it also makes no difference where the spaces are.
+pub fn loose_key(name: Str) -> Text { name_key(name).replace(" ", "") }
+
+// A page draws nothing for an invisible character, and one space for a run of them.
+fn as_read(text: Str) -> Text {
+  var drawn = ""
+  for character in text.chars {
+    if character.is_space() or character == braille_blank {
+      drawn.push(' ')
+    } else if not is_invisible(character) {
+      drawn.push_char(character)
+    }
   }
 
-  key
+  unicode.words(drawn).join(" ")
+}
+
+const braille_blank = '\u{2800}'
+
+// The range has the marks that a word processor leaves for a note or a picture.
+fn is_invisible(character: Char) -> Bool {
+  unicode.is_default_ignorable(character)
+    or unicode.category(character) is :control
+    or character is '\u{fff9}'..='\u{fffc}'
 }

@@ -1,7 +1,7 @@
 // What makes one setup different from another.
 import unicode
 import ./lengths { Measurement, Unit }
-import ./names { name_key }
+import ./names { loose_key }
 
 pub type Metal = Text
   where not it.is_blank() and it.char_count() <= 60, "Name the metal, in up to 60 characters."
@@ -25,4 +25,4 @@ pub type SpecKey = (Text, Int, Text)
 
 // Two specs have the same key if they differ only in case, in spacing, or in the unit that the same
 // thickness is given in.
-pub fn Spec.key(self) -> SpecKey { (name_key(@metal), @true_thickness(), name_key(@tooling)) }
+pub fn Spec.key(self) -> SpecKey { (loose_key(@metal), @true_thickness(), loose_key(@tooling)) }

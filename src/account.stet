@@ -2,7 +2,7 @@
 import calls { Edit }
 import server/backend { Password, Session, User }
 import ../share/joining { anyone_may_join }
-import ../share/names { name_key }
+import ../share/names { loose_key }
 import ./account_mail
 import ./roles
 import ./state { database, State }
@@ -35,8 +35,9 @@ pub fn set_name(edit db: State, user_id: Str, name: UserName) {
 }
 
 pub fn is_name_taken(db: State, user_id: Str, name: Str) -> Bool {
+  wanted = loose_key(name)
   for row in db.names.all() {
-    if row.key() != user_id and name_key(row.value()) == name_key(name) { return true }
+    if row.key() != user_id and loose_key(row.value()) == wanted { return true }
   }
 
   false

@@ -1,11 +1,11 @@
 // Parts that people have saved, for the next shift or the next order. A part's cutting length
 // follows its setup's tests.
 import calls
-import unicode
 import server/backend { Tx, User }
 import ../share/bends
 import ../share/cutting { Cut, Legs }
 import ../share/lengths { FineLength }
+import ../share/names { name_key }
 import ../share/profiles { Profile }
 import ./access
 import ./account
@@ -92,7 +92,7 @@ export mutation save(
   name: PartName,
 ) -> Text {
   // A part is accepted just when its setup gives it a length, and its name is free.
-  spec is_name_free = (old db).parts.rows_with(it => it.name, unicode.name_key(name)).size() == 0
+  spec is_name_free = (old db).parts.rows_with(it => it.name, name_key(name)).size() == 0
   claim succeeds
     == ((old db).setups.has(setup_id)
       and cut_by(old db, user, setup_id, profile.legs) is not none
@@ -129,7 +129,7 @@ export mutation save(
     saved_at: tx.now,
   }
 
-  if db.parts.find(it => it.name, unicode.name_key(name)) is not none {
+  if db.parts.find(it => it.name, name_key(name)) is not none {
     fail calls.invalid("Another part has that name.", field: "name")
   }
 

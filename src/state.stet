@@ -1,11 +1,11 @@
 // What the server saves. Rows are held in memory, and each change is synced to a log on disk
 // before the reply is sent.
-import unicode
 import server/members
 import server/saved_state
 import server/store
 import ../share/bends { Bend }
 import ../share/lengths { FineLength }
+import ../share/names { name_key }
 import ../share/profiles { Profile }
 import ../share/specs { Spec, SpecKey }
 import ./roles { Role }
@@ -64,7 +64,7 @@ pub data Part {
 pub data PartIndexes { name: store.Index<Text> }
 
 pub PartIndexes is store.Indexes<Text, Part> {
-  fn add_keys(edit self, _id: Text, part: Part) { @name.add_unique(unicode.name_key(part.name)) }
+  fn add_keys(edit self, _id: Text, part: Part) { @name.add_unique(name_key(part.name)) }
 }
 
 // Everyone in the shop may see all of these rows, so none is private.
