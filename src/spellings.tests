@@ -40,6 +40,14 @@ test "a doubled space doesn't free a part's name" with scenarios {
   })
 }
 
+test "an 11/16 in die and a 1 1/16 in die are two setups" with scenarios {
+  play(() => {
+    foreman = signed_in("foreman")
+    _ = add_setup(foreman, Spec { ..steel, tooling: "11/16 in die" })
+    expect add_setup(foreman, Spec { ..steel, tooling: "1 1/16 in die" }) succeeds
+  })
+}
+
 // ## Any name
 
 type Kind = person | metal | tooling | part
