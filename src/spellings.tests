@@ -140,3 +140,12 @@ test "no kind or number of spaces, around a name's words, makes it another" (
     expect is_taken(kind, spell(words, " "), "{gap}{spell(words, gap)}{gap}")
   }
 }
+
+// Every way to put a space, a point, a slash or nothing between three digits.
+test "names that have different numbers in them are different names" (kind: Kind) {
+  marks = ["", " ", ".", "/"]
+  sizes = marks.flat_map(first => marks.map(second => "V 1{first}1{second}6 in"))
+  for one in sizes {
+    for other in sizes { expect is_taken(kind, one, other) == (one == other) }
+  }
+}
