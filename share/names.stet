@@ -4,8 +4,20 @@ import unicode
 // Two names have the same key if they read the same on a page, apart from case.
 pub fn name_key(name: Str) -> Text { unicode.name_key(as_read(name)) }
 
-// Like `name_key`, but it also makes no difference where the spaces are.
-pub fn loose_key(name: Str) -> Text { name_key(name).replace(" ", "") }
+// Like `name_key`, but a space only counts between two digits. So "V 12" is "V12", but "1 1/16"
+// isn't "11/16".
+pub fn loose_key(name: Str) -> Text {
+  var key = ""
+  for word in name_key(name).split(' ') {
+    if key.bytes.last()?.is_digit() == true and word.bytes.first()?.is_digit() == true {
+      key.push(' ')
+    }
+
+    key.add(word)
+  }
+
+  key
+}
 
 // A page draws nothing for an invisible character, and one space for a run of them.
 fn as_read(text: Str) -> Text {
