@@ -24,7 +24,7 @@ fn shop_with_a_bad_test() -> (TestClient, TestClient, Text) {
 test "a foreman needs a reason to exclude a test, and it then counts for nothing" {
   play(() => {
     (foreman, ann, id) = shop_with_a_bad_test()
-    for blank in ["", " \t\u{a0}"] {
+    for blank in ["", " \t\u{a0}", "\u{200e}", "\u{3164} \u{2800}"] {
       expect send_ruling(foreman, id, 2, :exclude, blank) fails e
         and e.message.contains("Give a reason")
     }

@@ -10,7 +10,9 @@ import ./account { joined, signed_in }
 import ./cut_screen { tested_steel }
 import ./main { play }
 import ./parts { save_channel }
-import ./setups { add_setup, steel }
+import ./people
+import ./setups { add_setup, editing, steel }
+import ./strips { report_all }
 import ./state { Part, Setup, State }
 
 test "an invisible character doesn't free a colleague's name" with scenarios {
@@ -45,6 +47,26 @@ test "an 11/16 in die and a 1 1/16 in die are two setups" with scenarios {
     foreman = signed_in("foreman")
     _ = add_setup(foreman, Spec { ..steel, tooling: "11/16 in die" })
     expect add_setup(foreman, Spec { ..steel, tooling: "1 1/16 in die" }) succeeds
+  })
+}
+
+test "nothing is given a name that can't be seen" with scenarios {
+  play(() => {
+    (foreman, unseen) = (signed_in("foreman"), "\u{200e}")
+    expect foreman.send(Server.account.rename(Edit.of("Foreman", unseen))) fails e
+      and e.message == "Enter a name that can be read."
+    expect foreman.send(Server.people.invite(unseen, "ann@example.com", :operator)) fails e
+      and e.message == "Enter a name that can be read."
+
+    id = add_setup(foreman, steel)
+    for spec in [Spec { ..steel, metal: unseen }, Spec { ..steel, tooling: unseen }] {
+      expect add_setup(foreman, spec) fails e and e.message == "Name the metal and the tooling."
+      expect foreman.send(editing(id, steel, spec)) fails e
+        and e.message == "Name the metal and the tooling."
+    }
+
+    report_all(foreman, id, [2.5])
+    expect save_channel(foreman, id, unseen) fails e and e.message == "Name the part."
   })
 }
 
