@@ -1,4 +1,4 @@
-// Comparing names that people have typed. They tell names apart by reading them.
+// Names and reasons that people have typed, as others will read them.
 import unicode
 
 // Two names have the same key if they read the same on a page, apart from case.
@@ -17,6 +17,13 @@ pub fn loose_key(name: Str) -> Text {
   }
 
   key
+}
+
+// Whether a page would draw anything for this text.
+pub fn is_readable(text: Str) -> Bool {
+  claim if result { not text.is_blank() }
+
+  not text.is_blank() and not as_read(text).is_empty()
 }
 
 // A page draws nothing for an invisible character, and one space for a run of them.

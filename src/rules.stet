@@ -1,11 +1,20 @@
 // The rules that every change has to keep. Each compares the State before and after a change, and
 // `State.rules` and `State.invariants` have the list of them.
 import server/saved_state { Tx }
+import ../share/names { is_readable }
 import ./roles { is_foreman }
 import ./state { State, Strip }
 
 pub fn names_are_own(before: State, after: State, tx: Tx) -> Bool {
   after.names.all_changes(before.names, (id, _, _) => id == tx.user_id or is_foreman(tx.role))
+}
+
+// A name that an earlier release saved is left alone.
+pub fn names_are_readable(before: State, after: State) -> Bool {
+  after.names.all_new_values(before.names, name => name, name => is_readable(name))
+    and after.setups.all_new_values(before.setups, it => it.spec.metal, name => is_readable(name))
+    and after.setups.all_new_values(before.setups, it => it.spec.tooling, name => is_readable(name))
+    and after.parts.all_new_values(before.parts, it => it.name, name => is_readable(name))
 }
 
 // ## Setups
@@ -53,7 +62,7 @@ pub fn reports_are_numbered(before: State, after: State) -> Bool {
 pub fn exclusions_are_allowed(before: State, after: State, tx: Tx) -> Bool {
   after.strips.all_changes(before.strips, (_, _, new_strip) => {
     now = new_strip else return true
-    has_reason = now.rulings.last() is some(ruling) and not ruling.reason.is_blank()
+    has_reason = now.rulings.last() is some(ruling) and is_readable(ruling.reason)
     not now.is_excluded() or now.author_id == tx.user_id or (is_foreman(tx.role) and has_reason)
   })
 }

@@ -62,6 +62,15 @@ test "only a foreman can set someone else's name" {
   expect broken_by("bo", db => db.names.put("ann", "Ann")) == rule
 }
 
+test "a new name can be read" {
+  (rule, unseen) = ("a new name can be read", each("\u{200e}", "\u{ad} \u{2800}"))
+  no_tooling = Setup { spec: Spec { metal: "zinc", thickness: 1.5, tooling: unseen } }
+  expect broken_by("ann", db => db.names.put("ann", unseen)) == rule
+  expect broken_by("fay", db => db.setups.put("brass", setup_of(unseen))) == rule
+  expect broken_by("fay", db => db.setups.put("zinc", no_tooling)) == rule
+  expect broken_by("bo", db => db.parts.put("rail", part_by("bo", unseen))) == rule
+}
+
 test "only a foreman lists or changes a setup" {
   (rule, id) = ("only a foreman lists or changes a setup", each("brass", "zinc"))
   expect broken_by("fay", db => db.setups.put(id, setup_of("zinc"))) is none
@@ -108,7 +117,8 @@ test "only a foreman excludes another's test, with a reason" {
   rule = "only a foreman excludes another's test, with a reason"
   expect broken_by("ann", db => force_ruling(edit db, 1, "ann", :exclude)) is none
   expect broken_by("fay", db => force_ruling(edit db, 1, "fay", :exclude, "Overbent")) is none
-  expect broken_by("fay", db => force_ruling(edit db, 1, "fay", :exclude, each("", " \n"))) == rule
+  no_reason = each("", " \n", "\u{200e}")
+  expect broken_by("fay", db => force_ruling(edit db, 1, "fay", :exclude, no_reason)) == rule
   expect broken_by("bo", db => force_ruling(edit db, 1, "bo", :exclude, "Overbent")) == rule
 }
 

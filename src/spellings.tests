@@ -3,6 +3,7 @@
 import calls { Edit }
 import unicode
 import server/scenarios
+import ../share/names { is_readable }
 import ../share/profiles { Profile }
 import ../share/specs { Spec }
 import ./account
@@ -160,6 +161,12 @@ test "no kind or number of spaces, around a name's words, makes it another" (
   for space in spaces() {
     gap = if is_doubled { "{space}\u{200b}{space}" } else { "{space}" }
     expect is_taken(kind, spell(words, " "), "{gap}{spell(words, gap)}{gap}")
+  }
+}
+
+test "text can be read just when it has something besides spaces and invisibles" (words: Words) {
+  for hidden in invisibles() + spaces() {
+    expect not is_readable("{hidden} {hidden}") and is_readable("{hidden}{spell(words, " ")}")
   }
 }
 

@@ -106,6 +106,8 @@ pub State is saved_state.Stored {
       rules.names_are_own(before, after, tx),
     )
 
+    tx.guard_rule("a new name can be read", rules.names_are_readable(before, after))
+
     kept_listing = tx.keeps_rule(
       "only a foreman lists or changes a setup",
       rules.foreman_lists_setups(before, after, tx),

@@ -3,6 +3,7 @@ import calls { Seen }
 import server/backend { Tx, User }
 import ../share/bends { Bend }
 import ../share/lengths { Measurement }
+import ../share/names { is_readable }
 import ../share/specs { Spec }
 import ./access
 import ./account
@@ -162,7 +163,7 @@ export mutation rule_on(
 spec fn is_allowed(user: User, strip: Strip, verdict: Verdict, reason: Str) -> Bool {
   (is_foreman, is_own) = (roles.is_foreman(user.role), strip.author_id == user.id)
   match verdict {
-    :exclude => not strip.is_excluded() and (is_own or (is_foreman and not reason.is_blank()))
+    :exclude => not strip.is_excluded() and (is_own or (is_foreman and is_readable(reason)))
     :restore =>
       strip.is_excluded() and (is_foreman or (is_own and strip.rulings.last()?.by_id == user.id))
   }
