@@ -44,6 +44,7 @@ Saved parts:
 - Once three tests count, one that's more than a fifth away from the median is marked "far off". It counts until someone excludes it.
 - The plot's axis spans the tests that count. An excluded test that's beyond it is drawn at the edge, with an arrow.
 - 0.125 in is the same thickness as 3.175 mm.
+- A name or a reason that has only spaces and invisible characters counts as none.
 - Invisible characters make no difference to the name of a person, a metal, a tooling or a part, and nor do case, or the kind or number of spaces between its words. Except in a part's name, a space only counts between two digits, so "V 12" is "V12", but "1 1/16" isn't "11/16".
 - Lengths are entered with up to four decimals, up to 100,000. Medians and cutting lengths are never rounded.
 - A part has 2 to 20 legs, and gets no length while one is blank. Which way each bend goes doesn't change the length.

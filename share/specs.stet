@@ -23,6 +23,6 @@ pub fn Spec.true_thickness(self) -> Int {
 
 pub type SpecKey = (Text, Int, Text)
 
-// Two specs have the same key if they differ only in what `loose_key` leaves out, or in the unit that
-// the same thickness is given in.
+// Two specs have the same key if they differ only in what `loose_key` leaves out, or in the unit
+// that the same thickness is given in.
 pub fn Spec.key(self) -> SpecKey { (loose_key(@metal), @true_thickness(), loose_key(@tooling)) }

@@ -3,6 +3,7 @@ import calls { Edit, Seen }
 import server/backend { Staff, Tx, User }
 import ../share/bends { Summary }
 import ../share/lengths { Measurement }
+import ../share/names { is_readable }
 import ../share/specs { Spec }
 import ./access
 import ./state { Setup, State }
@@ -97,6 +98,7 @@ export mutation add(_: Staff, edit db: State, edit tx: Tx, details: Details) -> 
   }
 
   (id, setup) = (tx.new_id(), Setup { spec: details.spec, note: details.note })
+  check_is_named(setup.spec)
   check_is_unique(db, id, setup)
   db.setups.insert(id, setup)
   id
@@ -115,6 +117,7 @@ export mutation update(staff: Staff, edit db: State, id: Text, change: Edit<Deta
     fail calls.invalid("This setup has tests, so only its note can change. List a new one instead.")
   }
 
+  if details.spec != saved.spec { check_is_named(details.spec) }
   save(edit db, id, Setup { ..saved, spec: details.spec, note: details.note })
   details
 }
@@ -138,6 +141,12 @@ export mutation set_retired(
 fn save(edit db: State, id: Str, take setup: Setup) {
   check_is_unique(db, id, setup)
   db.setups.put(id, setup)
+}
+
+fn check_is_named(spec: Spec) {
+  if not is_readable(spec.metal) or not is_readable(spec.tooling) {
+    fail calls.invalid("Name the metal and the tooling.")
+  }
 }
 
 // The table's index would refuse a duplicate too, but wouldn't say why.

@@ -151,7 +151,7 @@ export mutation rule_on(
     else => {}
   }
 
-  if reason.is_blank() and access.needs_reason(user, strip, verdict) {
+  if not is_readable(reason) and access.needs_reason(user, strip, verdict) {
     fail calls.invalid("Give a reason for excluding another person's test.", field: "reason")
   }
 
