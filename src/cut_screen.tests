@@ -56,6 +56,18 @@ test "no length is shown while a leg is too short, or isn't a length" with test_
   })
 }
 
+test "the legs are still there after a reload" with test_tabs {
+  play(() => {
+    foreman = signed_in("foreman")
+    tab = foreman.open_tab("/cut?setup={tested_steel(foreman)}")
+    tab.click("Zed")
+    enter_legs(tab, ["20", "100", "30"])
+    tab.reload()
+    expect answer(tab) == ["144.70 mm", "144.20 – 145.00 mm"]
+    expect tab.texts(css(".bend-lines div")) == ["Bend 1, down", "Bend 2, up"]
+  })
+}
+
 test "each setup gives its own length, and an untested one gives none" with test_tabs {
   play(() => {
     foreman = signed_in("foreman")
