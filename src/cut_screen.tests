@@ -1,8 +1,10 @@
 // Scenes on the screen that gives a cutting length.
 import test_tabs { BrowserTab, css }
 import server/scenarios { TestClient, becomes_true }
+import ../share/lengths { Length }
 import ./account { joined, signed_in }
 import ./main { play }
+import ./parts { save_channel }
 import ./setup_screen { position }
 import ./setups { Details, add_setup, aluminum, steel }
 import ./strips { report_all, send_ruling }
@@ -65,6 +67,49 @@ test "the legs are still there after a reload" with test_tabs {
     tab.reload()
     expect answer(tab) == ["144.70 mm", "144.20 – 145.00 mm"]
     expect tab.texts(css(".bend-lines div")) == ["Bend 1, down", "Bend 2, up"]
+  })
+}
+
+type Entry = add_leg | remove_leg | make_hat | type_first | type_last | fold_down | copy_saved
+type Entries = List<Entry> where it.size <= 6
+
+fn make_entry(tab: BrowserTab, entry: Entry, part_id: Str) {
+  last = tab.count(css(".leg"))
+  match entry {
+    :add_leg => tab.click("Add a leg")
+    :remove_leg => if last > 2 { tab.click("Remove leg 1") }
+    :make_hat => tab.click("Hat")
+    :type_first => tab.type("Leg 1", "12.3456")
+    :type_last => tab.type("Leg {last}", "{last}0")
+    :fold_down => tab.type("Bend before leg {last}", "down")
+    :copy_saved => {
+      tab.visit("/parts/{part_id}")
+      tab.click("Copy to a new part")
+    }
+  }
+}
+
+// Each leg's length, or none while it's blank, and the bend before it.
+fn entered(tab: BrowserTab) -> List<(Length?, Text)> {
+  List.filled_by(tab.count(css(".leg")), i => {
+    fold = if i == 0 { "" } else { tab.value("Bend before leg {i + 1}") }
+    (Length.read(tab.value("Leg {i + 1}")), fold)
+  })
+}
+
+test "whatever has been entered for a part, a reload changes none of it" (entries: Entries)
+    with test_tabs {
+  set_time_limit(2m)
+  play(() => {
+    foreman = signed_in("foreman")
+    id = tested_steel(foreman)
+    (part_id, tab) = (save_channel(foreman, id, "Rail"), foreman.open_tab("/cut?setup={id}"))
+    for entry in entries {
+      make_entry(tab, entry, part_id)
+      before = (entered(tab), answer(tab))
+      tab.reload()
+      expect (entered(tab), answer(tab)) == before
+    }
   })
 }
 
