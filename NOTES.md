@@ -48,6 +48,7 @@ Saved parts:
 - Invisible characters make no difference to the name of a person, a metal, a tooling or a part, and nor do case, or the kind or number of spaces between its words. Except in a part's name, a space only counts between two digits, so "V 12" is "V12", but "1 1/16" isn't "11/16".
 - Lengths are entered with up to four decimals, up to 100,000. Medians and cutting lengths are never rounded.
 - A part has 2 to 20 legs, and gets no length while one is blank. Which way each bend goes doesn't change the length.
+- A new part's legs stay in their tab, even through a reload, until it's closed or signed out.
 - If a wild test would take a range below zero, it starts at zero.
 - A bend line marks the middle of its bend, and is rounded to 0.01 mm or 0.001 in. If a leg is closer than that to the median difference, the part's lines have up to five decimals, so that they stay apart.
 - A retired setup isn't offered for new parts, but still gives lengths, with a warning. If it's listed again, the new one starts with no tests.

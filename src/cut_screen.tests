@@ -2,7 +2,7 @@
 import test_tabs { BrowserTab, css }
 import server/scenarios { TestClient, becomes_true }
 import ../share/lengths { Length }
-import ./account { joined, signed_in }
+import ./account { joined, sign_in_by_form, signed_in }
 import ./main { play }
 import ./parts { save_channel }
 import ./setup_screen { position }
@@ -110,6 +110,20 @@ test "whatever has been entered for a part, a reload changes none of it" (entrie
       tab.reload()
       expect (entered(tab), answer(tab)) == before
     }
+  })
+}
+
+test "the legs are one tab's, and aren't left for whoever signs in next" with test_tabs {
+  play(() => {
+    (foreman, _) = (signed_in("foreman"), joined("ann"))
+    tab = foreman.open_tab("/cut")
+    enter_legs(tab, ["40", "60"])
+    expect foreman.open_tab("/cut").value("Leg 1") == ""
+
+    tab.click("Sign out")
+    sign_in_by_form(tab, "ann", "a-password")
+    tab.click("Cut a part")
+    expect tab.value("Leg 1") == ""
   })
 }
 

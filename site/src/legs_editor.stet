@@ -1,5 +1,7 @@
-// The fields for a new part's legs. What's in them lasts while the person looks at other screens.
+// The fields for a new part's legs. What's in them lasts until the tab is closed or signed out.
 import icons { Icon }
+import json { Json }
+import storage
 import ../../share/cutting { Legs, most_legs }
 import ../../share/lengths { Measurement }
 import ../../share/profiles { Fold, Profile }
@@ -7,8 +9,24 @@ import ../../share/profiles { Fold, Profile }
 // `fold` is the bend that comes before the leg, so the first row's isn't used.
 data LegRow { key id: Int, length: Measurement? = none, fold: Fold = :up }
 
-var rows: List<LegRow> = [LegRow { id: 0 }, LegRow { id: 1 }]
-var next_id = 2
+LegRow is Json
+
+data KeptLegs { rows: List<LegRow> = [LegRow { id: 0 }, LegRow { id: 1 }] }
+  where 2 <= rows.size <= most_legs
+
+KeptLegs is Json
+
+// Each tab has its own, so that two parts can be worked on side by side.
+live kept = storage.slot("legs", KeptLegs {}, area: :session, shows_notice: false)
+
+var rows = @kept.value.rows
+var next_id = (@rows.map(row => row.id).max() else 0) + 1
+
+task keep_rows {
+  restart on @rows
+
+  @kept.set(KeptLegs { rows: @rows })
+}
 
 // This is none while any leg is blank, since leaving one out would give too short a length.
 pub live profile = to_profile(@rows)
