@@ -156,6 +156,17 @@ test "someone whose exclusion is overtaken by another's is told so" with test_ta
   })
 }
 
+test "a test is found by the reason that its row shows" with test_tabs {
+  play(() => {
+    (foreman, ann, id) = shop_with_a_bad_test()
+    send_ruling(foreman, id, 2, :exclude, "Overbent")
+    tab = ann.open_tab("/setups/{id}")
+    tab.type(css("input[type=search]"), "overbent")
+    wait(2s)
+    expect tab.texts(css("tbody .row-link")) == ["2"]
+  })
+}
+
 test "the plot has an excluded test at its height, or at the edge with an arrow" with test_tabs {
   play(() => {
     foreman = signed_in("foreman")
