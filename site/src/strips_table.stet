@@ -13,7 +13,7 @@ table Standing | label: Str            | tone: Literal {
   excluded     | "Excluded"            | "excluded"
 }
 
-data Row { test: ListedStrip, difference: Length, standing: Standing }
+data Row { test: ListedStrip, difference: Length, standing: Standing, remark: Text }
 
 Row is fields.Fields
 
@@ -21,7 +21,7 @@ fn Row.new(test: ListedStrip, summary: Summary?) -> Row {
   difference = test.bend.difference()
   is_far = summary is some(usual) and usual.is_far_from(difference)
   standing: Standing = if test.is_excluded { :excluded } else if is_far { :far } else { :counts }
-  Row { test, difference, standing }
+  Row { test, difference, standing, remark: remark(test) }
 }
 
 pub view StripsTable(tests: List<ListedStrip>, summary: Summary?, unit: Unit, on.open: Int) {
@@ -38,7 +38,7 @@ pub view StripsTable(tests: List<ListedStrip>, summary: Summary?, unit: Unit, on
       value: it.name,
       label: it.label,
     })),
-    data_table.column("test.note", "Note", cell_class: "wrap"),
+    data_table.column("remark", "Note", cell_class: "wrap", also_shows: ["test.note"]),
   ]
   live table =
     data_table.table(@rows, row => "{row.test.number}", @columns, default_sort: "-test.number")
@@ -60,7 +60,6 @@ pub view StripsTable(tests: List<ListedStrip>, summary: Summary?, unit: Unit, on
         "test.bend.leg_b" => "{unit.figure(row.test.bend.leg_b)}"
         "difference" => <strong>{unit.show(row.difference)}</strong>
         "standing" => <span class="status {row.standing.tone}">{row.standing.label}</span>
-        "test.note" => "{remark(row.test)}"
         else => "{@table.cell_text(row, field)}"
       }
     }
