@@ -12,7 +12,7 @@ data LegRow { key id: Int, length: Measurement? = none, fold: Fold = :up }
 LegRow is Json
 
 data KeptLegs { rows: List<LegRow> = [LegRow { id: 0 }, LegRow { id: 1 }] }
-  where 2 <= rows.size <= most_legs
+  where not rows.is_empty()
 
 KeptLegs is Json
 
