@@ -101,10 +101,11 @@ pub State is saved_state.Stored {
     // A new table won't compile until it's listed here, which is the time to give it rules.
     State { names: _, setups: _, strips: _, parts: _ } = after
 
-    tx.guard_rule(
+    kept_names = tx.keeps_rule(
       "only a foreman can set someone else's name",
       rules.names_are_own(before, after, tx),
     )
+    proved require kept_names
 
     tx.guard_rule("a new name can be read", rules.names_are_readable(before, after))
 
