@@ -27,11 +27,12 @@ For every change that the server can make (src/rules.stet):
 - A test is saved under the account that reports it, for a setup that's in use. It's never deleted, altered or moved, and a setup's tests are numbered with no gaps.
 - Only a foreman lists or changes a setup. None is deleted, and once it has a test, its metal, thickness, unit and tooling are fixed.
 - A saved part is never edited, and its setup exists. Only its author or a foreman removes it.
+- Only a foreman sets someone else's name.
 
 For any request from someone who is signed in (src/strips.stet, src/parts.stet and src/setups.stet):
 - A report is accepted just when it's a possible bend, for a setup that's in use and is as the operator saw it. A bend is possible if its legs add up to more than the flat, and each is shorter than it. It's saved as it was entered, under that setup.
 - An exclusion or a putting back is accepted just when NOTES.md allows it, it changes whether the test counts, and the person has seen the earlier rulings. It's recorded as it was given, on that test.
-- A part is accepted just when its setup gives it a length and its name is free. It's saved as it was entered, with that length. Its author or a foreman can always remove it.
+- A part is accepted just when its setup gives it a length, and its name can be read and is free. It's saved as it was entered, with that length. Its author or a foreman can always remove it.
 - The length and range that the server gives for a part, alone, in the list or as it's saved, are worked out as below, from that part's legs and its own setup's tests.
 - The lists leave out no setup, part or test, and the plot is sent the same tests that the median is taken from.
 - If a foreman's change to a setup is accepted, it saves what they entered, and changes no other setup.
@@ -46,19 +47,21 @@ For any tests and any legs:
 Where the proofs stop:
 - They take Stet's store, its sign-in and its passing of requests and replies at their word, and only cover calls that don't panic.
 - They end at the server's reply, and at the functions that the page calls. The page works out the length on a part's sheet again, with the proved function. That it passes the right setup and legs, and shows the answer, is only tested.
+- They don't say which spellings count as the same name, or which characters are invisible. Those are only tested (src/spellings.tests).
 - The rules about changes say nothing of rows that another release saved.
 
 ## What's checked at run time
-- Every change is checked again against the rules in src/rules.stet. One of those isn't proved: that only a foreman sets someone else's name.
+- Every change is checked again against the rules in src/rules.stet. One of those isn't proved: that a new name has something in it to read.
 - The store refuses a second setup in use with the same metal, thickness and tooling, and a second part with the same name.
-- A new release won't start on saved rows in which a part has no setup, or the tests' numbers have a gap.
+- A new release won't start on saved rows in which a part has no setup, or the tests' numbers have a gap. Nor will it if two parts, or two setups in use, count as the same by its way of comparing names. Its log says which, so remove or retire one in the release that saved them.
 
 ## What's only tested
-- All that the page shows, including the plot, the drawings, the units and when each warning appears.
+- All that the page shows, including the plot, the drawings, the units, the tables' searches and when each warning appears. The same goes for the names, notes and reasons that the server sends with a test.
+- That a new part's legs last through a reload.
 - That a printed part has its setup, length, range, bend lines and warnings, and fits across the paper. src/printing.tests reads it with Chromium's print styles, which don't split it into sheets. No test sees its colors.
 - That a foreman's valid changes to setups and accounts are accepted.
 - That visitors see and change nothing, and that operators see no email addresses. Everything else is shared by the whole shop, so no table is `Private`.
-- That no two people have one name, and which spellings count as the same setup or name.
+- That no two people have one name.
 - Stale screens, simultaneous calls, lost replies, crashes and restarts. test/large_shop.py gives the built server 5,000 tests, and compares its medians with Python's.
 
 ## Stet's parts
