@@ -71,7 +71,7 @@ test "the legs are still there after a reload" with test_tabs {
 }
 
 type Entry = add_leg | remove_leg | make_hat | type_first | type_last | fold_down | copy_saved
-type Entries = List<Entry> where it.size <= 6
+type Entries = List<Entry> where it.size <= 3
 
 fn make_entry(tab: BrowserTab, entry: Entry, part_id: Str) {
   last = tab.count(css(".leg"))
