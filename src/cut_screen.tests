@@ -71,7 +71,6 @@ test "the legs are still there after a reload" with test_tabs {
 }
 
 type Entry = add_leg | remove_leg | make_hat | type_first | type_last | fold_down | copy_saved
-type Entries = List<Entry> where it.size <= 3
 
 fn make_entry(tab: BrowserTab, entry: Entry, part_id: Str) {
   last = tab.count(css(".leg"))
@@ -97,9 +96,12 @@ fn entered(tab: BrowserTab) -> List<(Length?, Text)> {
   })
 }
 
-test "whatever has been entered for a part, a reload changes none of it" (entries: Entries)
-    with test_tabs {
+test "whatever has been entered for a part, a reload changes none of it" with test_tabs {
   set_time_limit(2m)
+
+  // Each kind of entry comes straight after each other kind, in one run or another.
+  first = Entry.all[each(0..Entry.all.size)]
+  entries = Entry.all.flat_map(second => [first, second])
   play(() => {
     foreman = signed_in("foreman")
     id = tested_steel(foreman)
