@@ -1,4 +1,5 @@
 // What becomes of a foreman's invitations once that foreman has gone.
+import tasks
 import server/scenarios { TestClient, anonymous, checkpoint, kill, start }
 import ./account { mailed_code, signed_in }
 import ./main { play }
@@ -57,5 +58,113 @@ test "demoting a foreman withdraws the invitations that they were the last to se
     gil.send(Server.people.set_role(cy_id, :operator))
     expect not accept(dees)
     expect accept(elis)
+  })
+}
+
+// ## Against a model
+
+type Sender = cy | gil
+type Invitee = dee | eli | flo
+
+type Step =
+  | send(Sender, Invitee, Role)
+  | use_link(Invitee)
+  | withdraw(Invitee)
+  | set_role(Sender, Role)
+  | set_disabled(Sender, Bool)
+  | restart
+
+type Steps = List<Step> where it.size <= 10
+
+// What the shop should look like, by the rules in NOTES.md.
+data Model {
+  demoted: Set<Sender> = Set(),
+  disabled: Set<Sender> = Set(),
+  waiting: Map<Invitee, Sender> = Map(),
+  joined: Set<Invitee> = Set(),
+}
+
+fn Model.is_working(self, sender: Sender) -> Bool {
+  not @demoted.has(sender) and not @disabled.has(sender)
+}
+
+fn Model.take_step(edit self, step: Step) {
+  match step {
+    :send(sender, invitee, _) => @waiting[invitee] = sender
+    :use_link(invitee) => if @waiting.swap_remove(invitee) is not none { @joined.add(invitee) }
+    :withdraw(invitee) => _ = @waiting.swap_remove(invitee)
+    :set_role(sender, :operator) => @demoted.add(sender)
+    :set_role(sender, :foreman) => @demoted.swap_remove(sender)
+    :set_disabled(sender, true) => @disabled.add(sender)
+    :set_disabled(sender, false) => @disabled.swap_remove(sender)
+    :restart => {}
+  }
+
+  working = Sender.all.filter(sender => @is_working(sender))
+  @waiting.retain((_, sender) => working.has(sender))
+}
+
+fn Model.names(self) -> List<Text> {
+  invitees = Invitee.all.filter(it => @waiting.has(it) or @joined.has(it))
+  (invitees.map(it => Text(it.name)) + ["Foreman", "cy", "gil"]).sorted()
+}
+
+test "a link works just if its last sender has been a working foreman ever since" (steps: Steps) {
+  opening: List<Step> = [
+    :send(:cy, :dee, :foreman), :send(:cy, :eli, :operator), :send(:gil, :flo, :operator),
+  ]
+  closing = Invitee.all.map(invitee => Step.use_link(invitee))
+  play(() => {
+    foreman = signed_in("foreman")
+    ids = Sender.all.map(sender => invited(sender.name, :foreman).1)
+    var model = Model {}, codes = Map<Invitee, Text>()
+    for step in opening + steps + closing {
+      match step {
+        :send(sender, invitee, role) => {
+          if not model.is_working(sender) or model.joined.has(invitee) { continue }
+          codes[invitee] = invite(signed_in(sender.name), invitee.name, role)
+        }
+        :use_link(invitee) => {
+          if model.joined.has(invitee) { continue }
+          expect accept(codes[invitee]) == model.waiting.has(invitee)
+        }
+        :withdraw(invitee) => {
+          if not model.waiting.has(invitee) { continue }
+          foreman.send(Server.people.withdraw(id_of(foreman, invitee.name)))
+        }
+        :set_role(sender, role) => foreman.send(Server.people.set_role(ids[Int(sender)], role))
+        :set_disabled(sender, is_disabled) =>
+          foreman.send(Server.people.set_disabled(ids[Int(sender)], is_disabled))
+        :restart => {
+          kill()
+          start([])
+        }
+      }
+
+      model.take_step(step)
+      expect listed_names(foreman) == model.names()
+    }
+  })
+}
+
+test "an invitation that's sent just as its sender goes doesn't outlast them" {
+  is_demotion = each(false, true)
+  play(() => {
+    (foreman, (cy, cy_id)) = (signed_in("foreman"), invited("cy", :foreman))
+    simulate(only: [], () => {
+      statuses = tasks.map_index(2, i => {
+        if i == 0 {
+          cy.post_call(Server.people.invite("dee", "dee@example.com", :foreman)).status()
+        } else if is_demotion {
+          foreman.post_call(Server.people.set_role(cy_id, :operator)).status()
+        } else {
+          foreman.post_call(Server.people.set_disabled(cy_id, true)).status()
+        }
+      })
+
+      expect statuses[0] is 200 | 401 | 403 and statuses[1] == 200
+    })
+
+    expect listed_names(foreman) == ["Foreman", "cy"]
   })
 }
