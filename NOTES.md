@@ -7,7 +7,6 @@
 - **May people exclude their own tests?** We say yes, and that they needn't give a reason.
 - **What if the formula gives a length that can't be bent?** Short enough legs make it zero or less. We give no length for a part unless each leg is longer than the median difference.
 - **Should people choose their own names?** They do, and old tests and rulings show a person's present name. So someone can take a name that a colleague has given up, or copy one with a letter from another alphabet. The alternative is that only a foreman names people.
-- **Do a foreman's invitations outlast them?** They do, even one to be a foreman, so whoever disables a foreman has to look under People and withdraw those. The alternative is to end them too.
 - **Should Print wait for the server?** It doesn't, so it works in an outage. But a connection that dies silently takes about 40 seconds to notice, and a printout in that time has no warning.
 - **Should a part's legs survive a change of unit or shape?** Choosing a setup in the other unit keeps the numbers, so 40 mm becomes 40 in. Choosing a shape with fewer legs drops the rest. The alternative is to ask first.
 - **Is there a limit to what one person can save?** We set none. A script that excludes a test and puts it back thousands of times keeps the disk busy, until a foreman disables its account.
@@ -17,6 +16,10 @@ Who may see and do what:
 - A visitor who isn't signed in sees nothing of the shop, and changes nothing.
 - An operator sees every setup, test and saved part. They report tests, exclude their own, get cutting lengths and save parts.
 - A foreman can do all that too. Only a foreman lists, edits or retires a setup, manages accounts, or sees email addresses.
+
+Invitations:
+- An invitation belongs to whoever last sent it.
+- Once someone stops being a working foreman, no waiting invitation that's recorded as theirs lets anyone in. Disabling or demoting them withdraws each one, whatever its role, and enabling or promoting them doesn't bring it back. People who have accepted stay.
 
 Tests:
 - Nobody reports a test in someone else's name.

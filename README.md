@@ -12,7 +12,9 @@ NOTES.md has the rules, and the open questions about SPEC.md.
 
     ADMIN_EMAIL=you@example.com ADMIN_PASSWORD='choose a long one' stet run --watch
 
-Open http://127.0.0.1:8081 and sign in with those. You're the foreman, so list a setup, and invite operators under People. `stet run` prints each invitation's link in place of mailing it, and needs Node 22.15 or later. A foreman can appoint others, and any of them can demote or disable the rest.
+Open http://127.0.0.1:8081 and sign in with those. You're the foreman, so list a setup, and invite operators under People. `stet run` prints each invitation's link in place of mailing it, and needs Node 22.15 or later. A foreman can appoint others, and any of them can demote or disable the rest. That withdraws each waiting invitation that they were the last to send.
+
+Invitations from before the app recorded their senders have no known sender, so they stay when a foreman goes. Withdraw them under People, or send them again to make them yours.
 
     stet prove --thorough
     stet test --thorough --scripts    # needs Chromium and Python too
@@ -28,14 +30,16 @@ For every change that the server can make (src/rules.stet):
 - Only a foreman lists or changes a setup. None is deleted, and once it has a test, its metal, thickness, unit and tooling are fixed.
 - A saved part is never edited, and its setup exists. Only its author or a foreman removes it.
 - Only a foreman sets someone else's name.
+- Nobody records an invitation as someone else's.
 
-For any request from someone who is signed in (src/strips.stet, src/parts.stet and src/setups.stet):
+For any request from someone who is signed in (src/strips.stet, src/parts.stet, src/setups.stet and src/people.stet):
 - A report is accepted just when it's a possible bend, for a setup that's in use and is as the operator saw it. A bend is possible if its legs add up to more than the flat, and each is shorter than it. It's saved as it was entered, under that setup.
 - An exclusion or a putting back is accepted just when NOTES.md allows it, it changes whether the test counts, and the person has seen the earlier rulings. It's recorded as it was given, on that test.
 - A part is accepted just when its setup gives it a length, and its name can be read and is free. It's saved as it was entered, with that length. Its author or a foreman can always remove it.
 - The length and range that the server gives for a part, alone, in the list or as it's saved, are worked out as below, from that part's legs and its own setup's tests.
 - The lists leave out no setup, part or test, and the plot is sent the same tests that the median is taken from.
 - If a foreman's change to a setup is accepted, it saves what they entered, and changes no other setup.
+- Once a foreman has been disabled or demoted, no invitation is recorded as theirs. That sending one records it, and that a withdrawn link is refused, are only tested.
 
 For any tests and any legs:
 - A setup's median and range come from all of its own tests that aren't excluded, each taken once, and from no others. With no such test it has neither.
@@ -51,7 +55,7 @@ Where the proofs stop:
 - The rules about changes say nothing of rows that another release saved.
 
 ## What's checked at run time
-- Every change is checked again against the rules in src/rules.stet. One of those isn't proved: that a new name has something in it to read.
+- Every change is checked again against the rules in src/rules.stet. Two of those aren't proved. One is that a new name has something in it to read. The other is that each recorded invitation's sender is a working foreman, and that its record stays until it's accepted or withdrawn.
 - The store refuses a second setup in use with the same metal, thickness and tooling, and a second part with the same name.
 - A new release won't start on saved rows in which a part has no setup, or the tests' numbers have a gap. Nor will it if two parts, or two setups in use, count as the same by its way of comparing names. Its log says which, so remove or retire one in the release that saved them.
 
@@ -62,6 +66,7 @@ Where the proofs stop:
 - That a foreman's valid changes to setups and accounts are accepted.
 - That visitors see and change nothing, and that operators see no email addresses. Everything else is shared by the whole shop, so no table is `Private`.
 - That no two people have one name.
+- Which invitations' links work, as their senders come and go. src/invitations.tests compares that with a model.
 - Stale screens, simultaneous calls, lost replies, crashes and restarts. test/large_shop.py gives the built server 5,000 tests, and compares its medians with Python's.
 
 ## Stet's parts

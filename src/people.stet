@@ -75,6 +75,7 @@ Invitation is backend.Change {
     member = password_reset.invite(edit tx, @email, members.as_staff(staff), database)
     members.set_role(edit tx, member.id, @role.rank(), members.as_staff(staff), database)
     account.set_name(edit db, member.id, @name)
+    db.inviters.put(member.id, tx.user_id)
   }
 }
 
@@ -82,22 +83,53 @@ Invitation is backend.Change {
 export mutation withdraw(staff: Staff, edit db: State, edit tx: Tx, id: Text) {
   members.withdraw_invitation(edit tx, id, members.as_staff(staff), database)
   db.names.remove(id)
+  db.inviters.remove(id)
 }
 
-export mutation set_role(staff: Staff, edit _db: State, edit tx: Tx, id: Text, role: Role) {
+// Otherwise a foreman could invite an address of their own, and come back in by its link.
+fn withdraw_all_from(staff: Staff, edit db: State, edit tx: Tx, sender_id: Str) {
+  // None of theirs is left, and nobody else's goes.
+  claim if succeeds {
+    every id: Text {
+      db.inviters.row(id)
+        == if (old db).inviters.row(id) == sender_id { none } else { (old db).inviters.row(id) }
+    }
+  }
+
+  theirs = db.inviters.all().keys().filter(id => db.inviters.get(id) == sender_id)
+  for done, invitee_id in theirs {
+    invariant every id: Text {
+      db.inviters.row(id) == if theirs[..done].has(id) { none } else { (old db).inviters.row(id) }
+    }
+
+    withdraw(staff, edit db, edit tx, invitee_id)
+  }
+}
+
+spec fn has_none_waiting(db: State, sender_id: Str) -> Bool {
+  every id: Text { db.inviters.row(id) != sender_id }
+}
+
+export mutation set_role(staff: Staff, edit db: State, edit tx: Tx, id: Text, role: Role) {
+  claim if succeeds and role is :operator { has_none_waiting(db, id) }
+
   members.set_role(edit tx, id, role.rank(), members.as_staff(staff), database)
+  if role is not :foreman { withdraw_all_from(staff, edit db, edit tx, id) }
 }
 
 // For someone who has left. They're signed out and can't sign in, and their rows stay.
 export mutation set_disabled(
   staff: Staff,
-  edit _db: State,
+  edit db: State,
   edit tx: Tx,
   id: Text,
   is_disabled: Bool,
 ) {
+  claim if succeeds and is_disabled { has_none_waiting(db, id) }
+
   if is_disabled {
     members.disable(edit tx, id, members.as_staff(staff), database)
+    withdraw_all_from(staff, edit db, edit tx, id)
   } else {
     members.enable(edit tx, id, members.as_staff(staff), database)
   }

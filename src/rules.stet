@@ -17,6 +17,24 @@ pub fn names_are_readable(before: State, after: State) -> Bool {
     and after.parts.all_new_values(before.parts, it => it.name, name => is_readable(name))
 }
 
+// ## Invitations
+
+pub fn invitations_are_own(before: State, after: State, tx: Tx) -> Bool {
+  after.inviters.all_new_values(before.inviters, id => id, id => id == tx.user_id)
+}
+
+// This looks at every row, since a change to an account doesn't show in the State. A row can only
+// go once its invitation has, or that would let the invitation outlast its sender.
+pub fn inviters_are_working(before: State, after: State, tx: Tx) -> Bool {
+  are_working = after.inviters.all().values().all(id => {
+    tx.members.get(id) is some(sender) and is_foreman(sender.role) and not sender.disabled
+  })
+
+  are_working and after.inviters.all_changes(before.inviters, (id, _, sender_id) => {
+    sender_id is not none or tx.members.get(id)?.invited != true
+  })
+}
+
 // ## Setups
 
 pub fn foreman_lists_setups(before: State, after: State, tx: Tx) -> Bool {

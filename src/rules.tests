@@ -1,10 +1,11 @@
 // These tests break each rule on purpose. The mutations never do, so nothing else
 // would notice if a rule were weakened or removed.
+import server/members
 import ../share/bends { Bend }
 import ../share/profiles { Profile }
 import ../share/specs { Spec }
 import ./roles { Role }
-import ./state { Note, Part, Ruling, Setup, Verdict }
+import ./state { Note, Part, Ruling, Setup, Verdict, database }
 
 fn setup_of(metal: Str) -> Setup {
   Setup { spec: Spec { metal, thickness: 1.5, tooling: "V12" } }
@@ -60,6 +61,35 @@ test "only a foreman can set someone else's name" {
   rule = "only a foreman can set someone else's name"
   expect broken_by(each("ann", "fay"), db => db.names.put("ann", "Ann")) is none
   expect broken_by("bo", db => db.names.put("ann", "Ann")) == rule
+}
+
+test "an invitation is recorded as its sender's" {
+  expect broken_by("fay", db => db.inviters.put("dee", "gil"))
+    == "an invitation is recorded as its sender's"
+}
+
+type Lapse = demoted | disabled | forgotten
+
+test "a waiting invitation's sender is a working foreman" {
+  var tx = saved_state.fake_tx("fay", Moment.epoch(), Role.foreman.rank()), before = State {}
+  allowed = members.allowed_by_app()
+  cy = members.add_account(edit tx, "cy", members.no_password(), database)
+  dee = members.add_account(edit tx, "dee", members.no_password(), database)
+  members.set_role(edit tx, cy.id, Role.foreman.rank(), allowed, database)
+  before.inviters.put(dee.id, cy.id)
+  var after = copy before
+  saved_state.run_rules(before, after, edit tx)
+  expect tx.broken_rule is none
+
+  match each(Lapse.demoted, :disabled, :forgotten) {
+    :demoted => members.set_role(edit tx, cy.id, Role.operator.rank(), allowed, database)
+    :disabled => members.disable(edit tx, cy.id, allowed, database)
+    :forgotten => after.inviters.remove(dee.id)
+  }
+
+  saved_state.run_rules(before, after, edit tx)
+  expect tx.broken_rule.map(rule => "{rule}")
+    == "a waiting invitation's sender is a working foreman"
 }
 
 test "a new name can be read" {

@@ -74,6 +74,10 @@ pub type State {
   pub setups: store.Table<Text, Setup, store.InMemory, SetupIndexes> = store.Table(),  // by id
   pub strips: store.Table<StripKey, Strip> = store.Table(),
   pub parts: store.Table<Text, Part, store.InMemory, PartIndexes> = store.Table(),  // by id
+
+  // The id of whoever last sent each waiting invitation, by the invitee's id. One that an earlier
+  // release sent has no row.
+  pub inviters: store.Table<Text, Text> = store.Table(),
 }
 
 pub State is store.Tables
@@ -99,7 +103,7 @@ pub State is saved_state.Stored {
   // nothing is saved. Each `proved require` shows that no mutation can break its rule.
   fn rules(before: State, after: State, edit tx: saved_state.Tx) {
     // A new table won't compile until it's listed here, which is the time to give it rules.
-    State { names: _, setups: _, strips: _, parts: _ } = after
+    State { names: _, setups: _, strips: _, parts: _, inviters: _ } = after
 
     kept_names = tx.keeps_rule(
       "only a foreman can set someone else's name",
@@ -108,6 +112,17 @@ pub State is saved_state.Stored {
     proved require kept_names
 
     tx.guard_rule("a new name can be read", rules.names_are_readable(before, after))
+
+    kept_senders = tx.keeps_rule(
+      "an invitation is recorded as its sender's",
+      rules.invitations_are_own(before, after, tx),
+    )
+    proved require kept_senders
+
+    tx.guard_rule(
+      "a waiting invitation's sender is a working foreman",
+      rules.inviters_are_working(before, after, tx),
+    )
 
     kept_listing = tx.keeps_rule(
       "only a foreman lists or changes a setup",

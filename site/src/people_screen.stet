@@ -39,7 +39,9 @@ view InvitationForm() {
         for role in Role.all key role { <option value={role}>{role.name}</option> }
       </select>
     </label>
-    <p class="muted">"A foreman can demote or disable any other foreman, including you."</p>
+    <p class="muted">
+      "A foreman can demote or disable any other foreman, including you. That withdraws their waiting invitations."
+    </p>
     <button class="primary">"Invite"</button>
   </form>
 }
