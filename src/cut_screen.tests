@@ -141,6 +141,7 @@ test "each setup gives its own length, and an untested one gives none" with test
     expect answer(tab)[0] == "7.35 mm"
     tab.click(css(".setup-select"))
     tab.click(aluminum.name())
+    tab.click("Keep the numbers, in inches")
     expect answer(tab).is_empty() and tab.has_text(css(".empty"), "never borrowed")
 
     report_all(foreman, aluminum_id, [0.21, 0.215])

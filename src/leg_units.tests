@@ -63,7 +63,7 @@ test "legs in the other unit can be kept as numbers, or cleared" {
     choose(tab, steel)
     expect answer(tab).is_empty()
     if each(true, false) {
-      tab.click("Keep the numbers, in mm")
+      tab.click("Keep the numbers, in millimeters")
       expect answer(tab) == ["7.35 mm", "7.30 – 7.42 mm"] and symbols(tab) == ["mm", "mm"]
     } else {
       tab.click("Clear the legs")
@@ -106,6 +106,19 @@ test "legs keep their unit when a foreman changes their setup's" {
     report_all(foreman, id, [2.65])
     wait(5s)
     expect answer(tab).is_empty() and question(tab) == [inches_on_steel]
+  })
+}
+
+test "legs that an earlier release kept, with no unit, take their setup's" {
+  play(() => {
+    foreman = signed_in("foreman")
+    tab = foreman.open_tab("/cut?setup={tested_setups(foreman).1}")
+    rows = `[{"id":0,"length":4.0000,"fold":"up"},{"id":1,"length":6.0000,"fold":"up"}]`
+    tab.store(:session, "legs", "\{\"rows\":{rows}}")
+    tab.reload()
+    expect answer(tab)[0] == "9.785 in"
+    choose(tab, steel)
+    expect question(tab) == [inches_on_steel]
   })
 }
 
@@ -169,7 +182,8 @@ test "however a setup is reached, it only gives a length for legs in its unit" {
           model = Model { is_filled: [true, true], unit: spec.unit }
         }
         :answer => if model.is_asking() and model.setup is some(unit) {
-          tab.click(if pick == 0 { "Clear the legs" } else { "Keep the numbers, in {unit.symbol}" })
+          keep = "Keep the numbers, in {unit.label.lower_ascii()}"
+          tab.click(if pick == 0 { "Clear the legs" } else { keep })
           model = if pick == 0 { Model { setup: unit } } else { Model { ..model, unit } }
         }
       }

@@ -9,7 +9,7 @@ import ../../src/parts
 import ../../src/setups { ListedSetup }
 import ./cut_sheet { CutSheet }
 import ./layout { Shell }
-import ./legs_editor { LegsEditor }
+import ./legs_editor { LegsEditor, OtherUnit }
 
 view CutScreen(edit setup: Text = "") at "/cut" in Shell {
   live listed = await Server.setups.list()
@@ -26,16 +26,11 @@ view CutScreen(edit setup: Text = "") at "/cut" in Shell {
   <div class="with-sidebar sidebar-first">
     <div class="card stack">
       <SetupSelect listed={@in_use} chosen={@chosen} on.choose={@setup = value}/>
-      <LegsEditor symbol={@chosen?.spec.unit.symbol else ""}/>
+      <LegsEditor setup_unit={@chosen?.spec.unit}/>
     </div>
     <div class="stack">
       if @chosen is some(chosen) {
-        <CutSheet setup={chosen} profile={legs_editor.profile}/>
-        if chosen.summary is some(summary)
-            and legs_editor.profile is some(profile)
-            and cutting.cut(profile.legs, summary) is not none {
-          <SaveForm setup_id={chosen.id} profile={profile}/>
-        }
+        <Outcome setup={chosen}/>
       } else if @in_use.is_empty() {
         <p class="empty">"No setups are in use. A foreman has to list one first."</p>
       } else {
@@ -43,6 +38,21 @@ view CutScreen(edit setup: Text = "") at "/cut" in Shell {
       }
     </div>
   </div>
+}
+
+view Outcome(setup: ListedSetup) {
+  live profile = legs_editor.profile_in(setup.spec.unit)
+
+  if legs_editor.unit is some(unit) and unit != setup.spec.unit {
+    <OtherUnit legs_unit={unit} setup_unit={setup.spec.unit}/>
+  } else {
+    <CutSheet setup={setup} profile={@profile}/>
+  }
+  if setup.summary is some(summary)
+      and @profile is some(profile)
+      and cutting.cut(profile.legs, summary) is not none {
+    <SaveForm setup_id={setup.id} profile={profile}/>
+  }
 }
 
 view SaveForm(setup_id: Str, profile: Profile) {

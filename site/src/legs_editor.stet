@@ -3,7 +3,7 @@ import icons { Icon }
 import json { Json }
 import storage
 import ../../share/cutting { Legs, most_legs }
-import ../../share/lengths { Measurement }
+import ../../share/lengths { Measurement, Unit }
 import ../../share/profiles { Fold, Profile }
 
 // `fold` is the bend that comes before the leg, so the first row's isn't used.
@@ -11,7 +11,7 @@ data LegRow { key id: Int, length: Measurement? = none, fold: Fold = :up }
 
 LegRow is Json
 
-data KeptLegs { rows: List<LegRow> = [LegRow { id: 0 }, LegRow { id: 1 }] }
+data KeptLegs { rows: List<LegRow> = [LegRow { id: 0 }, LegRow { id: 1 }], unit: Unit? = none }
   where not rows.is_empty()
 
 KeptLegs is Json
@@ -21,20 +21,26 @@ live kept = storage.slot("legs", KeptLegs {}, area: :session, shows_notice: fals
 
 var rows = @kept.value.rows
 var next_id = (@rows.map(row => row.id).max() else 0) + 1
+live is_blank = @rows.all(row => row.length is none)
+
+// What the fields are in. It follows the setup while they're blank, or if they have no unit yet.
+var field_unit = @kept.value.unit
+
+// Legs that are all blank have no unit, and nor do those entered before any setup is chosen.
+pub live unit = if @is_blank { none } else { @field_unit }
 
 task keep_rows {
-  restart on @rows
+  restart on @rows, @unit
 
-  @kept.set(KeptLegs { rows: @rows })
+  @kept.set(KeptLegs { rows: @rows, unit: @unit })
 }
 
-// This is none while any leg is blank, since leaving one out would give too short a length.
-pub live profile = to_profile(@rows)
-
-fn to_profile(entered: [LegRow]) -> Profile? {
-  if entered.any(row => row.length is none) { return none }
-  legs = try Legs.of(entered.filter_map(row => row.length))
-  Profile { legs, folds: entered[1..].map(row => row.fold) }
+// This is the only way to get the legs, so that no screen can take them for another unit. It's also
+// none while any leg is blank, since leaving one out would give too short a length.
+pub fn profile_in(wanted: Unit) -> Profile? {
+  if @unit != wanted or @rows.any(row => row.length is none) { return none }
+  legs = try Legs.of(@rows.filter_map(row => row.length))
+  Profile { legs, folds: @rows[1..].map(row => row.fold) }
 }
 
 fn add_row(length: Measurement?, fold: Fold) {
@@ -42,7 +48,8 @@ fn add_row(length: Measurement?, fold: Fold) {
   @next_id += 1
 }
 
-pub fn start_from(saved: Profile) {
+pub fn start_from(saved: Profile, saved_in: Unit) {
+  @field_unit = saved_in
   @rows.clear()
   for i, leg in saved.legs {
     add_row(leg, if i == 0 { :up } else { saved.folds[i - 1] })
@@ -73,14 +80,20 @@ fn reshape(shape: Shape) {
   for i, fold in folds { @rows[i + 1].fold = fold }
 }
 
-pub view LegsEditor(symbol: Str) {
+pub view LegsEditor(setup_unit: Unit?) {
+  task follow_setup {
+    restart on @unit, setup_unit
+
+    if @unit is none { @field_unit = setup_unit }
+  }
+
   <ShapeButtons/>
   <div class="legs">
     for i, row in @rows {
       <LegFields
         row={edit @rows[i]}
         number={i + 1}
-        symbol={symbol}
+        symbol={@field_unit?.symbol else ""}
         can_remove={@rows.size > 2}
         on.remove={@rows.retain(other => other.id != row.id)}
       />
@@ -89,6 +102,23 @@ pub view LegsEditor(symbol: Str) {
   <button type="button" disabled={@rows.size >= most_legs} on.click={add_row(none, :up)}>
     <Icon name={icons.plus}/>"Add a leg"
   </button>
+}
+
+// Takes the place of a length while the legs are in one unit and the setup is in the other.
+pub view OtherUnit(legs_unit: Unit, setup_unit: Unit) {
+  <div class="card stack other-unit">
+    <p class="alert warning" role="alert">
+      "These legs are in {legs_unit.label.lower_ascii()}, but this setup is in {setup_unit.label.lower_ascii()}. Nothing is converted."
+    </p>
+    <div class="row">
+      <button type="button" on.click={for edit row in @rows { row.length = none }}>
+        "Clear the legs"
+      </button>
+      <button type="button" on.click={@field_unit = setup_unit}>
+        "Keep the numbers, in {setup_unit.label.lower_ascii()}"
+      </button>
+    </div>
+  </div>
 }
 
 view ShapeButtons() {

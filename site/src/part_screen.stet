@@ -39,7 +39,7 @@ view PartScreen(id: Text) at "/parts/{id}" in Shell {
     <button
       class="ghost"
       on.click={
-        legs_editor.start_from(@part.profile)
+        legs_editor.start_from(@part.profile, @part.setup.spec.unit)
         router.push("/cut?setup={@part.setup.id}")
       }
     >
