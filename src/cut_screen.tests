@@ -89,7 +89,7 @@ fn make_entry(tab: BrowserTab, entry: Entry, part_id: Str) {
 }
 
 // Each leg's length, or none while it's blank, and the bend before it.
-fn entered(tab: BrowserTab) -> List<(Length?, Text)> {
+pub fn entered(tab: BrowserTab) -> List<(Length?, Text)> {
   List.filled_by(tab.count(css(".leg")), i => {
     fold = if i == 0 { "" } else { tab.value("Bend before leg {i + 1}") }
     (Length.read(tab.value("Leg {i + 1}")), fold)
