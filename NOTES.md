@@ -8,7 +8,6 @@
 - **What if the formula gives a length that can't be bent?** Short enough legs make it zero or less. We give no length for a part unless each leg is longer than the median difference.
 - **Should people choose their own names?** They do, and old tests and rulings show a person's present name. So someone can take a name that a colleague has given up, or copy one with a letter from another alphabet. The alternative is that only a foreman names people.
 - **Should Print wait for the server?** It doesn't, so it works in an outage. But a connection that dies silently takes about 40 seconds to notice, and a printout in that time has no warning.
-- **Should a part's legs survive a change of shape?** Choosing a shape with fewer legs drops the rest. The alternative is to ask first.
 - **Is there a limit to what one person can save?** We set none. A script that excludes a test and puts it back thousands of times keeps the disk busy, until a foreman disables its account.
 
 ## Rules that must always hold
@@ -60,6 +59,7 @@ Saved parts:
 - A new part's legs stay in their tab, even through a reload, until it's closed or signed out.
 - Legs keep the unit that they were entered or copied in, and their fields show it. While the setup is in the other unit there's no drawing or saving either. The page names both units, and offers to clear the lengths, which leaves the bends, or to keep the numbers.
 - Legs that are all blank have no unit. Those entered with no setup chosen take the unit of the first one chosen, and so do those that an open tab kept before legs had units.
+- A shape asks before it drops legs that have lengths, and says how many of those would go. Declining changes nothing. Blank legs go without asking, and aren't counted.
 - If a wild test would take a range below zero, it starts at zero.
 - A bend line marks the middle of its bend, and is rounded to 0.01 mm or 0.001 in. If a leg is closer than that to the median difference, the part's lines have up to five decimals, so that they stay apart.
 - A retired setup isn't offered for new parts, but still gives lengths, with a warning. If it's listed again, the new one starts with no tests.

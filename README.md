@@ -62,6 +62,7 @@ Where the proofs stop:
 ## What's only tested
 - All that the page shows, including the plot, the drawings, the units, the tables' searches and when each warning appears. The same goes for the names, notes and reasons that the server sends with a test.
 - That a new part's legs last through a reload, with their unit, and get no length on a setup in the other unit. src/leg_units.tests compares that with a model.
+- That a shape asks before it erases a length.
 - That a printed part has its setup, length, range, bend lines and warnings, and fits across the paper. src/printing.tests reads it with Chromium's print styles, which don't split it into sheets. No test sees its colors.
 - That a foreman's valid changes to setups and accounts are accepted.
 - That visitors see and change nothing, and that operators see no email addresses. Everything else is shared by the whole shop, so no table is `Private`.

@@ -2,6 +2,7 @@
 import icons { Icon }
 import json { Json }
 import storage
+import widgets/dialog
 import ../../share/cutting { Legs, most_legs }
 import ../../share/lengths { Measurement, Unit }
 import ../../share/profiles { Fold, Profile }
@@ -72,11 +73,23 @@ fn Shape.folds(self) -> List<Fold> {
   }
 }
 
-// Keeps the lengths of as many legs as the new shape has.
+// Keeps the lengths of as many legs as the new shape has, and asks before it erases any others.
 fn reshape(shape: Shape) {
   folds = shape.folds()
-  @rows.truncate(folds.size + 1)
-  while @rows.size <= folds.size { add_row(none, :up) }
+  size = folds.size + 1
+  at_risk = @rows[min(size, @rows.size)..].count(row => row.length is not none)
+  if at_risk > 0 {
+    is_agreed = await dialog.confirm(
+      "Drop {at_risk.with_noun("leg", "legs")}?",
+      detail: "{shape.label} has only {size} legs, so each length after leg {size} would be erased.",
+      accept: "Drop",
+      is_destructive: true,
+    )
+    if not is_agreed { return }
+  }
+
+  @rows.truncate(size)
+  while @rows.size < size { add_row(none, :up) }
   for i, fold in folds { @rows[i + 1].fold = fold }
 }
 
@@ -126,7 +139,7 @@ view ShapeButtons() {
 
   <div class="shapes" role="group" aria-label="Shape">
     for shape in Shape.all {
-      <button type="button" aria-pressed={shape.folds() == @folds} on.click={reshape(shape)}>
+      <button type="button" aria-pressed={shape.folds() == @folds} on.click={await reshape(shape)}>
         <svg viewBox="0 0 24 24" aria-hidden="true"><path d={shape.outline}/></svg>
         {shape.label}
       </button>
