@@ -22,6 +22,10 @@ pub fn enter_legs(tab: BrowserTab, legs: [Str]) {
   for i, leg in legs { tab.type("Leg {i + 1}", leg) }
 }
 
+pub fn typed_legs(tab: BrowserTab) -> List<Text> {
+  List.filled_by(tab.count(css(".leg")), i => tab.value("Leg {i + 1}"))
+}
+
 // The cutting length and its range, or nothing if there's none.
 pub fn answer(tab: BrowserTab) -> List<Text> { tab.texts(css(".answer dd")) }
 

@@ -7,7 +7,7 @@ import ../share/lengths { Unit }
 import ../share/profiles { Profile }
 import ../share/specs { Spec }
 import ./account { signed_in }
-import ./cut_screen { answer, enter_legs }
+import ./cut_screen { answer, enter_legs, typed_legs }
 import ./main { play }
 import ./setups { Details, add_setup, aluminum, steel }
 import ./strips { report_all }
@@ -46,7 +46,7 @@ test "legs in inches get no length on a millimeter setup, even after a reload" {
     for _ in 0..2 {
       expect answer(tab).is_empty() and tab.count(css(".drawing")) == 0
       expect symbols(tab) == ["in", "in"] and question(tab) == [inches_on_steel]
-      expect not tab.is_visible("Save part")
+      expect typed_legs(tab) == ["4", "6"] and not tab.is_visible("Save part")
       tab.reload()
     }
 
@@ -67,7 +67,7 @@ test "legs in the other unit can be kept as numbers, or cleared" {
       expect answer(tab) == ["7.35 mm", "7.30 – 7.42 mm"] and symbols(tab) == ["mm", "mm"]
     } else {
       tab.click("Clear the legs")
-      expect (tab.value("Leg 1"), tab.value("Leg 2")) == ("", "") and symbols(tab) == ["mm", "mm"]
+      expect typed_legs(tab) == ["", ""] and symbols(tab) == ["mm", "mm"]
       enter_legs(tab, ["40", "60"])
       expect answer(tab)[0] == "97.35 mm"
     }
@@ -92,6 +92,7 @@ test "legs take the unit of the first setup that's chosen, and a copy brings its
     tab.click("Clip")
     tab.click("Copy to a new part")
     expect answer(tab)[0] == "97.35 mm" and question(tab).is_empty()
+    expect typed_legs(tab) == ["40", "60"]
   })
 }
 
