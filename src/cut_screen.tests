@@ -2,6 +2,7 @@
 import test_tabs { BrowserTab, css }
 import server/scenarios { TestClient, becomes_true }
 import ../share/lengths { Length }
+import ../share/specs { Spec }
 import ./account { joined, sign_in_by_form, signed_in }
 import ./main { play }
 import ./parts { save_channel }
@@ -115,6 +116,29 @@ test "whatever has been entered for a part, a reload changes none of it" with te
       before = (entered(tab), answer(tab))
       tab.reload()
       expect (entered(tab), answer(tab)) == before
+    }
+  })
+}
+
+test "every field that's filled in again shows a length as it was entered" with test_tabs {
+  lengths: List<Text> = ["4", "40", "100000", "4.5", "10.05", "60.125", "12.3456", "3.0001"]
+  play(() => {
+    foreman = signed_in("foreman")
+    tab = foreman.open_tab("/cut?setup={tested_steel(foreman)}")
+    for _ in 2..lengths.size { tab.click("Add a leg") }
+    enter_legs(tab, lengths)
+    tab.reload()
+    expect typed_legs(tab) == lengths
+    tab.type("Part name", "Rail")
+    tab.click("Save part")
+    tab.click("Copy to a new part")
+    expect typed_legs(tab) == lengths
+
+    for length in lengths {
+      thickness = Length.read(length) else panic("it's a length")
+      tab.visit("/setups/{add_setup(foreman, Spec { ..steel, thickness })}")
+      tab.click("Edit")
+      expect tab.value("Thickness") == length
     }
   })
 }
