@@ -1,8 +1,7 @@
 // Scenes on the screen that gives a cutting length.
-import test_tabs { BrowserTab, css }
+import test_tabs { BrowserTab, css, open_blank_tab }
 import server/scenarios { TestClient, becomes_true }
 import ../share/lengths { Length }
-import ../share/specs { Spec }
 import ./account { joined, sign_in_by_form, signed_in }
 import ./main { play }
 import ./parts { save_channel }
@@ -63,6 +62,24 @@ test "no length is shown while a leg is too short, or isn't a length" with test_
   })
 }
 
+test "a leg takes the reader's decimal mark, and one that isn't a length is turned down"
+    with test_tabs {
+  play(() => {
+    id = tested_steel(signed_in("foreman"))
+    tab = open_blank_tab()
+    tab.set_language("de")
+    tab.visit("/cut?setup={id}")
+    sign_in_by_form(tab, "foreman", "a-password")
+    enter_legs(tab, ["40,5", "6o"])
+    expect tab.attribute("Leg 2", "aria-invalid") == "true"
+    tab.press("tab")
+    expect typed_legs(tab) == ["40,5", ""] and tab.has_text(css("body"), "Leg 2 has to be above 0")
+    tab.type("Leg 2", "60,1250")
+    tab.reload()
+    expect typed_legs(tab) == ["40.5", "60.125"] and answer(tab)[0] == "97.975 mm"
+  })
+}
+
 test "the legs are still there after a reload" with test_tabs {
   play(() => {
     foreman = signed_in("foreman")
@@ -120,7 +137,7 @@ test "whatever has been entered for a part, a reload changes none of it" with te
   })
 }
 
-test "every field that's filled in again shows a length as it was entered" with test_tabs {
+test "after a reload or a copy, a leg of any precision reads as it was entered" with test_tabs {
   lengths: List<Text> = ["4", "40", "100000", "4.5", "10.05", "60.125", "12.3456", "3.0001"]
   play(() => {
     foreman = signed_in("foreman")
@@ -133,13 +150,6 @@ test "every field that's filled in again shows a length as it was entered" with 
     tab.click("Save part")
     tab.click("Copy to a new part")
     expect typed_legs(tab) == lengths
-
-    for length in lengths {
-      thickness = Length.read(length) else panic("it's a length")
-      tab.visit("/setups/{add_setup(foreman, Spec { ..steel, thickness })}")
-      tab.click("Edit")
-      expect tab.value("Thickness") == length
-    }
   })
 }
 

@@ -110,6 +110,17 @@ test "legs keep their unit when a foreman changes their setup's" {
   })
 }
 
+test "a lone leg keeps its unit while it's half typed" {
+  play(() => {
+    foreman = signed_in("foreman")
+    tab = foreman.open_tab("/cut?setup={tested_setups(foreman).1}")
+    tab.type("Leg 1", "4")
+    choose(tab, steel)
+    enter_legs(tab, ["0.75", "6"])
+    expect answer(tab).is_empty() and symbols(tab) == ["in", "in"]
+  })
+}
+
 test "legs that an earlier release kept, with no unit, take their setup's" {
   play(() => {
     foreman = signed_in("foreman")

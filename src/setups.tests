@@ -161,6 +161,23 @@ test "a foreman who is editing when the first test arrives can only save the not
   })
 }
 
+test "a foreman who only edits the note doesn't undo another's change of thickness" with test_tabs {
+  play(() => {
+    (foreman, thicker) = (signed_in("foreman"), Spec { ..steel, thickness: 2 })
+    id = add_setup(foreman, steel)
+    tab = foreman.open_tab("/setups/{id}")
+    tab.click("Edit")
+    tab.type("Note for operators (optional)", "Wipe the die first.")
+    _ = foreman.send(editing(id, steel, thicker))
+    wait(5s)
+
+    // The first press is stopped, to show what has changed.
+    for _ in 0..2 { tab.click("Save setup") }
+    saved = foreman.send(Server.setups.one(id))
+    expect saved.spec == thicker and saved.note == "Wipe the die first."
+  })
+}
+
 test "a retired setup takes no tests, and its successor inherits none" with test_tabs {
   play(() => {
     foreman = signed_in("foreman")

@@ -7,4 +7,4 @@
 .leg { display: grid; grid-template-columns: 3rem minmax(0, 1fr) 5.4rem auto; gap: 0.4rem; align-items: center }
 .leg label { white-space: nowrap }
 .leg button { grid-column: 4 }
-.leg .input:has(:invalid) { border-color: var(--destructive) }
+.leg .input:has([aria-invalid=true]) { border-color: var(--destructive) }

@@ -1,18 +1,33 @@
 // The fields for a new part's legs. What's in them lasts until the tab is closed or signed out.
+import editing { Draft }
 import icons { Icon }
 import json { Json }
 import storage
 import widgets/dialog
+import widgets/toasts
 import ../../share/cutting { Legs, most_legs }
 import ../../share/lengths { Measurement, Unit }
 import ../../share/profiles { Fold, Profile }
 
 // `fold` is the bend that comes before the leg, so the first row's isn't used.
-data LegRow { key id: Int, length: Measurement? = none, fold: Fold = :up }
+data LegRow { key id: Int, field: Draft<Measurement>, fold: Fold }
 
-LegRow is Json
+// Its field has the length as a person would write it, as "4" and not "4.0000".
+fn LegRow.new(id: Int, length: Measurement?, fold: Fold) -> LegRow {
+  var field = Draft<Measurement>.blank()
+  if length is some(known) { editing.enter(edit field, known.text().without_trailing_zeros()) }
+  LegRow { id, field, fold }
+}
 
-data KeptLegs { rows: List<LegRow> = [LegRow { id: 0 }, LegRow { id: 1 }], unit: Unit? = none }
+fn LegRow.length(self) -> Measurement? { @field.value() }
+fn LegRow.is_blank(self) -> Bool { @field.text().is_blank() }
+fn LegRow.clear(edit self) { @field = Draft<Measurement>.blank() }
+
+data KeptRow { key id: Int, length: Measurement? = none, fold: Fold = :up }
+
+KeptRow is Json
+
+data KeptLegs { rows: List<KeptRow> = [KeptRow { id: 0 }, KeptRow { id: 1 }], unit: Unit? = none }
   where not rows.is_empty()
 
 KeptLegs is Json
@@ -20,9 +35,9 @@ KeptLegs is Json
 // Each tab has its own, so that two parts can be worked on side by side.
 live kept = storage.slot("legs", KeptLegs {}, area: :session, shows_notice: false)
 
-var rows = @kept.value.rows
+var rows = @kept.value.rows.map(row => LegRow(row.id, row.length, row.fold))
 var next_id = (@rows.map(row => row.id).max() else 0) + 1
-live is_blank = @rows.all(row => row.length is none)
+live is_blank = @rows.all(row => row.is_blank())
 
 // What the fields are in. It follows the setup while they're blank, or if they have no unit yet.
 var field_unit = @kept.value.unit
@@ -33,19 +48,20 @@ pub live unit = if @is_blank { none } else { @field_unit }
 task keep_rows {
   restart on @rows, @unit
 
-  @kept.set(KeptLegs { rows: @rows, unit: @unit })
+  to_keep = @rows.map(row => KeptRow { id: row.id, length: row.length(), fold: row.fold })
+  @kept.set(KeptLegs { rows: to_keep, unit: @unit })
 }
 
 // This is the only way to get the legs, so that no screen can take them for another unit. It's also
 // none while any leg is blank, since leaving one out would give too short a length.
 pub fn profile_in(wanted: Unit) -> Profile? {
-  if @unit != wanted or @rows.any(row => row.length is none) { return none }
-  legs = try Legs.of(@rows.filter_map(row => row.length))
+  if @unit != wanted or @rows.any(row => row.length() is none) { return none }
+  legs = try Legs.of(@rows.filter_map(row => row.length()))
   Profile { legs, folds: @rows[1..].map(row => row.fold) }
 }
 
 fn add_row(length: Measurement?, fold: Fold) {
-  @rows.push(LegRow { id: @next_id, length, fold })
+  @rows.push(LegRow(@next_id, length, fold))
   @next_id += 1
 }
 
@@ -77,7 +93,7 @@ fn Shape.folds(self) -> List<Fold> {
 fn reshape(shape: Shape) {
   folds = shape.folds()
   size = folds.size + 1
-  at_risk = @rows[min(size, @rows.size)..].count(row => row.length is not none)
+  at_risk = @rows[min(size, @rows.size)..].count(row => row.length() is not none)
   if at_risk > 0 {
     is_agreed = await dialog.confirm(
       "Drop {at_risk.with_noun("leg", "legs")}?",
@@ -124,7 +140,7 @@ pub view OtherUnit(legs_unit: Unit, setup_unit: Unit) {
       "These legs are in {legs_unit.label.lower_ascii()}, but this setup is in {setup_unit.label.lower_ascii()}. Nothing is converted."
     </p>
     <div class="row">
-      <button type="button" on.click={for edit row in @rows { row.length = none }}>
+      <button type="button" on.click={for edit row in @rows { row.clear() }}>
         "Clear the legs"
       </button>
       <button type="button" on.click={@field_unit = setup_unit}>
@@ -148,10 +164,27 @@ view ShapeButtons() {
 }
 
 view LegFields(edit row: LegRow, number: Int, symbol: Str, can_remove: Bool, on.remove) {
+  live is_invalid = not @row.is_blank() and @row.length() is none
+
   <div class="leg">
     <label for="leg-{@row.id}">"Leg {number}"</label>
     <div class="input">
-      <input id="leg-{@row.id}" inputmode="decimal" autocomplete="off" value={edit @row.length}/>
+      <input
+        id="leg-{@row.id}"
+        inputmode="decimal"
+        autocomplete="off"
+        value={edit @row.field}
+        aria-invalid={@is_invalid}
+        on.change={
+          if @is_invalid {
+            toasts.show(
+              "Leg {number} has to be above 0 and up to 100,000, with up to four decimals.",
+              kind: :error,
+            )
+            @row.clear()
+          }
+        }
+      />
       <span>{symbol}</span>
     </div>
     if number > 1 {
