@@ -90,7 +90,9 @@ fn Shape.folds(self) -> List<Fold> {
 }
 
 // Keeps the lengths of as many legs as the new shape has, and asks before it erases any others.
-fn reshape(shape: Shape) {
+action reshape(shape: Shape) {
+  skip if running
+
   folds = shape.folds()
   size = folds.size + 1
   at_risk = @rows[min(size, @rows.size)..].count(row => row.length() is not none)
@@ -155,7 +157,7 @@ view ShapeButtons() {
 
   <div class="shapes" role="group" aria-label="Shape">
     for shape in Shape.all {
-      <button type="button" aria-pressed={shape.folds() == @folds} on.click={await reshape(shape)}>
+      <button type="button" aria-pressed={shape.folds() == @folds} on.click={reshape(shape)}>
         <svg viewBox="0 0 24 24" aria-hidden="true"><path d={shape.outline}/></svg>
         {shape.label}
       </button>
