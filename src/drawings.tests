@@ -1,0 +1,92 @@
+// Scenes that measure the labels of a part's drawings, in Chromium.
+import test_tabs { BoundingBox, BrowserTab, css }
+import server/scenarios { TestClient }
+import ../share/cutting { Legs }
+import ../share/profiles { Fold, Profile }
+import ./account { signed_in }
+import ./cut_screen { answer }
+import ./leg_units { tested_setups }
+import ./main { play }
+import ./parts
+
+with scenarios, test_tabs
+
+// Paper is as wide as a sheet of A4 or Letter is inside its margins.
+table Medium  | width: Int {
+  desktop     | 1280
+  tablet      | 800
+  phone       | 390
+  small_phone | 320
+  paper       | 700
+}
+
+fn show_on(tab: BrowserTab, medium: Medium) {
+  tab.resize(medium.width, 960)
+  tab.set_printing(medium is :paper)
+}
+
+fn hat(legs: Legs) -> Profile { Profile { legs, folds: [:up, :down, :down, :up] } }
+
+pub fn deck() -> Profile {
+  legs: Legs = [12, 25, 40, 25, 12, 25, 40, 25, 12, 25, 40, 25, 12, 25, 40, 25, 12, 25, 40, 300]
+  folds: [Fold] = [:up, :down, :down, :up]
+  Profile { legs, folds: List.filled_by(19, i => folds[i % 4]) }
+}
+
+fn open_part(foreman: TestClient, profile: Profile) -> BrowserTab {
+  foreman.open_tab(
+    "/parts/{foreman.send(Server.parts.save(tested_setups(foreman).0, profile, "Deck 7"))}"
+  )
+}
+
+// Labels that are side by side need about a digit's width between them, or they read as one number.
+fn are_labels_clear(tab: BrowserTab) -> Bool {
+  boxes = tab.bounding_boxes(css(".drawings text"))
+  for i, box in boxes {
+    gap = box.height / 2.0
+    widened = BoundingBox { ..box, x: box.x - gap, width: box.width + 2.0 * gap }
+    if boxes[..i].any(other => widened.overlaps(other)) { return false }
+  }
+
+  true
+}
+
+test "a wide, shallow hat's bend numbers don't run together" {
+  play(() => {
+    tab = open_part(signed_in("foreman"), hat([10, 12, 600, 12, 10]))
+    for medium in Medium.all {
+      show_on(tab, medium)
+      expect answer(tab)[0] == "633.40 mm"
+      expect tab.texts(css(".bend-lines strong"))
+        == ["8.68 mm", "18.03 mm", "615.38 mm", "624.73 mm"]
+      expect are_labels_clear(tab)
+      expect tab.texts(css(".flat text")) == ["1", "3"] and tab.count(css(".flat line")) == 4
+      expect tab.texts(css(".bent text")).has("600.00")
+    }
+  })
+}
+
+test "an ordinary hat has every leg and bend labeled" {
+  play(() => {
+    tab = open_part(signed_in("foreman"), hat([20, 30, 50, 30, 20]))
+    for medium in Medium.all {
+      show_on(tab, medium)
+      expect tab.texts(css(".bent text")) == ["20.00", "30.00", "50.00", "30.00", "20.00"]
+      expect tab.texts(css(".flat text")) == ["1", "2", "3", "4"] and are_labels_clear(tab)
+    }
+  })
+}
+
+test "a part with twenty legs has every bend line, and no labels that pile up" {
+  play(() => {
+    tab = open_part(signed_in("foreman"), deck())
+    for medium in Medium.all {
+      show_on(tab, medium)
+      lines = tab.texts(css(".bend-lines strong"))
+      expect answer(tab)[0] == "734.65 mm" and tab.count(css(".flat line")) == 19
+      expect lines.size == 19 and lines[0] == "10.68 mm" and lines[18] == "435.98 mm"
+      expect are_labels_clear(tab)
+      expect tab.texts(css(".bent text")).has("300.00")
+    }
+  })
+}
