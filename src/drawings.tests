@@ -1,7 +1,9 @@
 // Scenes that measure the labels of a part's drawings, in Chromium.
+import random
 import test_tabs { BoundingBox, BrowserTab, css }
 import server/scenarios { TestClient }
-import ../share/cutting { Legs }
+import ../share/cutting { Legs, most_legs }
+import ../share/lengths { Length, Measurement }
 import ../share/profiles { Fold, Profile }
 import ./account { signed_in }
 import ./cut_screen { answer }
@@ -87,6 +89,39 @@ test "a part with twenty legs has every bend line, and no labels that pile up" {
       expect lines.size == 19 and lines[0] == "10.68 mm" and lines[18] == "435.98 mm"
       expect are_labels_clear(tab)
       expect tab.texts(css(".bent text")).has("300.00")
+    }
+  })
+}
+
+// Its legs are from 3 to 100,000, and their figures from 4 to 10 characters long.
+fn draw_profile(edit dice: random.Rng) -> Profile {
+  count = 2 + dice.below(most_legs - 1)
+  most_digits = 1 + dice.below(5)
+  var legs = List<Measurement>(), folds = List<Fold>()
+  for _ in 0..count {
+    whole = 3 + dice.below(10.pow(1 + dice.below(most_digits)) - 3)
+    legs.push(Length.units(whole * 10_000 + dice.below(2) * dice.below(10_000)))
+    folds.push(Fold.all[dice.below(2)])
+  }
+
+  Profile { legs, folds: folds[1..] }
+}
+
+test "whatever the part and whatever it's shown on, its labels are clear of each other" {
+  set_time_limit(2m)
+  seed = each(0..2)
+  play(() => {
+    foreman = signed_in("foreman")
+    (id, tab) = (tested_setups(foreman).0, foreman.open_tab("/"))
+    var dice = random.new(seed)
+    for number in 0..12 {
+      profile = draw_profile(edit dice)
+      tab.visit("/parts/{foreman.send(Server.parts.save(id, profile, "Part {number}"))}")
+      for medium in Medium.all {
+        show_on(tab, medium)
+        expect are_labels_clear(tab)
+        expect tab.texts(css(".bent text")).size >= 1 and tab.texts(css(".flat text")).size >= 1
+      }
     }
   })
 }
