@@ -63,6 +63,7 @@ Saved parts:
 - A shape asks before it drops legs that have lengths, and says how many of those would go. Declining changes nothing. Blank legs go without asking, and aren't counted.
 - If a wild test would take a range below zero, it starts at zero.
 - A bend line marks the middle of its bend, and is rounded to 0.01 mm or 0.001 in. If a leg is closer than that to the median difference, the part's lines have up to five decimals, so that they stay apart.
+- A drawing's labels stay clear of each other, on screen and on paper. Where there's no room, the longer leg or the earlier bend keeps its label. The sum and the list of bend lines have every figure.
 - A retired setup isn't offered for new parts, but still gives lengths, with a warning. If it's listed again, the new one starts with no tests.
 - A saved part needs a name that no other part has. Its cutting length follows its setup's tests, and it says so when that differs from the length it was saved with.
 - A printed part has its setup, length, range, bend lines and warnings. Whatever is printed once the page has noticed an outage says that it may be out of date.

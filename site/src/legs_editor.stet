@@ -15,7 +15,10 @@ data LegRow { key id: Int, field: Draft<Measurement>, fold: Fold }
 // Its field has the length as a person would write it, as "4" and not "4.0000".
 fn LegRow.new(id: Int, length: Measurement?, fold: Fold) -> LegRow {
   var field = Draft<Measurement>.blank()
-  if length is some(known) { editing.enter(edit field, known.text().without_trailing_zeros()) }
+  if length is some(known) {
+    editing.enter(edit field, known.text().without_trailing_zeros())
+  }
+
   LegRow { id, field, fold }
 }
 

@@ -3,10 +3,17 @@ figure { display: flex; flex-direction: column; gap: 0.75rem; margin: 0 }
 figcaption { font-weight: 600; color: var(--foreground) }
 
 .bent { max-height: 16rem; margin-block: auto }
-.bent text.on-left { text-anchor: end }
-.bent text.on-right { text-anchor: start }
+.bent text.at-end { text-anchor: end }
+.bent text.at-start { text-anchor: start }
 
 .drawing.flat { height: 80px }
 .flat rect { fill: var(--accent); stroke: var(--input) }
 .flat line { stroke: var(--primary-text); stroke-width: 2; stroke-dasharray: 7 3 }
+
+/* These widths are `flat_widths`. */
+.flat-frame { container-type: inline-size }
+@container (width < 160px) or (width >= 280px) { .from-160 { display: none } }
+@container (width < 280px) or (width >= 480px) { .from-280 { display: none } }
+@container (width < 480px) { .from-480 { display: none } }
+
 strong { font-variant-numeric: tabular-nums }

@@ -2,6 +2,7 @@
 import ../../share/lengths { FineLength, Unit }
 import ../../share/profiles { Profile }
 import ./geometry { Point }
+import ./labels { Label }
 
 pub view PartDrawings(profile: Profile, median: FineLength, length: FineLength, unit: Unit) {
   live lines = geometry.bend_lines(profile.legs, median, unit)
@@ -38,34 +39,57 @@ view BentPart(profile: Profile, unit: Unit) {
       class="sheet"
       points={@points.map(it => "{it.x.to_fixed(1)},{it.y.to_fixed(1)}").join(" ")}
     />
-    for i, leg in profile.legs key i {
-      <LegLabel start={@points[i]} end={@points[i + 1]} text={unit.figure(leg)}/>
+    for label in leg_labels(profile, @points, unit) {
+      <text class="at-{label.anchor.name}" x={label.x} y={label.y}>{label.text}</text>
     }
   </svg>
+}
+
+// Longer legs get their labels first, since it's plainest which leg those belong to.
+fn leg_labels(profile: Profile, points: [Point], unit: Unit) -> List<Label> {
+  legs = profile.legs
+  wanted =
+    List.filled_by(legs.size, i => leg_label(i, points[i], points[i + 1], unit.figure(legs[i])))
+  labels.those_that_fit(wanted.sorted_by(label => -legs[label.index].units))
+    .sorted_by(label => label.index)
 }
 
 // Goes beside the middle of a leg, on the side that's away from the drawing's center.
-view LegLabel(start: Point, end: Point, text: Str) {
+fn leg_label(index: Int, start: Point, end: Point, text: Str) -> Label {
   (x, y) = ((start.x + end.x) / 2.0, (start.y + end.y) / 2.0)
-
   if start.y == end.y {
-    <text x={x} y={if y < 0.0 { y - 15.0 } else { y + 15.0 }}>
-      {text}
-    </text>
+    Label { index, text, x, y: if y < 0.0 { y - 15.0 } else { y + 15.0 } }
   } else if x < 0.0 {
-    <text class="on-left" x={x - 9.0} y={y}>{text}</text>
+    Label { index, text, x: x - 9.0, y, anchor: :end }
   } else {
-    <text class="on-right" x={x + 9.0} y={y}>{text}</text>
+    Label { index, text, x: x + 9.0, y, anchor: :start }
   }
 }
 
+// The flat stretches and its text doesn't, so it has a set of numbers for each of these widths, in
+// pixels. The style sheet shows the widest set that fits, which needs no script to run on paper.
+const flat_widths = [160, 280, 480]
+
 view Flat(lines: List<FineLength>, length: FineLength) {
-  <svg class="drawing flat" role="img" aria-label="The flat, with a line at each bend">
-    <rect y="24" width="100%" height="48" rx="2"/>
-    for i, line in lines key i {
-      x = 100.0 * F64(line) / F64(length)
-      <text x="{x}%" y="8">{i + 1}</text>
-      <line x1="{x}%" x2="{x}%" y1="18" y2="78"/>
-    }
-  </svg>
+  live percents = lines.map(line => 100.0 * F64(line) / F64(length))
+
+  <div class="flat-frame">
+    <svg class="drawing flat" role="img" aria-label="The flat, with a line at each bend">
+      <rect y="24" width="100%" height="48" rx="2"/>
+      for i, x in @percents key i { <line x1="{x}%" x2="{x}%" y1="18" y2="78"/> }
+      for width in flat_widths {
+        for label in bend_labels(@percents, F64(width)) {
+          <text class="from-{width}" x="{@percents[label.index]}%" y={label.y}>{label.text}</text>
+        }
+      }
+    </svg>
+  </div>
+}
+
+fn bend_labels(percents: [F64], width: F64) -> List<Label> {
+  wanted = List.filled_by(percents.size, index => {
+    Label { index, text: "{index + 1}", x: width * percents[index] / 100.0, y: 8.0 }
+  })
+
+  labels.those_that_fit(wanted)
 }
