@@ -1,51 +1,17 @@
 #!/usr/bin/env python3
 """Gives the built server years' worth of tests, kills it, and checks its figures against Python's."""
-import json
-import os
 import random
 import statistics
-import subprocess
 import tempfile
 import time
 import urllib.error
-import urllib.request
-import uuid
 from concurrent.futures import ThreadPoolExecutor
-from contextlib import contextmanager
 from decimal import Decimal
 
+from built_server import call, server
+
 TESTS_PER_SETUP = [2000] + [30, 31] * 50
-FOREMAN = {"email": "foreman@example.com", "password": "a-long-test-password"}
 LARGEST_PART = {"legs": [100_000] * 20, "folds": ["up"] * 19}
-
-browser = urllib.request.build_opener(
-    urllib.request.HTTPCookieProcessor(), urllib.request.ProxyHandler({})
-)
-
-
-def call(path, **arguments):
-    request = urllib.request.Request(
-        f"{os.environ['URL']}/_calls/{path}",
-        json.dumps(arguments, default=float).encode(),
-        {"Content-Type": "application/json", "Idempotency-Key": str(uuid.uuid4())},
-    )
-    with browser.open(request, timeout=60) as reply:
-        return json.loads(reply.read() or "null", parse_float=Decimal)
-
-
-@contextmanager
-def server(folder):
-    settings = {"DATA": folder, "ADMIN_EMAIL": FOREMAN["email"], "ADMIN_PASSWORD": FOREMAN["password"]}
-    process = subprocess.Popen(
-        os.environ["PROGRAM"], env=os.environ | settings, stdout=subprocess.PIPE, stderr=subprocess.DEVNULL
-    )
-    try:
-        assert process.stdout.readline().startswith(b"ready"), "the server didn't start"
-        call("account/sign_in", **FOREMAN)
-        yield
-    finally:
-        process.kill()
-        process.wait()
 
 
 def fill_setup(seed, count):
