@@ -46,6 +46,22 @@ test "a printed part has its setup, length, range and bend lines, and no control
   })
 }
 
+test "a printout has the time that it was printed, and not when its page was opened"
+    with test_tabs {
+  play(() => {
+    foreman = signed_in("foreman")
+    id = tested_steel(foreman)
+    tab = foreman.open_tab("/parts/{save_channel(foreman, id, "Deck 7")}")
+    for (delay, time) in [(150m, "Mar 1, 2027, 11:30 AM"), (13h, "Mar 2, 2027, 12:30 AM")] {
+      wait(delay)
+      expect tab.texts(css(".sheet-foot")).is_empty()
+      tab.set_printing(true)
+      expect tab.texts(css(".sheet-foot")) == ["Deck 7 Printed {time}"]
+      tab.set_printing(false)
+    }
+  })
+}
+
 test "each warning is printed, on the same sheet as the length" with test_tabs {
   play(() => {
     foreman = signed_in("foreman")
