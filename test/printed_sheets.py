@@ -138,6 +138,20 @@ def check_deck(tab, setup_id):
         assert "Mar1,2027,11:30AM" in sheets[0], sheets
 
 
+def check_every_size(tab, setup_id):
+    """Wherever the sheets break, each one says what it's of and when, and no bend line is lost."""
+    for count in range(2, 21):
+        name = f"Part {count}".ljust(80, "W") if count % 2 else f"Part {count}"
+        profile = {"legs": [50] * count, "folds": ["up"] * (count - 1)}
+        tab.open_part(call("parts/save", setup_id=setup_id, profile=profile, name=name))
+        for minute, paper in enumerate(PAPERS, start=10):
+            tab.run(f"skipped = {minute} * 60_000")
+            sheets = tab.print(paper)
+            assert all(squeezed(f"{name} Printed Mar 1, 2027, 9:{minute} AM") in sheet for sheet in sheets), sheets
+            assert len(re.findall(r"Bend\d+,up[\d.]+mm", "".join(sheets))) == count - 1, sheets
+            assert "Cuttheflatto" in sheets[0] and "Bend" in sheets[-1], sheets
+
+
 chromium = os.environ.get("CHROME_PATH") or shutil.which("chromium") or shutil.which("google-chrome")
 if not chromium:
     with open(os.environ["SKIP_FILE"], "w") as reason:
@@ -146,4 +160,6 @@ if not chromium:
 
 with tempfile.TemporaryDirectory(ignore_cleanup_errors=True) as folder:
     with server(f"{folder}/data"), signed_in_tab(chromium, f"{folder}/profile") as tab:
-        check_deck(tab, add_steel())
+        steel_id = add_steel()
+        check_every_size(tab, steel_id)
+        check_deck(tab, steel_id)
