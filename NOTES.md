@@ -66,5 +66,5 @@ Saved parts:
 - A drawing's labels stay clear of each other, on screen and on paper. Where there's no room, the longer leg or the earlier bend keeps its label. The sum and the list of bend lines have every figure.
 - A retired setup isn't offered for new parts, but still gives lengths, with a warning. If it's listed again, the new one starts with no tests.
 - A saved part needs a name that no other part has. Its cutting length follows its setup's tests, and it says so when that differs from the length it was saved with.
-- A printed part has its setup, length, range, bend lines and warnings. Whatever is printed once the page has noticed an outage says that it may be out of date.
+- A printed part has its setup, length, range, bend lines and warnings. Each sheet ends with the part's name, or "Unsaved part", and the date and time of printing, by the device's clock. Whatever is printed once the page has noticed an outage says that it may be out of date.
 - People can change their own names, but nobody can take, or be invited under, a name that's in use. A foreman who is added by ADMIN_EMAIL starts as "Foreman", or "Foreman 2" and so on if that's taken.

@@ -65,6 +65,7 @@ Where the proofs stop:
 - That a new part's legs last through a reload, with their unit, and get no length on a setup in the other unit. src/leg_units.tests compares that with a model.
 - That a shape asks before it erases a length.
 - That a printed part has its setup, length, range, bend lines and warnings, and fits across the paper. src/printing.tests reads it with Chromium's print styles, which don't split it into sheets. No test sees its colors.
+- That each sheet has the part's name and the time of printing. test/printed_sheets.py reads those from Chromium's PDFs, on A4 and Letter. They rely on the browser to repeat a table's footer, and no other browser has been tried.
 - That a foreman's valid changes to setups and accounts are accepted.
 - That visitors see and change nothing, and that operators see no email addresses. Everything else is shared by the whole shop, so no table is `Private`.
 - That no two people have one name.

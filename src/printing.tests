@@ -7,7 +7,7 @@ import ../share/lengths { Measurement }
 import ../share/profiles { Fold, Profile }
 import ../share/specs { Spec }
 import ./account { joined, signed_in }
-import ./cut_screen { answer, tested_steel }
+import ./cut_screen { answer, enter_legs, tested_steel }
 import ./main { play }
 import ./parts { save_channel }
 import ./setups { Details, aluminum }
@@ -59,6 +59,18 @@ test "a printout has the time that it was printed, and not when its page was ope
       expect tab.texts(css(".sheet-foot")) == ["Deck 7 Printed {time}"]
       tab.set_printing(false)
     }
+  })
+}
+
+test "a part that's printed before it's saved says so, and has the time too" with test_tabs {
+  play(() => {
+    foreman = signed_in("foreman")
+    tab = foreman.open_tab("/cut?setup={tested_steel(foreman)}")
+    enter_legs(tab, ["40", "60"])
+    wait(150m)
+    tab.set_printing(true)
+    expect answer(tab)[0] == "97.35 mm"
+    expect tab.texts(css(".sheet-foot")) == ["Unsaved part Printed Mar 1, 2027, 11:30 AM"]
   })
 }
 

@@ -16,6 +16,7 @@ from built_server import call, cookies, server
 
 PAPERS = {"A4": (8.27, 11.69), "Letter": (8.5, 11)}
 DECK = {"legs": [12, 25, 40, 25] * 4 + [12, 25, 40, 300], "folds": ["up"] * 19}
+FOOT = "document.querySelector('.sheet-foot')?.textContent.replace(/\\s/g, ' ')"
 
 # The page's clock runs from 09:00 on the day, plus `skipped` milliseconds.
 CLOCK = """{
@@ -56,8 +57,8 @@ class Tab:
 
     def open_part(self, part_id):
         self.send("Page.navigate", url=f"{os.environ['URL']}/parts/{part_id}")
-        # The server writes "UTC" after the date, until the page's script takes over.
-        self.wait_for(f"location.href.endsWith('{part_id}') && /Saved by .*\\d[.]/.test(document.body?.innerText)")
+        # The server draws the page first, by its own clock, and then the script takes over.
+        self.wait_for(f"location.href.endsWith('{part_id}') && {FOOT}?.includes('Mar 1, 2027, 9:00')")
 
     def print(self, paper):
         width, height = PAPERS[paper]
@@ -152,6 +153,14 @@ def check_every_size(tab, setup_id):
             assert "Cuttheflatto" in sheets[0] and "Bend" in sheets[-1], sheets
 
 
+def check_print_button(tab):
+    """A browser may print before `print()` returns, which leaves the page no turn to redraw."""
+    tab.run(f"window.print = () => {{ dispatchEvent(new Event('beforeprint')); window.printed = {FOOT} }}")
+    tab.run("skipped = 180 * 60_000; [...document.querySelectorAll('button')].find(it => it.innerText == 'Print').click()")
+    tab.wait_for("window.printed")
+    assert tab.run("printed").endswith("Mar 1, 2027, 12:00 PM"), tab.run("printed")
+
+
 chromium = os.environ.get("CHROME_PATH") or shutil.which("chromium") or shutil.which("google-chrome")
 if not chromium:
     with open(os.environ["SKIP_FILE"], "w") as reason:
@@ -163,3 +172,4 @@ with tempfile.TemporaryDirectory(ignore_cleanup_errors=True) as folder:
         steel_id = add_steel()
         check_every_size(tab, steel_id)
         check_deck(tab, steel_id)
+        check_print_button(tab)

@@ -10,6 +10,7 @@ import ../../src/setups { ListedSetup }
 import ./cut_sheet { CutSheet }
 import ./layout { Shell }
 import ./legs_editor { LegsEditor, OtherUnit }
+import ./printout { Printout }
 
 view CutScreen(edit setup: Text = "") at "/cut" in Shell {
   live listed = await Server.setups.list()
@@ -23,21 +24,23 @@ view CutScreen(edit setup: Text = "") at "/cut" in Shell {
       <p>"Give each leg's outside length, from one edge of the part to the other."</p>
     </hgroup>
   </header>
-  <div class="with-sidebar sidebar-first">
-    <div class="card stack">
-      <SetupSelect listed={@in_use} chosen={@chosen} on.choose={@setup = value}/>
-      <LegsEditor setup_unit={@chosen?.spec.unit}/>
+  <Printout name="Unsaved part">
+    <div class="with-sidebar sidebar-first">
+      <div class="card stack">
+        <SetupSelect listed={@in_use} chosen={@chosen} on.choose={@setup = value}/>
+        <LegsEditor setup_unit={@chosen?.spec.unit}/>
+      </div>
+      <div class="stack">
+        if @chosen is some(chosen) {
+          <Outcome setup={chosen}/>
+        } else if @in_use.is_empty() {
+          <p class="empty">"No setups are in use. A foreman has to list one first."</p>
+        } else {
+          <p class="empty">"Choose the setup that will bend this part."</p>
+        }
+      </div>
     </div>
-    <div class="stack">
-      if @chosen is some(chosen) {
-        <Outcome setup={chosen}/>
-      } else if @in_use.is_empty() {
-        <p class="empty">"No setups are in use. A foreman has to list one first."</p>
-      } else {
-        <p class="empty">"Choose the setup that will bend this part."</p>
-      }
-    </div>
-  </div>
+  </Printout>
 }
 
 view Outcome(setup: ListedSetup) {

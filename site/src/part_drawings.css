@@ -3,6 +3,7 @@ figure { display: flex; flex-direction: column; gap: 0.75rem; margin: 0 }
 figcaption { font-weight: 600; color: var(--foreground) }
 
 .bent { max-height: 16rem; margin-block: auto }
+@media print { .bent { margin-block: 0 } }  /* Halfway down a long card may be on the next sheet. */
 .bent text.at-end { text-anchor: end }
 .bent text.at-start { text-anchor: start }
 

@@ -7,6 +7,7 @@ import ../../src/parts
 import ./cut_sheet { CutSheet }
 import ./layout { Shell }
 import ./legs_editor
+import ./printout { Printout }
 
 view PartScreen(id: Text) at "/parts/{id}" in Shell {
   live part = await Server.parts.one(id)
@@ -45,14 +46,16 @@ view PartScreen(id: Text) at "/parts/{id}" in Shell {
     >
       "Copy to a new part"
     </button>
-    <button on.click={Window.print()}><Icon name={icons.printer}/>"Print"</button>
+    <button on.click={await printout.print()}><Icon name={icons.printer}/>"Print"</button>
   </header>
-  <div class="stack">
-    if @part.cut?.length != @part.length_when_saved {
-      <p class="alert">
-        "The setup's tests have changed since this part was saved, when its length was {@part.setup.spec.unit.show(@part.length_when_saved)}."
-      </p>
-    }
-    <CutSheet setup={@part.setup} profile={@part.profile}/>
-  </div>
+  <Printout name={@part.name}>
+    <div class="stack">
+      if @part.cut?.length != @part.length_when_saved {
+        <p class="alert">
+          "The setup's tests have changed since this part was saved, when its length was {@part.setup.spec.unit.show(@part.length_when_saved)}."
+        </p>
+      }
+      <CutSheet setup={@part.setup} profile={@part.profile}/>
+    </div>
+  </Printout>
 }
