@@ -1,20 +1,15 @@
 # Notes
 
 ## Open questions about the spec
-- **Who is "anyone"?** We take it to be anyone who is signed in. A stranger's tests would move the shop's cutting lengths, so people only get an account when a foreman invites them.
-- **Is there just one foreman?** A shop may have one for each shift, so a foreman can appoint others. They all have the same powers.
-- **What is "the range that past bends suggest"?** We use the lowest and the highest difference among the tests that count, as if every bend of the part took that much. It isn't a statistical tolerance.
-- **May people exclude their own tests?** We say yes, and that they needn't give a reason.
-- **What if the formula gives a length that can't be bent?** Short enough legs make it zero or less. We give no length for a part unless each leg is longer than the median difference.
-- **Should people choose their own names?** They do, and old tests and rulings show a person's present name. So someone can take a name that a colleague has given up, or copy one with a letter from another alphabet. The alternative is that only a foreman names people.
-- **Should Print wait for the server?** It doesn't, so it works in an outage. But a connection that dies silently takes about 40 seconds to notice, and a printout in that time has no warning.
-- **Is there a limit to what one person can save?** We set none. A script that excludes a test and puts it back thousands of times keeps the disk busy, until a foreman disables its account.
+There are none.
 
 ## Rules that must always hold
 Who may see and do what:
+- "Anyone" means anyone who is signed in, and people only get an account when a foreman invites them.
 - A visitor who isn't signed in sees nothing of the shop, and changes nothing.
 - An operator sees every setup, test and saved part. They report tests, exclude their own, get cutting lengths and save parts.
 - A foreman can do all that too. Only a foreman lists, edits or retires a setup, manages accounts, or sees email addresses.
+- There may be several foremen, who all have the same powers.
 
 Invitations:
 - An invitation belongs to whoever last sent it.
@@ -25,7 +20,7 @@ Tests:
 - A test's legs add up to more than its flat length. The difference is what the bend took.
 - A setup's tests are numbered from 1, with no gaps.
 - A test is never deleted, altered or moved to another setup. A wrong one is excluded.
-- Only a foreman can exclude another person's test, and must give a reason.
+- Only a foreman can exclude another person's test, and must give a reason. Excluding one's own needs none.
 - An operator can only put back a test of their own that they excluded themselves. A foreman can put back any.
 - Who excluded a test or put it back, when and why, stays on record.
 
@@ -37,6 +32,8 @@ Setups:
 Cutting lengths:
 - The cutting length is the sum of the outside legs, minus the setup's median difference once for each bend.
 - The median comes from all of that setup's tests that aren't excluded, and from nothing else. If it has none, there's no cutting length.
+- The range runs from the lowest difference among those tests to the highest, as if every bend of the part took that much. It isn't a statistical tolerance.
+- There's no length unless each leg is longer than the median.
 - Nobody is told to cut a length of zero or less, or one outside the range that's shown with it.
 - No length is shown for legs that were entered in one unit, on a setup in the other, until the person chooses to keep the numbers.
 - A part's bend lines are in order, apart from each other, and inside the flat.
@@ -67,4 +64,6 @@ Saved parts:
 - A retired setup isn't offered for new parts, but still gives lengths, with a warning. If it's listed again, the new one starts with no tests.
 - A saved part needs a name that no other part has. Its cutting length follows its setup's tests, and it says so when that differs from the length it was saved with.
 - A printed part has its setup, length, range, bend lines and warnings. Each sheet ends with the part's name, or "Unsaved part", and the date and time of printing, by the device's clock. Whatever is printed once the page has noticed an outage says that it may be out of date.
-- People can change their own names, but nobody can take, or be invited under, a name that's in use. A foreman who is added by ADMIN_EMAIL starts as "Foreman", or "Foreman 2" and so on if that's taken.
+- Print doesn't wait for the server, so it works in an outage. A connection that dies silently takes about 40 seconds to notice, and a printout in that time has no warning.
+- There are no quotas on what one person can save.
+- People choose their own names, and old tests and rulings show a person's present name. One that's given up is free, but nobody can take, or be invited under, a name that's in use. A foreman who is added by ADMIN_EMAIL starts as "Foreman", or "Foreman 2" and so on if that's taken.

@@ -6,7 +6,7 @@ A web app for a sheet metal shop, written in Stet. Operators pool measurements o
 - **Tests.** Operators report a strip's flat length and both legs. Each setup plots its differences, and points out those that are far from its median. A wrong test is excluded, and stays on record.
 - **Cut a part.** Enter the legs, and get the cutting length, its range, a drawing and the bend lines. A part can be saved and printed, and its length follows the tests.
 
-NOTES.md has the rules, and the open questions about SPEC.md.
+NOTES.md has the rules.
 
 ## Starting it
 
