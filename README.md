@@ -14,7 +14,7 @@ NOTES.md has the rules.
 
 Open http://127.0.0.1:8081 and sign in with those. You're the foreman, so list a setup, and invite operators under People. `stet run` prints each invitation's link in place of mailing it, and needs Node 22.15 or later. A foreman can appoint others, and any of them can demote or disable the rest. That withdraws each waiting invitation that they were the last to send.
 
-Invitations from before the app recorded their senders have no known sender, so they stay when a foreman goes. Withdraw them under People, or send them again to make them yours.
+Invitations from before the app recorded their senders have no known sender, so they stay when a foreman goes. Withdraw them under People, or send them again to make them yours. A release from before then won't start while a recorded invitation is waiting.
 
     stet prove --thorough
     stet test --thorough --scripts    # needs Chromium and Python too
