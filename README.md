@@ -47,7 +47,7 @@ For any tests and any legs:
 - The cutting length is the sum of the legs, minus the median once for each bend. There is one just when every leg is longer than the median, and it's above zero and within its range.
 - A length's figure is never rounded. It only leaves off zeros from beyond the unit's usual decimals.
 - Each bend line is at the middle of its bend, rounded as NOTES.md says. The lines are in order, apart, and inside the flat (site/src/geometry.stet).
-- Of the labels that a drawing asks for, those that it's given are clear of each other, and one is only left out if another is in its way (site/src/labels.stet). That goes by an estimate of their sizes. That they're clear in a real browser is only tested, in Chromium (src/drawings.tests).
+- Of the labels that a drawing asks for, those that it's given are clear of each other, and one is only left out if another is in its way (site/src/labels.stet). That goes by the code's own measure of "clear", which estimates their sizes. That they're clear in a real browser is only tested, in Chromium (src/drawings.tests).
 
 Where the proofs stop:
 - They take Stet's store, its sign-in and its passing of requests and replies at their word, and only cover calls that don't panic.
