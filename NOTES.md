@@ -7,8 +7,8 @@ There are none.
 Who may see and do what:
 - "Anyone" means anyone who is signed in, and people only get an account when a foreman invites them.
 - A visitor who isn't signed in sees nothing of the shop, and changes nothing.
-- An operator sees every setup, test and saved part. They report tests, exclude their own, get cutting lengths and save parts.
-- A foreman can do all that too. Only a foreman lists, edits or retires a setup, manages accounts, or sees email addresses.
+- An operator sees every setup, test, start and saved part. They report tests, exclude their own, get cutting lengths and save parts.
+- A foreman can do all that too. Only a foreman lists, edits or retires a setup, starts one afresh, manages accounts, or sees email addresses.
 - There may be several foremen, who all have the same powers.
 
 Invitations:
@@ -27,11 +27,19 @@ Tests:
 Setups:
 - No two setups in use have the same metal, thickness and tooling.
 - Once a setup has a test, its metal, thickness, unit and tooling never change.
-- A setup is never deleted, and one that's retired takes no more tests.
+- A setup is never deleted, and one that's retired takes no more tests or starts.
+
+Starts:
+- Every setup begins at test 1. A foreman can start it afresh from any of its tests, or from the next to be reported, but not from where it already starts. They must give a reason.
+- The latest start is the one in force, even if it's from a test before the previous one's.
+- A test counts if it's at or after that start, and isn't excluded. Those before the start are "earlier", and can be excluded or put back like any other.
+- Every start stays on record, with who made it, when, from which test and why. It changes no test, ruling or other setup, and never frees a setup's metal, thickness, unit or tooling.
+- A start is refused if the setup has had a test, ruling or start that the foreman's screen hadn't yet shown.
 
 Cutting lengths:
 - The cutting length is the sum of the outside legs, minus the setup's median difference once for each bend.
-- The median comes from all of that setup's tests that aren't excluded, and from nothing else. If it has none, there's no cutting length.
+- The median comes from all of that setup's tests that count, and from nothing else. If it has none, there's no cutting length.
+- A shift changes no length.
 - The range runs from the lowest difference among those tests to the highest, as if every bend of the part took that much. It isn't a statistical tolerance.
 - There's no length unless each leg is longer than the median.
 - Nobody is told to cut a length of zero or less, or one outside the range that's shown with it.
@@ -46,8 +54,15 @@ Saved parts:
 - Each setup is in millimeters or in inches, and so are its tests and parts. Nothing is converted.
 - With an even number of tests, the median is halfway between the middle two.
 - A report is refused if a leg is as long as the flat strip, since no right-angle bend gives that.
-- Once three tests count, one that's more than a fifth away from the median is marked "far off". It counts until someone excludes it.
-- The plot's axis spans the tests that count. An excluded test that's beyond it is drawn at the edge, with an arrow.
+- Once three tests count, any of them that's more than a fifth away from the median is marked "far off", in the table and by its shape on the plot. It still counts.
+- To find a shift, go back from the newest test that counts, for as long as each is more than 3% above the median, or each is more than 3% below. Tests that don't count are skipped, and three or more make a shift.
+- A shift is marked in the lists of setups and saved parts, beside any other mark. The setup's page and each length warn of it, with how many tests, the first one's number, and their median against the setup's. Beside a length, the warning says what that comes to over the part's bends.
+- The form for starting afresh suggests the shift's first test, or else the next, and keeps that number while it's open. It shows how many tests would count, and the median and each of the setup's saved parts' lengths, before and after. If a test, ruling or start arrives while it's open, the next press is held back once.
+- A start's reason has up to 300 characters, like a ruling's. The setup's page lists every start.
+- A length that rests on a start after test 1 gives that start's test, date and reason, on paper and in the list of saved parts too.
+- The plot and the table tell earlier tests from excluded and counting ones, even when none counts. One that's both earlier and excluded shows as excluded. The plot marks a start after test 1, and draws the median and range only from there on.
+- The plot's axis spans every test that isn't excluded. An excluded test that's beyond it is drawn at the edge, with an arrow. If all are excluded, there's only a plot if some are earlier, and it spans them all.
+- On a phone, the foreman's actions on a setup stay together in one row.
 - 0.125 in is the same thickness as 3.175 mm.
 - A name or a reason that has only spaces and invisible characters counts as none.
 - Invisible characters make no difference to the name of a person, a metal, a tooling or a part, and nor do case, or the kind or number of spaces between its words. Except in a part's name, a space only counts between two digits, so "V 12" is "V12", but "1 1/16" isn't "11/16".
