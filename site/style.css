@@ -14,6 +14,7 @@
   .with-sidebar.sidebar-first { grid-template-columns: 23rem minmax(0, 1fr) }
 }
 
+.statuses { display: grid; justify-items: start }
 tr:has(.status.excluded) { --row-background: var(--muted); color: var(--muted-foreground) }
 tr:has(.status.excluded) strong { font-weight: normal; text-decoration: line-through }
 

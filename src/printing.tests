@@ -17,7 +17,7 @@ with scenarios
 
 // The tab is as large as a sheet of A4 or Letter is inside its margins. Its `texts` leave out
 // whatever isn't printed.
-fn print_part(client: TestClient, part_id: Str) -> BrowserTab {
+pub fn print_part(client: TestClient, part_id: Str) -> BrowserTab {
   paper = client.open_tab("/parts/{part_id}")
   paper.resize(700, 960)
   paper.set_printing(true)

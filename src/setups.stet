@@ -4,6 +4,7 @@ import server/backend { Staff, Tx, User }
 import ../share/bends { Summary }
 import ../share/lengths { Measurement }
 import ../share/names { is_readable }
+import ../share/shifts { Counted, Shift }
 import ../share/specs { Spec }
 import ./access
 import ./state { Setup, State }
@@ -23,22 +24,33 @@ pub data ListedSetup {
   is_spec_fixed: Bool,
   summary: Summary?,
   far_count: Int,
+  shift: Shift?,
   latest_differences: List<Measurement>,
 }
 
 const latest_count = 30
 
-// The differences of this setup's tests that aren't excluded, and of nothing else.
-pub spec fn counted(db: State, user: User, id: Str) -> [Measurement] {
+// This setup's tests that aren't excluded, and nothing else.
+spec fn counted_tests(db: State, user: User, id: Str) -> [Counted] {
   access.strips(db, user, id)
     .filter(row => row.1.rulings.last()?.verdict != :exclude)
-    .map(row => row.1.bend.difference())
+    .map(row => Counted { number: row.0.1, difference: row.1.bend.difference() })
 }
 
-// Whether this shows the setup that's saved under its id, with the median of that setup's tests.
+pub spec fn counted(db: State, user: User, id: Str) -> [Measurement] {
+  counted_tests(db, user, id).map(test => test.difference)
+}
+
+spec fn shift_of(db: State, user: User, id: Str) -> Shift? {
+  summary = bends.summarize(counted(db, user, id)) else return none
+  shifts.find(counted_tests(db, user, id), summary.median)
+}
+
+// Whether this shows the setup that's saved under its id, with that setup's median and shift.
 pub spec fn ListedSetup.is_true_to(self, db: State, user: User) -> Bool {
   db.setups.row(@id) == Setup { spec: @spec, note: @note, is_retired: @is_retired }
     and @summary == bends.summarize(counted(db, user, @id))
+    and @shift == shift_of(db, user, @id)
 }
 
 export query list(user: User, db: State) -> List<ListedSetup> {
@@ -59,10 +71,12 @@ fn describe(db: State, user: User, id: Str, setup: Setup) -> ListedSetup {
   claim result.id == id and result.spec == setup.spec
   claim result.note == setup.note and result.is_retired == setup.is_retired
   claim result.summary == bends.summarize(counted(db, user, id))
+  claim result.shift == shift_of(db, user, id)
 
-  differences = access.strips(db, user, id)
+  tests = access.strips(db, user, id)
     .filter(row => not row.1.is_excluded())
-    .map(row => row.1.bend.difference())
+    .map(row => Counted { number: row.0.1, difference: row.1.bend.difference() })
+  differences = tests.map(test => test.difference)
   summary = bends.summarize(differences)
   far_count =
     differences.count(difference => summary is some(usual) and usual.is_far_from(difference))
@@ -75,6 +89,7 @@ fn describe(db: State, user: User, id: Str, setup: Setup) -> ListedSetup {
     is_spec_fixed: is_spec_fixed(db, id),
     summary,
     far_count,
+    shift: if summary is some(usual) { shifts.find(tests, usual.median) } else { none },
     latest_differences: differences[max(0, differences.size - latest_count)..],
   }
 }

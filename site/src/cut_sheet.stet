@@ -5,6 +5,7 @@ import ../../share/lengths { Unit }
 import ../../share/profiles { Profile }
 import ../../src/setups { ListedSetup }
 import ./part_drawings { PartDrawings }
+import ./shift_warning { ShiftWarning }
 
 pub view CutSheet(setup: ListedSetup, profile: Profile?) {
   unit = setup.spec.unit
@@ -18,6 +19,7 @@ pub view CutSheet(setup: ListedSetup, profile: Profile?) {
     (some(summary), some(part)) => {
       if cutting.cut(part.legs, summary) is some(cut) {
         <Answer cut={cut} legs={part.legs} summary={summary} setup={setup}/>
+        <ShiftWarning setup={setup} bend_count={part.folds.size}/>
         <Cautions setup={setup} count={summary.count}/>
         <PartDrawings profile={part} median={summary.median} length={cut.length} unit={unit}/>
       } else if cutting.short_leg(part.legs, summary) is some(position) {

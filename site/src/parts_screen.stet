@@ -4,6 +4,7 @@ import icons { Icon }
 import extra/data_table { DataTable }
 import ../../src/parts { ListedPart }
 import ./layout { Shell }
+import ./shift_warning { ShiftMark }
 
 view PartsScreen() at "/parts" in Shell {
   live listed = await Server.parts.list()
@@ -46,7 +47,7 @@ view PartsTable(listed: List<ListedPart>) {
         "part.name" => <a class="row-link" href="/parts/{part.id}">{part.name}</a>
         "legs" => "{part.profile.legs.map(leg => unit.figure(leg)).join(" + ")}"
         "length" => if part.cut is some(cut) { <strong>{unit.show(cut.length)}</strong> }
-        "status" => <Status part={part}/>
+        "status" => <div class="statuses"><Status part={part}/><ShiftMark setup={part.setup}/></div>
         else => "{@table.cell_text(row, field)}"
       }
     }

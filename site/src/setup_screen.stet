@@ -11,6 +11,7 @@ import ./layout { Shell }
 import ./plot { Plot }
 import ./report_form { ReportForm }
 import ./setup_forms { EditSetupDialog }
+import ./shift_warning { ShiftWarning }
 import ./strip_dialog { StripDialog }
 import ./strips_table { StripsTable }
 
@@ -28,6 +29,7 @@ view SetupScreen(id: Text) at "/setups/{id}" in Shell {
     <a class="button" href="/cut?setup={id}"><Icon name={icons.ruler}/>"Get a cutting length"</a>
   </header>
   if not @setup.note.is_blank() { <p class="alert note">{@setup.note}</p> }
+  <ShiftWarning setup={@setup}/>
   <div class="with-sidebar">
     <div class="stack">
       if @setup.summary is some(summary) {

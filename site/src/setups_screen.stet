@@ -8,6 +8,7 @@ import ../../src/setups { ListedSetup }
 import ./layout { Shell }
 import ./plot { Scatter }
 import ./setup_forms { NewSetupDialog }
+import ./shift_warning { ShiftMark }
 
 view SetupsScreen(edit show_retired: Bool = false) at "/" in Shell {
   live listed = await Server.setups.list()
@@ -90,7 +91,9 @@ view SetupsTable(listed: List<ListedSetup>, edit show_retired: Bool) {
         "scatter" => if summary is some(it) {
           <Scatter differences={row.setup.latest_differences} summary={it}/>
         }
-        "status" => <Status setup={row.setup}/>
+        "status" => <div class="statuses">
+          <Status setup={row.setup}/><ShiftMark setup={row.setup}/>
+        </div>
         else => "{@table.cell_text(row, field)}"
       }
     }
@@ -109,7 +112,7 @@ view Status(setup: ListedSetup) {
     <span class="status">"Needs more tests"</span>
   } else if setup.far_count > 0 {
     <span class="status warning">"{setup.far_count.with_noun("test", "tests")} far off"</span>
-  } else {
+  } else if setup.shift is none {
     <span class="status success">"Ready"</span>
   }
 }
