@@ -50,7 +50,7 @@ fn set_up_users(name: Str) -> Customer {
     staff: [foreman],
     staff_only: [
       "/_calls/people/*", "/_calls/setups/add", "/_calls/setups/update",
-      "/_calls/setups/set_retired",
+      "/_calls/setups/set_retired", "/_calls/starts/add",
     ],
     refused: [(signed_out, needs_an_account), (leaver, needs_an_account)],
   }

@@ -7,6 +7,7 @@ import ./parts
 import ./people
 import ./reset
 import ./setups
+import ./starts
 import ./state { database }
 import ./strips
 
@@ -23,6 +24,7 @@ pub fn add(edit router: backend.Router) {
   people.add_routes(edit router)
   reset.add_routes(edit router)
   setups.add_routes(edit router)
+  starts.add_routes(edit router)
   strips.add_routes(edit router)
   backend.add_sign_out(edit router, database)
   router.background(() => account_mail.send_codes(database))

@@ -48,6 +48,31 @@ pub fn specs_are_fixed(before: State, after: State) -> Bool {
   })
 }
 
+// ## Starts
+// They're part of their setup, so `foreman_lists_setups` says who may add one.
+
+pub fn starts_are_recorded(before: State, after: State, tx: Tx) -> Bool {
+  after.setups.all_changes(before.setups, (_, old_setup, new_setup) => {
+    now = new_setup else return false
+    was = old_setup else return now.starts.is_empty()
+    if now.starts == was.starts { return true }
+    added = now.starts.last() else return false
+    keeps_the_rest = now.starts[..now.starts.size - 1] == was.starts
+    keeps_the_rest and added.by_id == tx.user_id and added.at == tx.now
+  })
+}
+
+pub fn starts_are_allowed(before: State, after: State) -> Bool {
+  after.setups.all_changes(before.setups, (id, old_setup, new_setup) => {
+    (some(was), some(now)) = (old_setup, new_setup) else return true
+    if now.starts == was.starts { return true }
+    added = now.starts.last() else return false
+    is_a_test = added.first_number >= 1 and added.first_number - 1 <= before.strips.count_under(id)
+    is_a_move = added.first_number != was.first_number()
+    is_readable(added.reason) and not was.is_retired and is_a_test and is_a_move
+  })
+}
+
 // ## Tests
 
 pub fn reports_are_own(before: State, after: State, tx: Tx) -> Bool {

@@ -5,7 +5,7 @@ import ../share/bends { Bend }
 import ../share/profiles { Profile }
 import ../share/specs { Spec }
 import ./roles { Role }
-import ./state { Note, Part, Ruling, Setup, Verdict, database }
+import ./state { Note, Part, Ruling, Setup, Start, Verdict, database }
 
 fn setup_of(metal: Str) -> Setup {
   Setup { spec: Spec { metal, thickness: 1.5, tooling: "V12" } }
@@ -34,11 +34,14 @@ fn force_ruling(edit db: State, number: Int, by_id: Str, verdict: Verdict, reaso
 }
 
 // Nobody has tested the brass, and Ann has tested the steel three times. She has excluded the
-// second of those, and Fay the third. The lead is retired.
+// second of those, and Fay the third. The tin and the lead have a test each. The tin starts after
+// that, and the lead is retired.
 fn sample_state() -> State {
   var sample = State {}
   for metal in ["steel", "brass"] { sample.setups.insert(metal, setup_of(metal)) }
   sample.setups.insert("lead", Setup { ..setup_of("lead"), is_retired: true })
+  sample.setups.insert("tin", Setup { ..setup_of("tin"), starts: [start_at(2)] })
+  for metal in ["tin", "lead"] { sample.strips.insert((metal, 1), strip_by("ann")) }
   for number in 1..=3 { sample.strips.insert(("steel", number), strip_by("ann")) }
   force_ruling(edit sample, 2, "ann", :exclude)
   force_ruling(edit sample, 3, "fay", :exclude, "Overbent")
@@ -115,6 +118,49 @@ test "a setup is never deleted, and a test fixes its spec" {
   expect broken_by("fay", db => db.setups.put("steel", oily)) is none
 }
 
+fn start_at(first_number: Int) -> Start {
+  Start { first_number, reason: "New coil", by_id: "fay", at: Moment.epoch() }
+}
+
+// Gives a setup these starts, without any of the mutation's checks.
+fn force_starts(edit db: State, id: Str, starts: [Start]) {
+  expect db.setups.update(id, setup => { setup.starts = starts })
+}
+
+test "only a foreman starts a setup afresh" {
+  anns = Start { ..start_at(2), by_id: "ann" }
+  expect broken_by("ann", db => force_starts(edit db, "steel", [anns]))
+    == "only a foreman lists or changes a setup"
+}
+
+test "each start stays on record, under its maker's name" {
+  rule = "each start stays on record, under its maker's name"
+  expect broken_by("fay", db => force_starts(edit db, "tin", [start_at(2), start_at(1)])) is none
+  starts: List<Start> = each(
+    [],
+    [start_at(1)],
+    [Start { ..start_at(2), reason: "Worn die" }, start_at(1)],
+    [start_at(2), Start { ..start_at(1), by_id: "gil" }],
+    [start_at(2), Start { ..start_at(1), at: Moment.epoch() + 1h }],
+  )
+  expect broken_by("fay", db => force_starts(edit db, "tin", starts)) == rule
+  started = Setup { ..setup_of("zinc"), starts: [start_at(2)] }
+  expect broken_by("fay", db => db.setups.put("zinc", started)) == rule
+}
+
+test "a start has a reason, and moves a setup in use to another of its tests or the next" {
+  rule = "a start has a reason, and moves a setup in use to another of its tests or the next"
+  for number in 0..=5 {
+    broken = broken_by("fay", db => force_starts(edit db, "steel", [start_at(number)]))
+    expect if 2 <= number <= 4 { broken is none } else { broken == rule }
+  }
+
+  unexplained = Start { ..start_at(2), reason: each("", " \n", "\u{200e}") }
+  expect broken_by("fay", db => force_starts(edit db, "steel", [unexplained])) == rule
+  expect broken_by("fay", db => force_starts(edit db, "tin", [start_at(2), start_at(2)])) == rule
+  expect broken_by("fay", db => force_starts(edit db, "lead", [start_at(2)])) == rule
+}
+
 test "nobody reports a test in someone else's name" {
   rule = "nobody reports a test in someone else's name"
   expect broken_by("ann", db => db.strips.put(("brass", 1), strip_by("ann"))) is none
@@ -134,7 +180,8 @@ test "a test is never deleted, altered or moved" {
 
 test "a new test is of a setup that's in use" {
   rule = "a new test is of a setup that's in use"
-  expect broken_by("ann", db => db.strips.put((each("zinc", "lead"), 1), strip_by("ann"))) == rule
+  expect broken_by("ann", db => db.strips.put(each(("zinc", 1), ("lead", 2)), strip_by("ann")))
+    == rule
 }
 
 test "a setup's tests are numbered from 1, with no gaps" {

@@ -30,10 +30,12 @@ pub data ListedSetup {
 
 const latest_count = 30
 
-// This setup's tests that aren't excluded, and nothing else.
+// This setup's tests that are at or after its latest start and aren't excluded, and nothing else.
 spec fn counted_tests(db: State, user: User, id: Str) -> [Counted] {
+  setup = db.setups.row(id) else return []
+  first = if setup.starts.is_empty() { 1 } else { setup.starts[setup.starts.size - 1].first_number }
   access.strips(db, user, id)
-    .filter(row => row.1.rulings.last()?.verdict != :exclude)
+    .filter(row => row.0.1 >= first and row.1.rulings.last()?.verdict != :exclude)
     .map(row => Counted { number: row.0.1, difference: row.1.bend.difference() })
 }
 
@@ -48,7 +50,8 @@ spec fn shift_of(db: State, user: User, id: Str) -> Shift? {
 
 // Whether this shows the setup that's saved under its id, with that setup's median and shift.
 pub spec fn ListedSetup.is_true_to(self, db: State, user: User) -> Bool {
-  db.setups.row(@id) == Setup { spec: @spec, note: @note, is_retired: @is_retired }
+  db.setups.row(@id) is some(saved)
+    and saved == Setup { spec: @spec, note: @note, is_retired: @is_retired, starts: saved.starts }
     and @summary == bends.summarize(counted(db, user, @id))
     and @shift == shift_of(db, user, @id)
 }
@@ -68,19 +71,20 @@ export query one(user: User, db: State, id: Text) -> ListedSetup {
 }
 
 fn describe(db: State, user: User, id: Str, setup: Setup) -> ListedSetup {
+  proved require db.setups.row(id) == setup
   claim result.id == id and result.spec == setup.spec
   claim result.note == setup.note and result.is_retired == setup.is_retired
   claim result.summary == bends.summarize(counted(db, user, id))
   claim result.shift == shift_of(db, user, id)
 
   tests = access.strips(db, user, id)
-    .filter(row => not row.1.is_excluded())
+    .filter(row => row.0.1 >= setup.first_number() and not row.1.is_excluded())
     .map(row => Counted { number: row.0.1, difference: row.1.bend.difference() })
   differences = tests.map(test => test.difference)
   summary = bends.summarize(differences)
   far_count =
     differences.count(difference => summary is some(usual) and usual.is_far_from(difference))
-  Setup { spec, note, is_retired } = setup
+  Setup { spec, note, is_retired, .. } = setup
   ListedSetup {
     id,
     spec,
@@ -109,6 +113,7 @@ export mutation add(_: Staff, edit db: State, edit tx: Tx, details: Details) -> 
       spec: details.spec,
       note: details.note,
       is_retired: false,
+      starts: [],
     })
   }
 

@@ -17,9 +17,14 @@ pub type UserName = Text
 
 pub type Note = Text where it.char_count() <= 300, "Keep this to 300 characters."
 
-// A setup is retired when its tests no longer tell what a bend will take, as after a die is
-// reground. The same spec can then be listed afresh.
-pub data Setup { spec: Spec, note: Note = "", is_retired: Bool = false }
+// A foreman's decision that only a setup's tests from `first_number` on are to count.
+pub data Start { first_number: Int, reason: Note, by_id: Text, at: Moment }
+
+// Once a setup is retired, the same spec can be listed again. Its starts are oldest first.
+pub data Setup { spec: Spec, note: Note = "", is_retired: Bool = false, starts: List<Start> = [] }
+
+// The number of the test that it starts from.
+pub fn Setup.first_number(self) -> Int { @starts.last()?.first_number else 1 }
 
 pub data SetupIndexes { spec: store.Index<SpecKey> }
 
@@ -135,6 +140,18 @@ pub State is saved_state.Stored {
       rules.specs_are_fixed(before, after),
     )
     proved require kept_specs
+
+    kept_starts = tx.keeps_rule(
+      "each start stays on record, under its maker's name",
+      rules.starts_are_recorded(before, after, tx),
+    )
+    proved require kept_starts
+
+    kept_starting = tx.keeps_rule(
+      "a start has a reason, and moves a setup in use to another of its tests or the next",
+      rules.starts_are_allowed(before, after),
+    )
+    proved require kept_starting
 
     kept_authors = tx.keeps_rule(
       "nobody reports a test in someone else's name",

@@ -16,7 +16,7 @@ pub data Report { flat: Measurement, leg_a: Measurement, leg_b: Measurement, not
 pub type Verdict = state.Verdict
 pub data ListedRuling { verdict: Verdict, reason: Text, by: Text, at: Moment }
 
-// The verdict that would change whether a test counts, and whether this user can give it.
+// The verdict that would change whether a test is excluded, and whether this user can give it.
 pub data Offer { verdict: Verdict, refusal: Text?, needs_reason: Bool }
 
 pub data ListedStrip {
@@ -32,7 +32,7 @@ pub data ListedStrip {
 
 // Gives a setup's tests, oldest first.
 export query list(user: User, db: State, setup_id: Text) -> List<ListedStrip> {
-  // The plot and the table get the same tests that the median is taken from.
+  // The plot and the table get every test, as it's saved.
   claim succeeds
     and result.map(listed => (listed.number, listed.bend, listed.is_excluded))
       == access.strips(db, user, setup_id).map(row => (row.0.1, row.1.bend, row.1.is_excluded()))
@@ -147,7 +147,7 @@ export mutation rule_on(
   seen_rulings.check_unchanged(strip.rulings.size)
   match (verdict, strip.is_excluded()) {
     (:exclude, true) => fail calls.invalid("That test is already excluded.")
-    (:restore, false) => fail calls.invalid("That test already counts.")
+    (:restore, false) => fail calls.invalid("That test isn't excluded.")
     else => {}
   }
 
