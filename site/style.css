@@ -24,6 +24,7 @@ tr:has(.status.excluded) strong { font-weight: normal; text-decoration: line-thr
 .alert, .empty, .working { max-width: none }
 .empty { border: 1px dashed var(--input); border-radius: calc(var(--radius) * 1.5) }
 .note { white-space: pre-line; overflow-wrap: anywhere }
+td .start-note { margin: 0; font-size: 0.85rem; color: var(--muted-foreground) }
 
 /* Sketches of sheet metal, in the manner of a shop drawing. */
 .drawing { display: block; width: 100%; height: auto; overflow: visible }

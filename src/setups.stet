@@ -7,6 +7,7 @@ import ../share/names { is_readable }
 import ../share/shifts { Counted, Shift }
 import ../share/specs { Spec }
 import ./access
+import ./starts { ListedStart }
 import ./state { Setup, State }
 
 pub type Note = state.Note
@@ -15,7 +16,7 @@ pub type Note = state.Note
 pub data Details { spec: Spec, note: Note = "" }
 
 // `summary` is none until the setup has a test that counts. `far_count` is how many of those
-// are far from the median.
+// are far from the median. `start` is the one in force, or none if that's from test 1.
 pub data ListedSetup {
   key id: Text,
   spec: Spec,
@@ -25,6 +26,7 @@ pub data ListedSetup {
   summary: Summary?,
   far_count: Int,
   shift: Shift?,
+  start: ListedStart?,
   latest_differences: List<Measurement>,
 }
 
@@ -94,6 +96,11 @@ fn describe(db: State, user: User, id: Str, setup: Setup) -> ListedSetup {
     summary,
     far_count,
     shift: if summary is some(usual) { shifts.find(tests, usual.median) } else { none },
+    start: if setup.starts.last() is some(start) and start.first_number > 1 {
+      starts.describe(db, start)
+    } else {
+      none
+    },
     latest_differences: differences[max(0, differences.size - latest_count)..],
   }
 }

@@ -6,6 +6,7 @@ import ../../share/profiles { Profile }
 import ../../src/setups { ListedSetup }
 import ./part_drawings { PartDrawings }
 import ./shift_warning { ShiftWarning }
+import ./start_notes { StartNote }
 
 pub view CutSheet(setup: ListedSetup, profile: Profile?) {
   unit = setup.spec.unit
@@ -13,6 +14,7 @@ pub view CutSheet(setup: ListedSetup, profile: Profile?) {
   match (setup.summary, profile) {
     (none, _) => <div class="empty">
       <p>"No test of this setup counts yet, and a length is never borrowed from another."</p>
+      <StartNote setup={setup}/>
       <a class="button" href="/setups/{setup.id}">"Go to its tests"</a>
     </div>
     (_, none) => <p class="empty">"Enter every leg, measured on the outside."</p>
@@ -49,6 +51,7 @@ view Answer(cut: Cut, legs: Legs, summary: Summary, setup: ListedSetup) {
         "{summary.count.with_noun("test", "tests")} of {setup.spec.name()}"
       </a>
     </p>
+    <StartNote setup={setup}/>
   </div>
 }
 

@@ -5,6 +5,7 @@ import extra/data_table { DataTable }
 import ../../src/parts { ListedPart }
 import ./layout { Shell }
 import ./shift_warning { ShiftMark }
+import ./start_notes { StartNote }
 
 view PartsScreen() at "/parts" in Shell {
   live listed = await Server.parts.list()
@@ -25,15 +26,22 @@ view PartsScreen() at "/parts" in Shell {
   }
 }
 
-data Row { part: ListedPart, setup_name: Text }
+data Row { part: ListedPart, setup_name: Text, start: Text }
 
 Row is fields.Fields
 
 view PartsTable(listed: List<ListedPart>) {
-  live rows = listed.map(part => Row { part, setup_name: part.setup.spec.name() })
+  live rows = listed.map(part => Row {
+    part,
+    setup_name: part.setup.spec.name(),
+    start: part.setup.start.map(start_notes.describe) else "",
+  })
+
   live columns = [
     data_table.column("part.name", "Part", cell_class: "wrap"),
-    data_table.column("setup_name", "Setup", filter: true, cell_class: "wrap"),
+    data_table.column("setup_name", "Setup", filter: true, cell_class: "wrap", also_shows: [
+      "start",
+    ]),
     data_table.column("legs", "Legs", cell_class: "wrap", has_data: false),
     data_table.column("length", "Cut to", numeric: true, has_data: false),
     data_table.column("status", "Since it was saved", has_data: false),
@@ -45,6 +53,7 @@ view PartsTable(listed: List<ListedPart>) {
       (part, unit) = (row.part, row.part.setup.spec.unit)
       match field {
         "part.name" => <a class="row-link" href="/parts/{part.id}">{part.name}</a>
+        "setup_name" => <div>{row.setup_name}<StartNote setup={part.setup}/></div>
         "legs" => "{part.profile.legs.map(leg => unit.figure(leg)).join(" + ")}"
         "length" => if part.cut is some(cut) { <strong>{unit.show(cut.length)}</strong> }
         "status" => <div class="statuses"><Status part={part}/><ShiftMark setup={part.setup}/></div>

@@ -6,18 +6,21 @@ import ../../share/bends { Summary }
 import ../../share/lengths { Unit }
 import ../../src/account
 import ../../src/setups { ListedSetup }
+import ../../src/starts
 import ../../src/strips
 import ./layout { Shell }
 import ./plot { Plot }
 import ./report_form { ReportForm }
 import ./setup_forms { EditSetupDialog }
 import ./shift_warning { ShiftWarning }
+import ./start_notes { StartRecord }
 import ./strip_dialog { StripDialog }
 import ./strips_table { StripsTable }
 
 view SetupScreen(id: Text) at "/setups/{id}" in Shell {
   live setup = await Server.setups.one(id)
   live tests = await Server.strips.list(id)
+  live record = await Server.starts.list(id)
   live is_foreman = await Server.account.is_foreman()
   live unit = @setup.spec.unit
   var opened: Int? = none
@@ -47,6 +50,7 @@ view SetupScreen(id: Text) at "/setups/{id}" in Shell {
       <ReportForm setup_id={id} spec={@setup.spec} summary={@setup.summary}/>
     }
   </div>
+  if not @record.is_empty() { <StartRecord starts={@record}/> }
   if not @tests.is_empty() {
     <section>
       <hgroup>
