@@ -16,6 +16,8 @@
 
 .statuses { display: grid; justify-items: start }
 tr:has(.status.excluded) { --row-background: var(--muted); color: var(--muted-foreground) }
+tr:has(.status.earlier) { color: var(--muted-foreground) }
+tr:has(.status.earlier) strong { font-weight: normal }
 tr:has(.status.excluded) strong { font-weight: normal; text-decoration: line-through }
 
 /* A sum that's written out, so that it can be checked by hand. */

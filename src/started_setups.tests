@@ -2,14 +2,15 @@
 import calls { Seen }
 import test_tabs { BrowserTab, css }
 import server/scenarios { kill, start, wait }
+import ./account { signed_in }
 import ./cut_screen { answer, enter_legs }
 import ./main { play }
 import ./printing { print_part }
-import ./setup_screen { figures, row }
-import ./setups { steel }
+import ./setup_screen { figures, position, row }
+import ./setups { add_setup, steel }
 import ./shifted_setups { Shop, shift_warnings, shop_with_a_new_coil, statuses }
 import ./starts { send_start }
-import ./strips { report_all }
+import ./strips { report_all, send_ruling }
 
 with scenarios, test_tabs
 
@@ -93,5 +94,78 @@ test "a retired setup keeps its start" {
     tab = ann.open_tab("/parts/{hat_id}")
     expect answer(tab)[0] == "138.60 mm" and start_notes(tab).size == 1
     expect tab.is_visible("This setup is retired, so its tests may no longer hold.")
+  })
+}
+
+// ## The plot and the table
+
+// How many of the plot's marks are dots, triangles, rings and crosses.
+fn shapes(tab: BrowserTab) -> List<Int> {
+  ["circle.counted", "path.far", "circle.earlier", ".cross"].map(
+    it => Int(tab.count(css(".mark {it}")))
+  )
+}
+
+// The numbers of the table's tests that have this status, newest first.
+fn numbers_marked(tab: BrowserTab, status: Str) -> List<Text> {
+  (numbers, marks) = (tab.texts(css("tbody .row-link")), tab.texts(css("td .status")))
+  List.filled_by(marks.size, i => i).filter(i => marks[i] == status).map(i => copy numbers[i])
+}
+
+test "the plot has the earlier tests, and its median and range begin at the start" {
+  play(() => {
+    Shop { foreman, ann, id, .. } = shop_with_a_new_coil()
+    send_start(foreman, id, 16)
+    tab = ann.open_tab("/setups/{id}")
+    expect shapes(tab) == [5, 0, 15, 0] and numbers_marked(tab, "Earlier").size == 15
+    expect numbers_marked(tab, "Counts") == ["20", "19", "18", "17", "16"]
+    expect tab.texts(css(".plot .tick")) == ["2.50", "2.60", "2.70", "2.80", "2.90"]
+    expect position(tab, "line.start", "x1") == "75.0" and tab.is_visible("Starts from test 16")
+    expect ["x1", "x2", "y1"].map(it => position(tab, "line.median", it))
+      == ["75.0", "100.0", "12.5"]
+    expect ["x", "width", "y", "height"].map(it => position(tab, "rect.range", it))
+      == ["75.0", "25.0", "5.0", "15.0"]
+
+    tab.click("Test 3 by ann: 2.58 mm (earlier)")
+    expect tab.has_text(css("dialog"), "earlier than the setup's start, so it doesn't count")
+    tab.click("Exclude this test")
+    expect shapes(tab) == [5, 0, 14, 1] and numbers_marked(tab, "Excluded") == ["3"]
+    tab.click("Open test 3")
+    tab.click("Put this test back")
+    expect shapes(tab) == [5, 0, 15, 0] and figures(tab)[2] == "5"
+  })
+}
+
+test "earlier tests are plotted while none counts, and only one that counts is far off" {
+  play(() => {
+    Shop { foreman, ann, id, .. } = shop_with_a_new_coil()
+    send_start(foreman, id, 21, "Die reground")
+    tab = ann.open_tab("/setups/{id}")
+    expect shapes(tab) == [0, 0, 20, 0] and numbers_marked(tab, "Earlier").size == 20
+    expect position(tab, "line.start", "x1") == "100.0" and tab.count(css(".median, .range")) == 0
+
+    report_all(ann, id, [3.4, 3.42, 3.38, 2.65])
+    wait(2s)
+    expect figures(tab)[0] == "3.39 mm" and shapes(tab) == [3, 1, 20, 0]
+    expect numbers_marked(tab, "Counts, but far off") == ["24"]
+    expect tab.attribute(css(".mark g:has(.far)"), "data-tip")
+      == "Test 24 by ann: 2.65 mm (counts, but far off)"
+    expect tab.texts(css(".legend li")) == ["Median", "Range", "ann", "▲ Far off", "○ Earlier"]
+  })
+}
+
+test "the axis leaves out an earlier test that's excluded, unless they all are" {
+  play(() => {
+    foreman = signed_in("foreman")
+    id = add_setup(foreman, steel)
+    report_all(foreman, id, [9, 2.55])
+    send_start(foreman, id, 3)
+    tab = foreman.open_tab("/setups/{id}")
+    for (number, top, arrows) in [(1, "2.56", 1), (2, "10.00", 0)] {
+      send_ruling(foreman, id, number, :exclude)
+      wait(2s)
+      expect tab.texts(css(".plot .tick")).last() == top and tab.count(css(".mark text")) == arrows
+      expect shapes(tab) == [0, 0, 2 - number, number]
+    }
   })
 }

@@ -11,11 +11,16 @@ text { fill: var(--muted-foreground); font-size: 0.8rem; font-variant-numeric: t
 .rule { stroke: var(--border) }
 rect.range { fill: var(--band) }
 line.median { stroke: var(--foreground); stroke-width: 2 }
+.frame:has(.start) { padding-top: 1.5rem }
+line.start { stroke: var(--foreground); stroke-dasharray: 5 4 }
+text.start { fill: var(--foreground) }
+.leftward { text-anchor: end }
 .mark { cursor: pointer }
 .crowded g { scale: 0.55 }
 .target { fill: transparent }
 .mark:hover .target { fill: color-mix(in srgb, currentColor 20%, transparent) }
 .counted { fill: currentColor; stroke: var(--card); stroke-width: 1.5 }
+.earlier { fill: var(--card); stroke: currentColor; stroke-width: 1.5 }
 .cross { stroke: var(--muted-foreground); stroke-width: 2 }
 
 .scatter { display: block; width: 108px; height: 20px }

@@ -2,23 +2,29 @@
 // whether someone measures differently from the rest.
 import ../../share/bends { Summary }
 import ../../share/lengths { Measurement, Unit }
+import ../../src/setups { ListedSetup }
 import ../../src/strips { ListedStrip }
 import ./axis { Axis }
+import ./standing { Standing }
 
 const color_count = 8
 const most_labels = 6
 const most_large_marks = 60
 
-pub view Plot(tests: List<ListedStrip>, summary: Summary, unit: Unit, on.open: Int) {
-  live scale = Axis.around(summary.lowest, summary.highest, unit)
+pub view Plot(tests: List<ListedStrip>, setup: ListedSetup, on.open: Int) {
+  live unit = setup.spec.unit
+  live scale = axis_for(tests, @unit)
+  live start_x =
+    100.0 * F64(tests.count(test => standing.is_earlier(test, setup))) / F64(tests.size)
   live authors = Set.of(tests.map(test => test.author)).into_list()
   live label_step = max(1, tests.size.ceil_div(most_labels))
 
   <figure class="card plot" class.crowded={tests.size > most_large_marks}>
-    <figcaption>"What each bend took, in {unit.label.lower_ascii()}, by test number"</figcaption>
+    <figcaption>"What each bend took, in {@unit.label.lower_ascii()}, by test number"</figcaption>
     <div class="frame">
       <svg role="group" aria-label="Plot of the differences">
-        <Backdrop scale={@scale} summary={summary} unit={unit}/>
+        <Backdrop scale={@scale} summary={setup.summary} left={@start_x} unit={@unit}/>
+        if setup.start is some(start) { <StartLine number={start.first_number} x={@start_x}/> }
         for i, test in tests {
           x = 100.0 * (F64(i) + 0.5) / F64(tests.size)
           if test.number % @label_step == 0 {
@@ -30,37 +36,63 @@ pub view Plot(tests: List<ListedStrip>, summary: Summary, unit: Unit, on.open: I
             x="{x}%"
             y="{y}%"
           >
-            <Mark test={test} scale={@scale} unit={unit} on.open={on.open(test.number)}/>
+            <Mark
+              test={test}
+              stands={Standing.of(test, setup)}
+              scale={@scale}
+              unit={@unit}
+              on.open={on.open(test.number)}
+            />
           </svg>
         }
       </svg>
     </div>
-    <Legend authors={@authors} has_excluded={tests.any(test => test.is_excluded)}/>
+    <Legend authors={@authors} standings={tests.map(test => Standing.of(test, setup))}/>
   </figure>
 }
 
-// The range, the axis and the median.
-view Backdrop(scale: Axis, summary: Summary, unit: Unit) {
-  (top, bottom) =
-    (scale.percent_down(F64(summary.highest)), scale.percent_down(F64(summary.lowest)))
+// It leaves out excluded tests, unless there are no others, so that one wild entry doesn't flatten
+// the rest.
+fn axis_for(tests: [ListedStrip], unit: Unit) -> Axis {
+  require not tests.is_empty()
 
-  <rect class="range" width="100%" y="{top}%" height="{bottom - top}%"/>
+  are_all_excluded = tests.all(test => test.is_excluded)
+  spanned = tests
+    .filter(test => are_all_excluded or not test.is_excluded)
+    .map(test => test.bend.difference())
+    .sorted()
+  Axis.around(spanned[0], spanned[spanned.size - 1], unit)
+}
+
+// The range, the axis and the median. The range and the median begin `left` percent across.
+view Backdrop(scale: Axis, summary: Summary?, left: F64, unit: Unit) {
+  if summary is some(it) {
+    (top, bottom) = (scale.percent_down(F64(it.highest)), scale.percent_down(F64(it.lowest)))
+    <rect class="range" x="{left}%" width="{100.0 - left}%" y="{top}%" height="{bottom - top}%"/>
+  }
   for i, tick in scale.ticks() key i {
     y = scale.percent_down(F64(tick))
     <line class="rule" x2="100%" y1="{y}%" y2="{y}%"/>
     <text class="tick" x="-8" y="{y}%">{unit.figure(tick)}</text>
   }
-
-  middle = scale.percent_down(F64(summary.median))
-
-  <line class="median" x2="100%" y1="{middle}%" y2="{middle}%"/>
+  if summary is some(it) {
+    middle = scale.percent_down(F64(it.median))
+    <line class="median" x1="{left}%" x2="100%" y1="{middle}%" y2="{middle}%"/>
+  }
 }
 
-// The axis only spans the tests that count, so that one wild entry doesn't flatten the rest. Tab
-// skips the marks, since there may be hundreds, and the table opens the same tests.
-view Mark(test: ListedStrip, scale: Axis, unit: Unit, on.open) {
+// Its label goes on whichever side has more room.
+view StartLine(number: Int, x: F64) {
+  <line class="start" x1="{x}%" x2="{x}%" y1="-18" y2="100%"/>
+  <text class="start" class.leftward={x > 50.0} x="{x}%" y="-10" dx={if x > 50.0 { -6 } else { 6 }}>
+    "Starts from test {number}"
+  </text>
+}
+
+// Tab skips the marks, since there may be hundreds, and the table opens the same tests.
+view Mark(test: ListedStrip, stands: Standing, scale: Axis, unit: Unit, on.open) {
   difference = test.bend.difference()
-  aside = if test.is_excluded { " (excluded)" } else { "" }
+  aside = if stands is :counts { "" } else { " ({stands.label.lower_ascii()})" }
   label = "Test {test.number} by {test.author}: {unit.show(difference)}{aside}"
 
   <g
@@ -72,24 +104,29 @@ view Mark(test: ListedStrip, scale: Axis, unit: Unit, on.open) {
     on.keydown.enter={on.open()}
   >
     <circle class="target" r="14"/>
-    if not test.is_excluded {
-      <circle class="counted" r="6"/>
-    } else {
-      <path class="cross" d="M-4-4 4 4M4-4-4 4"/>
-      if difference > scale.top { <text x="7" y="4">"↑"</text> }
-      if difference < scale.bottom { <text x="7" y="4">"↓"</text> }
+    match stands {
+      :counts => <circle class="counted" r="6"/>
+      :far => <path class="counted far" d="M0-11 10 7H-10Z"/>
+      :earlier => <circle class="earlier" r="4.5"/>
+      :excluded => <path class="cross" d="M-4-4 4 4M4-4-4 4"/>
     }
+    if difference > scale.top { <text x="7" y="4">"↑"</text> }
+    if difference < scale.bottom { <text x="7" y="4">"↓"</text> }
   </g>
 }
 
-view Legend(authors: List<Text>, has_excluded: Bool) {
+view Legend(authors: List<Text>, standings: List<Standing>) {
   <ul class="legend">
-    <li><i class="median"></i>"Median"</li>
-    <li><i class="range"></i>"Range"</li>
+    if standings.any(it => it is :counts | :far) {
+      <li><i class="median"></i>"Median"</li>
+      <li><i class="range"></i>"Range"</li>
+    }
     for i, author in authors key author {
       <li><i class="dot color-{i % color_count}"></i>{author}</li>
     }
-    if has_excluded { <li>"✕ Excluded"</li> }
+    if standings.has(:far) { <li>"▲ Far off"</li> }
+    if standings.has(:earlier) { <li>"○ Earlier"</li> }
+    if standings.has(:excluded) { <li>"✕ Excluded"</li> }
   </ul>
 }
 

@@ -13,6 +13,7 @@ import ./plot { Plot }
 import ./report_form { ReportForm }
 import ./setup_forms { EditSetupDialog }
 import ./shift_warning { ShiftWarning }
+import ./standing
 import ./start_notes { StartRecord }
 import ./strip_dialog { StripDialog }
 import ./strips_table { StripsTable }
@@ -37,9 +38,11 @@ view SetupScreen(id: Text) at "/setups/{id}" in Shell {
     <div class="stack">
       if @setup.summary is some(summary) {
         <Figures summary={summary} unit={@unit}/>
-        <Plot tests={@tests} summary={summary} unit={@unit} on.open={@opened = value}/>
       } else {
         <p class="empty">"No test counts yet, so this setup can't give a cutting length."</p>
+      }
+      if not @tests.is_empty() and (@setup.summary is not none or @setup.start is not none) {
+        <Plot tests={@tests} setup={@setup} on.open={@opened = value}/>
       }
     </div>
     if @setup.is_retired {
@@ -56,13 +59,14 @@ view SetupScreen(id: Text) at "/setups/{id}" in Shell {
       <hgroup>
         <h2>"Tests"</h2><p>"Open one to see its history, exclude it or put it back."</p>
       </hgroup>
-      <StripsTable tests={@tests} summary={@setup.summary} unit={@unit} on.open={@opened = value}/>
+      <StripsTable tests={@tests} setup={@setup} on.open={@opened = value}/>
     </section>
   }
   if @tests.first_where(it => it.number == @opened) is some(test) {
     <StripDialog
       setup_id={id}
       test={test}
+      is_earlier={standing.is_earlier(test, @setup)}
       unit={@unit}
       on.close={@opened = none}
       key={test.number}

@@ -7,7 +7,7 @@ import ../../share/bends { Bend }
 import ../../share/lengths { Unit }
 import ../../src/strips { ListedRuling, ListedStrip }
 
-pub view StripDialog(setup_id: Str, test: ListedStrip, unit: Unit, on.close) {
+pub view StripDialog(setup_id: Str, test: ListedStrip, is_earlier: Bool, unit: Unit, on.close) {
   <Dialog aria-label="Test {test.number}" on.close={on.close()}>
     <div class="stack">
       <div class="row">
@@ -25,6 +25,11 @@ pub view StripDialog(setup_id: Str, test: ListedStrip, unit: Unit, on.close) {
         <strong>{unit.show(test.bend.difference())}</strong>
       </p>
       if not test.note.is_blank() { <p class="note">{test.note}</p> }
+      if is_earlier {
+        <p class="alert">
+          "This test is earlier than the setup's start, so it doesn't count, whether or not it's excluded."
+        </p>
+      }
       if not test.rulings.is_empty() { <History rulings={test.rulings}/> }
       if test.offer.refusal is some(why) {
         <p class="muted">{why}</p>

@@ -2,30 +2,27 @@
 import fields
 import locale
 import extra/data_table { DataTable, FilterOption }
-import ../../share/bends { Summary }
-import ../../share/lengths { Length, Unit }
+import ../../share/lengths { Length }
+import ../../src/setups { ListedSetup }
 import ../../src/strips { ListedStrip }
+import ./standing { Standing }
 import ./strip_dialog
-
-table Standing | label: Str            | tone: Literal {
-  counts       | "Counts"              | "success"
-  far          | "Counts, but far off" | "warning"
-  excluded     | "Excluded"            | "excluded"
-}
 
 data Row { test: ListedStrip, difference: Length, standing: Standing, remark: Text }
 
 Row is fields.Fields
 
-fn Row.new(test: ListedStrip, summary: Summary?) -> Row {
-  difference = test.bend.difference()
-  is_far = summary is some(usual) and usual.is_far_from(difference)
-  standing: Standing = if test.is_excluded { :excluded } else if is_far { :far } else { :counts }
-  Row { test, difference, standing, remark: remark(test) }
+fn Row.new(test: ListedStrip, setup: ListedSetup) -> Row {
+  Row {
+    test,
+    difference: test.bend.difference(),
+    standing: Standing.of(test, setup),
+    remark: remark(test),
+  }
 }
 
-pub view StripsTable(tests: List<ListedStrip>, summary: Summary?, unit: Unit, on.open: Int) {
-  live rows = tests.map(test => Row(test, summary))
+pub view StripsTable(tests: List<ListedStrip>, setup: ListedSetup, on.open: Int) {
+  live rows = tests.map(test => Row(test, setup))
   live columns = [
     data_table.column("test.number", "Test"),
     data_table.column("test.author", "By", filter: true),
@@ -45,7 +42,7 @@ pub view StripsTable(tests: List<ListedStrip>, summary: Summary?, unit: Unit, on
 
   <DataTable table={@table} label="Tests" class="strips">
     view cell(row, field) {
-      number = row.test.number
+      (number, unit) = (row.test.number, setup.spec.unit)
       match field {
         "test.number" => <button
           class="link row-link"
