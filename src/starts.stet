@@ -77,7 +77,7 @@ export mutation add(
   }
 
   if starting.objection(first_number, setup.first_number(), tally.tests) is some(why) {
-    fail calls.invalid(why, field: "first_number")
+    fail calls.invalid(why)
   }
 
   if not is_readable(reason) {

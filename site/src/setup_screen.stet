@@ -14,6 +14,7 @@ import ./report_form { ReportForm }
 import ./setup_forms { EditSetupDialog }
 import ./shift_warning { ShiftWarning }
 import ./standing
+import ./start_dialog { StartDialog }
 import ./start_notes { StartRecord }
 import ./strip_dialog { StripDialog }
 import ./strips_table { StripsTable }
@@ -25,11 +26,14 @@ view SetupScreen(id: Text) at "/setups/{id}" in Shell {
   live is_foreman = await Server.account.is_foreman()
   live unit = @setup.spec.unit
   var opened: Int? = none
+  var is_starting = false
 
   <title>{@setup.spec.name()}</title>
   <header>
     <hgroup><h1>{@setup.spec.sheet()}</h1><p>{@setup.spec.tooling}</p></hgroup>
-    if @is_foreman { <ForemanButtons setup={@setup}/> }
+    if @is_foreman {
+      <ForemanButtons setup={@setup} on.start={@is_starting = true}/>
+    }
     <a class="button" href="/cut?setup={id}"><Icon name={icons.ruler}/>"Get a cutting length"</a>
   </header>
   if not @setup.note.is_blank() { <p class="alert note">{@setup.note}</p> }
@@ -62,6 +66,15 @@ view SetupScreen(id: Text) at "/setups/{id}" in Shell {
       <StripsTable tests={@tests} setup={@setup} on.open={@opened = value}/>
     </section>
   }
+  if @is_starting {
+    <StartDialog
+      setup={@setup}
+      tests={@tests}
+      record={@record}
+      on.close={@is_starting = false}
+      key={id}
+    />
+  }
   if @tests.first_where(it => it.number == @opened) is some(test) {
     <StripDialog
       setup_id={id}
@@ -82,11 +95,16 @@ view Figures(summary: Summary, unit: Unit) {
   </dl>
 }
 
-view ForemanButtons(setup: ListedSetup) {
+view ForemanButtons(setup: ListedSetup, on.start) {
   live decision = calls.deciding_on(setup.spec)
   var is_editing = false
 
   <button class="ghost" on.click={@is_editing = true}>"Edit"</button>
+
+  // A setup with no tests has nowhere else to start from.
+  if setup.is_spec_fixed and not setup.is_retired {
+    <button class="ghost" on.click={on.start()}>"Start afresh"</button>
+  }
   <button
     class="ghost"
     on.click={
@@ -104,4 +122,4 @@ view ForemanButtons(setup: ListedSetup) {
   }
 }
 
-const about_retiring = "It will take no more tests. If its tooling has been reground or replaced, you can then list it again and start afresh."
+const about_retiring = "It will take no more tests. For a new coil or a reground die, start it afresh instead, so that its saved parts follow."
