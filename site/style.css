@@ -7,6 +7,7 @@
 .logo { width: 1.5rem; height: 1.5rem; fill: none; stroke: var(--primary-text); stroke-width: 4.5 }
 
 .fields { display: grid; grid-auto-flow: column; grid-auto-columns: minmax(0, 1fr); gap: 0.75rem; align-items: start }
+.foreman-actions { flex-wrap: nowrap }
 .columns { align-items: start }
 .with-sidebar { display: grid; grid-template-columns: minmax(0, 1fr); gap: 1.5rem; align-items: start }
 @media (min-width: 56rem) {

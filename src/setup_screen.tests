@@ -1,4 +1,5 @@
 // Scenes on a setup's screen.
+import calls { Seen }
 import test_tabs { BrowserTab, css }
 import server/scenarios { becomes_true, wait }
 import ../share/specs { Spec }
@@ -124,5 +125,39 @@ test "a test that's typed while the foreman changes the setup is held back once"
     expect tab.has_text(css("body"), "has changed since") and summary_of(ann, id) is none
     tab.click("Report test")
     expect summary_of(ann, id)?.count == 1
+  })
+}
+
+test "on a phone, the foreman's actions are side by side" with test_tabs {
+  play(() => {
+    foreman = signed_in("foreman")
+    spec = each(
+      steel,
+      Spec { ..steel, metal: "Tin" },
+      Spec { ..steel, metal: "Stainless 304, brushed, with film" },
+    )
+    id = add_setup(foreman, spec)
+    report_all(foreman, id, [2.5])
+    tab = foreman.open_tab("/setups/{id}")
+    for is_retired in [false, true] {
+      foreman.send(Server.setups.set_retired(id, Seen.of(spec), is_retired))
+      wait(2s)
+      labels: [Str] = if is_retired {
+        ["Edit", "Put back in use"]
+      } else {
+        ["Edit", "Start afresh", "Retire"]
+      }
+
+      for width in [320, 390, 430] {
+        tab.resize(width, 800)
+        boxes = labels.map(label => tab.bounding_box(label))
+        for i in 1..boxes.size {
+          gap = boxes[i].x - boxes[i - 1].x - boxes[i - 1].width
+          expect boxes[i].y == boxes[0].y and 0.0 <= gap <= 16.0
+        }
+
+        expect not tab.overflows_horizontally(css("html"))
+      }
+    }
   })
 }

@@ -99,24 +99,26 @@ view ForemanButtons(setup: ListedSetup, on.start) {
   live decision = calls.deciding_on(setup.spec)
   var is_editing = false
 
-  <button class="ghost" on.click={@is_editing = true}>"Edit"</button>
+  <div class="row foreman-actions" role="group" aria-label="Foreman's actions">
+    <button class="ghost" on.click={@is_editing = true}>"Edit"</button>
 
-  // A setup with no tests has nowhere else to start from.
-  if setup.is_spec_fixed and not setup.is_retired {
-    <button class="ghost" on.click={on.start()}>"Start afresh"</button>
-  }
-  <button
-    class="ghost"
-    on.click={
-      if setup.is_retired {
-        await Server.setups.set_retired(setup.id, @decision.seen, false)
-      } else if await dialog.confirm("Retire this setup?", about_retiring, accept: "Retire it") {
-        await Server.setups.set_retired(setup.id, @decision.seen, true)
-      }
+    // A setup with no tests has nowhere else to start from.
+    if setup.is_spec_fixed and not setup.is_retired {
+      <button class="ghost" on.click={on.start()}>"Start afresh"</button>
     }
-  >
-    if setup.is_retired { "Put back in use" } else { "Retire" }
-  </button>
+    <button
+      class="ghost"
+      on.click={
+        if setup.is_retired {
+          await Server.setups.set_retired(setup.id, @decision.seen, false)
+        } else if await dialog.confirm("Retire this setup?", about_retiring, accept: "Retire it") {
+          await Server.setups.set_retired(setup.id, @decision.seen, true)
+        }
+      }
+    >
+      if setup.is_retired { "Put back in use" } else { "Retire" }
+    </button>
+  </div>
   if @is_editing {
     <EditSetupDialog setup={setup} on.close={@is_editing = false}/>
   }
