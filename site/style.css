@@ -27,6 +27,9 @@ tr:has(.status.excluded) strong { font-weight: normal; text-decoration: line-thr
 .alert, .empty, .working { max-width: none }
 .empty { border: 1px dashed var(--input); border-radius: calc(var(--radius) * 1.5) }
 .note { white-space: pre-line; overflow-wrap: anywhere }
+.start-note { overflow-wrap: anywhere }
+dialog.roomy { width: 36rem }
+dialog.roomy .wrap { overflow-wrap: anywhere }
 td .start-note { margin: 0; font-size: 0.85rem; color: var(--muted-foreground) }
 
 /* Sketches of sheet metal, in the manner of a shop drawing. */

@@ -2,7 +2,9 @@
 import calls { Seen }
 import test_tabs { BrowserTab, css }
 import server/scenarios { becomes_true, wait }
-import ../share/profiles { Profile }
+import ../share/cutting { most_legs }
+import ../share/lengths { Measurement }
+import ../share/profiles { Fold, Profile }
 import ./main { play }
 import ./parts { save_channel }
 import ./people { invited }
@@ -93,6 +95,26 @@ test "the form has every saved part of a busy setup, a page at a time" {
     // The table's own buttons don't send the form.
     tab.click(css("dialog th button"))
     expect shop.starts_made().is_empty()
+  })
+}
+
+test "no length is cut off in the form, however narrow the screen or large the part" {
+  play(() => {
+    shop = shop_with_a_new_coil()
+    largest = Profile {
+      legs: List.filled(most_legs, Measurement(99_999.9999)),
+      folds: List.filled(most_legs - 1, Fold.up),
+    }
+
+    _ = shop.ann.send(Server.parts.save(shop.id, largest, "W".repeat(80)))
+    tab = shop.open_form()
+    for width in [320, 390, 700, 1280] {
+      tab.resize(width, 900)
+      form = tab.bounding_box(css("dialog"))
+      cells = tab.bounding_boxes(css("dialog tbody tr > *"))
+      expect cells.size == 6
+        and cells.all(cell => cell.x + cell.width <= form.x + form.width - 10.0)
+    }
   })
 }
 

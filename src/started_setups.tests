@@ -97,6 +97,17 @@ test "a retired setup keeps its start" {
   })
 }
 
+test "the longest reason fits on paper, and leaves the warnings on the first sheet" {
+  play(() => {
+    Shop { foreman, ann, id, hat_id } = shop_with_a_new_coil()
+    send_start(foreman, id, 3, each("W".repeat(300), "W\n".repeat(150)))
+    paper = print_part(ann, hat_id)
+    expect shift_warnings(paper).size == 1
+      and not paper.overflows_horizontally(css("html, .answer"))
+    expect paper.bounding_boxes(css(".alert, .answer")).all(box => box.y + box.height <= 960.0)
+  })
+}
+
 // ## The plot and the table
 
 // How many of the plot's marks are dots, triangles, rings and crosses.

@@ -32,7 +32,7 @@ pub view StartDialog(
     starts: record.size,
   })
 
-  <Dialog aria-label="Start afresh" on.close={on.close()}>
+  <Dialog class="roomy" aria-label="Start afresh" on.close={on.close()}>
     <form
       key={setup.id}
       on.submit={
@@ -114,7 +114,7 @@ view Preview(before: Summary?, after: Summary?, saved: List<ListedPart>, unit: U
     <div><dt>"Median"</dt><dd>"{median(before, unit)} → {median(after, unit)}"</dd></div>
   </dl>
   if not saved.is_empty() {
-    <data_table.Table table={@table} label="Saved parts' lengths" cards={false}/>
+    <data_table.Table table={@table} label="Saved parts' lengths"/>
     if @table.page_count > 1 { <data_table.Footer table={@table}/> }
   }
 }

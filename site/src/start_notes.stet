@@ -9,7 +9,7 @@ pub fn describe(start: ListedStart) -> Text {
 
 // Goes with a length, or with the reason that there's none.
 pub view StartNote(setup: ListedSetup) {
-  if setup.start is some(start) { <p class="note start-note">{describe(start)}</p> }
+  if setup.start is some(start) { <p class="start-note">{describe(start)}</p> }
 }
 
 // Lists every start, with the one in force first.
