@@ -167,3 +167,21 @@ test "a start is refused until the foreman has seen what happened meanwhile" {
     expect tab.count(css("dialog")) == 0 and shop.starts_made() == earlier_starts + [21]
   })
 }
+
+test "a form that's opened in an outage takes no start until it can show the parts" {
+  set_time_limit(2m)
+  play(() => {
+    shop = shop_with_a_new_coil()
+    tab = shop.foreman.open_tab("/setups/{shop.id}")
+    tab.set_network(:offline)
+    tab.click("Start afresh")
+    tab.type("Reason", "Coil 4471")
+    wait(each(2s, 2m))
+    expect preview(tab).is_empty() and tab.is_disabled("Confirm the start")
+
+    tab.set_network(:ok)
+    expect becomes_true(1m, () => preview(tab).last() == "Hat 114 139.36 mm 138.60 mm")
+    tab.click("Confirm the start")
+    expect shop.starts_made() == [16]
+  })
+}
