@@ -1,10 +1,13 @@
 // These call the server directly, as anyone could.
+import random
 import tasks
 import server/scenarios { TestClient, anonymous, kill, start }
 import ../share/bends { Summary }
 import ../share/cutting { Cut }
+import ../share/lengths { FineLength, Length }
 import ../share/shifts { Shift }
 import ../share/specs { Spec }
+import ./account { signed_in }
 import ./main { play }
 import ./parts
 import ./people { invited }
@@ -189,5 +192,99 @@ test "a start that's sent again is recorded once, even if the server crashes or 
     _ = simulate(() => same_call.post_call(adding))
     same_call.send(adding)
     expect shop.record() == ["Foreman from 16: Coil 4471"]
+  })
+}
+
+// ## Against a model
+
+// A difference is in hundredths of a millimeter, and a median in halves of those.
+data ModelTest { number: Int, difference: Int, is_excluded: Bool = false }
+data Model { tests: List<ModelTest> = [], starts: List<Int> = [] }
+
+fn Model.first_number(self) -> Int { @starts.last() else 1 }
+
+fn Model.counting(self) -> List<ModelTest> {
+  @tests.filter(test => test.number >= @first_number() and not test.is_excluded)
+}
+
+fn median_of(tests: [ModelTest]) -> Int {
+  ranked = tests.map(test => test.difference).sorted()
+  ranked[(ranked.size - 1) / 2] + ranked[ranked.size / 2]
+}
+
+fn Model.summary(self) -> Summary? {
+  differences = @counting().map(test => test.difference)
+  Summary {
+    count: differences.size,
+    lowest: Length.units((try differences.min()) * 100),
+    median: FineLength.units(median_of(@counting()) * 500),
+    highest: Length.units((try differences.max()) * 100),
+  }
+}
+
+// Tries every run of the newest tests, from the longest down.
+fn Model.shift(self) -> Shift? {
+  tests = @counting()
+  for count in reverse 3..=tests.size {
+    (run, median) = (tests[tests.size - count..], median_of(tests))
+    is_above = run.all(test => test.difference * 200 > median * 103)
+    if is_above or run.all(test => test.difference * 200 < median * 97) {
+      return Shift {
+        count,
+        first_number: run[0].number,
+        median: FineLength.units(median_of(run) * 500),
+      }
+    }
+  }
+
+  none
+}
+
+test "two setups' figures agree with a model, through changes of coil, rulings and starts" {
+  set_time_limit(2m)
+  seed = each(0..6)
+  play(() => {
+    foreman = signed_in("foreman")
+    ids = [add_setup(foreman, steel), add_setup(foreman, aluminum)]
+    var models = [Model {}, Model {}], coil = 250, shifts_seen = 0, dice = random.new(seed)
+    for _ in 0..120 {
+      (pick, roll) = (dice.below(2), dice.below(20))
+      edit model = models[pick]
+      if roll < 2 {
+        coil = [230, 242, 250, 258, 270].filter(other => other != coil)[dice.below(4)]
+      } else if roll < 4 {
+        number = dice.below(model.tests.size + 3)
+        if 1 <= number <= model.tests.size + 1 and number != model.first_number() {
+          send_start(foreman, ids[pick], number)
+          model.starts.push(number)
+        } else {
+          expect send_start(foreman, ids[pick], number) fails e and e.kind is :invalid
+        }
+      } else if roll < 7 and not model.tests.is_empty() {
+        edit test = model.tests[dice.below(model.tests.size)]
+        send_ruling(
+          foreman,
+          ids[pick],
+          test.number,
+          if test.is_excluded { :restore } else { :exclude },
+        )
+        test.is_excluded = not test.is_excluded
+      } else {
+        difference = coil + dice.below(3)
+        report_all(foreman, ids[pick], [Length.units(difference * 100)])
+        model.tests.push(ModelTest { number: model.tests.size + 1, difference })
+      }
+
+      for i, setup in foreman.send(Server.setups.list()) {
+        expect setup.summary == models[i].summary() and setup.shift == models[i].shift()
+        expect (setup.start?.first_number else 1) == models[i].first_number()
+        if setup.shift is not none { shifts_seen += 1 }
+      }
+    }
+
+    expect shifts_seen > 0
+    for i, id in ids {
+      expect foreman.send(Server.starts.list(id)).map(it => it.first_number) == models[i].starts
+    }
   })
 }
