@@ -20,7 +20,8 @@ fn find_setup(db: State, id: Str) -> Setup {
 
 // A setup's tests, oldest first.
 pub fn strips(db: State, _user: User, setup_id: Str) -> List<(StripKey, Strip)> {
-  // It has no other setup's tests, leaves out none of this one's, and has each of them once.
+  // It has no other setup's tests, leaves out none of this one's, and has each of them once, in
+  // order.
   claim every (key, saved) in result { key.0 == setup_id and db.strips.row(key) == saved }
   claim every key: StripKey {
     if key.0 == setup_id and db.strips.row(key) is not none { result.any(row => row.0 == key) }
@@ -29,6 +30,8 @@ pub fn strips(db: State, _user: User, setup_id: Str) -> List<(StripKey, Strip)> 
   claim every later in 0..result.size {
     every earlier in 0..later { result[earlier].0 != result[later].0 }
   }
+
+  claim every later in 1..result.size { result[later - 1].0.1 < result[later].0.1 }
 
   db.strips.all().under(setup_id).to_list()
 }

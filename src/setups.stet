@@ -50,10 +50,31 @@ spec fn shift_of(db: State, user: User, id: Str) -> Shift? {
   shifts.find(counted_tests(db, user, id), summary.median)
 }
 
-// Whether this shows the setup that's saved under its id, with that setup's median and shift.
+// Until a setup is started afresh, every test that isn't excluded counts.
+pub proof fn only_a_start_makes_a_test_earlier(db: State, user: User, id: Str) {
+  spec tests = access.strips(db, user, id)
+  claim if db.setups.row(id) is some(setup)
+      and setup.starts.is_empty()
+      and every row in tests { row.0.1 >= 1 } {
+    counted(db, user, id)
+      == tests.filter(row => not row.1.is_excluded()).map(row => row.1.bend.difference())
+  }
+}
+
+spec fn is_in_force(shown: ListedStart?, setup: Setup) -> Bool {
+  start = shown else return setup.first_number() <= 1
+  setup.starts.last() is some(latest)
+    and latest.first_number > 1
+    and (start.first_number, start.reason, start.at)
+      == (latest.first_number, Text(latest.reason), latest.at)
+}
+
+// Whether this shows the setup that's saved under its id, with that setup's start, median and
+// shift.
 pub spec fn ListedSetup.is_true_to(self, db: State, user: User) -> Bool {
   db.setups.row(@id) is some(saved)
     and saved == Setup { spec: @spec, note: @note, is_retired: @is_retired, starts: saved.starts }
+    and is_in_force(@start, saved)
     and @summary == bends.summarize(counted(db, user, @id))
     and @shift == shift_of(db, user, @id)
 }
@@ -77,7 +98,7 @@ fn describe(db: State, user: User, id: Str, setup: Setup) -> ListedSetup {
   claim result.id == id and result.spec == setup.spec
   claim result.note == setup.note and result.is_retired == setup.is_retired
   claim result.summary == bends.summarize(counted(db, user, id))
-  claim result.shift == shift_of(db, user, id)
+  claim result.shift == shift_of(db, user, id) and is_in_force(result.start, setup)
 
   tests = access.strips(db, user, id)
     .filter(row => row.0.1 >= setup.first_number() and not row.1.is_excluded())
