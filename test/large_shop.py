@@ -50,6 +50,24 @@ def check_largest_part(setup_id, counted):
     assert call("parts/one", id=part_id)["cut"]["length"] == 2_000_000 - 19 * statistics.median(counted)
 
 
+def check_new_coil(setup_id, counted):
+    """Shifts the busiest setup, starts it afresh over and over, and ends at the shift."""
+    spec, first = call("setups/one", id=setup_id)["spec"], TESTS_PER_SETUP[0] + 2
+    for leg_b in [51] + [55] * 500:
+        call("strips/report", setup_id=setup_id, seen=spec, measured={"flat": 100, "leg_a": 50, "leg_b": leg_b})
+    setup = call("setups/one", id=setup_id)
+    assert setup["shift"] == {"count": 500, "first_number": first, "median": 5}, setup["shift"]
+    assert setup["summary"]["median"] == statistics.median(counted + [1] + [5] * 500)
+
+    started = time.monotonic()
+    for made, number in enumerate(range(first - 199, first + 1)):
+        seen = {"tests": first + 499, "rulings": TESTS_PER_SETUP[0] // 10, "starts": made}
+        call("starts/add", setup_id=setup_id, seen=seen, first_number=number, reason="r" * 300)
+    print(f"200 starts took {time.monotonic() - started:.3f} s")
+    assert len(call("starts/list", setup_id=setup_id)) == 200
+    assert call("setups/one", id=setup_id)["summary"] == {"count": 500, "lowest": 5, "median": 5, "highest": 5}
+
+
 def check_malformed_parts(setup_id):
     """The page can't send these, since they don't fit a Profile."""
     for legs, fold_count in [([], 0), ([50], 0), ([50] * 21, 20), ([50, 50], 0), ([50, -50], 1)]:
@@ -70,3 +88,5 @@ with tempfile.TemporaryDirectory() as data:
         check_summaries(expected)
         check_largest_part(busiest, expected[busiest])
         check_malformed_parts(busiest)
+        check_new_coil(busiest, expected.pop(busiest))
+        check_summaries(expected)
