@@ -37,6 +37,8 @@ test "each length gives the start that it rests on, on paper too" {
     unsaved = ann.open_tab("/cut?setup={id}")
     enter_legs(unsaved, ["40", "60"])
     expect answer(unsaved)[0] == "97.15 mm" and start_notes(unsaved) == [note]
+    enter_legs(unsaved, ["2.8", "40"])
+    expect unsaved.has_text(css(".alert"), "too short") and start_notes(unsaved) == [note]
 
     list = ann.open_tab("/parts")
     expect row(list, 1)[3..] == ["138.60 mm", "Was 139.36 mm"] and start_notes(list) == [note]

@@ -28,6 +28,7 @@ pub view CutSheet(setup: ListedSetup, profile: Profile?) {
         <p class="alert danger">
           "Leg {position + 1} is too short to bend. It has to be longer than the {unit.show(summary.median)} that a bend takes."
         </p>
+        <StartNote setup={setup}/>
       }
     }
   }
