@@ -58,8 +58,9 @@ Saved parts:
 - To find a shift, go back from the newest test that counts, for as long as each is more than 3% above the median, or each is more than 3% below. Tests that don't count are skipped, and three or more make a shift.
 - A shift is marked in the lists of setups and saved parts, beside any other mark. The setup's page and each length warn of it, with how many tests, the first one's number, and their median against the setup's. Beside a length, the warning says what that comes to over the part's bends.
 - The form for starting afresh suggests the shift's first test, or else the next, and keeps that number while it's open. It shows how many tests would count, and the median and each of the setup's saved parts' lengths, before and after. If a test, ruling or start arrives while it's open, the next press is held back once.
+- The form isn't offered on a setup that has no tests, and can't be confirmed until the saved parts have loaded.
 - A start's reason has up to 300 characters, like a ruling's. The setup's page lists every start.
-- A length that rests on a start after test 1 gives that start's test, date and reason, on paper and in the list of saved parts too.
+- A length that rests on a start after test 1 gives that start's test, date and reason, on paper and in the list of saved parts too. So does a part's sheet that has no length because no test counts or a leg is too short.
 - The plot and the table tell earlier tests from excluded and counting ones, even when none counts. One that's both earlier and excluded shows as excluded. The plot marks a start after test 1, and draws the median and range only from there on.
 - The plot's axis spans every test that isn't excluded. An excluded test that's beyond it is drawn at the edge, with an arrow. If all are excluded, there's only a plot if some are earlier, and it spans them all.
 - On a phone, the foreman's actions on a setup stay together in one row.

@@ -4,6 +4,7 @@ A web app for a sheet metal shop, written in Stet. Operators pool measurements o
 
 - **Setups.** A foreman lists each metal, thickness and tooling, in millimeters or inches.
 - **Tests.** Operators report a strip's flat length and both legs. Each setup plots its differences, and points out those that are far from its median. A wrong test is excluded, and stays on record.
+- **Shifts and fresh starts.** When a setup's newest tests move away from its median, as with a new coil, its lengths come with a warning. A foreman can start it afresh, so that earlier tests stay on record but no longer count.
 - **Cut a part.** Enter the legs, and get the cutting length, its range, a drawing and the bend lines. A part can be saved and printed, and its length follows the tests.
 
 NOTES.md has the rules.
@@ -15,6 +16,8 @@ NOTES.md has the rules.
 Open http://127.0.0.1:8081 and sign in with those. You're the foreman, so list a setup, and invite operators under People. `stet run` prints each invitation's link in place of mailing it, and needs Node 22.15 or later. A foreman can appoint others, and any of them can demote or disable the rest. That withdraws each waiting invitation that they were the last to send.
 
 Invitations from before the app recorded their senders have no known sender, so they stay when a foreman goes. Withdraw them under People, or send them again to make them yours. A release from before then won't start while a recorded invitation is waiting.
+
+A release from before fresh starts won't start once one has been made, even if it was undone, so take a backup before you upgrade.
 
     stet prove --thorough
     stet test --thorough --scripts    # needs Chromium and Python too
@@ -28,21 +31,24 @@ For every change that the server can make (src/rules.stet):
 - Each exclusion or putting back stays on record, with who did it and when.
 - A test is saved under the account that reports it, for a setup that's in use. It's never deleted, altered or moved, and a setup's tests are numbered with no gaps.
 - Only a foreman lists or changes a setup. None is deleted, and once it has a test, its metal, thickness, unit and tooling are fixed.
+- Only a foreman starts a setup afresh, never with a blank reason, and only while it's in use. The start is from one of its tests or the next, and not from where it already starts. Each stays on record, with who made it and when.
 - A saved part is never edited, and its setup exists. Only its author or a foreman removes it.
 - Only a foreman sets someone else's name.
 - Nobody records an invitation as someone else's.
 
-For any request from someone who is signed in (src/strips.stet, src/parts.stet, src/setups.stet and src/people.stet):
+For any request from someone who is signed in (src/strips.stet, src/parts.stet, src/setups.stet, src/starts.stet and src/people.stet):
 - A report is accepted just when it's a possible bend, for a setup that's in use and is as the operator saw it. A bend is possible if its legs add up to more than the flat, and each is shorter than it. It's saved as it was entered, under that setup.
-- An exclusion or a putting back is accepted just when NOTES.md allows it, it changes whether the test counts, and the person has seen the earlier rulings. It's recorded as it was given, on that test.
+- An exclusion or a putting back is accepted just when NOTES.md allows it, it changes whether the test is excluded, and the person has seen the earlier rulings. It's recorded as it was given, on that test.
+- A foreman's start is accepted just when it's allowed as above, and the request has the setup's present numbers of tests, rulings and starts. It's recorded as it was given, is then in force, and changes no test, ruling, part or other setup. That the page sends the numbers that it has shown is only tested.
 - A part is accepted just when its setup gives it a length, and its name can be read and is free. It's saved as it was entered, with that length. Its author or a foreman can always remove it.
 - The length and range that the server gives for a part, alone, in the list or as it's saved, are worked out as below, from that part's legs and its own setup's tests.
-- The lists leave out no setup, part or test, and the plot is sent the same tests that the median is taken from.
+- The lists leave out no setup, part, test or start. Each setup is sent with its own shift, and with the start that's in force if that's after test 1. The plot is sent all of its setup's tests, and which are excluded. Telling which are earlier is only tested.
 - If a foreman's change to a setup is accepted, it saves what they entered, and changes no other setup.
 - Once a foreman has been disabled or demoted, no invitation is recorded as theirs. That sending one records it, and that a withdrawn link is refused, are only tested.
 
 For any tests and any legs:
-- A setup's median and range come from all of its own tests that aren't excluded, each taken once, and from no others. With no such test it has neither.
+- A setup's median and range come from all of its own tests that are at or after its latest start and aren't excluded, each taken once, and from no others. With no such test it has neither. If it has never been started afresh, that's all of those that aren't excluded.
+- There's a shift just when the newest three tests that count are each more than 3% above the median, or each more than 3% below. It goes back as far as that holds, and has those tests' count, first number and median, which is itself more than 3% off (share/shifts.stet). What it comes to over a part's bends is only tested.
 - The median is the middle difference, or halfway between the middle two. A minority of wild tests can't drag it outside the rest.
 - The cutting length is the sum of the legs, minus the median once for each bend. There is one just when every leg is longer than the median, and it's above zero and within its range.
 - A length's figure is never rounded. It only leaves off zeros from beyond the unit's usual decimals.
@@ -63,14 +69,16 @@ Where the proofs stop:
 ## What's only tested
 - All that the page shows, including the plot, the drawings, the units, the tables' searches and when each warning appears. The same goes for the names, notes and reasons that the server sends with a test.
 - That a new part's legs last through a reload, with their unit, and get no length on a setup in the other unit. src/leg_units.tests compares that with a model.
+- The figures in the form for starting afresh, which the page works out, and that its Confirm waits for them.
+- That data from before fresh starts still opens. test/earlier_shop.py opens a shop that such a release saved.
 - That a shape asks before it erases a length.
-- That a printed part has its setup, length, range, bend lines and warnings, and fits across the paper. src/printing.tests reads it with Chromium's print styles, which don't split it into sheets. No test sees its colors.
+- That a printed part has its setup, length, range, start, bend lines and warnings, and fits across the paper. Scenes such as src/printing.tests read it with Chromium's print styles, which don't split it into sheets. No test sees its colors.
 - That each sheet has the part's name and the time of printing. test/printed_sheets.py reads those from Chromium's PDFs, on A4 and Letter. They rely on the browser to repeat a table's footer, and no other browser has been tried.
 - That a foreman's valid changes to setups and accounts are accepted.
 - That visitors see and change nothing, and that operators see no email addresses. Everything else is shared by the whole shop, so no table is `Private`.
 - That no two people have one name.
 - Which invitations' links work, as their senders come and go. src/invitations.tests compares that with a model.
-- Stale screens, simultaneous calls, lost replies, crashes and restarts. test/large_shop.py gives the built server 5,000 tests, and compares its medians with Python's.
+- Stale screens, simultaneous calls, lost replies, crashes and restarts. test/large_shop.py gives the built server 5,000 tests, and compares its medians with Python's. src/starts.tests compares medians and shifts with a model, through reports, rulings and starts.
 
 ## Stet's parts
 The page uses the starter's look, data_table, dialog, menus, combobox, toasts, tooltips, avatar and icons. Stet has no charts, so the plot and the drawings are our own SVG. Setups are chosen with `menus.Select` and not the combobox's `SearchableSelect`, whose one line would cut off the tooling.
