@@ -46,6 +46,10 @@ Cutting lengths:
 - No length is shown for legs that were entered in one unit, on a setup in the other, until the person chooses to keep the numbers.
 - A part's bend lines are in order, apart from each other, and inside the flat.
 
+Other tooling:
+- Each row under "On other tooling" gets its figures from that setup's own tests that count, and from no others.
+- The list never changes the part's own length, or stands in for one that's missing. It's never printed.
+
 Saved parts:
 - A saved part is never edited, and its setup always exists.
 - Only the person who saved a part, or a foreman, can remove it.
@@ -78,6 +82,11 @@ Saved parts:
 - A bend line marks the middle of its bend, and is rounded to 0.01 mm or 0.001 in. If a leg is closer than that to the median difference, the part's lines have up to five decimals, so that they stay apart.
 - A drawing's labels stay clear of each other, on screen and on paper. Where there's no room, the longer leg or the earlier bend keeps its label. The sum and the list of bend lines have every figure.
 - A retired setup isn't offered for new parts, but still gives lengths, with a warning. If it's listed again, the new one starts with no tests.
+- "On other tooling" comes last, after the part's own answer, warnings and drawings, and is much quieter than the answer. It's on a saved part's page, and on Cut a part once a setup is chosen and every leg is entered, even if that setup is retired or gives no length.
+- It has a row for every other setup in use with the same metal and thickness, matched as when a setup is listed. With none, there's no list or heading.
+- A row gives the tooling, the length, the range, how many tests count, the marks from the list of setups, and any start after test 1. It follows new tests, rulings and starts. If it has no length it says why: no test counts, a leg is too short, or the setup is in the other unit from the legs.
+- Rows are in order of tooling, with numbers by their value. That includes decimals, such as 0.75, .75 and 0,75, and fractions of an inch down to 64ths, such as 3/4, ¾, 1 1/2 and 1-1/2. Any other slash parts two numbers, as in V12/88.
+- Choosing a row on Cut a part switches to its setup, keeps the legs and bends, and brings the answer into view. On a saved part, it copies the part to a new one on that setup, and saves nothing. Either way the legs keep their unit.
 - A saved part needs a name that no other part has. Its cutting length follows its setup's tests, and it says so when that differs from the length it was saved with.
 - A printed part has its setup, length, range, bend lines and warnings. Each sheet ends with the part's name, or "Unsaved part", and the date and time of printing, by the device's clock. Whatever is printed once the page has noticed an outage says that it may be out of date.
 - Print doesn't wait for the server, so it works in an outage. A connection that dies silently takes about 40 seconds to notice, and a printout in that time has no warning.
