@@ -26,3 +26,8 @@ pub type SpecKey = (Text, Int, Text)
 // Two specs have the same key if they differ only in what `loose_key` leaves out, or in the unit
 // that the same thickness is given in.
 pub fn Spec.key(self) -> SpecKey { (loose_key(@metal), @true_thickness(), loose_key(@tooling)) }
+
+// Whether two specs have the same metal and thickness, as `key` compares those.
+pub fn Spec.has_sheet_of(self, other: Spec) -> Bool {
+  @true_thickness() == other.true_thickness() and loose_key(@metal) == loose_key(other.metal)
+}

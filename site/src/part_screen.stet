@@ -4,13 +4,16 @@ import locale
 import router
 import widgets/dialog
 import ../../src/parts
+import ../../src/setups
 import ./cut_sheet { CutSheet }
 import ./layout { Shell }
 import ./legs_editor
+import ./other_tooling { OtherTooling }
 import ./printout { Printout }
 
 view PartScreen(id: Text) at "/parts/{id}" in Shell {
   live part = await Server.parts.one(id)
+  live listed = await Server.setups.list()
 
   <title>{@part.name}</title>
   <header>
@@ -56,6 +59,12 @@ view PartScreen(id: Text) at "/parts/{id}" in Shell {
         </p>
       }
       <CutSheet setup={@part.setup} profile={@part.profile}/>
+      <OtherTooling
+        own={@part.setup}
+        listed={@listed}
+        legs={@part.profile.legs}
+        legs_unit={@part.setup.spec.unit}
+      />
     </div>
   </Printout>
 }

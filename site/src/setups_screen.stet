@@ -2,13 +2,12 @@
 import fields
 import icons { Icon }
 import extra/data_table { DataTable }
-import ../../share/bends
 import ../../src/account
 import ../../src/setups { ListedSetup }
 import ./layout { Shell }
 import ./plot { Scatter }
 import ./setup_forms { NewSetupDialog }
-import ./shift_warning { ShiftMark }
+import ./setup_marks { SetupMarks }
 
 view SetupsScreen(edit show_retired: Bool = false) at "/" in Shell {
   live listed = await Server.setups.list()
@@ -91,28 +90,9 @@ view SetupsTable(listed: List<ListedSetup>, edit show_retired: Bool) {
         "scatter" => if summary is some(it) {
           <Scatter differences={row.setup.latest_differences} summary={it}/>
         }
-        "status" => <div class="statuses">
-          <Status setup={row.setup}/><ShiftMark setup={row.setup}/>
-        </div>
+        "status" => <SetupMarks setup={row.setup}/>
         else => "{@table.cell_text(row, field)}"
       }
     }
   </DataTable>
-}
-
-// Says how far a setup's median can be trusted.
-view Status(setup: ListedSetup) {
-  count = setup.summary?.count else 0
-
-  if setup.is_retired {
-    <span class="status danger">"Retired"</span>
-  } else if count == 0 {
-    <span class="status">"Needs a test"</span>
-  } else if count < bends.enough_tests {
-    <span class="status">"Needs more tests"</span>
-  } else if setup.far_count > 0 {
-    <span class="status warning">"{setup.far_count.with_noun("test", "tests")} far off"</span>
-  } else if setup.shift is none {
-    <span class="status success">"Ready"</span>
-  }
 }

@@ -1,0 +1,61 @@
+// Lists what a part would need on the shop's other setups for its sheet.
+import fields
+import unicode
+import extra/data_table { Query }
+import ../../share/cutting { Legs }
+import ../../share/lengths { Unit }
+import ../../src/setups { ListedSetup }
+import ./alternatives
+import ./setup_marks { SetupMarks }
+import ./start_notes { StartNote }
+
+pub view OtherTooling(own: ListedSetup, listed: List<ListedSetup>, legs: Legs, legs_unit: Unit) {
+  live others = alternatives.to(own, listed)
+
+  if not @others.is_empty() {
+    <section class="other-tooling">
+      <h2>"On other tooling"</h2>
+      <OthersTable others={@others} legs={legs} legs_unit={legs_unit}/>
+    </section>
+  }
+}
+
+data Row { setup: ListedSetup }
+
+Row is fields.Fields
+
+view OthersTable(others: List<ListedSetup>, legs: Legs, legs_unit: Unit) {
+  live rows = others.map(setup => Row { setup })
+  live columns = [
+    data_table.column("setup.spec.tooling", "Tooling", sortable: false, cell_class: "wrap"),
+    data_table.column("length", "Length", cell_class: "wrap", has_data: false),
+    data_table.column("range", "Range", has_data: false),
+    data_table.column("count", "Tests", numeric: true, has_data: false),
+    data_table.column("status", "Status", has_data: false),
+  ]
+  live one_page = Query { page_size: others.size }
+  live table = data_table.table(@rows, row => row.setup.id, @columns, @one_page)
+
+  <data_table.Table table={@table} label="On other tooling" class="in-pane">
+    view cell(row, field) {
+      (setup, unit) = (row.setup, row.setup.spec.unit)
+      match field {
+        "setup.spec.tooling" => <div>
+          <span class="tooling">{unicode.trim(setup.spec.tooling)}</span>
+          <StartNote setup={setup}/>
+        </div>
+        "length" => match alternatives.outcome(setup, legs, legs_unit) {
+          :cut(cut) => <span class="figure">{unit.show(cut.length)}</span>
+          :no_tests => "No test counts"
+          :other_unit => "In {unit.label.lower_ascii()}, but the legs are in {legs_unit.label.lower_ascii()}"
+          :short_leg(position) => "Leg {position + 1} is too short"
+        }
+        "range" => if alternatives.outcome(setup, legs, legs_unit) is :cut(cut) {
+          <span class="figure">{unit.show_range(cut.shortest, cut.longest)}</span>
+        }
+        "count" => "{setup.summary?.count else 0}"
+        else => <SetupMarks setup={setup}/>
+      }
+    }
+  </data_table.Table>
+}

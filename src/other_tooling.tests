@@ -1,0 +1,166 @@
+// Scenes that read what a part needs on other tooling.
+import calls { Seen }
+import test_tabs { BrowserTab, css }
+import server/scenarios { TestClient, wait }
+import ../share/lengths { Measurement }
+import ../share/profiles { Profile }
+import ../share/specs { Spec }
+import ./account { joined, signed_in }
+import ./cut_screen { answer }
+import ./main { play }
+import ./parts
+import ./printing { print_part }
+import ./setups { add_setup, aluminum, steel }
+import ./shifted_setups { hat }
+import ./starts { send_start }
+import ./strips { report_all, send_ruling }
+
+with scenarios, test_tabs
+
+// The texts are ids.
+data Shop {
+  foreman: TestClient,
+  ann: TestClient,
+  v12: Text,
+  v16: Text,
+  v20: Text,
+  stainless: Text,
+  hat_id: Text,
+}
+
+fn die(tooling: Str) -> Spec { Spec { ..steel, tooling } }
+
+// Returns the setup's id.
+fn add_tested(foreman: TestClient, spec: Spec, differences: [Measurement]) -> Text {
+  id = add_setup(foreman, spec)
+  report_all(foreman, id, differences)
+  id
+}
+
+fn retire(foreman: TestClient, id: Str) {
+  foreman.send(
+    Server.setups.set_retired(id, Seen.of(foreman.send(Server.setups.one(id)).spec), true)
+  )
+}
+
+// Hat 114 is saved on V12.
+fn shop_with_several_dies() -> Shop {
+  (foreman, ann) = (signed_in("foreman"), joined("ann"))
+  v12 = add_tested(foreman, die("V12"), [2.62, 2.7, 2.58, 2.65, 2.66])
+  v16 = add_tested(foreman, die("V16"), [2.84, 2.88, 2.85])
+  v20 = add_setup(foreman, die("V20"))
+  retire(foreman, add_tested(foreman, die("V10"), [2.5]))
+  _ = add_tested(foreman, Spec { ..die("V14"), thickness: 2 }, [3.5])
+  stainless = add_tested(foreman, Spec { ..die("V18"), metal: "Stainless" }, [3])
+  _ = add_tested(foreman, Spec { ..die("V8"), metal: "mild STEEL" }, [2.4, 2.45])
+  hat_id = ann.send(Server.parts.save(v12, hat, "Hat 114"))
+  Shop { foreman, ann, v12, v16, v20, stainless, hat_id }
+}
+
+fn rows(tab: BrowserTab) -> List<Text> { tab.texts(css(".other-tooling tbody tr")) }
+fn has_list(tab: BrowserTab) -> Bool { tab.screen().contains("On other tooling") }
+
+const hat_on_v8 = "V8 140.30 mm 140.20 – 140.40 mm 2 Needs more tests"
+const hat_on_v16 = "V16 138.60 mm 138.48 – 138.64 mm 3 Ready"
+const on_v20 = "V20 No test counts 0 Needs a test"
+const hat_answer: List<Text> = ["139.40 mm", "139.20 – 139.68 mm"]
+
+test "a saved part lists the other dies in use for its sheet, but not on paper" {
+  play(() => {
+    Shop { ann, hat_id, .. } = shop_with_several_dies()
+    tab = ann.open_tab("/parts/{hat_id}")
+    expect answer(tab) == hat_answer and tab.texts(css("h2")) == ["On other tooling"]
+    expect rows(tab) == [hat_on_v8, hat_on_v16, on_v20]
+
+    paper = print_part(ann, hat_id)
+    expect answer(paper) == hat_answer and not has_list(paper) and rows(paper).is_empty()
+  })
+}
+
+test "a row follows its setup's tests, start and rulings, and the part's own length doesn't" {
+  play(() => {
+    Shop { foreman, ann, v16, hat_id, .. } = shop_with_several_dies()
+    tab = ann.open_tab("/parts/{hat_id}")
+    report_all(foreman, v16, [2.85, 2.85, 3, 3.02, 3.04])
+    expect_v16(tab, "V16 138.54 mm 137.84 – 138.64 mm 8 Shift from test 6")
+
+    send_start(foreman, v16, 6, "Die reground")
+    started = "V16 Started afresh from test 6 on Mar 1, 2027: Die reground"
+    expect_v16(tab, "{started} 137.92 mm 137.84 – 138.00 mm 3 Ready")
+    report_all(ann, v16, [4])
+    expect_v16(tab, "{started} 137.88 mm 134.00 – 138.00 mm 4 1 test far off")
+    send_ruling(foreman, v16, 6, :exclude)
+    expect_v16(tab, "{started} 137.84 mm 134.00 – 137.92 mm 3 1 test far off")
+
+    send_start(foreman, v16, 10, "New coil")
+    expect_v16(
+      tab,
+      "V16 Started afresh from test 10 on Mar 1, 2027: New coil No test counts 0 Needs a test",
+    )
+  })
+}
+
+// Expects that nothing else on Hat 114's page has changed.
+fn expect_v16(tab: BrowserTab, row: Str) {
+  wait(2s)
+  expect rows(tab) == [hat_on_v8, row, on_v20]
+  expect answer(tab) == hat_answer and tab.count(css(".alert, .answer .start-note")) == 0
+}
+
+test "a retired setup's part keeps its list, but a retired setup has no row" {
+  play(() => {
+    Shop { foreman, ann, v12, v16, stainless, hat_id, .. } = shop_with_several_dies()
+    tab = ann.open_tab("/parts/{hat_id}")
+    retire(foreman, v12)
+    wait(2s)
+    expect answer(tab) == hat_answer and rows(tab) == [hat_on_v8, hat_on_v16, on_v20]
+    expect tab.texts(css(".alert")) == ["This setup is retired, so its tests may no longer hold."]
+
+    retire(foreman, v16)
+    wait(2s)
+    expect rows(tab) == [hat_on_v8, on_v20]
+
+    // Listed again, it's another setup, and has none of the old one's tests.
+    _ = add_setup(foreman, die("V12"))
+    wait(2s)
+    expect rows(tab) == [hat_on_v8, "V12 No test counts 0 Needs a test", on_v20]
+
+    alone = ann.open_tab("/parts/{ann.send(Server.parts.save(stainless, hat, "Hat 115"))}")
+    expect answer(alone)[0] == "138.00 mm" and not has_list(alone)
+  })
+}
+
+test "a saved part that has lost its length keeps its list, and borrows nothing from it" {
+  play(() => {
+    Shop { foreman, ann, v12, hat_id, .. } = shop_with_several_dies()
+    send_start(foreman, v12, 6)
+    tab = ann.open_tab("/parts/{hat_id}")
+    expect rows(tab) == [hat_on_v8, hat_on_v16, on_v20]
+    expect tab.count(css(".answer, .drawing")) == 0
+      and tab.has_text(css(".empty"), "never borrowed")
+  })
+}
+
+test "a setup in the other unit has a row, but no length" {
+  play(() => {
+    foreman = signed_in("foreman")
+    id = add_tested(foreman, aluminum, [0.21])
+    metric = Spec { metal: "Aluminum", thickness: 3.175, tooling: "V25" }
+    _ = add_tested(foreman, metric, [5.3])
+    _ = add_tested(foreman, Spec { ..metric, thickness: 0.125 }, [0.2])
+    angle = Profile { legs: [20, 30], folds: [:up] }
+    tab = foreman.open_tab("/parts/{foreman.send(Server.parts.save(id, angle, "Angle"))}")
+    expect rows(tab) == ["V25 In millimeters, but the legs are in inches 1 Needs more tests"]
+  })
+}
+
+test "every die has a row, however many there are" {
+  play(() => {
+    foreman = signed_in("foreman")
+    part_id = foreman.send(Server.parts.save(add_tested(foreman, die("Wipe"), [2.5]), hat, "Hat"))
+    tab = foreman.open_tab("/parts/{part_id}")
+    for size in reverse 1..=30 { _ = add_setup(foreman, die("V{size}")) }
+    wait(2s)
+    expect tab.texts(css(".tooling")) == List.filled_by(30, i => "V{i + 1}")
+  })
+}
