@@ -6,7 +6,7 @@ import ../share/lengths { Measurement }
 import ../share/profiles { Profile }
 import ../share/specs { Spec }
 import ./account { joined, signed_in }
-import ./cut_screen { answer }
+import ./cut_screen { answer, enter_legs, entered, typed_legs }
 import ./main { play }
 import ./parts
 import ./printing { print_part }
@@ -62,6 +62,7 @@ fn has_list(tab: BrowserTab) -> Bool { tab.screen().contains("On other tooling")
 
 const hat_on_v8 = "V8 140.30 mm 140.20 – 140.40 mm 2 Needs more tests"
 const hat_on_v16 = "V16 138.60 mm 138.48 – 138.64 mm 3 Ready"
+const hat_on_v12 = "V12 139.40 mm 139.20 – 139.68 mm 5 Ready"
 const on_v20 = "V20 No test counts 0 Needs a test"
 const hat_answer: List<Text> = ["139.40 mm", "139.20 – 139.68 mm"]
 
@@ -141,7 +142,7 @@ test "a saved part that has lost its length keeps its list, and borrows nothing 
   })
 }
 
-test "a setup in the other unit has a row, but no length" {
+test "a setup in the other unit has a row, but no length until the numbers are kept" {
   play(() => {
     foreman = signed_in("foreman")
     id = add_tested(foreman, aluminum, [0.21])
@@ -151,6 +152,13 @@ test "a setup in the other unit has a row, but no length" {
     angle = Profile { legs: [20, 30], folds: [:up] }
     tab = foreman.open_tab("/parts/{foreman.send(Server.parts.save(id, angle, "Angle"))}")
     expect rows(tab) == ["V25 In millimeters, but the legs are in inches 1 Needs more tests"]
+
+    tab.click("Use V25")
+    expect answer(tab).is_empty() and typed_legs(tab) == ["20", "30"]
+    expect rows(tab) == ["1 in die 49.790 in 49.790 in 1 Needs more tests"]
+    tab.click("Keep the numbers, in millimeters")
+    expect answer(tab)[0] == "44.70 mm"
+    expect rows(tab) == ["1 in die In inches, but the legs are in millimeters 1 Needs more tests"]
   })
 }
 
@@ -162,5 +170,122 @@ test "every die has a row, however many there are" {
     for size in reverse 1..=30 { _ = add_setup(foreman, die("V{size}")) }
     wait(2s)
     expect tab.texts(css(".tooling")) == List.filled_by(30, i => "V{i + 1}")
+  })
+}
+
+// ## Cut a part, and choosing a row
+
+fn enter_hat(tab: BrowserTab) {
+  tab.click("Hat")
+  enter_legs(tab, ["20", "30", "50", "30", "20"])
+}
+
+fn has_hat(tab: BrowserTab) -> Bool {
+  entered(tab) == [(20, ""), (30, "up"), (50, "down"), (30, "down"), (20, "up")]
+}
+
+test "a new part has the list once every leg is entered, and a row switches its setup" {
+  play(() => {
+    Shop { ann, v12, v16, .. } = shop_with_several_dies()
+    tab = ann.open_tab("/cut?setup={v12}")
+    expect not has_list(tab)
+    tab.click("Hat")
+    enter_legs(tab, ["20", "30", "", "30", "20"])
+    expect not has_list(tab)
+    tab.type("Leg 3", "50")
+    expect answer(tab) == hat_answer and rows(tab) == [hat_on_v8, hat_on_v16, on_v20]
+    tab.set_printing(true)
+    expect answer(tab) == hat_answer and not has_list(tab) and rows(tab).is_empty()
+    tab.set_printing(false)
+
+    tab.click("Use V16")
+    expect has_hat(tab) and answer(tab)[0] == "138.60 mm" and tab.address() == "/cut?setup={v16}"
+    expect rows(tab) == [hat_on_v8, hat_on_v12, on_v20]
+
+    report_all(ann, v12, [2.66])
+    wait(2s)
+    expect rows(tab)[1] == "V12 139.38 mm 139.20 – 139.68 mm 6 Ready"
+    tab.type("Part name", "Hat 115")
+    tab.click("Save part")
+    expect tab.has_text(css("hgroup"), "Mild steel, V16.") and answer(tab)[0] == "138.60 mm"
+  })
+}
+
+test "a saved part's row copies it to that setup, and saves nothing" {
+  play(() => {
+    Shop { ann, v12, v16, hat_id, .. } = shop_with_several_dies()
+    tab = ann.open_tab("/parts/{hat_id}")
+    tab.click("Use V16")
+    expect tab.address() == "/cut?setup={v16}" and has_hat(tab) and answer(tab)[0] == "138.60 mm"
+    expect ann.send(Server.parts.list()).map(part => (copy part.name, copy part.setup.id))
+      == [("Hat 114", v12)]
+    tab.back()
+    expect tab.texts(css("h1")) == ["Hat 114"] and answer(tab) == hat_answer
+  })
+}
+
+test "a leg may be too short for just some dies" {
+  play(() => {
+    Shop { ann, v12, .. } = shop_with_several_dies()
+    tab = ann.open_tab("/cut?setup={v12}")
+    enter_legs(tab, ["2.7", "40"])
+    on_v8 = "V8 40.275 mm 40.25 – 40.30 mm 2 Needs more tests"
+    expect answer(tab)[0] == "40.05 mm"
+    expect rows(tab) == [on_v8, "V16 Leg 1 is too short 3 Ready", on_v20]
+
+    enter_legs(tab, ["40", "2.65"])
+    expect answer(tab).is_empty() and not tab.is_visible("Save part")
+    expect rows(tab)[..2]
+      == ["V8 40.225 mm 40.20 – 40.25 mm 2 Needs more tests", "V16 Leg 2 is too short 3 Ready"]
+  })
+}
+
+test "on an untested die, a part has rows but no length, and can't be saved" {
+  play(() => {
+    Shop { ann, v20, .. } = shop_with_several_dies()
+    tab = ann.open_tab("/cut?setup={v20}")
+    enter_hat(tab)
+    expect answer(tab).is_empty() and not tab.is_visible("Save part")
+    expect rows(tab) == [hat_on_v8, hat_on_v12, hat_on_v16]
+  })
+}
+
+test "rows are in inches too, and a fraction goes by its value" {
+  play(() => {
+    foreman = signed_in("foreman")
+    id = add_tested(foreman, aluminum, [0.21])
+    _ = add_tested(foreman, Spec { ..aluminum, tooling: "3/4 in die" }, [0.195])
+    tab = foreman.open_tab("/cut?setup={id}")
+    enter_legs(tab, ["2", "3"])
+    expect answer(tab)[0] == "4.790 in"
+    expect rows(tab) == ["3/4 in die 4.805 in 4.805 in 1 Needs more tests"]
+
+    _ = add_setup(foreman, Spec { ..aluminum, tooling: "1 1/2 in die" })
+    wait(2s)
+    tab.click("Use 1 1/2 in die")
+    expect tab.texts(css(".tooling")) == ["3/4 in die", "1 in die"]
+  })
+}
+
+test "choosing a row brings the new answer into view, below the top bar" {
+  play(() => {
+    Shop { ann, v12, .. } = shop_with_several_dies()
+    tab = ann.open_tab("/cut?setup={v12}")
+    tab.resize(each(320, 1280), 640)
+    enter_hat(tab)
+    tab.click("Use V16")
+    (bar, length) = (tab.bounding_box(css(".shell > header")), tab.bounding_box(css(".length")))
+    expect bar.y + bar.height <= length.y <= 320.0 and tab.is_focused(css("#outcome"))
+  })
+}
+
+test "a double click chooses one row, though another moves into its place" {
+  play(() => {
+    Shop { ann, v12, .. } = shop_with_several_dies()
+    tab = ann.open_tab("/cut?setup={v12}")
+    tab.resize(1280, 1600)
+    enter_hat(tab)
+    tab.double_click("Use V16")
+    expect answer(tab)[0] == "138.60 mm"
   })
 }

@@ -10,12 +10,20 @@ import ../../src/setups { ListedSetup }
 import ./cut_sheet { CutSheet }
 import ./layout { Shell }
 import ./legs_editor { LegsEditor, OtherUnit }
+import ./other_tooling { OtherTooling }
 import ./printout { Printout }
 
 view CutScreen(edit setup: Text = "") at "/cut" in Shell {
   live listed = await Server.setups.list()
   live in_use = @listed.filter(it => not it.is_retired)
   live chosen = @listed.first_where(it => it.id == @setup)
+
+  // The row that was chosen goes, and the new answer may be a screen or more above it.
+  fn switch_to(id: Str) {
+    @setup = id
+    Window.focus("outcome")
+    Window.scroll_to("outcome")
+  }
 
   <title>"Cut a part"</title>
   <header>
@@ -30,9 +38,12 @@ view CutScreen(edit setup: Text = "") at "/cut" in Shell {
         <SetupSelect listed={@in_use} chosen={@chosen} on.choose={@setup = value}/>
         <LegsEditor setup_unit={@chosen?.spec.unit}/>
       </div>
-      <div class="stack">
+      <div id="outcome" class="stack" tabindex="-1">
         if @chosen is some(chosen) {
           <Outcome setup={chosen}/>
+          if legs_editor.unit is some(unit) and legs_editor.profile_in(unit) is some(profile) {
+            <OtherTooling own={chosen} listed={@listed} legs={profile.legs} legs_unit={unit} on.choose={switch_to(value)}/>
+          }
         } else if @in_use.is_empty() {
           <p class="empty">"No setups are in use. A foreman has to list one first."</p>
         } else {

@@ -9,13 +9,14 @@ import ./alternatives
 import ./setup_marks { SetupMarks }
 import ./start_notes { StartNote }
 
-pub view OtherTooling(own: ListedSetup, listed: List<ListedSetup>, legs: Legs, legs_unit: Unit) {
+// `on.choose` gets a setup's id.
+pub view OtherTooling(own: ListedSetup, listed: List<ListedSetup>, legs: Legs, legs_unit: Unit, on.choose: Text) {
   live others = alternatives.to(own, listed)
 
   if not @others.is_empty() {
     <section class="other-tooling">
       <h2>"On other tooling"</h2>
-      <OthersTable others={@others} legs={legs} legs_unit={legs_unit}/>
+      <OthersTable others={@others} legs={legs} legs_unit={legs_unit} on.choose={on.choose(value)}/>
     </section>
   }
 }
@@ -24,7 +25,7 @@ data Row { setup: ListedSetup }
 
 Row is fields.Fields
 
-view OthersTable(others: List<ListedSetup>, legs: Legs, legs_unit: Unit) {
+view OthersTable(others: List<ListedSetup>, legs: Legs, legs_unit: Unit, on.choose: Text) {
   live rows = others.map(setup => Row { setup })
   live columns = [
     data_table.column("setup.spec.tooling", "Tooling", sortable: false, cell_class: "wrap"),
@@ -41,7 +42,9 @@ view OthersTable(others: List<ListedSetup>, legs: Legs, legs_unit: Unit) {
       (setup, unit) = (row.setup, row.setup.spec.unit)
       match field {
         "setup.spec.tooling" => <div>
-          <span class="tooling">{unicode.trim(setup.spec.tooling)}</span>
+          <button type="button" class="link row-link tooling" aria-label="Use {setup.spec.tooling}" on.click={on.choose(setup.id)}>
+            {unicode.trim(setup.spec.tooling)}
+          </button>
           <StartNote setup={setup}/>
         </div>
         "length" => match alternatives.outcome(setup, legs, legs_unit) {

@@ -15,6 +15,11 @@ view PartScreen(id: Text) at "/parts/{id}" in Shell {
   live part = await Server.parts.one(id)
   live listed = await Server.setups.list()
 
+  fn copy_to(setup_id: Str) {
+    legs_editor.start_from(@part.profile, @part.setup.spec.unit)
+    router.push("/cut?setup={setup_id}")
+  }
+
   <title>{@part.name}</title>
   <header>
     <hgroup>
@@ -40,15 +45,7 @@ view PartScreen(id: Text) at "/parts/{id}" in Shell {
         "Remove"
       </button>
     }
-    <button
-      class="ghost"
-      on.click={
-        legs_editor.start_from(@part.profile, @part.setup.spec.unit)
-        router.push("/cut?setup={@part.setup.id}")
-      }
-    >
-      "Copy to a new part"
-    </button>
+    <button class="ghost" on.click={copy_to(@part.setup.id)}>"Copy to a new part"</button>
     <button on.click={await printout.print()}><Icon name={icons.printer}/>"Print"</button>
   </header>
   <Printout name={@part.name}>
@@ -64,6 +61,7 @@ view PartScreen(id: Text) at "/parts/{id}" in Shell {
         listed={@listed}
         legs={@part.profile.legs}
         legs_unit={@part.setup.spec.unit}
+        on.choose={copy_to(value)}
       />
     </div>
   </Printout>
