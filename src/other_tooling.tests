@@ -2,8 +2,9 @@
 import calls { Seen }
 import test_tabs { BrowserTab, css }
 import server/scenarios { TestClient, wait }
+import ../share/cutting { most_legs }
 import ../share/lengths { Measurement }
-import ../share/profiles { Profile }
+import ../share/profiles { Fold, Profile }
 import ../share/specs { Spec }
 import ./account { joined, signed_in }
 import ./cut_screen { answer, enter_legs, entered, typed_legs }
@@ -287,5 +288,60 @@ test "a double click chooses one row, though another moves into its place" {
     enter_hat(tab)
     tab.double_click("Use V16")
     expect answer(tab)[0] == "138.60 mm"
+  })
+}
+
+// ## Small screens
+
+fn expect_to_fit(tab: BrowserTab, width: Int) {
+  tab.resize(width, 800)
+  expect not tab.overflows_horizontally(css("html, .other-tooling :is(div, table, tbody td)"))
+  list = tab.bounding_box(css(".other-tooling"))
+  for box in tab.bounding_boxes(
+    css(".other-tooling :is(.figure, .status, .tooling, .start-note)")
+  ) {
+    expect box.x >= 0.0 and box.x + box.width <= list.x + list.width + 1.0
+  }
+}
+
+test "the rows fit a phone, and are much smaller than the answer" {
+  play(() => {
+    Shop { ann, hat_id, .. } = shop_with_several_dies()
+    tab = ann.open_tab("/parts/{hat_id}")
+    expect_to_fit(tab, 320)
+    expect rows(tab).size == 3
+      and tab.texts(css(".other-tooling .figure"))
+        == ["140.30 mm", "140.20 – 140.40 mm", "138.60 mm", "138.48 – 138.64 mm"]
+
+    // All of a row can be pressed, and not just its tooling.
+    tab.point_at(css(".other-tooling tbody tr:nth-child(2)"), 250.0, 70.0)
+    tab.pointer_down()
+    tab.pointer_up()
+    expect answer(tab)[0] == "138.60 mm"
+    for width in [320, 896, 1280] { expect_to_fit(tab, width) }
+    own = tab.bounding_box(css(".answer .length"))
+    expect tab.bounding_boxes(css(".figure")).all(box => box.height * 2.0 <= own.height)
+  })
+}
+
+test "the largest figures, with the longest tooling and reason, fit any screen" {
+  set_time_limit(2m)
+  play(() => {
+    foreman = signed_in("foreman")
+    id = add_tested(foreman, steel, [2.5])
+    other = add_tested(foreman, die("W".repeat(100)), [2.5, 1.0001, 2.5001, 2.6002, 2.6003])
+    report_all(foreman, other, [2.4001, 2.9, 3, 4.0003])
+    send_start(foreman, other, 2, "W".repeat(300))
+    _ = add_tested(foreman, die("V8"), [2.4])
+    largest = Profile {
+      legs: List.filled(most_legs, Measurement(99_999.9999)),
+      folds: List.filled(most_legs - 1, Fold.up),
+    }
+
+    tab = foreman.open_tab("/parts/{foreman.send(Server.parts.save(id, largest, "Largest"))}")
+    expect tab.texts(css(".figure"))[2..] == ["1999950.59325 mm", "1999923.9923 – 1999980.9961 mm"]
+    for width in [320, 640, 641, 896, 1153] { expect_to_fit(tab, width) }
+    tab.click("Copy to a new part")
+    for width in [320, 640, 641, 896, 1153] { expect_to_fit(tab, width) }
   })
 }

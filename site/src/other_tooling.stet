@@ -30,14 +30,14 @@ view OthersTable(others: List<ListedSetup>, legs: Legs, legs_unit: Unit, on.choo
   live columns = [
     data_table.column("setup.spec.tooling", "Tooling", sortable: false, cell_class: "wrap"),
     data_table.column("length", "Length", cell_class: "wrap", has_data: false),
-    data_table.column("range", "Range", has_data: false),
-    data_table.column("count", "Tests", numeric: true, has_data: false),
+    data_table.column("range", "Range", cell_class: "wrap", has_data: false),
+    data_table.column("count", "Tests", has_data: false),
     data_table.column("status", "Status", has_data: false),
   ]
   live one_page = Query { page_size: others.size }
   live table = data_table.table(@rows, row => row.setup.id, @columns, @one_page)
 
-  <data_table.Table table={@table} label="On other tooling" class="in-pane">
+  <data_table.Table table={@table} label="On other tooling">
     view cell(row, field) {
       (setup, unit) = (row.setup, row.setup.spec.unit)
       match field {
