@@ -42,7 +42,13 @@ view CutScreen(edit setup: Text = "") at "/cut" in Shell {
         if @chosen is some(chosen) {
           <Outcome setup={chosen}/>
           if legs_editor.unit is some(unit) and legs_editor.profile_in(unit) is some(profile) {
-            <OtherTooling own={chosen} listed={@listed} legs={profile.legs} legs_unit={unit} on.choose={switch_to(value)}/>
+            <OtherTooling
+              own={chosen}
+              listed={@listed}
+              legs={profile.legs}
+              legs_unit={unit}
+              on.choose={switch_to(value)}
+            />
           }
         } else if @in_use.is_empty() {
           <p class="empty">"No setups are in use. A foreman has to list one first."</p>

@@ -10,7 +10,13 @@ import ./setup_marks { SetupMarks }
 import ./start_notes { StartNote }
 
 // `on.choose` gets a setup's id.
-pub view OtherTooling(own: ListedSetup, listed: List<ListedSetup>, legs: Legs, legs_unit: Unit, on.choose: Text) {
+pub view OtherTooling(
+  own: ListedSetup,
+  listed: List<ListedSetup>,
+  legs: Legs,
+  legs_unit: Unit,
+  on.choose: Text,
+) {
   live others = alternatives.to(own, listed)
 
   if not @others.is_empty() {
@@ -42,7 +48,12 @@ view OthersTable(others: List<ListedSetup>, legs: Legs, legs_unit: Unit, on.choo
       (setup, unit) = (row.setup, row.setup.spec.unit)
       match field {
         "setup.spec.tooling" => <div>
-          <button type="button" class="link row-link tooling" aria-label="Use {setup.spec.tooling}" on.click={on.choose(setup.id)}>
+          <button
+            type="button"
+            class="link row-link tooling"
+            aria-label="Use {setup.spec.tooling}"
+            on.click={on.choose(setup.id)}
+          >
             {unicode.trim(setup.spec.tooling)}
           </button>
           <StartNote setup={setup}/>
