@@ -29,5 +29,10 @@ pub fn Spec.key(self) -> SpecKey { (loose_key(@metal), @true_thickness(), loose_
 
 // Whether two specs have the same metal and thickness, as `key` compares those.
 pub fn Spec.has_sheet_of(self, other: Spec) -> Bool {
+  // With the same tooling, a foreman would be told that they're the same setup.
+  claim if @key() returns own and Spec { ..other, tooling: @tooling }.key() returns theirs {
+    result == (own == theirs)
+  }
+
   @true_thickness() == other.true_thickness() and loose_key(@metal) == loose_key(other.metal)
 }
