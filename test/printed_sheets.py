@@ -119,8 +119,8 @@ def squeezed(text):
     return "".join(text.split())
 
 
-def add_steel():
-    spec = {"metal": "Steel", "thickness": 1.5, "unit": "mm", "tooling": "V12 die"}
+def add_steel(tooling="V12 die"):
+    spec = {"metal": "Steel", "thickness": 1.5, "unit": "mm", "tooling": tooling}
     setup_id = call("setups/add", details={"spec": spec})
     for leg_b in [52.62, 52.70, 52.58, 52.65, 52.66]:
         call("strips/report", setup_id=setup_id, seen=spec, measured={"flat": 100, "leg_a": 50, "leg_b": leg_b})
@@ -153,6 +153,18 @@ def check_every_size(tab, setup_id):
             assert "Cuttheflatto" in sheets[0] and "Bend" in sheets[-1], sheets
 
 
+def check_other_tooling(tab, setup_id):
+    """The screen has a row for each of many other dies, and the sheets are as they were without them."""
+    part_id = call("parts/save", setup_id=setup_id, profile=DECK, name="Deck 8")
+    tab.open_part(part_id)
+    without = [re.sub(r"Printed.*?AM", "", sheet) for sheet in tab.print("A4")]
+    for size in range(300, 100, -1):
+        add_steel(f"V{size} die")
+    tab.wait_for("document.querySelectorAll('.other-tooling tbody tr').length == 200")
+    tab.wait_for("[...document.querySelectorAll('.other-tooling tbody tr')].every(it => it.innerText.includes('734.65 mm'))")
+    assert [re.sub(r"Printed.*?AM", "", sheet) for sheet in tab.print("A4")] == without
+
+
 def check_print_button(tab):
     """A browser may print before `print()` returns, which leaves the page no turn to redraw."""
     tab.run(f"window.print = () => {{ dispatchEvent(new Event('beforeprint')); window.printed = {FOOT} }}")
@@ -173,3 +185,4 @@ with tempfile.TemporaryDirectory(ignore_cleanup_errors=True) as folder:
         check_every_size(tab, steel_id)
         check_deck(tab, steel_id)
         check_print_button(tab)
+        check_other_tooling(tab, steel_id)
