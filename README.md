@@ -6,6 +6,7 @@ A web app for a sheet metal shop, written in Stet. Operators pool measurements o
 - **Tests.** Operators report a strip's flat length and both legs. Each setup plots its differences, and points out those that are far from its median. A wrong test is excluded, and stays on record.
 - **Shifts and fresh starts.** When a setup's newest tests move away from its median, as with a new coil, its lengths come with a warning. A foreman can start it afresh, so that earlier tests stay on record but no longer count.
 - **Cut a part.** Enter the legs, and get the cutting length, its range, a drawing and the bend lines. A part can be saved and printed, and its length follows the tests.
+- **On other tooling.** Below a part is what it would need on each other setup for the same sheet. Choosing a row switches to that setup, or copies a saved part to it.
 
 NOTES.md has the rules.
 
@@ -53,11 +54,13 @@ For any tests and any legs:
 - The cutting length is the sum of the legs, minus the median once for each bend. There is one just when every leg is longer than the median, and it's above zero and within its range.
 - A length's figure is never rounded. It only leaves off zeros from beyond the unit's usual decimals.
 - Each bend line is at the middle of its bend, rounded as NOTES.md says. The lines are in order, apart, and inside the flat (site/src/geometry.stet).
+- The setups for "On other tooling" are all the others in use with the same metal and thickness, matched as when a setup is listed, each once (site/src/alternatives.stet). Their order is only tested.
+- A row has a length and range just when its setup is in the legs' unit and gives the part a length, and they're what that setup gives. Otherwise the reason that it has is true.
 - Of the labels that a drawing asks for, those that it's given are clear of each other, and one is only left out if another is in its way (site/src/labels.stet). That goes by the code's own measure of "clear", which estimates their sizes. That they're clear in a real browser is only tested, in Chromium (src/drawings.tests).
 
 Where the proofs stop:
 - They take Stet's store, its sign-in and its passing of requests and replies at their word, and only cover calls that don't panic.
-- They end at the server's reply, and at the functions that the page calls. The page works out the length on a part's sheet again, with the proved function. That it passes the right setup and legs, and shows the answer, is only tested.
+- They end at the server's reply, and at the functions that the page calls. The page works out the length on a part's sheet again, and those on other tooling, with the proved functions. That it passes the right setup and legs, and shows the answer, is only tested.
 - They don't say which spellings count as the same name, or which characters are invisible. Those are only tested (src/spellings.tests).
 - The rules about changes say nothing of rows that another release saved.
 
@@ -71,6 +74,7 @@ Where the proofs stop:
 - That a new part's legs last through a reload, with their unit, and get no length on a setup in the other unit. src/leg_units.tests compares that with a model.
 - The figures in the form for starting afresh, which the page works out, and that its Confirm waits for them.
 - That data from before fresh starts still opens. test/earlier_shop.py opens a shop that such a release saved.
+- That the list of other tooling leaves the part's own length alone, fits a phone and isn't printed, and what choosing a row does (src/other_tooling.tests). test/printed_sheets.py compares a part's PDF with and without 200 rows.
 - That a shape asks before it erases a length.
 - That a printed part has its setup, length, range, start, bend lines and warnings, and fits across the paper. Scenes such as src/printing.tests read it with Chromium's print styles, which don't split it into sheets. No test sees its colors.
 - That each sheet has the part's name and the time of printing. test/printed_sheets.py reads those from Chromium's PDFs, on A4 and Letter. They rely on the browser to repeat a table's footer, and no other browser has been tried.
@@ -81,7 +85,7 @@ Where the proofs stop:
 - Stale screens, simultaneous calls, lost replies, crashes and restarts. test/large_shop.py gives the built server 5,000 tests, and compares its medians with Python's. src/starts.tests compares medians and shifts with a model, through reports, rulings and starts.
 
 ## Stet's parts
-The page uses the starter's look, data_table, dialog, menus, combobox, toasts, tooltips, avatar and icons. Stet has no charts, so the plot and the drawings are our own SVG. Setups are chosen with `menus.Select` and not the combobox's `SearchableSelect`, whose one line would cut off the tooling.
+The page uses the starter's look, data_table, dialog, menus, combobox, toasts, tooltips, avatar and icons. Stet has no charts, so the plot and the drawings are our own SVG. Setups are chosen with `menus.Select` and not the combobox's `SearchableSelect`, whose one line would cut off the tooling. Toolings are sorted by site/src/tooling_order.stet, which only uses text_order for their words, since that doesn't read decimals or fractions.
 
 ## Putting it online
 Stet's pages are experimental.
