@@ -39,29 +39,32 @@ For every change that the server can make (src/rules.stet):
 
 For any request from someone who is signed in (src/strips.stet, src/parts.stet, src/setups.stet, src/starts.stet and src/people.stet):
 - A report is accepted just when it's a possible bend, for a setup that's in use and is as the operator saw it. A bend is possible if its legs add up to more than the flat, and each is shorter than it. It's saved as it was entered, under that setup.
-- An exclusion or a putting back is accepted just when NOTES.md allows it, it changes whether the test is excluded, and the person has seen the earlier rulings. It's recorded as it was given, on that test.
-- A foreman's start is accepted just when it's allowed as above, and the request has the setup's present numbers of tests, rulings and starts. It's recorded as it was given, is then in force, and changes no test, ruling, part or other setup. That the page sends the numbers that it has shown is only tested.
+- A ruling, which excludes a test or puts it back, is accepted just when it's allowed as above, it changes whether the test is excluded, and the person has seen the earlier rulings. It's recorded as it was given, on that test.
+- A foreman's start is accepted just when it's allowed as above, and they've seen all of the setup's tests, rulings and starts. It's recorded as it was given, is then in force, and changes no test, ruling, part or other setup.
 - A part is accepted just when its setup gives it a length, and its name can be read and is free. It's saved as it was entered, with that length. Its author or a foreman can always remove it.
 - The length and range that the server gives for a part, alone, in the list or as it's saved, are worked out as below, from that part's legs and its own setup's tests.
-- The lists leave out no setup, part, test or start. Each setup is sent with its own shift, and with the start that's in force if that's after test 1. The plot is sent all of its setup's tests, and which are excluded. Telling which are earlier is only tested.
+- The lists leave out no setup, part, test or start. Each setup is sent with its own shift, and with the start that's in force if that's after test 1. The plot is sent all of its setup's tests, and which are excluded. Telling which are before the start is only tested.
 - If a foreman's change to a setup is accepted, it saves what they entered, and changes no other setup.
 - Once a foreman has been disabled or demoted, no invitation is recorded as theirs. That sending one records it, and that a withdrawn link is refused, are only tested.
 
 For any tests and any legs:
-- A setup's median and range come from all of its own tests that are at or after its latest start and aren't excluded, each taken once, and from no others. With no such test it has neither. If it has never been started afresh, that's all of those that aren't excluded.
-- There's a shift just when the newest three tests that count are each more than 3% above the median, or each more than 3% below. It goes back as far as that holds, and has those tests' count, first number and median, which is itself more than 3% off (share/shifts.stet). What it comes to over a part's bends is only tested.
-- The median is the middle difference, or halfway between the middle two. A minority of wild tests can't drag it outside the rest.
-- The cutting length is the sum of the legs, minus the median once for each bend. There is one just when every leg is longer than the median, and it's above zero and within its range.
+- A test counts if it isn't excluded, and isn't before its setup's latest start. A setup's median and range come from all of its own tests that count, each taken once, and from no others. If none counts, it has neither.
+- There's a shift just when the newest three tests that count are each more than 3% above the median, or each more than 3% below. It includes each test before them for as long as that holds. Its count, first test and median are those of its own tests, and that median is more than 3% off too (share/shifts.stet). What it comes to over a part's bends is only tested.
+- A test's difference is its two legs minus its flat length. The median is the middle difference, or halfway between the middle two. A minority of wild tests can't drag it outside the rest.
+- The cutting length is the sum of the legs, minus the median once for each bend. There is one just when every leg is longer than the median.
+- A part's range is the same sum with the highest and the lowest difference, but never goes below zero. Its cutting length is always above zero, and within that range.
 - A length's figure is never rounded. It only leaves off zeros from beyond the unit's usual decimals.
 - Each bend line is at the middle of its bend, rounded as NOTES.md says. The lines are in order, apart, and inside the flat (site/src/geometry.stet).
-- The setups for "On other tooling" are all the others in use with the same metal and thickness, matched as when a setup is listed, each once (site/src/alternatives.stet). Their order is only tested.
-- A row has a length and range just when its setup is in the legs' unit and gives the part a length, and they're what that setup gives. Otherwise the reason that it has is true.
-- Of the labels that a drawing asks for, those that it's given are clear of each other, and one is only left out if another is in its way (site/src/labels.stet). That goes by the code's own measure of "clear", which estimates their sizes. That they're clear in a real browser is only tested, in Chromium (src/drawings.tests).
+- The setups for "On other tooling" are all the others in use with the same metal and thickness, each once (site/src/alternatives.stet). Their order is only tested.
+- Each row of that list gives the part's length and range on the row's own setup. It has none just when no test counts there, the legs are in the other unit, or a leg is too short, and the reason that it gives is true.
+- A drawing's labels are clear of each other, going by an estimate of their sizes, and one is only left out if another is in its way (site/src/labels.stet). That they're clear in a real browser is only tested, in Chromium (src/drawings.tests).
 
 Where the proofs stop:
 - They take Stet's store, its sign-in and its passing of requests and replies at their word, and only cover calls that don't panic.
 - They end at the server's reply, and at the functions that the page calls. The page works out the length on a part's sheet again, and those on other tooling, with the proved functions. That it passes the right setup and legs, and shows the answer, is only tested.
-- They don't say which spellings count as the same name, or which characters are invisible. Those are only tested (src/spellings.tests).
+- What a person "has seen" is what their request says. That the page sends what it has really shown is only tested.
+- They don't say which names or thicknesses count as the same, or which characters are invisible. So it's only tested that "mild STEEL" matches "Mild steel" and "Stainless" doesn't, and that 0.125 in matches 3.175 mm and not 0.125 mm.
+- They say which account made a test, ruling, start or part. The name that's shown for it is only tested.
 - The rules about changes say nothing of rows that another release saved.
 
 ## What's checked at run time
