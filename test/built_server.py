@@ -39,3 +39,11 @@ def server(folder):
     finally:
         process.kill()
         process.wait()
+
+
+def add_steel(tooling="V12 die"):
+    spec = {"metal": "Steel", "thickness": 1.5, "unit": "mm", "tooling": tooling}
+    setup_id = call("setups/add", details={"spec": spec})
+    for leg_b in [52.62, 52.70, 52.58, 52.65, 52.66]:
+        call("strips/report", setup_id=setup_id, seen=spec, measured={"flat": 100, "leg_a": 50, "leg_b": leg_b})
+    return setup_id
