@@ -18,6 +18,18 @@ pub fn tested_steel(foreman: TestClient) -> Text {
   id
 }
 
+// Returns a setup whose median is 2.65, and whose tests are close together.
+pub fn v12(foreman: TestClient) -> Text {
+  id = add_setup(foreman, steel)
+  report_all(foreman, id, [2.62, 2.7, 2.58, 2.65, 2.66])
+  id
+}
+
+pub fn enter_hat(tab: BrowserTab) {
+  tab.click("Hat")
+  enter_legs(tab, ["20", "30", "50", "30", "20"])
+}
+
 pub fn enter_legs(tab: BrowserTab, legs: [Str]) {
   for i, leg in legs { tab.type("Leg {i + 1}", leg) }
 }
