@@ -1,20 +1,24 @@
 // Scenes that print while the server is out of reach. The paper may be cut from long afterward.
-import test_tabs { BrowserTab, css }
+import test_server
+import test_tabs { BrowserTab, css, open_tab }
 import server/scenarios { TestClient, becomes_true, wait }
-import ./account { joined, signed_in }
+import ./account { joined, sign_in_by_form, signed_in }
 import ./cut_screen { answer, enter_hat, v12 }
 import ./main { play }
 import ./starts { send_start }
 import ./strips { report_all }
-import ./parts
+import ./parts { save_channel }
+import ./people { invited }
 
 with scenarios, test_tabs
 
-// The length on a printout, if it has one, and whether it says that it may be out of date.
+// The length on a printout, if it has one, and whether it says that it may be out of date. A dialog
+// that's printed blanks out the page behind it.
 fn printed(tab: BrowserTab) -> (Text?, Bool) {
   tab.set_printing(true)
   length = answer(tab).first().map(it => copy it)
-  has_warning = tab.texts(css(".alert")).any(it => it.ends_with("may be out of date."))
+  alerts = tab.texts(css(if tab.is_visible(css("dialog")) { "dialog .alert" } else { ".alert" }))
+  has_warning = alerts.any(it => it.ends_with("may be out of date."))
   tab.set_printing(false)
   (length, has_warning)
 }
@@ -48,5 +52,126 @@ test "an old length is printed with a warning, though Save part was pressed as t
     expect becomes_true(1m, () => answer(tab)[0] == "138.60 mm")
     wait(5s)
     expect printed(tab) == (some("138.60 mm"), false) and ann.send(Server.parts.list()).size <= 1
+  })
+}
+
+// Everything that a foreman can press to call the server.
+type Press =
+  | link
+  | save_part
+  | remove_part
+  | report
+  | exclude
+  | start_afresh
+  | add_setup
+  | edit_setup
+  | retire
+  | invite
+  | promote
+  | disable
+  | withdraw
+  | rename
+  | change_password
+
+// Goes from the setup's screen to where only the press is left, and returns what to press.
+fn get_ready(tab: BrowserTab, press: Press, part_id: Str) -> Text {
+  (clicks, entries, last): (List<Text>, List<(Text, Text)>, Text) = match press {
+    :link => ([], [], "Saved parts")
+    :save_part => (["Copy to a new part"], [("Part name", "Rail 2")], "Save part")
+    :remove_part => (["Remove"], [], "Remove it")
+    :report =>
+      ([], [("Flat (mm)", "99"), ("Leg A (mm)", "51"), ("Leg B (mm)", "51")], "Report test")
+    :exclude => (["Open test 2"], [], "Exclude this test")
+    :start_afresh => (["Start afresh"], [("Reason", "New coil")], "Confirm the start")
+    :add_setup => (
+      ["Setups", "List a setup"],
+      [("Metal", "Tin"), ("Tooling", "V8"), ("Thickness", "1")],
+      "Save setup",
+    )
+    :edit_setup => (["Edit"], [("Note for operators (optional)", "Oily")], "Save setup")
+    :retire => (["Retire"], [], "Retire it")
+    :invite => (["People"], [("Their name", "di"), ("Their email", "di@example.com")], "Invite")
+    :promote => (["People", "Manage cy"], [], "Make foreman")
+    :disable => (["People", "Manage cy"], [], "Disable")
+    :withdraw => (["People", "Manage cy"], [], "Withdraw invitation")
+    :rename => (["Your account"], [("Your name", "Fay")], "Change name")
+    :change_password => (
+      ["Your account"],
+      [("Current password", "a-password"), ("New password", "another-password")],
+      "Change password",
+    )
+  }
+
+  if press is :save_part | :remove_part { tab.visit("/parts/{part_id}") }
+  for target in clicks { tab.click(target) }
+  for (field, text) in entries { tab.type(field, text) }
+  last
+}
+
+test "whatever is pressed in an outage, printouts warn as soon and as long as if nothing had been" {
+  set_time_limit(5m)
+  press = Press.all[each(0..Press.all.size)]
+  play(() => {
+    (foreman, ann) = (signed_in("foreman"), joined("ann"))
+    id = v12(foreman)
+    foreman.send(Server.people.invite("cy", "cy@example.com", :operator))
+    part_id = save_channel(foreman, id, "Rail")
+    (tab, untouched) = (foreman.open_tab("/setups/{id}"), ann.open_tab("/setups/{id}"))
+    target = get_ready(tab, press, part_id)
+    wait(5s)
+    expect not printed(tab).1
+
+    for it in [tab, untouched] { it.set_network(:offline) }
+    wait(2s)
+    tab.click(target)
+    expect becomes_true(10s, () => untouched.is_visible("Dismiss"))
+    expect printed(untouched).1 and printed(tab).1
+    untouched.close()
+    for delay in [5s, 10s, 14s, 30s] {
+      wait(delay)
+      expect printed(tab).1
+      if tab.count(css("dialog")) == 0 and tab.count("Dismiss") == 1 { tab.click("Dismiss") }
+    }
+
+    tab.set_network(:ok)
+    wait(15s)
+    expect not printed(tab).1
+  })
+}
+
+test "the warning stays until the length is current, though the notice is dismissed" {
+  set_time_limit(2m)
+  play(() => {
+    (foreman, ann) = (signed_in("foreman"), joined("ann"))
+    id = v12(foreman)
+    tab = ann.open_tab("/cut?setup={id}")
+    enter_hat(tab)
+    tab.set_network(:offline)
+    change_coil(foreman, id)
+    wait(10s)
+    tab.click("Dismiss")
+
+    // On a poor line, short answers get through before long ones do.
+    tab.set_network(:lost_reply(test_server.every_time), only: "/_calls/setups/list")
+    for second in 0..30 {
+      if second == 15 { tab.set_network(:ok) }
+      wait(1s)
+      (length, has_warning) = printed(tab)
+      expect has_warning or length == "138.60 mm"
+    }
+
+    expect printed(tab) == (some("138.60 mm"), false)
+  })
+}
+
+test "a screen that needs no account has the warning too, until the server answers" {
+  play(() => {
+    tab = open_tab("/")
+    tab.set_network(:offline)
+    sign_in_by_form(tab, "foreman", "a-password")
+    wait(1m)
+    expect printed(tab).1
+    tab.set_network(:ok)
+    expect becomes_true(10s, () => not printed(tab).1)
   })
 }
