@@ -55,6 +55,10 @@ form .drawing { max-width: 21rem }
 
   /* A printer usually leaves out backgrounds, which are all that marks a warning on a screen. */
   .alert { border: 1px solid; break-inside: avoid }
+  .stale { margin: 0 1rem 1rem }
+
+  /* An open dialog is printed in place of the page, which would leave out the warning. */
+  body:has(.stale) dialog { display: none }
 }
 
 .doorway { max-width: 28rem; padding-top: 10vh }

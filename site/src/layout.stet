@@ -1,18 +1,19 @@
 // What the screens share.
 import avatar { Avatar }
 import icons { Icon }
-import notices
 import router
 import widgets/dialog
 import widgets/toasts
 import widgets/tooltips
 import ../../src/account
+import ./outage { StaleOnPaper }
 import ./sign_in { SignInAgain }
 
 // Goes around every screen.
 pub view Layout(children: view()) {
   <title>"What the Bend Took"</title>
   if Server.session_ended { <SignInAgain/> }
+  <StaleOnPaper/>
 
   // An invisible screen keeps its typing and its scroll position.
   <div class.signed-out={Server.session_ended}>children()</div>
@@ -63,42 +64,11 @@ pub view Shell(children: view()) in Layout {
         </button>
       </div>
     </header>
-    <main class="flow">
-      <StaleOnPaper/>
-      children()
-    </main>
+    <main class="flow">children()</main>
   </div>
   <dialog.ConfirmDialog/>
   <toasts.ToastList/>
   <tooltips.Tooltips/>
-}
-
-// Stet's own notice of an outage isn't printed, and the paper may be cut from long afterward.
-view StaleOnPaper() {
-  live has_notice = notices.all.any(notice => notice.kind is :out_of_date | :saved_but_out_of_date)
-  var is_stale = false
-
-  // The notice also goes if it's dismissed, so only an answer shows that the outage is over.
-  task follow_outage {
-    restart on @has_notice
-
-    if @has_notice { @is_stale = true }
-    while @is_stale and not @has_notice {
-      _ = await Server.account.my_name() catch _ {
-        await sleep(2s)
-        continue
-      }
-
-      Server.refresh()
-      @is_stale = false
-    }
-  }
-
-  if @is_stale {
-    <p class="alert danger print-only">
-      "This was printed while the server couldn't be reached, so its figures may be out of date."
-    </p>
-  }
 }
 
 view NavLink(section: Str, children: view(), ...a) {
