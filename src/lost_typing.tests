@@ -1,0 +1,38 @@
+// Scenes on the notice that typing may be lost. If it's ever false, people learn to ignore it.
+import test_tabs { BrowserTab, css }
+import server/scenarios { wait }
+import ./account { joined, signed_in }
+import ./cut_screen { answer, enter_hat, typed_legs, v12 }
+import ./main { play }
+
+with scenarios, test_tabs
+
+// Some come a moment after their screen.
+fn notices_on(tab: BrowserTab) -> List<Text> {
+  wait(2s)
+  tab.texts(css("#notices > *"))
+}
+
+test "a part that's saved opens with no notice, and one that's refused keeps what was typed" {
+  play(() => {
+    id = v12(signed_in("foreman"))
+    tab = joined("ann").open_tab("/cut?setup={id}")
+    enter_hat(tab)
+    tab.type("Part name", "Hat 114")
+    tab.click("Save part")
+    expect notices_on(tab) == [] and tab.title() == "Hat 114" and answer(tab)[0] == "139.40 mm"
+
+    tab.click("Copy to a new part")
+    tab.type("Leg 1", "25")
+    tab.type("Part name", "Hat 115")
+    tab.press("enter")
+    expect notices_on(tab) == [] and tab.title() == "Hat 115" and answer(tab)[0] == "144.40 mm"
+
+    tab.click("Copy to a new part")
+    enter_hat(tab)
+    tab.type("Part name", "hat 114")
+    tab.click("Save part")
+    expect tab.is_visible("Another part has that name.") and tab.value("Part name") == "hat 114"
+    expect typed_legs(tab) == ["20", "30", "50", "30", "20"]
+  })
+}
