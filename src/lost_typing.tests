@@ -4,6 +4,8 @@ import server/scenarios { wait }
 import ./account { joined, signed_in }
 import ./cut_screen { answer, enter_hat, typed_legs, v12 }
 import ./main { play }
+import ./presses { Press, get_ready }
+import ./strips { send_ruling }
 
 with scenarios, test_tabs
 
@@ -34,5 +36,45 @@ test "a part that's saved opens with no notice, and one that's refused keeps wha
     tab.click("Save part")
     expect tab.is_visible("Another part has that name.") and tab.value("Part name") == "hat 114"
     expect typed_legs(tab) == ["20", "30", "50", "30", "20"]
+  })
+}
+
+test "no save that works is followed by a notice, there or on the way back" {
+  set_time_limit(2m)
+  press = Press.all[each(0..Press.all.size)]
+  play(() => {
+    (tab, target) = get_ready(press)
+    tab.click(target)
+    expect notices_on(tab) == [] and not tab.is_visible(css(".form-error, .field-error, dialog"))
+    tab.back()
+    expect notices_on(tab) == []
+    tab.reload()
+    expect notices_on(tab) == []
+  })
+}
+
+test "a saved part's legs aren't lost, and a name that is lost is quoted" {
+  play(() => {
+    id = v12(signed_in("foreman"))
+    tab = joined("ann").open_tab("/cut?setup={id}")
+    enter_hat(tab)
+    tab.type("Part name", "Hat 114")
+    tab.click("Save part")
+    tab.click("Cut a part")
+    expect notices_on(tab) == [] and typed_legs(tab) == ["20", "30", "50", "30", "20"]
+
+    tab.visit("/cut?setup={id}")
+    tab.type("Part name", "Hat 115")
+
+    // Either of these takes the length away, and the name's field with it.
+    if each(false, true) {
+      tab.type("Leg 1", "2")
+    } else {
+      foreman = signed_in("foreman")
+      for number in 1..=5 { send_ruling(foreman, id, number, :exclude) }
+    }
+
+    [notice] = notices_on(tab) else panic("there should be one notice")
+    expect notice.contains("You had typed: “Hat 115”")
   })
 }

@@ -7,8 +7,8 @@ import ./cut_screen { answer, enter_hat, v12 }
 import ./main { play }
 import ./starts { send_start }
 import ./strips { report_all }
-import ./parts { save_channel }
-import ./people { invited }
+import ./parts
+import ./presses { Press, get_ready }
 
 with scenarios, test_tabs
 
@@ -55,69 +55,12 @@ test "an old length is printed with a warning, though Save part was pressed as t
   })
 }
 
-// Everything that a foreman can press to call the server.
-type Press =
-  | link
-  | save_part
-  | remove_part
-  | report
-  | exclude
-  | start_afresh
-  | add_setup
-  | edit_setup
-  | retire
-  | invite
-  | promote
-  | disable
-  | withdraw
-  | rename
-  | change_password
-
-// Goes from the setup's screen to where only the press is left, and returns what to press.
-fn get_ready(tab: BrowserTab, press: Press, part_id: Str) -> Text {
-  (clicks, entries, last): (List<Text>, List<(Text, Text)>, Text) = match press {
-    :link => ([], [], "Saved parts")
-    :save_part => (["Copy to a new part"], [("Part name", "Rail 2")], "Save part")
-    :remove_part => (["Remove"], [], "Remove it")
-    :report =>
-      ([], [("Flat (mm)", "99"), ("Leg A (mm)", "51"), ("Leg B (mm)", "51")], "Report test")
-    :exclude => (["Open test 2"], [], "Exclude this test")
-    :start_afresh => (["Start afresh"], [("Reason", "New coil")], "Confirm the start")
-    :add_setup => (
-      ["Setups", "List a setup"],
-      [("Metal", "Tin"), ("Tooling", "V8"), ("Thickness", "1")],
-      "Save setup",
-    )
-    :edit_setup => (["Edit"], [("Note for operators (optional)", "Oily")], "Save setup")
-    :retire => (["Retire"], [], "Retire it")
-    :invite => (["People"], [("Their name", "di"), ("Their email", "di@example.com")], "Invite")
-    :promote => (["People", "Manage cy"], [], "Make foreman")
-    :disable => (["People", "Manage cy"], [], "Disable")
-    :withdraw => (["People", "Manage cy"], [], "Withdraw invitation")
-    :rename => (["Your account"], [("Your name", "Fay")], "Change name")
-    :change_password => (
-      ["Your account"],
-      [("Current password", "a-password"), ("New password", "another-password")],
-      "Change password",
-    )
-  }
-
-  if press is :save_part | :remove_part { tab.visit("/parts/{part_id}") }
-  for target in clicks { tab.click(target) }
-  for (field, text) in entries { tab.type(field, text) }
-  last
-}
-
 test "whatever is pressed in an outage, printouts warn as soon and as long as if nothing had been" {
   set_time_limit(5m)
   press = Press.all[each(0..Press.all.size)]
   play(() => {
-    (foreman, ann) = (signed_in("foreman"), joined("ann"))
-    id = v12(foreman)
-    foreman.send(Server.people.invite("cy", "cy@example.com", :operator))
-    part_id = save_channel(foreman, id, "Rail")
-    (tab, untouched) = (foreman.open_tab("/setups/{id}"), ann.open_tab("/setups/{id}"))
-    target = get_ready(tab, press, part_id)
+    (tab, target) = get_ready(press)
+    untouched = joined("ann").open_tab("/")
     wait(5s)
     expect not printed(tab).1
 
