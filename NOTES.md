@@ -77,6 +77,7 @@ Saved parts:
 - Lengths are entered with up to four decimals, up to 100,000. Medians and cutting lengths are never rounded.
 - A part has 2 to 20 legs, and gets no length while one is blank. Which way each bend goes doesn't change the length.
 - A new part's legs stay in their tab, even through a reload, until it's closed or signed out. After a reload or a copy they have no trailing zeros, so 4 reads "4".
+- A save that works is followed by no notice that typing may have been lost. A part's name that's erased with its field is quoted in one.
 - Text in a leg's field that isn't a length is cleared once it's entered, with a message.
 - Legs keep the unit that they were entered or copied in, and their fields show it. While the setup is in the other unit there's no drawing or saving either. The page names both units, and offers to clear the lengths, which leaves the bends, or to keep the numbers.
 - Legs that are all blank have no unit. Those entered with no setup chosen take the unit of the first one chosen, and so do those that an open tab kept before legs had units.

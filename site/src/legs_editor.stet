@@ -123,15 +123,7 @@ pub view LegsEditor(setup_unit: Unit?) {
 
   <ShapeButtons/>
   <div class="legs">
-    for i, row in @rows {
-      <LegFields
-        row={edit @rows[i]}
-        number={i + 1}
-        symbol={@field_unit?.symbol else ""}
-        can_remove={@rows.size > 2}
-        on.remove={@rows.retain(other => other.id != row.id)}
-      />
-    }
+    for i, row in @rows { <LegFields row={row} index={i}/> }
   </div>
   <button type="button" disabled={@rows.size >= most_legs} on.click={add_row(none, :up)}>
     <Icon name={icons.plus}/>"Add a leg"
@@ -168,17 +160,20 @@ view ShapeButtons() {
   </div>
 }
 
-view LegFields(edit row: LegRow, number: Int, symbol: Str, can_remove: Bool, on.remove) {
-  live is_invalid = not @row.is_blank() and @row.length() is none
+// The fields are tied straight to `rows`, by which the page knows that their text outlasts the
+// screen. Through an `edit` parameter it can't tell, and says after a save that the text was lost.
+view LegFields(row: LegRow, index: Int) {
+  live is_invalid = not row.is_blank() and row.length() is none
+  number = index + 1
 
   <div class="leg">
-    <label for="leg-{@row.id}">"Leg {number}"</label>
+    <label for="leg-{row.id}">"Leg {number}"</label>
     <div class="input">
       <input
-        id="leg-{@row.id}"
+        id="leg-{row.id}"
         inputmode="decimal"
         autocomplete="off"
-        value={edit @row.field}
+        value={edit @rows[index].field}
         aria-invalid={@is_invalid}
         on.change={
           if @is_invalid {
@@ -186,14 +181,14 @@ view LegFields(edit row: LegRow, number: Int, symbol: Str, can_remove: Bool, on.
               "Leg {number} has to be above 0 and up to 100,000, with up to four decimals.",
               kind: :error,
             )
-            @row.clear()
+            @rows[index].clear()
           }
         }
       />
-      <span>{symbol}</span>
+      <span>{@field_unit?.symbol else ""}</span>
     </div>
     if number > 1 {
-      <select aria-label="Bend before leg {number}" value={edit @row.fold}>
+      <select aria-label="Bend before leg {number}" value={edit @rows[index].fold}>
         <option value="up">"Up"</option>
         <option value="down">"Down"</option>
       </select>
@@ -202,8 +197,8 @@ view LegFields(edit row: LegRow, number: Int, symbol: Str, can_remove: Bool, on.
       type="button"
       class="ghost icon"
       aria-label="Remove leg {number}"
-      disabled={not can_remove}
-      on.click={on.remove()}
+      disabled={@rows.size <= 2}
+      on.click={@rows.retain(other => other.id != row.id)}
     >
       <Icon name={icons.x}/>
     </button>
