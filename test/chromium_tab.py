@@ -48,7 +48,7 @@ class Tab:
 
     def wait_for(self, condition):
         deadline = time.monotonic() + 30
-        while not self.run(condition):
+        while not self.run(f"Boolean({condition})"):
             assert time.monotonic() < deadline, f"timed out: {condition}"
             time.sleep(0.05)
 
