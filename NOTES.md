@@ -70,6 +70,7 @@ Saved parts:
 - A length that rests on a start after test 1 gives that start's test, date and reason, on paper and in the list of saved parts too. So does a part's sheet that has no length because no test counts or a leg is too short.
 - The plot and the table tell earlier tests from excluded and counting ones, even when none counts. One that's both earlier and excluded shows as excluded. The plot marks a start after test 1, and draws the median and range only from there on.
 - The plot's axis spans every test that isn't excluded. An excluded test that's beyond it is drawn at the edge, with an arrow. If all are excluded, there's only a plot if some are earlier, and it spans them all.
+- Wherever a mark on the plot can be seen, pointing, clicking or tapping there names and opens its test. So does a near miss beside a lone mark. Where marks overlap, it's the later one, which is on top.
 - On a phone, the foreman's actions on a setup stay together in one row.
 - 0.125 in is the same thickness as 3.175 mm.
 - A name or a reason that has only spaces and invisible characters counts as none.

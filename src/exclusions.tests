@@ -112,7 +112,7 @@ test "the foreman is led to a far test, and excludes it for all to see" with tes
 
     expect tab.count(css("dialog")) == 0 and figures(tab) == ["2.60 mm", "2.50 – 2.70 mm", "2"]
     expect tab.count(css(".counted")) == 2 and position(tab, ".mark:has(.cross)", "y") == "0.0"
-    expect tab.texts(css(".mark text")) == ["↑"]
+    expect tab.count(css(".mark .arrow")) == 1 and tab.is_visible(css(".mark .arrow.up"))
 
     anns = ann.open_tab("/setups/{id}")
     expect row(anns, 2)[6..] == ["4.40 mm", "Excluded", "Excluded by Foreman: Overbent"]
@@ -175,6 +175,7 @@ test "the plot has an excluded test at its height, or at the edge with an arrow"
     for number in [3, 4] { send_ruling(foreman, id, number, :exclude) }
     tab = foreman.open_tab("/setups/{id}")
     expect [3, 4].map(n => position(tab, ".mark:nth-of-type({n})", "y")) == ["80.0", "100.0"]
-    expect tab.count(css(".cross")) == 2 and tab.texts(css(".mark text")) == ["↓"]
+    expect tab.count(css(".cross")) == 2 and tab.count(css(".mark .arrow")) == 1
+    expect tab.is_visible(css(".mark .arrow.down"))
   })
 }

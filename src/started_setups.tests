@@ -177,7 +177,7 @@ test "the axis leaves out an earlier test that's excluded, unless they all are" 
     for (number, top, arrows) in [(1, "2.56", 1), (2, "10.00", 0)] {
       send_ruling(foreman, id, number, :exclude)
       wait(2s)
-      expect tab.texts(css(".plot .tick")).last() == top and tab.count(css(".mark text")) == arrows
+      expect tab.texts(css(".plot .tick")).last() == top and tab.count(css(".arrow")) == arrows
       expect shapes(tab) == [0, 0, 2 - number, number]
     }
   })

@@ -15,13 +15,14 @@ line.median { stroke: var(--foreground); stroke-width: 2 }
 line.start { stroke: var(--foreground); stroke-dasharray: 5 4 }
 text.start { fill: var(--foreground) }
 .leftward { text-anchor: end }
-.mark { cursor: pointer }
-.crowded g { scale: 0.55 }
-.target { fill: transparent }
-.mark:hover .target { fill: color-mix(in srgb, currentColor 20%, transparent) }
+.mark, .target { cursor: pointer }
+.target, .halo { fill: transparent }
+.halo { pointer-events: none }
+.target:hover, .mark:hover .halo { fill: color-mix(in srgb, currentColor 20%, transparent) }
 .counted { fill: currentColor; stroke: var(--card); stroke-width: 1.5 }
 .earlier { fill: var(--card); stroke: currentColor; stroke-width: 1.5 }
 .cross { stroke: var(--muted-foreground); stroke-width: 2 }
+.arrow { fill: none; stroke: var(--muted-foreground); stroke-width: 1.5 }
 
 .scatter { display: block; width: 108px; height: 20px }
 .scatter circle { fill: var(--chart-1); opacity: 0.55 }

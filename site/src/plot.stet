@@ -1,5 +1,6 @@
 // A setup's differences, in the order that they were reported. Each person has a color, which shows
 // whether someone measures differently from the rest.
+import browser
 import ../../share/bends { Summary }
 import ../../share/lengths { Measurement, Unit }
 import ../../src/setups { ListedSetup }
@@ -18,37 +19,85 @@ pub view Plot(tests: List<ListedStrip>, setup: ListedSetup, on.open: Int) {
     100.0 * F64(tests.count(test => standing.is_earlier(test, setup))) / F64(tests.size)
   live authors = Set.of(tests.map(test => test.author)).into_list()
   live label_step = max(1, tests.size.ceil_div(most_labels))
+  live mark_size = if tests.size > most_large_marks { 0.55 } else { 1.0 }
+  live spots = spots_for(tests, setup, @scale, @authors)
 
-  <figure class="card plot" class.crowded={tests.size > most_large_marks}>
+  // A browser may move a tap to another mark nearby, so the one that was under the finger wins.
+  var touched: Int? = none
+
+  fn open(number: Int) { on.open(@touched.take() else number) }
+
+  <figure class="card plot">
     <figcaption>"What each bend took, in {@unit.label.lower_ascii()}, by test number"</figcaption>
     <div class="frame">
-      <svg role="group" aria-label="Plot of the differences">
+      <svg
+        role="group"
+        aria-label="Plot of the differences"
+        on.pointerdown={@touched = if event.touch { number_under(event) } else { none }}
+        on.pointercancel={@touched = none}
+      >
         <Backdrop scale={@scale} summary={setup.summary} left={@start_x} unit={@unit}/>
         if setup.start is some(start) { <StartLine number={start.first_number} x={@start_x}/> }
-        for i, test in tests {
-          x = 100.0 * (F64(i) + 0.5) / F64(tests.size)
-          if test.number % @label_step == 0 {
-            <text class="test-number" x="{x}%" y="100%" dy="20">{test.number}</text>
+        for spot in @spots if spot.number % @label_step == 0 {
+          <text class="test-number" x="{spot.x}%" y="100%" dy="20">{spot.number}</text>
+        }
+
+        // These catch near misses. They're all below the marks, so that none hides another's.
+        <g aria-hidden="true">
+          for spot in @spots {
+            <Target spot={spot} radius={14.0 * @mark_size} on.click={open(spot.number)}/>
           }
-          y = @scale.percent_down(F64(test.bend.difference()))
-          <svg
-            class="mark color-{(@authors.find(test.author) else 0) % color_count}"
-            x="{x}%"
-            y="{y}%"
-          >
-            <Mark
-              test={test}
-              stands={Standing.of(test, setup)}
-              scale={@scale}
-              unit={@unit}
-              on.open={on.open(test.number)}
-            />
+
+          // Between a cross's arms is nearer to it than to a neighbor.
+          for spot in @spots if spot.stands is :excluded {
+            <Target spot={spot} radius={6.0 * @mark_size} on.click={open(spot.number)}/>
+          }
+        </g>
+        for spot in @spots {
+          <svg class="mark color-{spot.color}" x="{spot.x}%" y="{spot.y}%">
+            <Mark spot={spot} size={@mark_size} on.open={open(spot.number)}/>
           </svg>
         }
       </svg>
     </div>
-    <Legend authors={@authors} standings={tests.map(test => Standing.of(test, setup))}/>
+    <Legend authors={@authors} standings={@spots.map(spot => spot.stands)}/>
   </figure>
+}
+
+// The test whose mark or target is on top there.
+fn number_under(pointer: PointerEvent) -> Int? {
+  on_top = try document.element_from_point(pointer.client_x, pointer.client_y)
+  on_top.closest("[data-test]")?.get_attribute("data-test")?.to_int()
+}
+
+// How a test is plotted. `x` and `y` are in percent.
+data Spot {
+  key number: Int,
+  label: Text,
+  stands: Standing,
+  color: Int,
+  x: F64,
+  y: F64,
+  is_above_axis: Bool,
+  is_below_axis: Bool,
+}
+
+fn spots_for(tests: [ListedStrip], setup: ListedSetup, scale: Axis, authors: [Text]) -> List<Spot> {
+  List.filled_by(tests.size, i => {
+    test = tests[i]
+    (difference, stands) = (test.bend.difference(), Standing.of(test, setup))
+    aside = if stands is :counts { "" } else { " ({stands.label.lower_ascii()})" }
+    Spot {
+      number: test.number,
+      label: "Test {test.number} by {test.author}: {setup.spec.unit.show(difference)}{aside}",
+      stands,
+      color: (authors.find(test.author) else 0) % color_count,
+      x: 100.0 * (F64(i) + 0.5) / F64(tests.size),
+      y: scale.percent_down(F64(difference)),
+      is_above_axis: difference > scale.top,
+      is_below_axis: difference < scale.bottom,
+    }
+  })
 }
 
 // It leaves out excluded tests, unless there are no others, so that one wild entry doesn't flatten
@@ -89,29 +138,42 @@ view StartLine(number: Int, x: F64) {
   </text>
 }
 
-// Tab skips the marks, since there may be hundreds, and the table opens the same tests.
-view Mark(test: ListedStrip, stands: Standing, scale: Axis, unit: Unit, on.open) {
-  difference = test.bend.difference()
-  aside = if stands is :counts { "" } else { " ({stands.label.lower_ascii()})" }
-  label = "Test {test.number} by {test.author}: {unit.show(difference)}{aside}"
+view Target(spot: Spot, radius: F64, ...circle) {
+  <circle
+    class="target color-{spot.color}"
+    role="presentation"
+    cx="{spot.x}%"
+    cy="{spot.y}%"
+    r={radius}
+    data-test={spot.number}
+    data-tip={spot.label}
+    ...
+  />
+}
 
+// Tab skips the marks, since there may be hundreds, and the table opens the same tests.
+// Only what can be seen of a mark takes the pointer. So its arrow isn't text, whose whole box
+// would.
+view Mark(spot: Spot, size: F64, on.open) {
   <g
+    transform="scale({size})"
     role="button"
     tabindex="-1"
-    aria-label={label}
-    data-tip={label}
+    aria-label={spot.label}
+    data-test={spot.number}
+    data-tip={spot.label}
     on.click={on.open()}
     on.keydown.enter={on.open()}
   >
-    <circle class="target" r="14"/>
-    match stands {
+    <circle class="halo" r="14"/>
+    match spot.stands {
       :counts => <circle class="counted" r="6"/>
       :far => <path class="counted far" d="M0-11 10 7H-10Z"/>
       :earlier => <circle class="earlier" r="4.5"/>
       :excluded => <path class="cross" d="M-4-4 4 4M4-4-4 4"/>
     }
-    if difference > scale.top { <text x="7" y="4">"↑"</text> }
-    if difference < scale.bottom { <text x="7" y="4">"↓"</text> }
+    if spot.is_above_axis { <path class="arrow up" d="M10 5V-5m-3 3 3-3 3 3"/> }
+    if spot.is_below_axis { <path class="arrow down" d="M10-5V5m-3-3 3 3 3-3"/> }
   </g>
 }
 
