@@ -9,12 +9,45 @@ from chromium_tab import FOOT, PAPERS, signed_in_tab, squeezed
 DECK = {"legs": [12, 25, 40, 25] * 4 + [12, 25, 40, 300], "folds": ["up"] * 19}
 
 
+def square(count):
+    return {"legs": [50] * count, "folds": ["up"] * (count - 1)}
+
+
+def bend_lines(sheets):
+    return re.findall(r"Bend(\d+),up([\d.]+)mm", "".join(sheets))
+
+
+def copy_to_new_part(tab):
+    tab.run("[...document.querySelectorAll('button')].find(it => it.innerText == 'Copy to a new part').click()")
+    tab.wait_for(f"{FOOT}?.includes('Unsaved part')")
+
+
+def check_feet(sheets, name):
+    for sheet in sheets:
+        assert re.fullmatch(rf".+{squeezed(name)}PrintedMar1,2027,\d+:\d\dAM", sheet), (name, sheets)
+
+
+def check_full_sheets(tab, setup_id):
+    """These parts just fill a sheet."""
+    tab.open_part(call("parts/save", setup_id=setup_id, profile=square(11), name="Deck 11"))
+    for paper in PAPERS:
+        sheets = tab.print(paper)
+        check_feet(sheets, "Deck 11")
+        assert "523.50mm" in sheets[0] and len(bend_lines(sheets)) == 10, sheets
+
+    tab.open_part(call("parts/save", setup_id=setup_id, profile=square(2), name="Angle"))
+    copy_to_new_part(tab)
+    sheets = tab.print("A4")
+    check_feet(sheets, "Unsaved part")
+    assert "97.35mm" in sheets[0], sheets
+
+
 def check_deck(tab, setup_id):
     tab.open_part(call("parts/save", setup_id=setup_id, profile=DECK, name="Deck 7"))
     tab.run("skipped = 150 * 60_000")
     for paper in PAPERS:
         sheets = tab.print(paper)
-        lines = re.findall(r"Bend(\d+),up([\d.]+)mm", "".join(sheets))
+        lines = bend_lines(sheets)
         assert [int(number) for number, _ in lines] == list(range(1, 20)), sheets
         assert (lines[0][1], lines[-1][1]) == ("10.68", "435.98") and "734.65mm" in sheets[0], sheets
         assert len(sheets) > 1 and all("Deck7" in sheet for sheet in sheets), sheets
@@ -58,6 +91,7 @@ def check_print_button(tab):
 with tempfile.TemporaryDirectory(ignore_cleanup_errors=True) as folder:
     with server(f"{folder}/data"), signed_in_tab(f"{folder}/profile") as tab:
         steel_id = add_steel()
+        check_full_sheets(tab, steel_id)
         check_every_size(tab, steel_id)
         check_deck(tab, steel_id)
         check_print_button(tab)
