@@ -41,9 +41,9 @@ def server(folder):
         process.wait()
 
 
-def add_steel(tooling="V12 die"):
+def add_steel(tooling="V12 die", legs_b=(52.62, 52.70, 52.58, 52.65, 52.66)):
     spec = {"metal": "Steel", "thickness": 1.5, "unit": "mm", "tooling": tooling}
     setup_id = call("setups/add", details={"spec": spec})
-    for leg_b in [52.62, 52.70, 52.58, 52.65, 52.66]:
+    for leg_b in legs_b:
         call("strips/report", setup_id=setup_id, seen=spec, measured={"flat": 100, "leg_a": 50, "leg_b": leg_b})
     return setup_id

@@ -52,13 +52,16 @@ class Tab:
             assert time.monotonic() < deadline, f"timed out: {condition}"
             time.sleep(0.05)
 
+    def press(self, label):
+        self.run(f"[...document.querySelectorAll('button')].find(it => it.innerText == '{label}').click()")
+
     def open_part(self, part_id):
         self.send("Page.navigate", url=f"{os.environ['URL']}/parts/{part_id}")
         # The server draws the page first, by its own clock, and then the script takes over.
         self.wait_for(f"location.href.endsWith('{part_id}') && {FOOT}?.includes('Mar 1, 2027, 9:00')")
 
     def print(self, paper):
-        width, height = PAPERS[paper]
+        width, height = paper  # in inches
         return read_sheets(base64.b64decode(self.send("Page.printToPDF", paperWidth=width, paperHeight=height)["data"]))
 
 

@@ -5,48 +5,51 @@ import tempfile
 
 from built_server import add_steel, call, server
 from chromium_tab import FOOT, PAPERS, signed_in_tab, squeezed
+from printouts import bend_lines, check_feet, check_printout, copy_to_new_part, outage, square
 
 DECK = {"legs": [12, 25, 40, 25] * 4 + [12, 25, 40, 300], "folds": ["up"] * 19}
-
-
-def square(count):
-    return {"legs": [50] * count, "folds": ["up"] * (count - 1)}
-
-
-def bend_lines(sheets):
-    return re.findall(r"Bend(\d+),up([\d.]+)mm", "".join(sheets))
-
-
-def copy_to_new_part(tab):
-    tab.run("[...document.querySelectorAll('button')].find(it => it.innerText == 'Copy to a new part').click()")
-    tab.wait_for(f"{FOOT}?.includes('Unsaved part')")
-
-
-def check_feet(sheets, name):
-    for sheet in sheets:
-        assert re.fullmatch(rf".+{squeezed(name)}PrintedMar1,2027,\d+:\d\dAM", sheet), (name, sheets)
 
 
 def check_full_sheets(tab, setup_id):
     """These parts just fill a sheet."""
     tab.open_part(call("parts/save", setup_id=setup_id, profile=square(11), name="Deck 11"))
     for paper in PAPERS:
-        sheets = tab.print(paper)
+        sheets = tab.print(PAPERS[paper])
         check_feet(sheets, "Deck 11")
         assert "523.50mm" in sheets[0] and len(bend_lines(sheets)) == 10, sheets
 
     tab.open_part(call("parts/save", setup_id=setup_id, profile=square(2), name="Angle"))
     copy_to_new_part(tab)
-    sheets = tab.print("A4")
+    sheets = tab.print(PAPERS["A4"])
     check_feet(sheets, "Unsaved part")
     assert "97.35mm" in sheets[0], sheets
+
+
+def check_every_break(tab, setup_id):
+    """A change in the paper's height moves the breaks, as any change in what's printed would."""
+    for count in [3, 20]:
+        tab.open_part(call("parts/save", setup_id=setup_id, profile=square(count), name=f"Deck of {count}"))
+        for pixels in range(600, 1000, 8):
+            check_printout(tab, (8.27, pixels / 96), f"Deck of {count}", count)
+        copy_to_new_part(tab)
+        with outage(tab):
+            for pixels in range(600, 1000, 8):
+                check_printout(tab, (8.27, pixels / 96), "Unsaved part", count, is_stale=True)
+
+
+def check_under_a_dialog(tab):
+    """A dialog that's printed blanks out the page behind it, feet and all."""
+    tab.press("Remove")
+    tab.wait_for("document.querySelector('dialog[open]')")
+    check_feet(tab.print(PAPERS["A4"]), "Deck 7")
+    tab.press("Cancel")
 
 
 def check_deck(tab, setup_id):
     tab.open_part(call("parts/save", setup_id=setup_id, profile=DECK, name="Deck 7"))
     tab.run("skipped = 150 * 60_000")
     for paper in PAPERS:
-        sheets = tab.print(paper)
+        sheets = tab.print(PAPERS[paper])
         lines = bend_lines(sheets)
         assert [int(number) for number, _ in lines] == list(range(1, 20)), sheets
         assert (lines[0][1], lines[-1][1]) == ("10.68", "435.98") and "734.65mm" in sheets[0], sheets
@@ -58,13 +61,12 @@ def check_every_size(tab, setup_id):
     """Wherever the sheets break, each one says what it's of and when, and no bend line is lost."""
     for count in range(2, 21):
         name = f"Part {count}".ljust(80, "W") if count % 2 else f"Part {count}"
-        profile = {"legs": [50] * count, "folds": ["up"] * (count - 1)}
-        tab.open_part(call("parts/save", setup_id=setup_id, profile=profile, name=name))
+        tab.open_part(call("parts/save", setup_id=setup_id, profile=square(count), name=name))
         for minute, paper in enumerate(PAPERS, start=10):
             tab.run(f"skipped = {minute} * 60_000")
-            sheets = tab.print(paper)
+            sheets = tab.print(PAPERS[paper])
             assert all(squeezed(f"{name} Printed Mar 1, 2027, 9:{minute} AM") in sheet for sheet in sheets), sheets
-            assert len(re.findall(r"Bend\d+,up[\d.]+mm", "".join(sheets))) == count - 1, sheets
+            assert len(bend_lines(sheets)) == count - 1, sheets
             assert "Cuttheflatto" in sheets[0] and "Bend" in sheets[-1], sheets
 
 
@@ -72,18 +74,19 @@ def check_other_tooling(tab, setup_id):
     """The screen has a row for each of many other dies, and the sheets are as they were without them."""
     part_id = call("parts/save", setup_id=setup_id, profile=DECK, name="Deck 8")
     tab.open_part(part_id)
-    without = [re.sub(r"Printed.*?AM", "", sheet) for sheet in tab.print("A4")]
+    without = [re.sub(r"Printed.*?AM", "", sheet) for sheet in tab.print(PAPERS["A4"])]
     for size in range(300, 100, -1):
         add_steel(f"V{size} die")
     tab.wait_for("document.querySelectorAll('.other-tooling tbody tr').length == 200")
     tab.wait_for("[...document.querySelectorAll('.other-tooling tbody tr')].every(it => it.innerText.includes('734.65 mm'))")
-    assert [re.sub(r"Printed.*?AM", "", sheet) for sheet in tab.print("A4")] == without
+    assert [re.sub(r"Printed.*?AM", "", sheet) for sheet in tab.print(PAPERS["A4"])] == without
 
 
 def check_print_button(tab):
     """A browser may print before `print()` returns, which leaves the page no turn to redraw."""
     tab.run(f"window.print = () => {{ dispatchEvent(new Event('beforeprint')); window.printed = {FOOT} }}")
-    tab.run("skipped = 180 * 60_000; [...document.querySelectorAll('button')].find(it => it.innerText == 'Print').click()")
+    tab.run("skipped = 180 * 60_000")
+    tab.press("Print")
     tab.wait_for("window.printed")
     assert tab.run("printed").endswith("Mar 1, 2027, 12:00 PM"), tab.run("printed")
 
@@ -93,6 +96,8 @@ with tempfile.TemporaryDirectory(ignore_cleanup_errors=True) as folder:
         steel_id = add_steel()
         check_full_sheets(tab, steel_id)
         check_every_size(tab, steel_id)
+        check_every_break(tab, steel_id)
         check_deck(tab, steel_id)
+        check_under_a_dialog(tab)
         check_print_button(tab)
         check_other_tooling(tab, steel_id)
