@@ -51,7 +51,8 @@ Other tooling:
 - The list never changes the part's own length, or stands in for one that's missing. It's never printed.
 
 Printouts:
-- Whatever is printed while the screen says that the server isn't answering says that it may be out of date. It says so on any screen, whatever was pressed or dismissed, until the figures are current again.
+- Whatever is printed while the screen says that the server isn't answering says that it may be out of date. It says so on any screen, whatever was pressed or dismissed, until the figures are current again. A part's printout says so on every sheet.
+- Every sheet of a printed part ends with the part's name, or "Unsaved part", and the date and time of printing. No sheet has only that.
 
 Saved parts:
 - A saved part is never edited, and its setup always exists.
@@ -93,8 +94,8 @@ Saved parts:
 - Rows are in order of tooling, with numbers by their value. That includes decimals, such as 0.75, .75 and 0,75, and fractions of an inch down to 64ths, such as 3/4, ¾, 1 1/2 and 1-1/2. Any other slash parts two numbers, as in V12/88.
 - Choosing a row on Cut a part switches to its setup, keeps the legs and bends, and brings the answer into view. On a saved part, it copies the part to a new one on that setup, and saves nothing. Either way the legs keep their unit.
 - A saved part needs a name that no other part has. Its cutting length follows its setup's tests, and it says so when that differs from the length it was saved with.
-- A printed part has its setup, length, range, bend lines and warnings. Each sheet ends with the part's name, or "Unsaved part", and the date and time of printing, by the device's clock.
+- A printed part has its setup, length, range, bend lines and warnings. The time of printing is by the device's clock.
 - Print doesn't wait for the server, so it works in an outage. A connection that dies silently takes about 40 seconds to notice, and a printout in that time has no warning.
-- A printout has that warning whenever a save hasn't been answered yet, since the page can't follow changes meanwhile. With the warning, the page is printed and not a dialog that's open over it.
+- A printout has that warning whenever a save hasn't been answered yet, since the page can't follow changes meanwhile. A dialog isn't printed if it's open over a part, or over a page that has the warning.
 - There are no quotas on what one person can save.
 - People choose their own names, and old tests and rulings show a person's present name. One that's given up is free, but nobody can take, or be invited under, a name that's in use. A foreman who is added by ADMIN_EMAIL starts as "Foreman", or "Foreman 2" and so on if that's taken.

@@ -57,8 +57,8 @@ form .drawing { max-width: 21rem }
   .alert { border: 1px solid; break-inside: avoid }
   .stale { margin: 0 1rem 1rem }
 
-  /* An open dialog is printed in place of the page, which would leave out the warning. */
-  body:has(.stale) dialog { display: none }
+  /* An open dialog is printed in place of the page, which would leave out the warning or the feet. */
+  body:has(.stale, .sheet-foot) dialog { display: none }
 }
 
 .doorway { max-width: 28rem; padding-top: 10vh }

@@ -155,5 +155,10 @@ test "the largest part, with the longest names, fits across the paper" with test
     expect answer(paper) == ["1999951.54515 mm", "1999950.5942 – 1999952.4961 mm"]
     expect paper.texts(css(".bend-lines li")).size == 19
     expect not paper.overflows_horizontally(css("html, .answer, .alert"))
+
+    // Each sheet keeps as much room for the foot as there is below the last card.
+    (whole, cards) = (paper.bounding_box(css(".printout")), paper.bounding_box(css(".drawings")))
+    room = whole.y + whole.height - cards.y - cards.height
+    expect paper.bounding_box(css(".sheet-foot")).height <= room
   })
 }

@@ -1,8 +1,18 @@
-/* A browser repeats a table's footer on each sheet, and leaves room for it. */
 @media print {
-  .printout { display: table; table-layout: fixed; width: 100% }
-  .sheet-foot { display: table-footer-group; break-inside: avoid }
-  .sheet-foot p { display: flex; gap: 1.5rem; justify-content: space-between; max-width: none; padding-top: 0.75rem }
-  .sheet-foot strong { overflow-wrap: anywhere }
-  .sheet-foot time { white-space: nowrap }
+  /* Space below the last line could spill onto a sheet of its own, so there's none that isn't on
+     every sheet. Stet pads the body while it has a notice. */
+  :global(:is(body, main)):has(.printout) { padding-block: 0 !important }
+  .printout :global(.card) { box-decoration-break: clone }
+
+  .sheet-foot { display: grid; grid-template-columns: minmax(0, 1fr) auto; column-gap: 1.5rem; align-items: end; padding-top: 0.75rem; line-height: 1.2 }
+  .sheet-foot em { grid-area: 1 / 2; font-weight: 700 }
+  .sheet-foot strong { grid-area: 1 / 1 / span 2; overflow-wrap: anywhere }
+  .sheet-foot time { grid-area: 2 / 2 }
+
+  /* A fixed box is printed on every sheet, wherever they break. The padding leaves room on each for
+     the longest name. A browser that can't do that has just one foot, so that it covers nothing. */
+  @supports (box-decoration-break: clone) {
+    .printout { padding-bottom: 4.25rem; box-decoration-break: clone }
+    .sheet-foot { position: fixed; inset: auto 1rem 0 }
+  }
 }

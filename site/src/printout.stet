@@ -1,6 +1,7 @@
 // Puts a part's name and the time of printing at the foot of every sheet. A length follows its
 // setup's tests, so two printouts of one part can differ.
 import locale
+import ./outage
 
 var printed_at = Clock.now()
 
@@ -23,7 +24,9 @@ pub view Printout(name: Str, children: view()) {
   <div class="printout">
     children()
     <div class="sheet-foot print-only">
-      <p><strong>{name}</strong><time>"Printed {locale.date_time(@printed_at)}"</time></p>
+      if outage.is_stale { <em>"May be out of date"</em> }
+      <strong>{name}</strong>
+      <time>"Printed {locale.date_time(@printed_at)}"</time>
     </div>
   </div>
 }
