@@ -1,6 +1,7 @@
 // Which spellings count as one name. People tell colleagues, setups and parts apart by reading
 // them.
 import calls { Edit }
+import test_tabs { css }
 import unicode
 import server/scenarios
 import ../share/names { is_readable }
@@ -177,4 +178,33 @@ test "names that have different numbers in them are different names" (kind: Kind
   for one in sizes {
     for other in sizes { expect is_taken(kind, one, other) == (one == other) }
   }
+}
+
+// ## Direction
+
+const steering_refusal = "has an invisible character that steers the direction of text."
+
+test "nobody can show as the foreman by turning their name round" with scenarios, test_tabs {
+  play(() => {
+    (foreman, ann, borrowed) = (signed_in("foreman"), joined("ann"), "\u{202e}nameroF\u{202c}")
+    tab = ann.open_tab("/account")
+    tab.type("Your name", borrowed)
+    tab.click("Change name")
+    expect ann.send(Server.account.my_name()) == "ann"
+    expect tab.has_text(css("form"), steering_refusal)
+    expect foreman.send(Server.people.invite(borrowed, "bo@example.com", :operator)) fails e
+      and e.message.contains(steering_refusal)
+    expect add_setup(foreman, Spec { ..steel, tooling: "\u{202e}21V\u{202c}" }) fails e
+      and e.message.contains(steering_refusal)
+  })
+}
+
+test "a name may be in any script" with scenarios {
+  play(() => {
+    ann = joined("ann")
+    for name in ["Zoë Müller", "Анна", "דנה", "علی\u{200c}رضا"] {
+      _ = ann.send(Server.account.rename(Edit.of(ann.send(Server.account.my_name()), name)))
+      expect ann.send(Server.account.my_name()) == name
+    }
+  })
 }
