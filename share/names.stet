@@ -26,6 +26,18 @@ pub fn is_readable(text: Str) -> Bool {
   not text.is_blank() and not as_read(text).is_empty()
 }
 
+// Whether it has an invisible character that can reorder the letters, and so pass for another name.
+pub fn steers_direction(name: Str) -> Bool {
+  for character in name.chars {
+    if character is '\u{61c}' | '\u{200e}' | '\u{200f}' | '\u{202a}'..='\u{202e}'
+        | '\u{2066}'..='\u{2069}' {
+      return true
+    }
+  }
+
+  false
+}
+
 // A page draws nothing for an invisible character, and one space for a run of them.
 fn as_read(text: Str) -> Text {
   var drawn = ""

@@ -1,7 +1,7 @@
 // The rules that every change has to keep. Each compares the State before and after a change, and
 // `State.rules` and `State.invariants` have the list of them.
 import server/saved_state { Tx }
-import ../share/names { is_readable }
+import ../share/names { is_readable, steers_direction }
 import ./roles { is_foreman }
 import ./state { State, Strip }
 
@@ -15,6 +15,22 @@ pub fn names_are_readable(before: State, after: State) -> Bool {
     and after.setups.all_new_values(before.setups, it => it.spec.metal, name => is_readable(name))
     and after.setups.all_new_values(before.setups, it => it.spec.tooling, name => is_readable(name))
     and after.parts.all_new_values(before.parts, it => it.name, name => is_readable(name))
+}
+
+// Here too, a name that an earlier release saved is left alone.
+pub fn names_are_unsteered(before: State, after: State) -> Bool {
+  after.names.all_new_values(before.names, name => name, name => not steers_direction(name))
+    and after.setups.all_new_values(
+      before.setups,
+      it => it.spec.metal,
+      name => not steers_direction(name),
+    )
+    and after.setups.all_new_values(
+      before.setups,
+      it => it.spec.tooling,
+      name => not steers_direction(name),
+    )
+    and after.parts.all_new_values(before.parts, it => it.name, name => not steers_direction(name))
 }
 
 // ## Invitations

@@ -104,6 +104,15 @@ test "a new name can be read" {
   expect broken_by("bo", db => db.parts.put("rail", part_by("bo", unseen))) == rule
 }
 
+test "no new name steers the direction of text" {
+  (rule, turned) = ("no new name steers the direction of text", "\u{202e}21V\u{202c}")
+  turned_tooling = Setup { spec: Spec { metal: "zinc", thickness: 1.5, tooling: turned } }
+  expect broken_by("ann", db => db.names.put("ann", turned)) == rule
+  expect broken_by("fay", db => db.setups.put("brass", setup_of(turned))) == rule
+  expect broken_by("fay", db => db.setups.put("zinc", turned_tooling)) == rule
+  expect broken_by("bo", db => db.parts.put("rail", part_by("bo", turned))) == rule
+}
+
 test "only a foreman lists or changes a setup" {
   (rule, id) = ("only a foreman lists or changes a setup", each("brass", "zinc"))
   expect broken_by("fay", db => db.setups.put(id, setup_of("zinc"))) is none

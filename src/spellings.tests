@@ -3,8 +3,8 @@
 import calls { Edit }
 import test_tabs { css }
 import unicode
-import server/scenarios
-import ../share/names { is_readable }
+import server/scenarios { TestClient }
+import ../share/names { is_readable, steers_direction }
 import ../share/profiles { Profile }
 import ../share/specs { Spec }
 import ./account
@@ -13,7 +13,7 @@ import ./cut_screen { tested_steel }
 import ./main { play }
 import ./parts { save_channel }
 import ./people
-import ./setups { add_setup, editing, steel }
+import ./setups { add_setup, aluminum, editing, steel }
 import ./strips { report_all }
 import ./state { Part, Setup, State }
 
@@ -206,5 +206,59 @@ test "a name may be in any script" with scenarios {
       _ = ann.send(Server.account.rename(Edit.of(ann.send(Server.account.my_name()), name)))
       expect ann.send(Server.account.my_name()) == name
     }
+  })
+}
+
+// Unicode's own list of the characters that steer direction.
+fn steering_characters() -> List<Char> {
+  all_characters(unicode.property_ranges("Bidi_Control") else panic("there's no such property"))
+}
+
+fn all_characters(ranges: [Int]) -> List<Char> {
+  var found = List<Char>()
+  for i in 0..ranges.size by 2 {
+    for code in ranges[i]..=ranges[i + 1] {
+      if Char.of(u32(code)) is some(character) { found.push(character) }
+    }
+  }
+
+  found
+}
+
+test "of all the characters, just Unicode's twelve steer direction" {
+  steering = all_characters([0, 0x10ffff]).filter(it => steers_direction("V{it}12"))
+  expect steering == steering_characters() and steering.size == 12
+}
+
+type Naming = rename | invite | new_metal | new_tooling | edit_metal | edit_tooling | save_part
+
+fn give_name(foreman: TestClient, naming: Naming, name: Str, untested_id: Str, tested_id: Str) {
+  (metal, tooling) = (Spec { ..aluminum, metal: name }, Spec { ..aluminum, tooling: name })
+  match naming {
+    :rename => _ = foreman.send(Server.account.rename(Edit.of("Foreman", name)))
+    :invite => foreman.send(Server.people.invite(name, "bo@example.com", :operator))
+    :new_metal => _ = add_setup(foreman, metal)
+    :new_tooling => _ = add_setup(foreman, tooling)
+    :edit_metal => _ = foreman.send(editing(untested_id, aluminum, metal))
+    :edit_tooling => _ = foreman.send(editing(untested_id, aluminum, tooling))
+    :save_part => _ = save_channel(foreman, tested_id, name)
+  }
+}
+
+test "however a name is given, it's refused with the reason just when it steers direction"
+    with scenarios {
+  naming = Naming.all[each(0..Naming.all.size)]
+  play(() => {
+    foreman = signed_in("foreman")
+    (untested_id, tested_id) = (add_setup(foreman, aluminum), tested_steel(foreman))
+    for mark in steering_characters() {
+      for name in ["{mark}V12", "V{mark}12", "V12{mark}"] {
+        expect give_name(foreman, naming, name, untested_id, tested_id) fails e
+          and e.kind is :invalid
+          and e.message.contains(steering_refusal)
+      }
+    }
+
+    expect give_name(foreman, naming, "علی\u{200c}رضا", untested_id, tested_id) succeeds
   })
 }

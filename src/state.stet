@@ -117,6 +117,10 @@ pub State is saved_state.Stored {
     proved require kept_names
 
     tx.guard_rule("a new name can be read", rules.names_are_readable(before, after))
+    tx.guard_rule(
+      "no new name steers the direction of text",
+      rules.names_are_unsteered(before, after),
+    )
 
     kept_senders = tx.keeps_rule(
       "an invitation is recorded as its sender's",
