@@ -50,6 +50,10 @@ Other tooling:
 - Each row under "On other tooling" gets its figures from that setup's own tests that count, and from no others.
 - The list never changes the part's own length, or stands in for one that's missing. It's never printed.
 
+Names:
+- No new name of a person, metal, tooling or part has an invisible character that steers the direction of text: U+061C, U+200E, U+200F, U+202A to U+202E, or U+2066 to U+2069. It's refused, with the reason. Any script is welcome.
+- Such a name that's already saved stays, and works, until it's changed. It can't be given to anyone or anything else, so the form for a setup doesn't offer it.
+
 Printouts:
 - Whatever is printed while the screen says that the server isn't answering says that it may be out of date. It says so on any screen, whatever was pressed or dismissed, until the figures are current again. A part's printout says so on every sheet.
 - Every sheet of a printed part ends with the part's name, or "Unsaved part", and the date and time of printing. No sheet has only that.
@@ -75,7 +79,7 @@ Saved parts:
 - On a phone, the foreman's actions on a setup stay together in one row.
 - 0.125 in is the same thickness as 3.175 mm.
 - A name or a reason that has only spaces and invisible characters counts as none.
-- Invisible characters make no difference to the name of a person, a metal, a tooling or a part, and nor do case, or the kind or number of spaces between its words. Except in a part's name, a space only counts between two digits, so "V 12" is "V12", but "1 1/16" isn't "11/16".
+- Invisible characters otherwise make no difference to the name of a person, a metal, a tooling or a part, and nor do case, or the kind or number of spaces between its words. Except in a part's name, a space only counts between two digits, so "V 12" is "V12", but "1 1/16" isn't "11/16".
 - Lengths are entered with up to four decimals, up to 100,000. Medians and cutting lengths are never rounded.
 - A part has 2 to 20 legs, and gets no length while one is blank. Which way each bend goes doesn't change the length.
 - A new part's legs stay in their tab, even through a reload, until it's closed or signed out. After a reload or a copy they have no trailing zeros, so 4 reads "4".

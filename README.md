@@ -41,7 +41,7 @@ For any request from someone who is signed in (src/strips.stet, src/parts.stet, 
 - A report is accepted just when it's a possible bend, for a setup that's in use and is as the operator saw it. A bend is possible if its legs add up to more than the flat, and each is shorter than it. It's saved as it was entered, under that setup.
 - A ruling, which excludes a test or puts it back, is accepted just when it's allowed as above, it changes whether the test is excluded, and the person has seen the earlier rulings. It's recorded as it was given, on that test.
 - A foreman's start is accepted just when it's allowed as above, and they've seen all of the setup's tests, rulings and starts. It's recorded as it was given, is then in force, and changes no test, ruling, part or other setup.
-- A part is accepted just when its setup gives it a length, and its name can be read and is free. It's saved as it was entered, with that length. Its author or a foreman can always remove it.
+- A part is accepted just when its setup gives it a length, and its name can be read, steers no direction and is free. It's saved as it was entered, with that length. Its author or a foreman can always remove it.
 - The length and range that the server gives for a part, alone, in the list or as it's saved, are worked out as below, from that part's legs and its own setup's tests.
 - The lists leave out no setup, part, test or start. Each setup is sent with its own shift, and with the start that's in force if that's after test 1. The plot is sent all of its setup's tests, and which are excluded. Telling which are before the start is only tested.
 - If a foreman's change to a setup is accepted, it saves what they entered, and changes no other setup.
@@ -63,12 +63,12 @@ Where the proofs stop:
 - They take Stet's store, its sign-in and its passing of requests and replies at their word, and only cover calls that don't panic.
 - They end at the server's reply, and at the functions that the page calls. The page works out the length on a part's sheet again, and those on other tooling, with the proved functions. That it passes the right setup and legs, and shows the answer, is only tested.
 - What a person "has seen" is what their request says. That the page sends what it has really shown is only tested.
-- They don't say which names or thicknesses count as the same, or which characters are invisible. So it's only tested that "mild STEEL" matches "Mild steel" and "Stainless" doesn't, and that 0.125 in matches 3.175 mm and not 0.125 mm.
+- They don't say which names or thicknesses count as the same, or which characters are invisible or steer direction. So it's only tested that "mild STEEL" matches "Mild steel" and "Stainless" doesn't, and that 0.125 in matches 3.175 mm and not 0.125 mm.
 - They say which account made a test, ruling, start or part. The name that's shown for it is only tested.
 - The rules about changes say nothing of rows that another release saved.
 
 ## What's checked at run time
-- Every change is checked again against the rules in src/rules.stet. Two of those aren't proved. One is that a new name has something in it to read. The other is that each recorded invitation's sender is a working foreman, and that its record stays until it's accepted or withdrawn.
+- Every change is checked again against the rules in src/rules.stet. Three of those aren't proved. One is that a new name has something in it to read, and another that it has no invisible character that steers the direction of text. The third is that each recorded invitation's sender is a working foreman, and that its record stays until it's accepted or withdrawn.
 - The store refuses a second setup in use with the same metal, thickness and tooling, and a second part with the same name.
 - A new release won't start on saved rows in which a part has no setup, or the tests' numbers have a gap. Nor will it if two parts, or two setups in use, count as the same by its way of comparing names. Its log says which, so remove or retire one in the release that saved them.
 
@@ -76,14 +76,14 @@ Where the proofs stop:
 - All that the page shows, including the plot, the drawings, the units, the tables' searches and when each warning appears. The same goes for the names, notes and reasons that the server sends with a test.
 - That a new part's legs last through a reload, with their unit, and get no length on a setup in the other unit. src/leg_units.tests compares that with a model.
 - The figures in the form for starting afresh, which the page works out, and that its Confirm waits for them.
-- That data from before fresh starts still opens. test/earlier_shop.py opens a shop that such a release saved.
+- That data from before fresh starts still opens, and that a shop whose names steer direction still works. test/earlier_shop.py opens shops that such releases saved.
 - That the list of other tooling leaves the part's own length alone, fits a phone and isn't printed, and what choosing a row does (src/other_tooling.tests). test/printed_sheets.py compares a part's PDF with and without 200 rows.
 - That a shape asks before it erases a length.
 - That a printed part has its setup, length, range, start, bend lines and warnings, and fits across the paper. Scenes such as src/printing.tests read it with Chromium's print styles, which don't split it into sheets. No test sees its colors.
 - That each sheet has the part's name and the time of printing. test/printed_sheets.py reads those from Chromium's PDFs, on A4 and Letter. They rely on the browser to repeat a table's footer, and no other browser has been tried.
 - That a foreman's valid changes to setups and accounts are accepted.
 - That visitors see and change nothing, and that operators see no email addresses. Everything else is shared by the whole shop, so no table is `Private`.
-- That no two people have one name.
+- That no two people have one name, and that a name which steers direction is refused with its reason. Letters that only look alike, such as a Latin "o" and a Cyrillic "о", still make different names, so someone who means to can take a name that looks like a colleague's. A name that was saved before it would have been refused also shows as it did.
 - Which invitations' links work, as their senders come and go. src/invitations.tests compares that with a model.
 - Stale screens, simultaneous calls, lost replies, crashes and restarts. test/large_shop.py gives the built server 5,000 tests, and compares its medians with Python's. src/starts.tests compares medians and shifts with a model, through reports, rulings and starts.
 

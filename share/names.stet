@@ -38,6 +38,11 @@ pub fn steers_direction(name: Str) -> Bool {
   false
 }
 
+// `what` says which name, such as "The tooling".
+pub fn steering_objection(what: Str) -> Text {
+  "{what} has an invisible character that steers the direction of text. Clear it and type it afresh."
+}
+
 // A page draws nothing for an invisible character, and one space for a run of them.
 fn as_read(text: Str) -> Text {
   var drawn = ""

@@ -2,7 +2,7 @@
 import calls { Edit }
 import server/backend { Password, Session, User }
 import ../share/joining { anyone_may_join }
-import ../share/names { is_readable, loose_key }
+import ../share/names { is_readable, loose_key, steering_objection, steers_direction }
 import ./account_mail
 import ./roles
 import ./state { database, State }
@@ -28,6 +28,10 @@ export mutation rename(user: User, edit db: State, name: Edit<UserName>) -> User
 // The shop only sees names, so someone who could take a colleague's could pass tests off as theirs.
 pub fn set_name(edit db: State, user_id: Str, name: UserName) {
   if not is_readable(name) { fail calls.invalid("Enter a name that can be read.") }
+  if steers_direction(name) and db.names.get(user_id) != name {
+    fail calls.invalid(steering_objection("That name"))
+  }
+
   if is_name_taken(db, user_id, name) {
     fail calls.invalid("Someone else has that name. Add a surname or an initial.")
   }

@@ -5,7 +5,7 @@ import server/backend { Tx, User }
 import ../share/bends
 import ../share/cutting { Cut, Legs }
 import ../share/lengths { FineLength }
-import ../share/names { is_readable, name_key }
+import ../share/names { is_readable, name_key, steering_objection, steers_direction }
 import ../share/profiles { Profile }
 import ./access
 import ./account
@@ -91,12 +91,14 @@ export mutation save(
   profile: Profile,
   name: PartName,
 ) -> Text {
-  // A part is accepted just when its setup gives it a length, and its name can be read and is free.
+  // A part is accepted just when its setup gives it a length, and its name can be read, steers no
+  // direction and is free.
   spec is_name_free = (old db).parts.rows_with(it => it.name, name_key(name)).size() == 0
   claim succeeds
     == ((old db).setups.has(setup_id)
       and cut_by(old db, user, setup_id, profile.legs) is not none
       and is_readable(name)
+      and not steers_direction(name)
       and is_name_free)
 
   // It's added as it was entered, with that length, and no other part changes.
@@ -131,6 +133,10 @@ export mutation save(
   }
 
   if not is_readable(name) { fail calls.invalid("Name the part.", field: "name") }
+  if steers_direction(name) {
+    fail calls.invalid(steering_objection("That name"), field: "name")
+  }
+
   if db.parts.find(it => it.name, name_key(name)) is not none {
     fail calls.invalid("Another part has that name.", field: "name")
   }

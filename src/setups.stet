@@ -3,7 +3,7 @@ import calls { Edit, Seen }
 import server/backend { Staff, Tx, User }
 import ../share/bends { Summary }
 import ../share/lengths { Measurement }
-import ../share/names { is_readable }
+import ../share/names { is_readable, steering_objection, steers_direction }
 import ../share/shifts { Counted, Shift }
 import ../share/specs { Spec }
 import ./access
@@ -146,7 +146,7 @@ export mutation add(_: Staff, edit db: State, edit tx: Tx, details: Details) -> 
   }
 
   (id, setup) = (tx.new_id(), Setup { spec: details.spec, note: details.note })
-  check_is_named(setup.spec)
+  check_names(setup.spec, none)
   check_is_unique(db, id, setup)
   db.setups.insert(id, setup)
   id
@@ -165,7 +165,7 @@ export mutation update(staff: Staff, edit db: State, id: Text, change: Edit<Deta
     fail calls.invalid("This setup has tests, so only its note can change. List a new one instead.")
   }
 
-  if details.spec != saved.spec { check_is_named(details.spec) }
+  if details.spec != saved.spec { check_names(details.spec, saved.spec) }
   save(edit db, id, Setup { ..saved, spec: details.spec, note: details.note })
   details
 }
@@ -191,9 +191,18 @@ fn save(edit db: State, id: Str, take setup: Setup) {
   db.setups.put(id, setup)
 }
 
-fn check_is_named(spec: Spec) {
+// A setup may keep a name that an earlier release saved, though it steers direction.
+fn check_names(spec: Spec, saved: Spec?) {
   if not is_readable(spec.metal) or not is_readable(spec.tooling) {
     fail calls.invalid("Name the metal and the tooling.")
+  }
+
+  if steers_direction(spec.metal) and saved?.metal != spec.metal {
+    fail calls.invalid(steering_objection("The metal"))
+  }
+
+  if steers_direction(spec.tooling) and saved?.tooling != spec.tooling {
+    fail calls.invalid(steering_objection("The tooling"))
   }
 }
 

@@ -29,7 +29,7 @@ test "a setup that's pasted with an invisible character isn't listed again" with
   play(() => {
     foreman = signed_in("foreman")
     _ = add_setup(foreman, steel)
-    expect add_setup(foreman, Spec { ..steel, metal: "Mild steel\u{200e}" }) fails e
+    expect add_setup(foreman, Spec { ..steel, metal: "Mild steel\u{200b}" }) fails e
       and e.message.contains("already in use")
   })
 }

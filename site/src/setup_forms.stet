@@ -5,6 +5,7 @@ import text_search
 import widgets/combobox { Combobox }
 import widgets/dialog { Dialog }
 import ../../share/lengths { Unit }
+import ../../share/names { steers_direction }
 import ../../share/specs { Spec }
 import ../../src/setups { Details, ListedSetup, Note }
 import ./layout { Field }
@@ -91,10 +92,11 @@ view NoteAndButtons(edit note: Draft<Note>, on.cancel) {
   </footer>
 }
 
-// Offers the names that are already in use, so that each is spelled one way.
+// Offers the names that are already in use, so that each is spelled one way. It leaves out any that
+// would be refused as a new name.
 view NameField(label: Str, typed: Str, known: [Text], on.enter: Text, ...Combobox) {
   live offered =
-    Set.of(known).into_list().filter(name => name != typed and text_search.contains(name, typed))
+    Set.of(known).into_list().filter(name => name != typed and text_search.contains(name, typed) and not steers_direction(name))
 
   <div>
     <label>
