@@ -57,8 +57,9 @@ form .drawing { max-width: 21rem }
   .alert { border: 1px solid; break-inside: avoid }
   .stale { margin: 0 1rem 1rem }
 
-  /* An open dialog is printed in place of the page, which would leave out the warning or the feet. */
-  body:has(.stale, .sheet-foot) dialog { display: none }
+  /* A dialog is printed in place of the page. So none is while there's a warning, and a question
+     never is, since it may be open over a part. */
+  .stale ~ dialog, .stale ~ * dialog, .shell ~ dialog { display: none }
 }
 
 .doorway { max-width: 28rem; padding-top: 10vh }

@@ -12,8 +12,8 @@ import ./sign_in { SignInAgain }
 // Goes around every screen.
 pub view Layout(children: view()) {
   <title>"What the Bend Took"</title>
-  if Server.session_ended { <SignInAgain/> }
   <StaleOnPaper/>
+  if Server.session_ended { <SignInAgain/> }
 
   // An invisible screen keeps its typing and its scroll position.
   <div class.signed-out={Server.session_ended}>children()</div>
