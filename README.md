@@ -22,6 +22,7 @@ A release from before fresh starts won't start once one has been made, even if i
 
     stet prove --thorough
     stet test --thorough --scripts    # needs Chromium and Python too
+    stet build && slow/every_printout.py    # after a change to what's printed
 
 share/ has the arithmetic, src/ the server and site/ the page. Start with share/bends.stet, share/cutting.stet and src/rules.stet.
 
@@ -80,7 +81,10 @@ Where the proofs stop:
 - That the list of other tooling leaves the part's own length alone, fits a phone and isn't printed, and what choosing a row does (src/other_tooling.tests). test/printed_sheets.py compares a part's PDF with and without 200 rows.
 - That a shape asks before it erases a length.
 - That a printed part has its setup, length, range, start, bend lines and warnings, and fits across the paper. Scenes such as src/printing.tests read it with Chromium's print styles, which don't split it into sheets. No test sees its colors.
-- That each sheet has the part's name and the time of printing. test/printed_sheets.py reads those from Chromium's PDFs, on A4 and Letter. They rely on the browser to repeat a table's footer, and no other browser has been tried.
+- That each sheet ends with the part's name and the time of printing, and has more than that. test/printed_sheets.py reads those from Chromium's PDFs, on A4, Letter and 50 other heights of paper. No other browser has been tried. One without CSS's `box-decoration-break` prints the foot once, at the end.
+- That a printout in an outage says that it may be out of date, whatever was pressed, until the figures are current (src/outages.tests). If the outage's notice was dismissed, the warning goes when a call that's sent just after the screen's own is answered, which could be a moment before them.
+- That a save that works shows no notice of lost typing, and that a name which is lost gets one (src/lost_typing.tests).
+- That pointing, clicking or tapping at a mark gives its own test. test/plot_marks.py finds the marks in pictures from Chromium.
 - That a foreman's valid changes to setups and accounts are accepted.
 - That visitors see and change nothing, and that operators see no email addresses. Everything else is shared by the whole shop, so no table is `Private`.
 - That no two people have one name, and that a name which steers direction is refused with its reason. Letters that only look alike, such as a Latin "o" and a Cyrillic "о", still make different names, so someone who means to can take a name that looks like a colleague's. A name that was saved before it would have been refused also shows as it did.

@@ -151,9 +151,8 @@ view Target(spot: Spot, radius: F64, ...circle) {
   />
 }
 
-// Tab skips the marks, since there may be hundreds, and the table opens the same tests.
-// Only what can be seen of a mark takes the pointer. So its arrow isn't text, whose whole box
-// would.
+// Tab skips the marks, since there may be hundreds, and the table opens the same tests. Only what
+// can be seen of a mark takes the pointer, so its arrow isn't a letter, whose whole box would.
 view Mark(spot: Spot, size: F64, on.open) {
   <g
     transform="scale({size})"
