@@ -100,6 +100,6 @@ Saved parts:
 - A saved part needs a name that no other part has. Its cutting length follows its setup's tests, and it says so when that differs from the length it was saved with.
 - A printed part has its setup, length, range, bend lines and warnings. The time of printing is by the device's clock.
 - Print doesn't wait for the server, so it works in an outage. A connection that dies silently takes about 40 seconds to notice, and a printout in that time has no warning.
-- A printout has that warning whenever a save hasn't been answered yet, since the page can't follow changes meanwhile. The page is printed in place of an open dialog if it has the warning, or if the dialog only asks a question.
+- A printout also says that it may be out of date while a save is unanswered, since the page can't follow changes meanwhile. The page is printed in place of an open dialog if it has that warning, or if the dialog only asks a question.
 - There are no quotas on what one person can save.
 - People choose their own names, and old tests and rulings show a person's present name. One that's given up is free, but nobody can take, or be invited under, a name that's in use. A foreman who is added by ADMIN_EMAIL starts as "Foreman", or "Foreman 2" and so on if that's taken.

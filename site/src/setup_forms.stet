@@ -95,8 +95,11 @@ view NoteAndButtons(edit note: Draft<Note>, on.cancel) {
 // Offers the names that are already in use, so that each is spelled one way. It leaves out any that
 // would be refused as a new name.
 view NameField(label: Str, typed: Str, known: [Text], on.enter: Text, ...Combobox) {
-  live offered =
-    Set.of(known).into_list().filter(name => name != typed and text_search.contains(name, typed) and not steers_direction(name))
+  live offered = Set.of(known)
+    .into_list()
+    .filter(
+      name => name != typed and text_search.contains(name, typed) and not steers_direction(name)
+    )
 
   <div>
     <label>
