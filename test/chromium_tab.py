@@ -55,6 +55,12 @@ class Tab:
     def press(self, label):
         self.run(f"[...document.querySelectorAll('button')].find(it => it.innerText == '{label}').click()")
 
+    def resize(self, width, height):
+        self.send("Emulation.setDeviceMetricsOverride", width=width, height=height, deviceScaleFactor=1, mobile=False)
+
+    def scroll_to(self, top):
+        self.run(f"scrollTo(0, {top}); new Promise(requestAnimationFrame)")
+
     def open_part(self, part_id):
         self.send("Page.navigate", url=f"{os.environ['URL']}/parts/{part_id}")
         # The server draws the page first, by its own clock, and then the script takes over.
