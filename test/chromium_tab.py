@@ -13,6 +13,7 @@ from contextlib import contextmanager
 from built_server import cookies
 
 PAPERS = {"A4": (8.27, 11.69), "Letter": (8.5, 11)}
+BOTTOM = 1_000_000  # Scrolling this far gets to the end of any page.
 FOOT = "document.querySelector('.sheet-foot')?.textContent.replace(/\\s/g, ' ')"
 
 # The page's clock runs from 09:00 on the day, plus `skipped` milliseconds.
@@ -58,13 +59,21 @@ class Tab:
     def resize(self, width, height):
         self.send("Emulation.setDeviceMetricsOverride", width=width, height=height, deviceScaleFactor=1, mobile=False)
 
-    def scroll_to(self, top):
-        self.run(f"scrollTo(0, {top}); new Promise(requestAnimationFrame)")
+    def scroll_to(self, top, left=0):
+        self.run(f"scrollTo({left}, {top}); new Promise(requestAnimationFrame)")
+
+    def follow_link(self, path):
+        self.wait_for(f"document.querySelector('a[href=\"{path}\"]')")
+        self.run(f"document.querySelector('a[href=\"{path}\"]').click()")
+
+    def open(self, path):
+        self.run("window.isOld = true")
+        self.send("Page.navigate", url=os.environ["URL"] + path)
+        # The server draws the page first, by its own clock, and then the script takes over.
+        self.wait_for(f"!window.isOld && {FOOT}?.includes('Mar 1, 2027, 9:00')")
 
     def open_part(self, part_id):
-        self.send("Page.navigate", url=f"{os.environ['URL']}/parts/{part_id}")
-        # The server draws the page first, by its own clock, and then the script takes over.
-        self.wait_for(f"location.href.endsWith('{part_id}') && {FOOT}?.includes('Mar 1, 2027, 9:00')")
+        self.open(f"/parts/{part_id}")
 
     def print(self, paper):
         width, height = paper  # in inches
@@ -99,8 +108,17 @@ def signed_in_tab(profile):
         process.wait()
 
 
+class Sheet(str):
+    """A sheet's text, with no spaces. `runs` has each piece of it, after its height above the paper's bottom edge, in pixels."""
+
+    def __new__(cls, runs):
+        sheet = super().__new__(cls, "".join(text for _, text in runs))
+        sheet.runs = runs
+        return sheet
+
+
 def read_sheets(pdf):
-    """Returns the text of each sheet of a PDF from Chromium, with no spaces."""
+    """Returns each sheet of a PDF from Chromium."""
     objects = {int(number): body for number, body in re.findall(rb"(?s)(\d+) 0 obj\n(.*?)\nendobj", pdf)}
 
     def follow(body, name):
@@ -119,12 +137,23 @@ def read_sheets(pdf):
         return found
 
     def read(page):
-        text = ""
-        for font, glyphs in re.findall(r"/(F\d+) [\d.]+ Tf|<(\w+)> Tj", stream(follow(page, b"Contents"))):
-            if font:
-                font_letters = letters(follow(page, font.encode()))
-            text += "".join(font_letters.get(int(glyph, 16), "") for glyph in re.findall("....", glyphs))
-        return squeezed(text)
+        runs, frames = [], [(1, 0)]  # Nothing is turned, so a frame is just a scale and a shift upward.
+        for line in stream(follow(page, b"Contents")).splitlines():
+            scale, shift = frames[-1]
+            match line.split():
+                case ["q"]:
+                    frames.append(frames[-1])
+                case ["Q"]:
+                    frames.pop()
+                case [_, _, _, y_scale, _, y, "cm"]:
+                    frames[-1] = (scale * float(y_scale), shift + scale * float(y))
+                case [font, _, "Tf"]:
+                    font_letters = letters(follow(page, font[1:].encode()))
+                case [*_, y, "Tm"]:
+                    runs.append([round((shift + scale * float(y)) * 96 / 72), ""])
+                case [*_, glyphs, "Tj"]:
+                    runs[-1][1] += squeezed("".join(font_letters.get(int(it, 16), "") for it in re.findall(r"\w{4}", glyphs)))
+        return Sheet(runs)
 
     return [read(body) for body in objects.values() if body.startswith(b"<</Type /Page\n")]
 
