@@ -56,7 +56,7 @@ Names:
 
 Printouts:
 - Whatever is printed while the screen says that the server isn't answering says that it may be out of date. It says so on any screen, whatever was pressed or dismissed, until the figures are current again. A part's printout says so on every sheet.
-- Every sheet of a printed part ends with the part's name, or "Unsaved part", and the date and time of printing. No sheet has only that.
+- Every sheet of a printed part ends with the part's name, or "Unsaved part", and the date and time of printing. That foot is whole and at the sheet's bottom, wherever the screen is scrolled to and whatever the tab has printed before. No sheet has only that.
 
 Saved parts:
 - A saved part is never edited, and its setup always exists.
@@ -99,6 +99,7 @@ Saved parts:
 - Choosing a row on Cut a part switches to its setup, keeps the legs and bends, and brings the answer into view. On a saved part, it copies the part to a new one on that setup, and saves nothing. Either way the legs keep their unit.
 - A saved part needs a name that no other part has. Its cutting length follows its setup's tests, and it says so when that differs from the length it was saved with.
 - A printed part has its setup, length, range, bend lines and warnings. The time of printing is by the device's clock.
+- Printing leaves the screen scrolled where it was, by the Print button or the browser's menu.
 - Print doesn't wait for the server, so it works in an outage. A connection that dies silently takes about 40 seconds to notice, and a printout in that time has no warning.
 - A printout also says that it may be out of date while a save is unanswered, since the page can't follow changes meanwhile. The page is printed in place of an open dialog if it has that warning, or if the dialog only asks a question.
 - There are no quotas on what one person can save.

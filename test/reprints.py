@@ -43,6 +43,20 @@ def check_each_depth(tab, hat_id):
             assert "139.40mm" in print_at(tab, top, "Hat 114", 5)[0]
 
 
+def check_while_print_waits(tab, hat_id):
+    """With a window, all of the printing is over before `print()` returns."""
+    tab.open_part(hat_id)
+    tab.scroll_to(40)
+    tab.run("""window.print = () => {
+      dispatchEvent(new Event('beforeprint'))
+      scrollTo(0, 0)
+      dispatchEvent(new Event('afterprint'))
+      window.isPrinted = true
+    }""")
+    tab.press("Print")
+    tab.wait_for("window.isPrinted && scrollY == 40")
+
+
 def check_another_part(tab, setup_id, hat_id):
     deck_id = call("parts/save", setup_id=setup_id, profile=square(20), name="Deck 20")
     tab.open_part(hat_id)
@@ -116,6 +130,7 @@ with tempfile.TemporaryDirectory(ignore_cleanup_errors=True) as folder:
         steel_id = add_steel()
         hat_id = call("parts/save", setup_id=steel_id, profile=HAT, name="Hat 114")
         check_each_depth(tab, hat_id)
+        check_while_print_waits(tab, hat_id)
         check_another_part(tab, steel_id, hat_id)
         check_changed_legs(tab, steel_id)
         check_in_an_outage(tab, steel_id)

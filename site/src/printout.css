@@ -14,5 +14,9 @@
   @supports (box-decoration-break: clone) {
     .printout { padding-bottom: 4.25rem; box-decoration-break: clone }
     .sheet-foot { position: fixed; inset: auto 1rem 0 }
+
+    /* Chromium skips a fixed box that it takes to be off the sheet, and wrongly counts the screen's
+       scrolling in that. It skips nothing that has a perspective, which leaves flat text as it is. */
+    .sheet-foot { perspective: 1px }
   }
 }

@@ -1,23 +1,42 @@
 // Puts a part's name and the time of printing at the foot of every sheet. A length follows its
 // setup's tests, so two printouts of one part can differ.
+import browser
 import locale
 import ./outage
 
 var printed_at = Clock.now()
 
-// This is for a printout that's made from the browser's own menu.
-task note_time {
+// A page is shorter on paper, and after printing, Chromium leaves it scrolled only as far as that.
+var scrolled_to = (0.0, 0.0)
+
+fn begin_printing() {
+  @printed_at = Clock.now()
+  @scrolled_to = (window.scroll_x, window.scroll_y)
+}
+
+fn scroll_back() { window.scroll_to(@scrolled_to.0, @scrolled_to.1) }
+
+// These two are for a printout that's made from the browser's own menu.
+task before_printing {
   loop {
     await Window.wait_for(["beforeprint"])
-    @printed_at = Clock.now()
+    begin_printing()
   }
 }
 
-// The page may get no turn to redraw once it has asked to print, so the time is drawn first.
+task after_printing {
+  loop {
+    await Window.wait_for(["afterprint"])
+    scroll_back()
+  }
+}
+
+// Once it has asked to print, the page may get no turn to redraw or hear events until that's over.
 pub fn print() {
-  @printed_at = Clock.now()
+  begin_printing()
   await next_draw()
-  Window.print()
+  window.print()  // Stet's own `Window.print` would only begin after the next line.
+  scroll_back()
 }
 
 pub view Printout(name: Str, children: view()) {
