@@ -136,9 +136,9 @@ def read_sheets(pdf):
                 found[glyph] = "".join(start) + chr(ord(end) + i)
         return found
 
-    def read(page):
-        runs, frames = [], [(1, 0)]  # Nothing is turned, so a frame is just a scale and a shift upward.
-        for line in stream(follow(page, b"Contents")).splitlines():
+    def read(owner, contents, frame):
+        runs, frames = [], [frame]  # Nothing is turned, so a frame is just a scale and a shift upward.
+        for line in stream(contents).splitlines():
             scale, shift = frames[-1]
             match line.split():
                 case ["q"]:
@@ -148,14 +148,18 @@ def read_sheets(pdf):
                 case [_, _, _, y_scale, _, y, "cm"]:
                     frames[-1] = (scale * float(y_scale), shift + scale * float(y))
                 case [font, _, "Tf"]:
-                    font_letters = letters(follow(page, font[1:].encode()))
+                    font_letters = letters(follow(owner, font[1:].encode()))
                 case [*_, y, "Tm"]:
                     runs.append([round((shift + scale * float(y)) * 96 / 72), ""])
                 case [*_, glyphs, "Tj"]:
                     runs[-1][1] += squeezed("".join(font_letters.get(int(it, 16), "") for it in re.findall(r"\w{4}", glyphs)))
-        return Sheet(runs)
+                case [name, "Do"]:  # What's faded, as a disabled button is, is kept apart.
+                    faded = follow(owner, name[1:].encode())
+                    runs += read(faded, faded, frames[-1])
+        return runs
 
-    return [read(body) for body in objects.values() if body.startswith(b"<</Type /Page\n")]
+    pages = [body for body in objects.values() if body.startswith(b"<</Type /Page\n")]
+    return [Sheet(read(page, follow(page, b"Contents"), (1, 0))) for page in pages]
 
 
 def squeezed(text):

@@ -18,6 +18,13 @@ def bend_lines(sheets):
     return re.findall(r"Bend(\d+),(?:up|down)([\d.]+)mm", "".join(sheets))
 
 
+def follow_links_to(tab, part_id, name):
+    tab.follow_link("/parts")
+    tab.wait_for("!document.querySelector('.printout')")
+    tab.follow_link(f"/parts/{part_id}")
+    tab.wait_for(f"{FOOT}?.includes('{name}')")
+
+
 def copy_to_new_part(tab):
     tab.press("Copy to a new part")
     tab.wait_for(f"{FOOT}?.includes('Unsaved part')")
@@ -62,9 +69,18 @@ def check_feet(sheets, name, is_stale=False):
         assert re.fullmatch(rf"{foot}\d+:\d\dAM", at_bottom) and abs(sheet.runs[-1][0] - FOOT_LINE) <= 1, sheet.runs
 
 
+def check_unbroken(tab, sheets):
+    """All of the screen's answer is on one sheet, and each heading is followed by its drawing's labels."""
+    answer = tab.run("document.querySelector('.answer').textContent")
+    legs = tab.run("[...document.querySelectorAll('.bent text')].map(it => it.textContent).join('')")
+    for whole in [answer, f"Once it's bent {legs}", "Bend lines, from leg 1's edge 1"]:
+        assert sum(squeezed(whole) in sheet for sheet in sheets) == 1, (whole, sheets)
+
+
 def check_printout(tab, paper, name, leg_count, is_stale=False):
     sheets = tab.print(paper)
     check_feet(sheets, name, is_stale)
+    check_unbroken(tab, sheets)
     assert "Cuttheflatto" in "".join(sheets) and len(bend_lines(sheets)) == leg_count - 1, sheets
     assert ("outofdate" in "".join(sheets)) == is_stale, sheets
     return sheets

@@ -6,7 +6,8 @@ from contextlib import nullcontext
 
 from built_server import add_steel, call, report, server
 from chromium_tab import BOTTOM, FOOT, PAPERS, signed_in_tab
-from printouts import FOOT_ROOM, check_feet, check_printout, copy_to_new_part, open_cut_screen, outage, square, type_leg, type_legs
+from printouts import FOOT_ROOM, check_feet, check_printout, copy_to_new_part, follow_links_to
+from printouts import open_cut_screen, outage, square, type_leg, type_legs
 
 HAT = {"legs": [20, 30, 50, 30, 20], "folds": ["up", "down", "down", "up"]}
 
@@ -24,13 +25,6 @@ def print_at(tab, top, name, leg_count, left=0, paper="A4", is_stale=False, by_b
     place_after = tab.run("new Promise(requestAnimationFrame).then(() => [scrollX, scrollY])")
     assert place_after == place, f"printing moved the screen from {place} to {place_after}"
     return sheets
-
-
-def follow_links_to(tab, part_id, name):
-    tab.follow_link("/parts")
-    tab.wait_for("!document.querySelector('.printout')")
-    tab.follow_link(f"/parts/{part_id}")
-    tab.wait_for(f"{FOOT}?.includes('{name}')")
 
 
 def check_each_depth(tab, hat_id):

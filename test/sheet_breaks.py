@@ -2,9 +2,9 @@
 """Prints parts whose answers or drawings come just where a sheet ends."""
 import tempfile
 
-from built_server import add_steel, server
-from chromium_tab import PAPERS, signed_in_tab, squeezed
-from printouts import check_printout, open_cut_screen, type_legs
+from built_server import add_steel, call, server
+from chromium_tab import BOTTOM, PAPERS, signed_in_tab, squeezed
+from printouts import check_printout, copy_to_new_part, follow_links_to, open_cut_screen, square, type_legs
 
 
 def print_unsaved(tab, setup_id, leg_count, paper):
@@ -32,9 +32,49 @@ def check_angle(tab, setup_id):
         assert any(squeezed(drawing) in sheet for sheet in sheets), sheets
 
 
+def check_every_size(tab, setup_id):
+    """These are printed one after another, with no reload, upright and sideways."""
+    for count in range(2, 21):
+        saved_name = f"Deck {count}"
+        follow_links_to(tab, call("parts/save", setup_id=setup_id, profile=square(count), name=saved_name), saved_name)
+        for name in [saved_name, "Unsaved part"]:
+            if name != saved_name:
+                copy_to_new_part(tab)
+            for width, height in PAPERS.values():
+                for paper in [(width, height), (height, width)]:
+                    tab.scroll_to(BOTTOM)
+                    check_printout(tab, paper, name, count)
+
+
+def check_largest_answer(tab):
+    """It has the longest names, legs and reason for a start, and lower paper moves the break through it."""
+    spec = {"metal": "W" * 60, "thickness": 1.5, "unit": "mm", "tooling": "W" * 100}
+    setup_id = call("setups/add", details={"spec": spec, "note": "W" * 300})
+    for leg_b in [52.5, 52.5001, 52.6002]:
+        call("strips/report", setup_id=setup_id, seen=spec, measured={"flat": 100, "leg_a": 50, "leg_b": leg_b})
+    call("starts/add", setup_id=setup_id, seen={"tests": 3, "rulings": 0, "starts": 0}, first_number=2, reason="W" * 300)
+    profile = square(20) | {"legs": [99_999.9999] * 20}
+    tab.open_part(call("parts/save", setup_id=setup_id, profile=profile, name="W" * 80))
+    for name in ["W" * 80, "Unsaved part"]:
+        if name == "Unsaved part":
+            copy_to_new_part(tab)
+        for pixels in range(780, 1130, 25):
+            check_printout(tab, (8.27, pixels / 96), name, 20)
+
+
+def check_narrow_paper(tab, setup_id):
+    """One drawing goes below the other, as it does with wide margins or enlarged print."""
+    tab.open_part(call("parts/save", setup_id=setup_id, profile=square(3), name="Narrow"))
+    for pixels in range(700, 1100, 10):
+        check_printout(tab, (6.3, pixels / 96), "Narrow", 3)
+
+
 with tempfile.TemporaryDirectory(ignore_cleanup_errors=True) as folder:
     with server(f"{folder}/data"), signed_in_tab(f"{folder}/profile") as tab:
         tab.resize(1280, 650)
         steel_id = add_steel()
         check_answers(tab, steel_id)
         check_angle(tab, steel_id)
+        check_every_size(tab, steel_id)
+        check_largest_answer(tab)
+        check_narrow_paper(tab, steel_id)
