@@ -57,6 +57,7 @@ Names:
 Printouts:
 - Whatever is printed while the screen says that the server isn't answering says that it may be out of date. It says so on any screen, whatever was pressed or dismissed, until the figures are current again. A part's printout says so on every sheet.
 - Every sheet of a printed part ends with the part's name, or "Unsaved part", and the date and time of printing. That foot is whole and at the sheet's bottom, wherever the screen is scrolled to and whatever the tab has printed before. No sheet has only that.
+- On A4 and Letter, the box with a part's answer is whole on one sheet, and each drawing is on the same sheet as its heading. The list of bend lines may run on. No length, range or bend line is missing or covered.
 
 Saved parts:
 - A saved part is never edited, and its setup always exists.

@@ -6,4 +6,7 @@ dd { margin: 0; font-weight: 700; font-variant-numeric: tabular-nums }
 .length { font-size: clamp(2.25rem, 6vw, 3.75rem); line-height: 1.1; letter-spacing: -0.02em; color: var(--primary-text) }
 .range { font-size: 1.35rem }
 
-@media print { .answer, .answer * { background: none; color: inherit } }
+@media print {
+  .answer { break-inside: avoid }
+  .answer, .answer * { background: none; color: inherit }
+}

@@ -3,7 +3,6 @@ figure { display: flex; flex-direction: column; gap: 0.75rem; margin: 0 }
 figcaption { font-weight: 600; color: var(--foreground) }
 
 .bent { max-height: 16rem; margin-block: auto }
-@media print { .bent { margin-block: 0 } }  /* Halfway down a long card may be on the next sheet. */
 .bent text.at-end { text-anchor: end }
 .bent text.at-start { text-anchor: start }
 
@@ -18,3 +17,9 @@ figcaption { font-weight: 600; color: var(--foreground) }
 @container (width < 480px) { .from-480 { display: none } }
 
 strong { font-variant-numeric: tabular-nums }
+
+/* Only the list of bend lines may run on to the next sheet, so the other card doesn't stretch with it. */
+@media print {
+  figure:first-child { align-self: start; break-inside: avoid }
+  figcaption { break-after: avoid }
+}
