@@ -2,7 +2,7 @@
 """Prints parts whose answers or drawings come just where a sheet ends."""
 import tempfile
 
-from built_server import add_steel, call, server
+from built_server import add_steel, call, report, server, steel
 from chromium_tab import BOTTOM, PAPERS, signed_in_tab, squeezed
 from printouts import check_printout, copy_to_new_part, follow_links_to, open_cut_screen, square, type_legs
 
@@ -69,6 +69,13 @@ def check_narrow_paper(tab, setup_id):
         check_printout(tab, (6.3, pixels / 96), "Narrow", 3)
 
 
+def check_two_full_sheets(tab):
+    """The first ends just below the answer, and a long note fills up the second."""
+    setup_id = call("setups/add", details={"spec": steel("V16 die"), "note": "\n".join(["Wipe the die."] * 16)})
+    report(setup_id, 52.65, "V16 die")
+    print_unsaved(tab, setup_id, 9, "A4")
+
+
 with tempfile.TemporaryDirectory(ignore_cleanup_errors=True) as folder:
     with server(f"{folder}/data"), signed_in_tab(f"{folder}/profile") as tab:
         tab.resize(1280, 650)
@@ -78,3 +85,4 @@ with tempfile.TemporaryDirectory(ignore_cleanup_errors=True) as folder:
         check_every_size(tab, steel_id)
         check_largest_answer(tab)
         check_narrow_paper(tab, steel_id)
+        check_two_full_sheets(tab)
