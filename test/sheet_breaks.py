@@ -76,6 +76,20 @@ def check_two_full_sheets(tab):
     print_unsaved(tab, setup_id, 9, "A4")
 
 
+def check_no_space_at_the_end(tab, setup_id):
+    """Wherever the sheets break, it adds no space after the last line, which could spill onto a new sheet."""
+    open_cut_screen(tab, setup_id)
+    type_legs(tab, [50] * 6)
+    tab.run("""document.styleSheets[0].insertRule('.printout::after { display: block; content: "End" }')""")
+    for width in [6.3, 8.27, 11]:
+        spaces = set()
+        for pixels in range(600, 1130, 12):
+            heights = {text: height for height, text in tab.print((width, pixels / 96))[-1].runs}
+            if "Bend5,up" in heights:
+                spaces.add(heights["Bend5,up"] - heights["End"])
+        assert max(spaces) - min(spaces) <= 1, f"the space at the end is any of {sorted(spaces)} pixels"
+
+
 with tempfile.TemporaryDirectory(ignore_cleanup_errors=True) as folder:
     with server(f"{folder}/data"), signed_in_tab(f"{folder}/profile") as tab:
         tab.resize(1280, 650)
@@ -86,3 +100,4 @@ with tempfile.TemporaryDirectory(ignore_cleanup_errors=True) as folder:
         check_largest_answer(tab)
         check_narrow_paper(tab, steel_id)
         check_two_full_sheets(tab)
+        check_no_space_at_the_end(tab, steel_id)
