@@ -5,3 +5,11 @@
 /* Scrolling to it keeps the answer clear of the top bar. Beside the legs, it shows the setup too. */
 #outcome { scroll-margin-top: 5rem; outline: none }
 @media (min-width: 56rem) { #outcome { scroll-margin-top: 100vh } }
+
+/* On paper this is laid out as on the screen, but with no grid. printout.css says why. */
+@media print { .with-sidebar { display: flow-root } }
+@media print and (width < 56rem) { #outcome { margin-top: 1.5rem } }
+@media print and (width >= 56rem) {
+  .with-sidebar > .card { float: left; width: 23rem }
+  #outcome { margin-left: 24.5rem }
+}
