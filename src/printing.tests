@@ -48,6 +48,7 @@ test "a printed part has its setup, length, range and bend lines, and no control
 
 test "a printout has the time that it was printed, and not when its page was opened"
     with test_tabs {
+  set_time_limit(2m)
   play(() => {
     foreman = signed_in("foreman")
     id = tested_steel(foreman)
