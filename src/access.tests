@@ -2,12 +2,11 @@ import server/access_test { Customer }
 import server/scenarios { TestClient, anonymous }
 import server/two_worlds
 import ../share/specs { Spec }
-import ./account { joined, signed_in }
 import ./main { play }
-import ./parts { save_channel }
-import ./people { invited }
-import ./setups { add_setup, steel }
-import ./strips { report_all }
+import ./people
+import ./helpers/accounts { invited, joined, signed_in }
+import ./helpers/requests { add_setup, report_all, save_channel }
+import ./helpers/samples { steel }
 
 // The whole shop works on the same data, so what this checks is the roles. It finds each export by
 // itself, and fails if an operator or someone who has signed out can use one that isn't for them.

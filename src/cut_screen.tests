@@ -1,45 +1,15 @@
 // Scenes on the screen that gives a cutting length.
 import test_tabs { BrowserTab, css, open_blank_tab }
-import server/scenarios { TestClient, becomes_true }
-import ../share/lengths { Length }
-import ./account { joined, sign_in_by_form, signed_in }
+import server/scenarios { becomes_true }
 import ./main { play }
-import ./parts { save_channel }
-import ./setup_screen { position }
-import ./setups { Details, add_setup, aluminum, steel }
-import ./strips { report_all, send_ruling }
+import ./setups { Details }
+import ./helpers/accounts { joined, signed_in }
+import ./helpers/requests { add_setup, report_all, save_channel, send_ruling }
+import ./helpers/samples { aluminum, steel }
+import ./helpers/screens { answer, enter_legs, entered, position, sign_in_by_form, typed_legs }
+import ./helpers/shops { tested_steel }
 
 with scenarios
-
-// Returns a setup whose median is 2.65, though its mean is 2.675.
-pub fn tested_steel(foreman: TestClient) -> Text {
-  id = add_setup(foreman, steel)
-  report_all(foreman, id, [2.9, 2.5, 2.7, 2.6])
-  id
-}
-
-// Returns a setup whose median is 2.65, and whose tests are close together.
-pub fn v12(foreman: TestClient) -> Text {
-  id = add_setup(foreman, steel)
-  report_all(foreman, id, [2.62, 2.7, 2.58, 2.65, 2.66])
-  id
-}
-
-pub fn enter_hat(tab: BrowserTab) {
-  tab.click("Hat")
-  enter_legs(tab, ["20", "30", "50", "30", "20"])
-}
-
-pub fn enter_legs(tab: BrowserTab, legs: [Str]) {
-  for i, leg in legs { tab.type("Leg {i + 1}", leg) }
-}
-
-pub fn typed_legs(tab: BrowserTab) -> List<Text> {
-  List.filled_by(tab.count(css(".leg")), i => tab.value("Leg {i + 1}"))
-}
-
-// The cutting length and its range, or nothing if there's none.
-pub fn answer(tab: BrowserTab) -> List<Text> { tab.texts(css(".answer dd")) }
 
 test "an operator gets a length and a range, which follow the legs" with test_tabs {
   play(() => {
@@ -120,14 +90,6 @@ fn make_entry(tab: BrowserTab, entry: Entry, part_id: Str) {
       tab.click("Copy to a new part")
     }
   }
-}
-
-// Each leg's length, or none while it's blank, and the bend before it.
-pub fn entered(tab: BrowserTab) -> List<(Length?, Text)> {
-  List.filled_by(tab.count(css(".leg")), i => {
-    fold = if i == 0 { "" } else { tab.value("Bend before leg {i + 1}") }
-    (Length.read(tab.value("Leg {i + 1}")), fold)
-  })
 }
 
 test "whatever has been entered for a part, a reload changes none of it" with test_tabs {

@@ -5,11 +5,11 @@ import server/scenarios { TestClient }
 import ../share/cutting { Legs, most_legs }
 import ../share/lengths { Length, Measurement }
 import ../share/profiles { Fold, Profile }
-import ./account { signed_in }
-import ./cut_screen { answer }
-import ./leg_units { tested_setups }
 import ./main { play }
 import ./parts
+import ./helpers/accounts { signed_in }
+import ./helpers/screens { answer }
+import ./helpers/shops { tested_setups }
 
 with scenarios, test_tabs
 
@@ -29,7 +29,7 @@ fn show_on(tab: BrowserTab, medium: Medium) {
 
 fn hat(legs: Legs) -> Profile { Profile { legs, folds: [:up, :down, :down, :up] } }
 
-pub fn deck() -> Profile {
+fn deck() -> Profile {
   legs: Legs = [12, 25, 40, 25, 12, 25, 40, 25, 12, 25, 40, 25, 12, 25, 40, 25, 12, 25, 40, 300]
   folds: [Fold] = [:up, :down, :down, :up]
   Profile { legs, folds: List.filled_by(19, i => folds[i % 4]) }

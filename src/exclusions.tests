@@ -4,12 +4,13 @@ import tasks
 import test_tabs { css }
 import server/scenarios { TestClient, becomes_true, wait }
 import ../share/bends { Summary }
-import ./account { joined, signed_in }
 import ./main { play }
-import ./people { invited }
-import ./setup_screen { figures, position, row }
-import ./setups { add_setup, steel }
-import ./strips { report_all, send_ruling, summary_of }
+import ./people
+import ./strips
+import ./helpers/accounts { invited, joined, signed_in }
+import ./helpers/requests { add_setup, report_all, send_ruling, summary_of }
+import ./helpers/samples { steel }
+import ./helpers/screens { figures, position, row }
 
 with scenarios
 

@@ -1,11 +1,12 @@
 // What becomes of a foreman's invitations once that foreman has gone.
 import tasks
 import server/scenarios { TestClient, anonymous, checkpoint, kill, start }
-import ./account { mailed_code, signed_in }
+import ./account
 import ./main { play }
-import ./people { id_of, invited }
-import ./roles { Role }
+import ./people
 import ./reset
+import ./roles { Role }
+import ./helpers/accounts { id_of, invited, mailed_code, signed_in }
 
 with scenarios
 

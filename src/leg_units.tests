@@ -2,26 +2,20 @@
 import calls { Edit }
 import random
 import test_tabs { BrowserTab, css }
-import server/scenarios { TestClient, wait }
+import server/scenarios { wait }
 import ../share/lengths { Unit }
 import ../share/profiles { Profile }
 import ../share/specs { Spec }
-import ./account { signed_in }
-import ./cut_screen { answer, enter_legs, typed_legs }
 import ./main { play }
-import ./setups { Details, add_setup, aluminum, steel }
-import ./strips { report_all }
 import ./parts
+import ./setups { Details }
+import ./helpers/accounts { signed_in }
+import ./helpers/requests { add_setup, report_all }
+import ./helpers/samples { aluminum, steel }
+import ./helpers/screens { answer, enter_legs, typed_legs }
+import ./helpers/shops { tested_setups }
 
 with scenarios, test_tabs
-
-// Returns the ids of a steel whose median is 2.65 mm, and an aluminum whose median is 0.215 in.
-pub fn tested_setups(foreman: TestClient) -> (Text, Text) {
-  (steel_id, aluminum_id) = (add_setup(foreman, steel), add_setup(foreman, aluminum))
-  report_all(foreman, steel_id, [2.62, 2.7, 2.58, 2.65, 2.66])
-  report_all(foreman, aluminum_id, [0.21, 0.215, 0.22])
-  (steel_id, aluminum_id)
-}
 
 fn choose(tab: BrowserTab, spec: Spec) {
   tab.click(css(".setup-select"))

@@ -1,11 +1,12 @@
 // Scenes on the notice that typing may be lost. If it's ever false, people learn to ignore it.
 import test_tabs { BrowserTab, css }
 import server/scenarios { wait }
-import ./account { joined, signed_in }
-import ./cut_screen { answer, enter_hat, typed_legs, v12 }
 import ./main { play }
-import ./presses { Press, get_ready }
-import ./strips { send_ruling }
+import ./helpers/accounts { joined, signed_in }
+import ./helpers/presses { Press, get_ready }
+import ./helpers/requests { send_ruling }
+import ./helpers/screens { answer, enter_hat, typed_legs }
+import ./helpers/shops { v12 }
 
 with scenarios, test_tabs
 

@@ -6,15 +6,13 @@ import ../share/cutting { most_legs }
 import ../share/lengths { Measurement }
 import ../share/profiles { Fold, Profile }
 import ../share/specs { Spec }
-import ./account { joined, signed_in }
-import ./cut_screen { answer, enter_legs, entered, typed_legs }
 import ./main { play }
 import ./parts
-import ./printing { print_part }
-import ./setups { add_setup, aluminum, steel }
-import ./shifted_setups { hat }
-import ./starts { send_start }
-import ./strips { report_all, send_ruling }
+import ./setups
+import ./helpers/accounts { joined, signed_in }
+import ./helpers/requests { add_setup, report_all, send_ruling, send_start }
+import ./helpers/samples { aluminum, hat, steel }
+import ./helpers/screens { answer, enter_hat, enter_legs, entered, print_part, typed_legs }
 
 with scenarios, test_tabs
 
@@ -175,11 +173,6 @@ test "every die has a row, however many there are" {
 }
 
 // ## Cut a part, and choosing a row
-
-fn enter_hat(tab: BrowserTab) {
-  tab.click("Hat")
-  enter_legs(tab, ["20", "30", "50", "30", "20"])
-}
 
 fn has_hat(tab: BrowserTab) -> Bool {
   entered(tab) == [(20, ""), (30, "up"), (50, "down"), (30, "down"), (20, "up")]

@@ -2,13 +2,13 @@
 import test_server
 import test_tabs { BrowserTab, css, open_tab }
 import server/scenarios { TestClient, becomes_true, wait }
-import ./account { joined, sign_in_by_form, signed_in }
-import ./cut_screen { answer, enter_hat, v12 }
 import ./main { play }
-import ./starts { send_start }
-import ./strips { report_all }
 import ./parts
-import ./presses { Press, get_ready }
+import ./helpers/accounts { joined, signed_in }
+import ./helpers/presses { Press, get_ready }
+import ./helpers/requests { report_all, send_start }
+import ./helpers/screens { answer, enter_hat, sign_in_by_form }
+import ./helpers/shops { v12 }
 
 with scenarios, test_tabs
 

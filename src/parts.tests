@@ -1,21 +1,15 @@
 import tasks
 import test_tabs { css }
-import server/scenarios { TestClient, kill, start }
-import ./account { joined, signed_in }
-import ./cut_screen { answer, enter_legs, tested_steel }
+import server/scenarios { kill, start }
 import ./main { play }
-import ./setup_screen { row }
-import ./setups { add_setup, aluminum, steel }
-import ./strips { report_all, send_ruling }
+import ./setups
+import ./helpers/accounts { joined, signed_in }
+import ./helpers/requests { add_setup, report_all, save_channel, send_ruling }
+import ./helpers/samples { aluminum, channel, steel }
+import ./helpers/screens { answer, enter_legs, row }
+import ./helpers/shops { tested_steel }
 
 with scenarios
-
-const channel = Profile { legs: [20, 100, 30], folds: [:up, :up] }
-
-// Returns the part's id.
-pub fn save_channel(client: TestClient, setup_id: Str, name: PartName) -> Text {
-  client.send(Server.parts.save(setup_id, channel, name))
-}
 
 test "each saved part follows its own setup's tests" {
   play(() => {

@@ -2,10 +2,10 @@
 import test_tabs { BoundingBox, BrowserTab, css, role }
 import server/scenarios { wait }
 import ../share/lengths { Measurement }
-import ./account { joined, signed_in }
 import ./main { play }
-import ./setups { add_setup, steel }
-import ./strips { report_all }
+import ./helpers/accounts { joined, signed_in }
+import ./helpers/requests { add_setup, report_all }
+import ./helpers/samples { steel }
 
 with scenarios, test_tabs
 

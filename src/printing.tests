@@ -1,28 +1,21 @@
 // Scenes that read a part as it's printed, since that's what is taken to the shear.
 import calls { Seen }
 import test_tabs { BrowserTab, css }
-import server/scenarios { TestClient, becomes_true, wait }
+import server/scenarios { becomes_true, wait }
 import ../share/cutting { most_legs }
 import ../share/lengths { Measurement }
 import ../share/profiles { Fold, Profile }
 import ../share/specs { Spec }
-import ./account { joined, signed_in }
-import ./cut_screen { answer, enter_legs, tested_steel }
 import ./main { play }
-import ./parts { save_channel }
-import ./setups { Details, aluminum }
-import ./strips { report_all, send_ruling }
+import ./parts
+import ./setups { Details }
+import ./helpers/accounts { joined, signed_in }
+import ./helpers/requests { report_all, save_channel, send_ruling }
+import ./helpers/samples { aluminum }
+import ./helpers/screens { answer, enter_legs, print_part }
+import ./helpers/shops { tested_steel }
 
 with scenarios
-
-// The tab is as large as a sheet of A4 or Letter is inside its margins. Its `texts` leave out
-// whatever isn't printed.
-pub fn print_part(client: TestClient, part_id: Str) -> BrowserTab {
-  paper = client.open_tab("/parts/{part_id}")
-  paper.resize(700, 960)
-  paper.set_printing(true)
-  paper
-}
 
 fn warnings(paper: BrowserTab) -> List<Text> { paper.texts(css(".alert")) }
 

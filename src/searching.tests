@@ -2,12 +2,12 @@
 import test_tabs { css }
 import server/scenarios { wait }
 import ../share/specs { Spec }
-import ./account { joined, signed_in }
-import ./cut_screen { tested_steel }
 import ./main { play }
-import ./parts { save_channel }
-import ./setups { add_setup }
-import ./strips { Report, send_report, send_ruling, strip_with }
+import ./strips { Report }
+import ./helpers/accounts { joined, signed_in }
+import ./helpers/requests { add_setup, save_channel, send_report, send_ruling }
+import ./helpers/samples { strip_with }
+import ./helpers/shops { tested_steel }
 
 // One from each kind of name, note and reason in the shop below.
 const typed_words = ["Brass", "Gooseneck", "Bracket", "zoltan", "Foreman", "Oily", "Overbent"]

@@ -3,10 +3,12 @@ import calls { Seen }
 import test_tabs { BrowserTab, css }
 import server/scenarios { becomes_true, wait }
 import ../share/specs { Spec }
-import ./account { joined, signed_in }
 import ./main { play }
-import ./setups { add_setup, aluminum, editing, steel }
-import ./strips { report_all, summary_of }
+import ./setups
+import ./helpers/accounts { joined, signed_in }
+import ./helpers/requests { add_setup, editing, report_all, summary_of }
+import ./helpers/samples { aluminum, steel }
+import ./helpers/screens { figures, position, row }
 
 with scenarios
 
@@ -14,13 +16,6 @@ fn measure(tab: BrowserTab, flat: Str, leg_a: Str, leg_b: Str) {
   tab.type("Flat (mm)", flat)
   tab.type("Leg A (mm)", leg_a)
   tab.type("Leg B (mm)", leg_b)
-}
-
-pub fn figures(tab: BrowserTab) -> List<Text> { tab.texts(css(".stats dd")) }
-
-// The cells of a table's row, which counts from 1.
-pub fn row(tab: BrowserTab, number: Int) -> List<Text> {
-  tab.texts(css("tbody tr:nth-child({number}) > *"))
 }
 
 test "an operator reports a test, and a colleague's screen follows" with test_tabs {
@@ -85,12 +80,6 @@ test "the list gives each setup's own figures, in its own unit" with test_tabs {
     dots = [1, 2, 3, 4].map(n => position(tab, ".scatter circle:nth-of-type({n})", "cx"))
     expect dots == ["-2.9", "-8.8", "20.6", "2.9"]
   })
-}
-
-// Reads an attribute such as "37.5" or "37.5%", to one decimal.
-pub fn position(tab: BrowserTab, selector: Str, name: Str) -> Text {
-  written = tab.attribute(css(selector), name) else panic("it has no such attribute")
-  (written.cut('%').0.to_float() else panic("it isn't a number")).to_fixed(1)
 }
 
 test "the plot puts each test, the median and the range at their heights" with test_tabs {

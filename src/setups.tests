@@ -1,19 +1,13 @@
 import tasks
 import test_tabs { BrowserTab, css, open_tab }
-import server/scenarios { TestClient, anonymous, wait }
-import ./account { joined, signed_in }
+import server/scenarios { anonymous, wait }
 import ./main { play }
-import ./strips { report_all, send_ruling, strip_with, summary_of }
+import ./strips
+import ./helpers/accounts { joined, signed_in }
+import ./helpers/requests { add_setup, editing, report_all, send_ruling, summary_of }
+import ./helpers/samples { aluminum, steel, strip_with }
 
 with scenarios
-
-pub const steel = Spec { metal: "Mild steel", thickness: 1.5, tooling: "V12 die" }
-pub const aluminum = Spec { metal: "Aluminum", thickness: 0.125, unit: :inch, tooling: "1 in die" }
-
-// Returns the setup's id.
-pub fn add_setup(foreman: TestClient, spec: Spec) -> Text {
-  foreman.send(Server.setups.add(Details { spec }))
-}
 
 test "a new shop has no setups, and a visitor is asked to sign in" with test_tabs {
   play(() => {
@@ -84,10 +78,6 @@ test "a setup can't be listed again in another spelling or unit" {
     )
     expect add_setup(foreman, twin) fails e and e.message.contains("already in use")
   })
-}
-
-pub fn editing(id: Str, was: Spec, now: Spec) -> calls.ExportCall<Details> {
-  Server.setups.update(id, Edit.of(Details { spec: was }, Details { spec: now }))
 }
 
 test "an operator can't list, edit or retire a setup" with test_tabs {

@@ -1,10 +1,10 @@
 // Scenes in which a shape is chosen for a part that already has legs.
 import test_tabs { css }
 import server/scenarios
-import ./account { signed_in }
-import ./cut_screen { answer, enter_legs, entered }
-import ./leg_units { tested_setups }
 import ./main { play }
+import ./helpers/accounts { signed_in }
+import ./helpers/screens { answer, enter_legs, entered }
+import ./helpers/shops { tested_setups }
 
 with scenarios, test_tabs
 
@@ -14,11 +14,11 @@ test "a channel asks before it drops a hat's last two legs, unless they're blank
     tab = foreman.open_tab("/cut?setup={tested_setups(foreman).0}")
     tab.click("Hat")
     enter_legs(tab, ["20", "30", "50", "30", "20"])
-    hat = entered(tab)
+    before = entered(tab)
     tab.click("Channel")
     expect answer(tab)[0] == "139.40 mm" and tab.is_visible("Drop 2 legs?")
     tab.click("Cancel")
-    expect answer(tab)[0] == "139.40 mm" and entered(tab) == hat
+    expect answer(tab)[0] == "139.40 mm" and entered(tab) == before
 
     tab.click("Channel")
     tab.click("Drop")

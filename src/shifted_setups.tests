@@ -1,40 +1,18 @@
 // Scenes in which a new coil shifts a setup's tests.
 import calls { Seen }
-import test_tabs { BrowserTab, css }
-import server/scenarios { TestClient, wait }
+import test_tabs
+import server/scenarios { wait }
 import ../share/lengths { Measurement }
-import ../share/profiles { Profile }
 import ../share/shifts { Shift }
-import ./account { joined, signed_in }
-import ./cut_screen { answer, enter_legs }
 import ./main { play }
-import ./parts
-import ./printing { print_part }
-import ./setups { add_setup, steel }
-import ./strips { report_all, send_ruling }
+import ./setups
+import ./helpers/accounts { joined, signed_in }
+import ./helpers/requests { add_setup, report_all, send_ruling }
+import ./helpers/samples { new_coil, old_coil, steel }
+import ./helpers/screens { answer, enter_legs, print_part, shift_warnings, statuses }
+import ./helpers/shops { Shop, shop_with_a_new_coil }
 
 with scenarios, test_tabs
-
-const old_coil: List<Measurement> = [2.62, 2.7, 2.58, 2.65, 2.66]
-const new_coil: List<Measurement> = [2.84, 2.88, 2.85, 2.82, 2.86]
-pub const hat = Profile { legs: [20, 30, 50, 30, 20], folds: [:up, :down, :down, :up] }
-
-// `id` is the steel's.
-pub data Shop { foreman: TestClient, ann: TestClient, id: Text, hat_id: Text }
-
-// Ann has reported 15 tests of the old coil and 5 of the new, and then saved Hat 114.
-pub fn shop_with_a_new_coil() -> Shop {
-  (foreman, ann) = (signed_in("foreman"), joined("ann"))
-  id = add_setup(foreman, steel)
-  report_all(ann, id, old_coil + old_coil + old_coil + new_coil)
-  Shop { foreman, ann, id, hat_id: ann.send(Server.parts.save(id, hat, "Hat 114")) }
-}
-
-pub fn shift_warnings(tab: BrowserTab) -> List<Text> { tab.texts(css(".shift")) }
-
-pub fn statuses(client: TestClient, address: Str) -> List<Text> {
-  client.open_tab(address).texts(css("td .status"))
-}
 
 const steel_warning = "This setup has shifted. Its last 5 tests that count, from test 16, have a median of 2.85 mm against its 2.66 mm."
 

@@ -8,14 +8,13 @@ import ../share/names { is_readable, steers_direction }
 import ../share/profiles { Profile }
 import ../share/specs { Spec }
 import ./account
-import ./account { joined, signed_in }
-import ./cut_screen { tested_steel }
 import ./main { play }
-import ./parts { save_channel }
 import ./people
-import ./setups { add_setup, aluminum, editing, steel }
-import ./strips { report_all }
 import ./state { Part, Setup, State }
+import ./helpers/accounts { joined, signed_in }
+import ./helpers/requests { add_setup, editing, report_all, save_channel }
+import ./helpers/samples { aluminum, steel }
+import ./helpers/shops { tested_steel }
 
 test "an invisible character doesn't free a colleague's name" with scenarios {
   play(() => {

@@ -6,13 +6,14 @@ import ../share/cutting { most_legs }
 import ../share/lengths { Measurement }
 import ../share/profiles { Fold, Profile }
 import ./main { play }
-import ./parts { save_channel }
-import ./people { invited }
-import ./setup_screen { figures }
-import ./setups { add_setup, aluminum, steel }
-import ./shifted_setups { Shop, hat, shop_with_a_new_coil }
-import ./starts { send_start }
-import ./strips { report_all, send_ruling }
+import ./parts
+import ./setups
+import ./starts
+import ./helpers/accounts { invited }
+import ./helpers/requests { add_setup, report_all, save_channel, send_ruling, send_start }
+import ./helpers/samples { aluminum, hat, steel }
+import ./helpers/screens { figures }
+import ./helpers/shops { Shop, shop_with_a_new_coil }
 
 with scenarios, test_tabs
 

@@ -2,15 +2,15 @@
 import calls { Seen }
 import test_tabs { BrowserTab, css }
 import server/scenarios { kill, start, wait }
-import ./account { signed_in }
-import ./cut_screen { answer, enter_legs }
 import ./main { play }
-import ./printing { print_part }
-import ./setup_screen { figures, position, row }
-import ./setups { add_setup, steel }
-import ./shifted_setups { Shop, shift_warnings, shop_with_a_new_coil, statuses }
-import ./starts { send_start }
-import ./strips { report_all, send_ruling }
+import ./setups
+import ./helpers/accounts { signed_in }
+import ./helpers/requests { add_setup, report_all, send_ruling, send_start }
+import ./helpers/samples { steel }
+import ./helpers/screens {
+  answer, enter_legs, figures, position, print_part, row, shift_warnings, statuses,
+}
+import ./helpers/shops { Shop, shop_with_a_new_coil }
 
 with scenarios, test_tabs
 

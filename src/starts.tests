@@ -1,35 +1,24 @@
 // These call the server directly, as anyone could.
 import random
 import tasks
-import server/scenarios { TestClient, anonymous, kill, start }
+import server/scenarios { anonymous, kill, start }
 import ../share/bends { Summary }
 import ../share/cutting { Cut }
 import ../share/lengths { FineLength, Length }
 import ../share/shifts { Shift }
 import ../share/specs { Spec }
-import ./account { signed_in }
 import ./main { play }
 import ./parts
-import ./people { invited }
-import ./setups { add_setup, aluminum, editing, steel }
-import ./shifted_setups { Shop, hat, shop_with_a_new_coil }
-import ./strips { report_all, send_ruling, strip_with, summary_of }
+import ./setups
+import ./strips
+import ./helpers/accounts { invited, signed_in }
+import ./helpers/requests {
+  add_setup, editing, report_all, send_ruling, send_start, summary_of, tally_now,
+}
+import ./helpers/samples { aluminum, hat, steel, strip_with }
+import ./helpers/shops { Shop, shop_with_a_new_coil }
 
 with scenarios
-
-fn tally_now(client: TestClient, setup_id: Str) -> Tally {
-  tests = client.send(Server.strips.list(setup_id))
-  Tally {
-    tests: tests.size,
-    rulings: tests.sum(test => Int(test.rulings.size)),
-    starts: client.send(Server.starts.list(setup_id)).size,
-  }
-}
-
-// Starts a setup afresh as it stands now.
-pub fn send_start(client: TestClient, setup_id: Str, number: Int, reason: Note = "Coil 4471") {
-  client.send(Server.starts.add(setup_id, Seen.of(tally_now(client, setup_id)), number, reason))
-}
 
 fn Shop.hat_cut(self) -> Cut? { @ann.send(Server.parts.one(@hat_id)).cut }
 

@@ -1,42 +1,14 @@
 // These call the server directly, as anyone could.
 import tasks
-import server/scenarios { TestClient, anonymous, kill, start }
+import server/scenarios { anonymous, kill, start }
 import ../share/bends { Summary }
-import ./account { joined, signed_in }
 import ./main { play }
-import ./setups { add_setup, steel }
+import ./setups
+import ./helpers/accounts { joined, signed_in }
+import ./helpers/requests { add_setup, report_all, send_report, summary_of }
+import ./helpers/samples { steel, strip_with }
 
 with scenarios
-
-// A strip whose bend took `difference`.
-pub fn strip_with(difference: Measurement) -> Report {
-  Report { flat: 100, leg_a: 50, leg_b: difference + 50 }
-}
-
-pub fn send_report(operator: TestClient, setup_id: Str, measured: Report) -> Int {
-  seen = Seen.of(operator.send(Server.setups.one(setup_id)).spec)
-  operator.send(Server.strips.report(setup_id, seen, measured))
-}
-
-pub fn report_all(operator: TestClient, setup_id: Str, differences: [Measurement]) {
-  for difference in differences { _ = send_report(operator, setup_id, strip_with(difference)) }
-}
-
-pub fn summary_of(client: TestClient, setup_id: Str) -> Summary? {
-  client.send(Server.setups.one(setup_id)).summary
-}
-
-// Rules on a test as it stands now.
-pub fn send_ruling(
-  client: TestClient,
-  setup_id: Str,
-  number: Int,
-  verdict: Verdict,
-  reason: Note = "",
-) {
-  seen = Seen.of(Int(client.send(Server.strips.list(setup_id))[number - 1].rulings.size))
-  client.send(Server.strips.rule_on(setup_id, number, seen, verdict, reason))
-}
 
 test "everyone's tests are pooled, and they last through a restart" {
   play(() => {

@@ -1,9 +1,9 @@
 // Leads up to each press that calls the server, for the tests that have to hold of them all.
 import test_tabs { BrowserTab, css }
-import ./account { signed_in }
-import ./cut_screen { v12 }
-import ./parts { save_channel }
-import ./people
+import ../people
+import ./accounts { signed_in }
+import ./requests { save_channel }
+import ./shops { v12 }
 
 pub type Press =
   | link
