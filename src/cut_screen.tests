@@ -4,16 +4,18 @@ import server/scenarios { becomes_true }
 import ./main { play }
 import ./setups { Details }
 import ./helpers/accounts { joined, signed_in }
-import ./helpers/requests { add_setup, report_all, save_channel, send_ruling }
-import ./helpers/samples { aluminum, steel }
-import ./helpers/screens { answer, enter_legs, entered, position, sign_in_by_form, typed_legs }
-import ./helpers/shops { tested_steel }
+import ./helpers/requests { add_setup, add_tested, report_all, save_channel, send_ruling }
+import ./helpers/samples { aluminum, scattered_tests, steel }
+import ./helpers/screens {
+  answer, enter_hat, enter_legs, entered, position, sign_in_by_form, typed_legs,
+}
 
 with scenarios
 
 test "an operator gets a length and a range, which follow the legs" with test_tabs {
   play(() => {
-    tab = joined("ann").open_tab("/setups/{tested_steel(signed_in("foreman"))}")
+    id = add_tested(signed_in("foreman"), steel, scattered_tests)
+    tab = joined("ann").open_tab("/setups/{id}")
     tab.click("Get a cutting length")
     enter_legs(tab, ["40", "60"])
     expect answer(tab) == ["97.35 mm", "97.10 – 97.50 mm"] and tab.count(css(".alert")) == 0
@@ -33,7 +35,7 @@ test "an operator gets a length and a range, which follow the legs" with test_ta
 test "no length is shown while a leg is too short, or isn't a length" with test_tabs {
   play(() => {
     foreman = signed_in("foreman")
-    tab = foreman.open_tab("/cut?setup={tested_steel(foreman)}")
+    tab = foreman.open_tab("/cut?setup={add_tested(foreman, steel, scattered_tests)}")
     for slip in ["", "6o", "-60", "0", "2.65"] {
       enter_legs(tab, ["40", "60"])
       tab.type("Leg 2", slip)
@@ -47,7 +49,7 @@ test "no length is shown while a leg is too short, or isn't a length" with test_
 test "a leg takes the reader's decimal mark, and one that isn't a length is turned down"
     with test_tabs {
   play(() => {
-    id = tested_steel(signed_in("foreman"))
+    id = add_tested(signed_in("foreman"), steel, scattered_tests)
     tab = open_blank_tab()
     tab.set_language("de")
     tab.visit("/cut?setup={id}")
@@ -65,7 +67,7 @@ test "a leg takes the reader's decimal mark, and one that isn't a length is turn
 test "the legs are still there after a reload" with test_tabs {
   play(() => {
     foreman = signed_in("foreman")
-    tab = foreman.open_tab("/cut?setup={tested_steel(foreman)}")
+    tab = foreman.open_tab("/cut?setup={add_tested(foreman, steel, scattered_tests)}")
     tab.click("Zed")
     enter_legs(tab, ["20", "100", "30"])
     tab.reload()
@@ -100,7 +102,7 @@ test "whatever has been entered for a part, a reload changes none of it" with te
   entries = Entry.all.flat_map(second => [first, second])
   play(() => {
     foreman = signed_in("foreman")
-    id = tested_steel(foreman)
+    id = add_tested(foreman, steel, scattered_tests)
     (part_id, tab) = (save_channel(foreman, id, "Rail"), foreman.open_tab("/cut?setup={id}"))
     for entry in entries {
       make_entry(tab, entry, part_id)
@@ -115,7 +117,7 @@ test "after a reload or a copy, a leg of any precision reads as it was entered" 
   lengths: List<Text> = ["4", "40", "100000", "4.5", "10.05", "60.125", "12.3456", "3.0001"]
   play(() => {
     foreman = signed_in("foreman")
-    tab = foreman.open_tab("/cut?setup={tested_steel(foreman)}")
+    tab = foreman.open_tab("/cut?setup={add_tested(foreman, steel, scattered_tests)}")
     for _ in 2..lengths.size { tab.click("Add a leg") }
     enter_legs(tab, lengths)
     tab.reload()
@@ -144,7 +146,7 @@ test "the legs are one tab's, and aren't left for whoever signs in next" with te
 test "each setup gives its own length, and an untested one gives none" with test_tabs {
   play(() => {
     foreman = signed_in("foreman")
-    (_, aluminum_id) = (tested_steel(foreman), add_setup(foreman, aluminum))
+    (_, aluminum_id) = (add_tested(foreman, steel, scattered_tests), add_setup(foreman, aluminum))
     tab = foreman.open_tab("/cut")
     enter_legs(tab, ["4", "6"])
     expect answer(tab).is_empty()
@@ -165,10 +167,9 @@ test "each setup gives its own length, and an untested one gives none" with test
 test "an open screen's length follows a new test, and then its exclusion" with test_tabs {
   play(() => {
     (foreman, ann) = (signed_in("foreman"), joined("ann"))
-    id = tested_steel(foreman)
+    id = add_tested(foreman, steel, scattered_tests)
     tab = ann.open_tab("/cut?setup={id}")
-    tab.click("Hat")
-    enter_legs(tab, ["20", "30", "50", "30", "20"])
+    enter_hat(tab)
     report_all(ann, id, [4.4])
     expect becomes_true(5s, () => answer(tab) == ["139.20 mm", "132.40 – 140.00 mm"])
     expect tab.is_visible("The range is widened by 1 test far off the median.")
@@ -180,7 +181,7 @@ test "an open screen's length follows a new test, and then its exclusion" with t
 test "the drawings are to scale, and a bend's direction changes only them" with test_tabs {
   play(() => {
     foreman = signed_in("foreman")
-    tab = foreman.open_tab("/cut?setup={tested_steel(foreman)}")
+    tab = foreman.open_tab("/cut?setup={add_tested(foreman, steel, scattered_tests)}")
     tab.click("Channel")
     enter_legs(tab, ["20", "100", "30"])
     expect answer(tab)[0] == "144.70 mm"
@@ -201,7 +202,7 @@ test "the drawings are to scale, and a bend's direction changes only them" with 
 test "a screen that has lost the server says that it's out of date, and catches up" with test_tabs {
   play(() => {
     (foreman, ann) = (signed_in("foreman"), joined("ann"))
-    id = tested_steel(foreman)
+    id = add_tested(foreman, steel, scattered_tests)
     tab = ann.open_tab("/cut?setup={id}")
     enter_legs(tab, ["40", "60"])
     tab.set_network(:offline)

@@ -8,8 +8,9 @@ import ../share/profiles { Fold, Profile }
 import ./main { play }
 import ./parts
 import ./helpers/accounts { signed_in }
+import ./helpers/requests { add_tested }
+import ./helpers/samples { hat, steel, usual_tests }
 import ./helpers/screens { answer }
-import ./helpers/shops { tested_setups }
 
 with scenarios, test_tabs
 
@@ -27,8 +28,6 @@ fn show_on(tab: BrowserTab, medium: Medium) {
   tab.set_printing(medium is :paper)
 }
 
-fn hat(legs: Legs) -> Profile { Profile { legs, folds: [:up, :down, :down, :up] } }
-
 fn deck() -> Profile {
   legs: Legs = [12, 25, 40, 25, 12, 25, 40, 25, 12, 25, 40, 25, 12, 25, 40, 25, 12, 25, 40, 300]
   folds: [Fold] = [:up, :down, :down, :up]
@@ -36,9 +35,8 @@ fn deck() -> Profile {
 }
 
 fn open_part(foreman: TestClient, profile: Profile) -> BrowserTab {
-  foreman.open_tab(
-    "/parts/{foreman.send(Server.parts.save(tested_setups(foreman).0, profile, "Deck 7"))}"
-  )
+  id = add_tested(foreman, steel, usual_tests)
+  foreman.open_tab("/parts/{foreman.send(Server.parts.save(id, profile, "Deck 7"))}")
 }
 
 // Labels that are side by side need about a digit's width between them, or they read as one number.
@@ -55,7 +53,7 @@ fn are_labels_clear(tab: BrowserTab) -> Bool {
 
 test "a wide, shallow hat's bend numbers don't run together" {
   play(() => {
-    tab = open_part(signed_in("foreman"), hat([10, 12, 600, 12, 10]))
+    tab = open_part(signed_in("foreman"), Profile { ..hat, legs: [10, 12, 600, 12, 10] })
     for medium in Medium.all {
       show_on(tab, medium)
       expect answer(tab)[0] == "633.40 mm"
@@ -70,7 +68,7 @@ test "a wide, shallow hat's bend numbers don't run together" {
 
 test "an ordinary hat has every leg and bend labeled" {
   play(() => {
-    tab = open_part(signed_in("foreman"), hat([20, 30, 50, 30, 20]))
+    tab = open_part(signed_in("foreman"), hat)
     for medium in Medium.all {
       show_on(tab, medium)
       expect tab.texts(css(".bent text")) == ["20.00", "30.00", "50.00", "30.00", "20.00"]
@@ -112,7 +110,7 @@ test "whatever the part and whatever it's shown on, its labels are clear of each
   seed = each(0..2)
   play(() => {
     foreman = signed_in("foreman")
-    (id, tab) = (tested_setups(foreman).0, foreman.open_tab("/"))
+    (id, tab) = (add_tested(foreman, steel, usual_tests), foreman.open_tab("/"))
     var dice = random.new(seed)
     for number in 0..12 {
       profile = draw_profile(edit dice)

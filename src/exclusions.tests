@@ -8,7 +8,7 @@ import ./main { play }
 import ./people
 import ./strips
 import ./helpers/accounts { invited, joined, signed_in }
-import ./helpers/requests { add_setup, report_all, send_ruling, summary_of }
+import ./helpers/requests { add_setup, add_tested, report_all, send_ruling, summary_of }
 import ./helpers/samples { steel }
 import ./helpers/screens { figures, position, row }
 
@@ -171,8 +171,7 @@ test "a test is found by the reason that its row shows" with test_tabs {
 test "the plot has an excluded test at its height, or at the edge with an arrow" with test_tabs {
   play(() => {
     foreman = signed_in("foreman")
-    id = add_setup(foreman, steel)
-    report_all(foreman, id, [2.55, 2.95, 2.6, 0.4])
+    id = add_tested(foreman, steel, [2.55, 2.95, 2.6, 0.4])
     for number in [3, 4] { send_ruling(foreman, id, number, :exclude) }
     tab = foreman.open_tab("/setups/{id}")
     expect [3, 4].map(n => position(tab, ".mark:nth-of-type({n})", "y")) == ["80.0", "100.0"]

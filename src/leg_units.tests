@@ -2,7 +2,7 @@
 import calls { Edit }
 import random
 import test_tabs { BrowserTab, css }
-import server/scenarios { wait }
+import server/scenarios { TestClient, wait }
 import ../share/lengths { Unit }
 import ../share/profiles { Profile }
 import ../share/specs { Spec }
@@ -10,12 +10,16 @@ import ./main { play }
 import ./parts
 import ./setups { Details }
 import ./helpers/accounts { signed_in }
-import ./helpers/requests { add_setup, report_all }
-import ./helpers/samples { aluminum, steel }
+import ./helpers/requests { add_setup, add_tested, report_all }
+import ./helpers/samples { aluminum, steel, usual_tests }
 import ./helpers/screens { answer, enter_legs, typed_legs }
-import ./helpers/shops { tested_setups }
 
 with scenarios, test_tabs
+
+// Returns the ids of a steel whose median is 2.65 mm, and an aluminum whose median is 0.215 in.
+fn setups_in_both_units(foreman: TestClient) -> (Text, Text) {
+  (add_tested(foreman, steel, usual_tests), add_tested(foreman, aluminum, [0.21, 0.215, 0.22]))
+}
 
 fn choose(tab: BrowserTab, spec: Spec) {
   tab.click(css(".setup-select"))
@@ -31,7 +35,7 @@ const inches_on_steel =
 test "legs in inches get no length on a millimeter setup, even after a reload" {
   play(() => {
     foreman = signed_in("foreman")
-    tab = foreman.open_tab("/cut?setup={tested_setups(foreman).1}")
+    tab = foreman.open_tab("/cut?setup={setups_in_both_units(foreman).1}")
     enter_legs(tab, ["4", "6"])
     expect answer(tab)[0] == "9.785 in"
     tab.click("Setups")
@@ -52,7 +56,7 @@ test "legs in inches get no length on a millimeter setup, even after a reload" {
 test "legs in the other unit can be kept as numbers, or cleared" {
   play(() => {
     foreman = signed_in("foreman")
-    tab = foreman.open_tab("/cut?setup={tested_setups(foreman).1}")
+    tab = foreman.open_tab("/cut?setup={setups_in_both_units(foreman).1}")
     enter_legs(tab, ["4", "6"])
     choose(tab, steel)
     expect answer(tab).is_empty()
@@ -71,7 +75,7 @@ test "legs in the other unit can be kept as numbers, or cleared" {
 test "legs take the unit of the first setup that's chosen, and a copy brings its own" {
   play(() => {
     foreman = signed_in("foreman")
-    aluminum_id = tested_setups(foreman).1
+    aluminum_id = setups_in_both_units(foreman).1
     tab = foreman.open_tab("/cut")
     enter_legs(tab, ["40", "60"])
     choose(tab, steel)
@@ -107,7 +111,7 @@ test "legs keep their unit when a foreman changes their setup's" {
 test "a lone leg keeps its unit while it's half typed" {
   play(() => {
     foreman = signed_in("foreman")
-    tab = foreman.open_tab("/cut?setup={tested_setups(foreman).1}")
+    tab = foreman.open_tab("/cut?setup={setups_in_both_units(foreman).1}")
     tab.type("Leg 1", "4")
     choose(tab, steel)
     enter_legs(tab, ["0.75", "6"])
@@ -118,7 +122,7 @@ test "a lone leg keeps its unit while it's half typed" {
 test "legs that an earlier release kept, with no unit, take their setup's" {
   play(() => {
     foreman = signed_in("foreman")
-    tab = foreman.open_tab("/cut?setup={tested_setups(foreman).1}")
+    tab = foreman.open_tab("/cut?setup={setups_in_both_units(foreman).1}")
     rows = `[{"id":0,"length":4.0000,"fold":"up"},{"id":1,"length":6.0000,"fold":"up"}]`
     tab.store(:session, "legs", "\{\"rows\":{rows}}")
     tab.reload()
@@ -157,7 +161,7 @@ test "however a setup is reached, it only gives a length for legs in its unit" {
   seed = each(0..4)
   play(() => {
     foreman = signed_in("foreman")
-    (steel_id, aluminum_id) = tested_setups(foreman)
+    (steel_id, aluminum_id) = setups_in_both_units(foreman)
     ids = [steel_id, aluminum_id]
     clip = Profile { legs: [4, 6], folds: [:up] }
     part_ids = ids.map(id => foreman.send(Server.parts.save(id, clip, "Clip {id}")))

@@ -1,23 +1,19 @@
 // Scenes that read what a part needs on other tooling.
-import calls { Seen }
 import test_tabs { BrowserTab, css }
 import server/scenarios { TestClient, wait }
-import ../share/cutting { most_legs }
-import ../share/lengths { Measurement }
-import ../share/profiles { Fold, Profile }
+import ../share/profiles { Profile }
 import ../share/specs { Spec }
 import ./main { play }
 import ./parts
-import ./setups
 import ./helpers/accounts { joined, signed_in }
-import ./helpers/requests { add_setup, report_all, send_ruling, send_start }
-import ./helpers/samples { aluminum, hat, steel }
+import ./helpers/requests { add_setup, add_tested, report_all, retire, send_ruling, send_start }
+import ./helpers/samples { aluminum, hat, largest_part, steel, usual_tests }
 import ./helpers/screens { answer, enter_hat, enter_legs, entered, print_part, typed_legs }
 
 with scenarios, test_tabs
 
 // The texts are ids.
-data Shop {
+data DieShop {
   foreman: TestClient,
   ann: TestClient,
   v12: Text,
@@ -29,23 +25,10 @@ data Shop {
 
 fn die(tooling: Str) -> Spec { Spec { ..steel, tooling } }
 
-// Returns the setup's id.
-fn add_tested(foreman: TestClient, spec: Spec, differences: [Measurement]) -> Text {
-  id = add_setup(foreman, spec)
-  report_all(foreman, id, differences)
-  id
-}
-
-fn retire(foreman: TestClient, id: Str) {
-  foreman.send(
-    Server.setups.set_retired(id, Seen.of(foreman.send(Server.setups.one(id)).spec), true)
-  )
-}
-
 // Hat 114 is saved on V12.
-fn shop_with_several_dies() -> Shop {
+fn shop_with_several_dies() -> DieShop {
   (foreman, ann) = (signed_in("foreman"), joined("ann"))
-  v12 = add_tested(foreman, die("V12"), [2.62, 2.7, 2.58, 2.65, 2.66])
+  v12 = add_tested(foreman, die("V12"), usual_tests)
   v16 = add_tested(foreman, die("V16"), [2.84, 2.88, 2.85])
   v20 = add_setup(foreman, die("V20"))
   retire(foreman, add_tested(foreman, die("V10"), [2.5]))
@@ -53,7 +36,7 @@ fn shop_with_several_dies() -> Shop {
   stainless = add_tested(foreman, Spec { ..die("V18"), metal: "Stainless" }, [3])
   _ = add_tested(foreman, Spec { ..die("V8"), metal: "mild STEEL" }, [2.4, 2.45])
   hat_id = ann.send(Server.parts.save(v12, hat, "Hat 114"))
-  Shop { foreman, ann, v12, v16, v20, stainless, hat_id }
+  DieShop { foreman, ann, v12, v16, v20, stainless, hat_id }
 }
 
 fn rows(tab: BrowserTab) -> List<Text> { tab.texts(css(".other-tooling tbody tr")) }
@@ -67,7 +50,7 @@ const hat_answer: List<Text> = ["139.40 mm", "139.20 – 139.68 mm"]
 
 test "a saved part lists the other dies in use for its sheet, but not on paper" {
   play(() => {
-    Shop { ann, hat_id, .. } = shop_with_several_dies()
+    DieShop { ann, hat_id, .. } = shop_with_several_dies()
     tab = ann.open_tab("/parts/{hat_id}")
     expect answer(tab) == hat_answer and tab.texts(css("h2")) == ["On other tooling"]
     expect rows(tab) == [hat_on_v8, hat_on_v16, on_v20]
@@ -79,7 +62,7 @@ test "a saved part lists the other dies in use for its sheet, but not on paper" 
 
 test "a row follows its setup's tests, start and rulings, and the part's own length doesn't" {
   play(() => {
-    Shop { foreman, ann, v16, hat_id, .. } = shop_with_several_dies()
+    DieShop { foreman, ann, v16, hat_id, .. } = shop_with_several_dies()
     tab = ann.open_tab("/parts/{hat_id}")
     report_all(foreman, v16, [2.85, 2.85, 3, 3.02, 3.04])
     expect_v16(tab, "V16 138.54 mm 137.84 – 138.64 mm 8 Shift from test 6")
@@ -109,7 +92,7 @@ fn expect_v16(tab: BrowserTab, row: Str) {
 
 test "a retired setup's part keeps its list, but a retired setup has no row" {
   play(() => {
-    Shop { foreman, ann, v12, v16, stainless, hat_id, .. } = shop_with_several_dies()
+    DieShop { foreman, ann, v12, v16, stainless, hat_id, .. } = shop_with_several_dies()
     tab = ann.open_tab("/parts/{hat_id}")
     retire(foreman, v12)
     wait(2s)
@@ -132,7 +115,7 @@ test "a retired setup's part keeps its list, but a retired setup has no row" {
 
 test "a saved part that has lost its length keeps its list, and borrows nothing from it" {
   play(() => {
-    Shop { foreman, ann, v12, hat_id, .. } = shop_with_several_dies()
+    DieShop { foreman, ann, v12, hat_id, .. } = shop_with_several_dies()
     send_start(foreman, v12, 6)
     tab = ann.open_tab("/parts/{hat_id}")
     expect rows(tab) == [hat_on_v8, hat_on_v16, on_v20]
@@ -180,7 +163,7 @@ fn has_hat(tab: BrowserTab) -> Bool {
 
 test "a new part has the list once every leg is entered, and a row switches its setup" {
   play(() => {
-    Shop { ann, v12, v16, .. } = shop_with_several_dies()
+    DieShop { ann, v12, v16, .. } = shop_with_several_dies()
     tab = ann.open_tab("/cut?setup={v12}")
     expect not has_list(tab)
     tab.click("Hat")
@@ -207,7 +190,7 @@ test "a new part has the list once every leg is entered, and a row switches its 
 
 test "a saved part's row copies it to that setup, and saves nothing" {
   play(() => {
-    Shop { ann, v12, v16, hat_id, .. } = shop_with_several_dies()
+    DieShop { ann, v12, v16, hat_id, .. } = shop_with_several_dies()
     tab = ann.open_tab("/parts/{hat_id}")
     tab.click("Use V16")
     expect tab.address() == "/cut?setup={v16}" and has_hat(tab) and answer(tab)[0] == "138.60 mm"
@@ -220,7 +203,7 @@ test "a saved part's row copies it to that setup, and saves nothing" {
 
 test "a leg may be too short for just some dies" {
   play(() => {
-    Shop { ann, v12, .. } = shop_with_several_dies()
+    DieShop { ann, v12, .. } = shop_with_several_dies()
     tab = ann.open_tab("/cut?setup={v12}")
     enter_legs(tab, ["2.7", "40"])
     on_v8 = "V8 40.275 mm 40.25 – 40.30 mm 2 Needs more tests"
@@ -236,7 +219,7 @@ test "a leg may be too short for just some dies" {
 
 test "on an untested die, a part has rows but no length, and can't be saved" {
   play(() => {
-    Shop { ann, v20, .. } = shop_with_several_dies()
+    DieShop { ann, v20, .. } = shop_with_several_dies()
     tab = ann.open_tab("/cut?setup={v20}")
     enter_hat(tab)
     expect answer(tab).is_empty() and not tab.is_visible("Save part")
@@ -263,7 +246,7 @@ test "rows are in inches too, and a fraction goes by its value" {
 
 test "choosing a row brings the new answer into view, below the top bar" {
   play(() => {
-    Shop { ann, v12, .. } = shop_with_several_dies()
+    DieShop { ann, v12, .. } = shop_with_several_dies()
     tab = ann.open_tab("/cut?setup={v12}")
     tab.resize(each(320, 1280), 640)
     enter_hat(tab)
@@ -275,7 +258,7 @@ test "choosing a row brings the new answer into view, below the top bar" {
 
 test "a double click chooses one row, though another moves into its place" {
   play(() => {
-    Shop { ann, v12, .. } = shop_with_several_dies()
+    DieShop { ann, v12, .. } = shop_with_several_dies()
     tab = ann.open_tab("/cut?setup={v12}")
     tab.resize(1280, 1600)
     enter_hat(tab)
@@ -299,7 +282,7 @@ fn expect_to_fit(tab: BrowserTab, width: Int) {
 
 test "the rows fit a phone, and are much smaller than the answer" {
   play(() => {
-    Shop { ann, hat_id, .. } = shop_with_several_dies()
+    DieShop { ann, hat_id, .. } = shop_with_several_dies()
     tab = ann.open_tab("/parts/{hat_id}")
     expect_to_fit(tab, 320)
     expect rows(tab).size == 3
@@ -326,12 +309,7 @@ test "the largest figures, with the longest tooling and reason, fit any screen" 
     report_all(foreman, other, [2.4001, 2.9, 3, 4.0003])
     send_start(foreman, other, 2, "W".repeat(300))
     _ = add_tested(foreman, die("V8"), [2.4])
-    largest = Profile {
-      legs: List.filled(most_legs, Measurement(99_999.9999)),
-      folds: List.filled(most_legs - 1, Fold.up),
-    }
-
-    tab = foreman.open_tab("/parts/{foreman.send(Server.parts.save(id, largest, "Largest"))}")
+    tab = foreman.open_tab("/parts/{foreman.send(Server.parts.save(id, largest_part, "Largest"))}")
     expect tab.texts(css(".figure"))[2..] == ["1999950.59325 mm", "1999923.9923 – 1999980.9961 mm"]
     for width in [320, 640, 641, 896, 1153] { expect_to_fit(tab, width) }
     tab.click("Copy to a new part")

@@ -6,9 +6,9 @@ import ./main { play }
 import ./parts
 import ./helpers/accounts { joined, signed_in }
 import ./helpers/presses { Press, get_ready }
-import ./helpers/requests { report_all, send_start }
+import ./helpers/requests { add_tested, report_all, send_start }
+import ./helpers/samples { new_coil_tests, steel, usual_tests }
 import ./helpers/screens { answer, enter_hat, sign_in_by_form }
-import ./helpers/shops { v12 }
 
 with scenarios, test_tabs
 
@@ -25,7 +25,7 @@ fn printed(tab: BrowserTab) -> (Text?, Bool) {
 
 // This takes the hat from 139.40 mm to 138.60.
 fn change_coil(foreman: TestClient, setup_id: Str) {
-  report_all(foreman, setup_id, [2.84, 2.88, 2.85])
+  report_all(foreman, setup_id, new_coil_tests[..3])
   send_start(foreman, setup_id, 6)
 }
 
@@ -33,7 +33,7 @@ test "an old length is printed with a warning, though Save part was pressed as t
   set_time_limit(2m)
   play(() => {
     (foreman, ann) = (signed_in("foreman"), joined("ann"))
-    id = v12(foreman)
+    id = add_tested(foreman, steel, usual_tests)
     tab = ann.open_tab("/cut?setup={id}")
     enter_hat(tab)
     tab.type("Part name", "Hat 114")
@@ -86,7 +86,7 @@ test "the warning stays until the length is current, though the notice is dismis
   set_time_limit(2m)
   play(() => {
     (foreman, ann) = (signed_in("foreman"), joined("ann"))
-    id = v12(foreman)
+    id = add_tested(foreman, steel, usual_tests)
     tab = ann.open_tab("/cut?setup={id}")
     enter_hat(tab)
     tab.set_network(:offline)

@@ -2,19 +2,18 @@ import tasks
 import test_tabs { css }
 import server/scenarios { kill, start }
 import ./main { play }
-import ./setups
 import ./helpers/accounts { joined, signed_in }
-import ./helpers/requests { add_setup, report_all, save_channel, send_ruling }
-import ./helpers/samples { aluminum, channel, steel }
+import ./helpers/requests { add_setup, add_tested, report_all, retire, save_channel, send_ruling }
+import ./helpers/samples { aluminum, channel, scattered_tests, steel }
 import ./helpers/screens { answer, enter_legs, row }
-import ./helpers/shops { tested_steel }
 
 with scenarios
 
 test "each saved part follows its own setup's tests" {
   play(() => {
     (foreman, ann) = (signed_in("foreman"), joined("ann"))
-    (steel_id, aluminum_id) = (tested_steel(foreman), add_setup(foreman, aluminum))
+    steel_id = add_tested(foreman, steel, scattered_tests)
+    aluminum_id = add_setup(foreman, aluminum)
     report_all(ann, aluminum_id, [0.21])
     (rail, tray) = (save_channel(ann, steel_id, "Rail"), save_channel(ann, aluminum_id, "Tray"))
     kill()
@@ -33,7 +32,7 @@ test "each saved part follows its own setup's tests" {
 test "a part needs a cutting length, and a name of its own" {
   play(() => {
     foreman = signed_in("foreman")
-    (id, untested) = (tested_steel(foreman), add_setup(foreman, aluminum))
+    (id, untested) = (add_tested(foreman, steel, scattered_tests), add_setup(foreman, aluminum))
     expect save_channel(foreman, untested, "Rail") fails e
       and e.message.contains("no cutting length")
     stub = Profile { legs: [20, 2], folds: [:up] }
@@ -47,7 +46,7 @@ test "a part needs a cutting length, and a name of its own" {
 test "only its author or a foreman removes a part" {
   play(() => {
     (foreman, ann, bo) = (signed_in("foreman"), joined("ann"), joined("bo"))
-    setup_id = tested_steel(foreman)
+    setup_id = add_tested(foreman, steel, scattered_tests)
     for remover in [foreman, copy ann] {
       removing = Server.parts.remove(save_channel(ann, setup_id, "Rail"))
       expect bo.send(removing) fails e and e.kind is :forbidden
@@ -60,7 +59,7 @@ test "only its author or a foreman removes a part" {
 test "of two people who save parts under one name at once, the later is told that it's taken" {
   play(() => {
     people = [signed_in("foreman"), joined("ann")]
-    saving = Server.parts.save(tested_steel(people[0]), channel, "Rail")
+    saving = Server.parts.save(add_tested(people[0], steel, scattered_tests), channel, "Rail")
     simulate(only: [], () => {
       replies = tasks.map_index(2, i => people[i].post_call(saving))
       expect replies.count(reply => reply.status() == 200) == 1
@@ -75,7 +74,8 @@ test "of two people who save parts under one name at once, the later is told tha
 
 test "one shift saves a part, and the next is told that its length has moved" with test_tabs {
   play(() => {
-    (ann, bo, id) = (joined("ann"), joined("bo"), tested_steel(signed_in("foreman")))
+    (ann, bo) = (joined("ann"), joined("bo"))
+    id = add_tested(signed_in("foreman"), steel, scattered_tests)
     tab = ann.open_tab("/cut?setup={id}")
     enter_legs(tab, ["40", "60"])
     tab.type("Part name", "Clip")
@@ -94,7 +94,7 @@ test "one shift saves a part, and the next is told that its length has moved" wi
 
 test "a part is copied with its legs and bends, and then removed" with test_tabs {
   play(() => {
-    (ann, id) = (joined("ann"), tested_steel(signed_in("foreman")))
+    (ann, id) = (joined("ann"), add_tested(signed_in("foreman"), steel, scattered_tests))
     zed = Profile { legs: [20, 100, 30], folds: [:down, :up] }
     tab = ann.open_tab("/parts/{ann.send(Server.parts.save(id, zed, "Rail"))}")
     tab.click("Copy to a new part")
@@ -113,10 +113,10 @@ test "a part is copied with its legs and bends, and then removed" with test_tabs
 test "the list warns of a part whose setup is retired, or has lost its tests" with test_tabs {
   play(() => {
     foreman = signed_in("foreman")
-    (steel_id, aluminum_id) = (tested_steel(foreman), add_setup(foreman, aluminum))
-    report_all(foreman, aluminum_id, [0.21])
+    steel_id = add_tested(foreman, steel, scattered_tests)
+    aluminum_id = add_tested(foreman, aluminum, [0.21])
     _ = (save_channel(foreman, steel_id, "Rail"), save_channel(foreman, aluminum_id, "Tray"))
-    foreman.send(Server.setups.set_retired(steel_id, calls.Seen.of(steel), true))
+    retire(foreman, steel_id)
     send_ruling(foreman, aluminum_id, 1, :exclude)
     tab = foreman.open_tab("/parts")
     expect row(tab, 1)[3..] == ["144.70 mm", "Setup retired"]

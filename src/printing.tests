@@ -1,19 +1,14 @@
 // Scenes that read a part as it's printed, since that's what is taken to the shear.
-import calls { Seen }
 import test_tabs { BrowserTab, css }
 import server/scenarios { becomes_true, wait }
-import ../share/cutting { most_legs }
-import ../share/lengths { Measurement }
-import ../share/profiles { Fold, Profile }
 import ../share/specs { Spec }
 import ./main { play }
 import ./parts
 import ./setups { Details }
 import ./helpers/accounts { joined, signed_in }
-import ./helpers/requests { report_all, save_channel, send_ruling }
-import ./helpers/samples { aluminum }
+import ./helpers/requests { add_tested, report_all, retire, save_channel, send_ruling }
+import ./helpers/samples { aluminum, largest_part, scattered_tests, steel }
 import ./helpers/screens { answer, enter_legs, print_part }
-import ./helpers/shops { tested_steel }
 
 with scenarios
 
@@ -21,8 +16,8 @@ fn warnings(paper: BrowserTab) -> List<Text> { paper.texts(css(".alert")) }
 
 test "a printed part has its setup, length, range and bend lines, and no controls" with test_tabs {
   play(() => {
-    ann = joined("ann")
-    paper = print_part(ann, save_channel(ann, tested_steel(signed_in("foreman")), "Rail"))
+    (ann, id) = (joined("ann"), add_tested(signed_in("foreman"), steel, scattered_tests))
+    paper = print_part(ann, save_channel(ann, id, "Rail"))
     expect paper.texts(css("hgroup > *"))
       == ["Rail", "1.50 mm Mild steel, V12 die. Saved by ann on Mar 1, 2027."]
     expect paper.texts(css(".answer :is(dt, dd, p)")) == [
@@ -44,7 +39,7 @@ test "a printout has the time that it was printed, and not when its page was ope
   set_time_limit(2m)
   play(() => {
     foreman = signed_in("foreman")
-    id = tested_steel(foreman)
+    id = add_tested(foreman, steel, scattered_tests)
     tab = foreman.open_tab("/parts/{save_channel(foreman, id, "Deck 7")}")
     for (delay, time) in [(150m, "Mar 1, 2027, 11:30 AM"), (13h, "Mar 2, 2027, 12:30 AM")] {
       wait(delay)
@@ -59,7 +54,7 @@ test "a printout has the time that it was printed, and not when its page was ope
 test "a part that's printed before it's saved says so, and has the time too" with test_tabs {
   play(() => {
     foreman = signed_in("foreman")
-    tab = foreman.open_tab("/cut?setup={tested_steel(foreman)}")
+    tab = foreman.open_tab("/cut?setup={add_tested(foreman, steel, scattered_tests)}")
     enter_legs(tab, ["40", "60"])
     wait(150m)
     tab.set_printing(true)
@@ -81,7 +76,7 @@ test "each warning is printed, on the same sheet as the length" with test_tabs {
     ]
 
     report_all(foreman, id, [0.4])
-    foreman.send(Server.setups.set_retired(id, Seen.of(aluminum), true))
+    retire(foreman, id)
     wait(5s)
     expect answer(paper) == ["149.570 in", "149.200 – 149.580 in"]
     expect warnings(paper) == [
@@ -97,7 +92,7 @@ test "each warning is printed, on the same sheet as the length" with test_tabs {
 test "a part whose setup has lost its tests is printed with no length to cut" with test_tabs {
   play(() => {
     foreman = signed_in("foreman")
-    id = tested_steel(foreman)
+    id = add_tested(foreman, steel, scattered_tests)
     part_id = save_channel(foreman, id, "Rail")
     for number in 1..=4 { send_ruling(foreman, id, number, :exclude) }
     paper = print_part(foreman, part_id)
@@ -112,7 +107,7 @@ test "a part that's printed during an outage says that it may be out of date" wi
   set_time_limit(2m)
   play(() => {
     (foreman, ann) = (signed_in("foreman"), joined("ann"))
-    id = tested_steel(foreman)
+    id = add_tested(foreman, steel, scattered_tests)
     paper = print_part(ann, save_channel(ann, id, "Rail"))
     paper.set_network(:offline)
     send_ruling(foreman, id, 1, :exclude)
@@ -140,12 +135,7 @@ test "the largest part, with the longest names, fits across the paper" with test
     spec = Spec { metal: "W".repeat(60), thickness: 1.5, tooling: "W".repeat(100) }
     id = foreman.send(Server.setups.add(Details { spec, note: "W".repeat(300) }))
     report_all(foreman, id, [2.5001, 2.6002])
-    largest = Profile {
-      legs: List.filled(most_legs, Measurement(99_999.9999)),
-      folds: List.filled(most_legs - 1, Fold.up),
-    }
-
-    paper = print_part(foreman, foreman.send(Server.parts.save(id, largest, "W".repeat(80))))
+    paper = print_part(foreman, foreman.send(Server.parts.save(id, largest_part, "W".repeat(80))))
     expect answer(paper) == ["1999951.54515 mm", "1999950.5942 – 1999952.4961 mm"]
     expect paper.texts(css(".bend-lines li")).size == 19
     expect not paper.overflows_horizontally(css("html, .answer, .alert"))

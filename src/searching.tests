@@ -5,9 +5,8 @@ import ../share/specs { Spec }
 import ./main { play }
 import ./strips { Report }
 import ./helpers/accounts { joined, signed_in }
-import ./helpers/requests { add_setup, save_channel, send_report, send_ruling }
-import ./helpers/samples { strip_with }
-import ./helpers/shops { tested_steel }
+import ./helpers/requests { add_setup, add_tested, save_channel, send_report, send_ruling }
+import ./helpers/samples { scattered_tests, steel, strip_with }
 
 // One from each kind of name, note and reason in the shop below.
 const typed_words = ["Brass", "Gooseneck", "Bracket", "zoltan", "Foreman", "Oily", "Overbent"]
@@ -18,7 +17,8 @@ test "each table finds a row by any name, note or reason that it shows" with sce
     id = add_setup(foreman, Spec { metal: "Brass", thickness: 2, tooling: "Gooseneck" })
     _ = send_report(zoltan, id, Report { ..strip_with(2.5), note: "Oily" })
     send_ruling(foreman, id, send_report(zoltan, id, strip_with(4.4)), :exclude, "Overbent")
-    _ = (save_channel(zoltan, id, "Bracket"), save_channel(zoltan, tested_steel(foreman), "Rail"))
+    _ = save_channel(zoltan, id, "Bracket")
+    _ = save_channel(zoltan, add_tested(foreman, steel, scattered_tests), "Rail")
 
     tab = zoltan.open_tab(each("/", "/setups/{id}", "/parts"))
     rows = tab.texts(css("tbody tr"))

@@ -6,7 +6,7 @@ import ../share/specs { Spec }
 import ./main { play }
 import ./setups
 import ./helpers/accounts { joined, signed_in }
-import ./helpers/requests { add_setup, editing, report_all, summary_of }
+import ./helpers/requests { add_setup, add_tested, editing, report_all, summary_of }
 import ./helpers/samples { aluminum, steel }
 import ./helpers/screens { figures, position, row }
 
@@ -39,8 +39,7 @@ test "an operator reports a test, and a colleague's screen follows" with test_ta
 test "the form warns of an unlikely test, and refuses an impossible one" with test_tabs {
   play(() => {
     foreman = signed_in("foreman")
-    id = add_setup(foreman, steel)
-    report_all(foreman, id, [2.5, 2.9, 2.6])
+    id = add_tested(foreman, steel, [2.5, 2.9, 2.6])
     tab = foreman.open_tab("/setups/{id}")
     measure(tab, "100", "51.3", "53.1")
     expect tab.is_visible(
@@ -71,7 +70,7 @@ test "a test is reported once, whatever the network does" with test_tabs {
 test "the list gives each setup's own figures, in its own unit" with test_tabs {
   play(() => {
     foreman = signed_in("foreman")
-    report_all(foreman, add_setup(foreman, aluminum), [0.21, 0.205, 0.23, 0.215])
+    _ = add_tested(foreman, aluminum, [0.21, 0.205, 0.23, 0.215])
     _ = add_setup(foreman, steel)
     tab = foreman.open_tab("/")
     expect row(tab, 1)
@@ -125,8 +124,7 @@ test "on a phone, the foreman's actions are side by side" with test_tabs {
       Spec { ..steel, metal: "Tin" },
       Spec { ..steel, metal: "Stainless 304, brushed, with film" },
     )
-    id = add_setup(foreman, spec)
-    report_all(foreman, id, [2.5])
+    id = add_tested(foreman, spec, [2.5])
     tab = foreman.open_tab("/setups/{id}")
     for is_retired in [false, true] {
       foreman.send(Server.setups.set_retired(id, Seen.of(spec), is_retired))

@@ -4,7 +4,9 @@ import server/scenarios { anonymous, wait }
 import ./main { play }
 import ./strips
 import ./helpers/accounts { joined, signed_in }
-import ./helpers/requests { add_setup, editing, report_all, send_ruling, summary_of }
+import ./helpers/requests {
+  add_setup, add_tested, editing, report_all, retire, send_ruling, summary_of,
+}
 import ./helpers/samples { aluminum, steel, strip_with }
 
 with scenarios
@@ -171,8 +173,7 @@ test "a foreman who only edits the note doesn't undo another's change of thickne
 test "a retired setup takes no tests, and its successor inherits none" with test_tabs {
   play(() => {
     foreman = signed_in("foreman")
-    id = add_setup(foreman, steel)
-    report_all(foreman, id, [2.5])
+    id = add_tested(foreman, steel, [2.5])
     tab = foreman.open_tab("/setups/{id}")
     tab.click("Retire")
     tab.click("Retire it")
@@ -183,7 +184,7 @@ test "a retired setup takes no tests, and its successor inherits none" with test
     expect summary_of(foreman, successor) is none
     tab.click("Put back in use")
     expect tab.has_text(css("body"), "already in use")
-    foreman.send(Server.setups.set_retired(successor, Seen.of(steel), true))
+    retire(foreman, successor)
     tab.click("Put back in use")
     expect tab.is_visible("Report test")
   })
@@ -194,7 +195,7 @@ test "a retired setup is out of the way, and its lengths come with a warning" wi
     foreman = signed_in("foreman")
     (id, _) = (add_setup(foreman, steel), add_setup(foreman, aluminum))
     report_all(foreman, id, [2.5])
-    foreman.send(Server.setups.set_retired(id, Seen.of(steel), true))
+    retire(foreman, id)
     tab = foreman.open_tab("/")
     expect tab.texts(css("td .status")) == ["Needs a test"]
     tab.click("Show retired")

@@ -3,17 +3,17 @@ import test_tabs { css }
 import server/scenarios
 import ./main { play }
 import ./helpers/accounts { signed_in }
-import ./helpers/screens { answer, enter_legs, entered }
-import ./helpers/shops { tested_setups }
+import ./helpers/requests { add_tested }
+import ./helpers/samples { steel, usual_tests }
+import ./helpers/screens { answer, enter_hat, entered }
 
 with scenarios, test_tabs
 
 test "a channel asks before it drops a hat's last two legs, unless they're blank" {
   play(() => {
     foreman = signed_in("foreman")
-    tab = foreman.open_tab("/cut?setup={tested_setups(foreman).0}")
-    tab.click("Hat")
-    enter_legs(tab, ["20", "30", "50", "30", "20"])
+    tab = foreman.open_tab("/cut?setup={add_tested(foreman, steel, usual_tests)}")
+    enter_hat(tab)
     before = entered(tab)
     tab.click("Channel")
     expect answer(tab)[0] == "139.40 mm" and tab.is_visible("Drop 2 legs?")

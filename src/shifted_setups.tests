@@ -1,5 +1,4 @@
 // Scenes in which a new coil shifts a setup's tests.
-import calls { Seen }
 import test_tabs
 import server/scenarios { wait }
 import ../share/lengths { Measurement }
@@ -7,10 +6,10 @@ import ../share/shifts { Shift }
 import ./main { play }
 import ./setups
 import ./helpers/accounts { joined, signed_in }
-import ./helpers/requests { add_setup, report_all, send_ruling }
-import ./helpers/samples { new_coil, old_coil, steel }
-import ./helpers/screens { answer, enter_legs, print_part, shift_warnings, statuses }
-import ./helpers/shops { Shop, shop_with_a_new_coil }
+import ./helpers/requests { add_setup, add_tested, report_all, retire, send_ruling }
+import ./helpers/samples { new_coil_tests, steel, usual_tests }
+import ./helpers/screens { answer, enter_hat, enter_legs, print_part, shift_warnings, statuses }
+import ./helpers/shops { CoilShop, shop_with_a_new_coil }
 
 with scenarios, test_tabs
 
@@ -22,9 +21,9 @@ const hat_warning =
 test "the third test of a new coil makes a shift" {
   play(() => {
     (ann, id) = (joined("ann"), add_setup(signed_in("foreman"), steel))
-    report_all(ann, id, old_coil + old_coil + old_coil + new_coil[..2])
+    report_all(ann, id, usual_tests + usual_tests + usual_tests + new_coil_tests[..2])
     expect ann.send(Server.setups.one(id)).shift is none
-    report_all(ann, id, [new_coil[2]])
+    report_all(ann, id, [new_coil_tests[2]])
     setup = ann.send(Server.setups.one(id))
     expect setup.shift == Shift { count: 3, first_number: 16, median: 2.85 }
     expect setup.summary?.median == 2.655
@@ -33,14 +32,13 @@ test "the third test of a new coil makes a shift" {
 
 test "a shift is on the setup's page, in both lists, and beside each length" {
   play(() => {
-    Shop { ann, id, hat_id, .. } = shop_with_a_new_coil()
+    CoilShop { ann, id, hat_id, .. } = shop_with_a_new_coil()
     expect shift_warnings(ann.open_tab("/setups/{id}")) == [steel_warning]
     expect statuses(ann, "/") == ["Shift from test 16"]
     expect statuses(ann, "/parts") == ["Unchanged", "Shift from test 16"]
 
     unsaved = ann.open_tab("/cut?setup={id}")
-    for _ in 0..3 { unsaved.click("Add a leg") }
-    enter_legs(unsaved, ["20", "30", "50", "30", "20"])
+    enter_hat(unsaved)
     for tab in [unsaved, ann.open_tab("/parts/{hat_id}"), print_part(ann, hat_id)] {
       expect answer(tab) == ["139.36 mm", "138.48 – 139.68 mm"]
       expect shift_warnings(tab) == [hat_warning]
@@ -50,7 +48,7 @@ test "a shift is on the setup's page, in both lists, and beside each length" {
 
 test "a test near the median ends a shift, unless it's excluded" {
   play(() => {
-    Shop { ann, id, hat_id, .. } = shop_with_a_new_coil()
+    CoilShop { ann, id, hat_id, .. } = shop_with_a_new_coil()
     tab = ann.open_tab("/parts/{hat_id}")
     report_all(ann, id, [2.66])
     wait(2s)
@@ -74,8 +72,7 @@ test "a shift takes more than 3% to one side, and changes no length" {
   (newest, too) = cases[each(0..5)]
   play(() => {
     foreman = signed_in("foreman")
-    id = add_setup(foreman, steel)
-    report_all(foreman, id, List.filled(5, Measurement(2.5)) + newest)
+    id = add_tested(foreman, steel, List.filled(5, Measurement(2.5)) + newest)
     tab = foreman.open_tab("/cut?setup={id}")
     enter_legs(tab, ["40", "60"])
     expect answer(tab)[0] == "97.50 mm"
@@ -87,12 +84,12 @@ test "a shift takes more than 3% to one side, and changes no length" {
 
 test "a shift's mark hides no other, and none hides it" {
   play(() => {
-    Shop { foreman, ann, id, .. } = shop_with_a_new_coil()
+    CoilShop { foreman, ann, id, .. } = shop_with_a_new_coil()
     report_all(ann, id, [3.4, 2.85, 2.85])
     expect statuses(ann, "/") == ["1 test far off", "Shift from test 16"]
     report_all(ann, id, [2.85])
     expect statuses(ann, "/parts") == ["Was 139.36 mm", "Shift from test 16"]
-    foreman.send(Server.setups.set_retired(id, Seen.of(steel), true))
+    retire(foreman, id)
     expect statuses(ann, "/?show_retired=true") == ["Retired", "Shift from test 16"]
     expect statuses(ann, "/parts") == ["Setup retired", "Shift from test 16"]
   })

@@ -12,9 +12,8 @@ import ./main { play }
 import ./people
 import ./state { Part, Setup, State }
 import ./helpers/accounts { joined, signed_in }
-import ./helpers/requests { add_setup, editing, report_all, save_channel }
-import ./helpers/samples { aluminum, steel }
-import ./helpers/shops { tested_steel }
+import ./helpers/requests { add_setup, add_tested, editing, report_all, save_channel }
+import ./helpers/samples { aluminum, scattered_tests, steel }
 
 test "an invisible character doesn't free a colleague's name" with scenarios {
   play(() => {
@@ -36,7 +35,7 @@ test "a setup that's pasted with an invisible character isn't listed again" with
 test "a doubled space doesn't free a part's name" with scenarios {
   play(() => {
     foreman = signed_in("foreman")
-    id = tested_steel(foreman)
+    id = add_tested(foreman, steel, scattered_tests)
     _ = save_channel(foreman, id, "Rail A")
     expect save_channel(foreman, id, "Rail  A") fails e
       and e.message == "Another part has that name."
@@ -249,7 +248,8 @@ test "however a name is given, it's refused with the reason just when it steers 
   naming = Naming.all[each(0..Naming.all.size)]
   play(() => {
     foreman = signed_in("foreman")
-    (untested_id, tested_id) = (add_setup(foreman, aluminum), tested_steel(foreman))
+    untested_id = add_setup(foreman, aluminum)
+    tested_id = add_tested(foreman, steel, scattered_tests)
     for mark in steering_characters() {
       for name in ["{mark}V12", "V{mark}12", "V12{mark}"] {
         expect give_name(foreman, naming, name, untested_id, tested_id) fails e

@@ -1,29 +1,25 @@
 // Scenes in the foreman's form for starting afresh.
-import calls { Seen }
 import test_tabs { BrowserTab, css }
 import server/scenarios { becomes_true, wait }
-import ../share/cutting { most_legs }
-import ../share/lengths { Measurement }
-import ../share/profiles { Fold, Profile }
+import ../share/profiles { Profile }
 import ./main { play }
 import ./parts
-import ./setups
 import ./starts
 import ./helpers/accounts { invited }
-import ./helpers/requests { add_setup, report_all, save_channel, send_ruling, send_start }
-import ./helpers/samples { aluminum, hat, steel }
+import ./helpers/requests { add_setup, report_all, retire, save_channel, send_ruling, send_start }
+import ./helpers/samples { aluminum, hat, largest_part }
 import ./helpers/screens { figures }
-import ./helpers/shops { Shop, shop_with_a_new_coil }
+import ./helpers/shops { CoilShop, shop_with_a_new_coil }
 
 with scenarios, test_tabs
 
-fn Shop.open_form(self) -> BrowserTab {
+fn CoilShop.open_form(self) -> BrowserTab {
   tab = @foreman.open_tab("/setups/{@id}")
   tab.click("Start afresh")
   tab
 }
 
-fn Shop.starts_made(self) -> List<Int> {
+fn CoilShop.starts_made(self) -> List<Int> {
   @ann.send(Server.starts.list(@id)).map(start => start.first_number)
 }
 
@@ -102,12 +98,7 @@ test "the form has every saved part of a busy setup, a page at a time" {
 test "no length is cut off in the form, however narrow the screen or large the part" {
   play(() => {
     shop = shop_with_a_new_coil()
-    largest = Profile {
-      legs: List.filled(most_legs, Measurement(99_999.9999)),
-      folds: List.filled(most_legs - 1, Fold.up),
-    }
-
-    _ = shop.ann.send(Server.parts.save(shop.id, largest, "W".repeat(80)))
+    _ = shop.ann.send(Server.parts.save(shop.id, largest_part, "W".repeat(80)))
     tab = shop.open_form()
     for width in [320, 390, 700, 1280] {
       tab.resize(width, 900)
@@ -121,10 +112,10 @@ test "no length is cut off in the form, however narrow the screen or large the p
 
 test "only a foreman is offered a start, on a setup that's in use and has a test" {
   play(() => {
-    Shop { foreman, ann, id, .. } = shop_with_a_new_coil()
+    CoilShop { foreman, ann, id, .. } = shop_with_a_new_coil()
     expect not ann.open_tab("/setups/{id}").is_visible("Start afresh")
     expect not foreman.open_tab("/setups/{add_setup(foreman, aluminum)}").is_visible("Start afresh")
-    foreman.send(Server.setups.set_retired(id, Seen.of(steel), true))
+    retire(foreman, id)
     expect not foreman.open_tab("/setups/{id}").is_visible("Start afresh")
   })
 }

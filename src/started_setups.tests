@@ -1,16 +1,14 @@
 // Scenes that read a setup, and its lengths, once it has been started afresh.
-import calls { Seen }
 import test_tabs { BrowserTab, css }
 import server/scenarios { kill, start, wait }
 import ./main { play }
-import ./setups
 import ./helpers/accounts { signed_in }
-import ./helpers/requests { add_setup, report_all, send_ruling, send_start }
+import ./helpers/requests { add_tested, report_all, retire, send_ruling, send_start }
 import ./helpers/samples { steel }
 import ./helpers/screens {
   answer, enter_legs, figures, position, print_part, row, shift_warnings, statuses,
 }
-import ./helpers/shops { Shop, shop_with_a_new_coil }
+import ./helpers/shops { CoilShop, shop_with_a_new_coil }
 
 with scenarios, test_tabs
 
@@ -18,7 +16,7 @@ fn start_notes(tab: BrowserTab) -> List<Text> { tab.texts(css(".start-note")) }
 
 test "each length gives the start that it rests on, on paper too" {
   play(() => {
-    Shop { foreman, ann, id, hat_id } = shop_with_a_new_coil()
+    CoilShop { foreman, ann, id, hat_id } = shop_with_a_new_coil()
     wait(24h)
     send_start(foreman, id, 16, "Coil 4471")
     wait(24h)
@@ -51,7 +49,7 @@ test "each length gives the start that it rests on, on paper too" {
 
 test "an operator sees every start, and a length from test 1 names none" {
   play(() => {
-    Shop { foreman, ann, id, hat_id } = shop_with_a_new_coil()
+    CoilShop { foreman, ann, id, hat_id } = shop_with_a_new_coil()
     tab = ann.open_tab("/setups/{id}")
     expect not tab.is_visible("Fresh starts")
     send_start(foreman, id, 16, "Coil 4471")
@@ -71,7 +69,7 @@ test "an operator sees every start, and a length from test 1 names none" {
 
 test "after a start from the next test, a part says why it has no length" {
   play(() => {
-    Shop { foreman, ann, id, hat_id } = shop_with_a_new_coil()
+    CoilShop { foreman, ann, id, hat_id } = shop_with_a_new_coil()
     send_start(foreman, id, 21, "Die reground")
     (hats, unsaved) = (ann.open_tab("/parts/{hat_id}"), ann.open_tab("/cut?setup={id}"))
     enter_legs(unsaved, ["40", "60"])
@@ -90,9 +88,9 @@ test "after a start from the next test, a part says why it has no length" {
 
 test "a retired setup keeps its start" {
   play(() => {
-    Shop { foreman, ann, id, hat_id } = shop_with_a_new_coil()
+    CoilShop { foreman, ann, id, hat_id } = shop_with_a_new_coil()
     send_start(foreman, id, 16)
-    foreman.send(Server.setups.set_retired(id, Seen.of(steel), true))
+    retire(foreman, id)
     tab = ann.open_tab("/parts/{hat_id}")
     expect answer(tab)[0] == "138.60 mm" and start_notes(tab).size == 1
     expect tab.is_visible("This setup is retired, so its tests may no longer hold.")
@@ -101,7 +99,7 @@ test "a retired setup keeps its start" {
 
 test "the longest reason fits on paper, and leaves the warnings on the first sheet" {
   play(() => {
-    Shop { foreman, ann, id, hat_id } = shop_with_a_new_coil()
+    CoilShop { foreman, ann, id, hat_id } = shop_with_a_new_coil()
     send_start(foreman, id, 3, each("W".repeat(300), "W\n".repeat(150)))
     paper = print_part(ann, hat_id)
     expect shift_warnings(paper).size == 1
@@ -127,7 +125,7 @@ fn numbers_marked(tab: BrowserTab, status: Str) -> List<Text> {
 
 test "the plot has the earlier tests, and its median and range begin at the start" {
   play(() => {
-    Shop { foreman, ann, id, .. } = shop_with_a_new_coil()
+    CoilShop { foreman, ann, id, .. } = shop_with_a_new_coil()
     send_start(foreman, id, 16)
     tab = ann.open_tab("/setups/{id}")
     expect shapes(tab) == [5, 0, 15, 0] and numbers_marked(tab, "Earlier").size == 15
@@ -151,7 +149,7 @@ test "the plot has the earlier tests, and its median and range begin at the star
 
 test "earlier tests are plotted while none counts, and only one that counts is far off" {
   play(() => {
-    Shop { foreman, ann, id, .. } = shop_with_a_new_coil()
+    CoilShop { foreman, ann, id, .. } = shop_with_a_new_coil()
     send_start(foreman, id, 21, "Die reground")
     tab = ann.open_tab("/setups/{id}")
     expect shapes(tab) == [0, 0, 20, 0] and numbers_marked(tab, "Earlier").size == 20
@@ -170,8 +168,7 @@ test "earlier tests are plotted while none counts, and only one that counts is f
 test "the axis leaves out an earlier test that's excluded, unless they all are" {
   play(() => {
     foreman = signed_in("foreman")
-    id = add_setup(foreman, steel)
-    report_all(foreman, id, [9, 2.55])
+    id = add_tested(foreman, steel, [9, 2.55])
     send_start(foreman, id, 3)
     tab = foreman.open_tab("/setups/{id}")
     for (number, top, arrows) in [(1, "2.56", 1), (2, "10.00", 0)] {

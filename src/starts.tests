@@ -13,16 +13,16 @@ import ./setups
 import ./strips
 import ./helpers/accounts { invited, signed_in }
 import ./helpers/requests {
-  add_setup, editing, report_all, send_ruling, send_start, summary_of, tally_now,
+  add_setup, editing, report_all, retire, send_ruling, send_start, summary_of, tally_now,
 }
 import ./helpers/samples { aluminum, hat, steel, strip_with }
-import ./helpers/shops { Shop, shop_with_a_new_coil }
+import ./helpers/shops { CoilShop, shop_with_a_new_coil }
 
 with scenarios
 
-fn Shop.hat_cut(self) -> Cut? { @ann.send(Server.parts.one(@hat_id)).cut }
+fn CoilShop.hat_cut(self) -> Cut? { @ann.send(Server.parts.one(@hat_id)).cut }
 
-fn Shop.record(self) -> List<Text> {
+fn CoilShop.record(self) -> List<Text> {
   @ann.send(Server.starts.list(@id)).map(it => "{it.by} from {it.first_number}: {it.reason}")
 }
 
@@ -86,7 +86,7 @@ test "a start from the next test leaves no length until that's reported, and fre
 test "a start is refused, and changes nothing, unless a foreman gives a reason and a new place" {
   play(() => {
     shop = shop_with_a_new_coil()
-    Shop { foreman, ann, id, .. } = shop
+    CoilShop { foreman, ann, id, .. } = shop
     starting_at_16 = Server.starts.add(id, Seen.of(tally_now(ann, id)), 16, "Coil 4471")
     expect ann.send(starting_at_16) fails e and e.kind is :forbidden
     expect anonymous().send(starting_at_16) fails e and e.kind is :signed_out
@@ -103,7 +103,7 @@ test "a start is refused, and changes nothing, unless a foreman gives a reason a
 
     foreman.send(starting_at_16)
     expect send_start(foreman, id, 16) fails e and e.message.contains("already starts from test 16")
-    foreman.send(Server.setups.set_retired(id, Seen.of(steel), true))
+    retire(foreman, id)
     expect send_start(foreman, id, 18) fails e and e.message.contains("retired")
     expect shop.record() == ["Foreman from 16: Coil 4471"] and shop.hat_cut()?.length == 138.6
   })
@@ -126,7 +126,7 @@ test "a start outlasts a new note, and being retired and put back in use" {
 
 test "a late start is refused, even if what happened meanwhile has been undone" {
   play(() => {
-    Shop { foreman, ann, id, .. } = shop_with_a_new_coil()
+    CoilShop { foreman, ann, id, .. } = shop_with_a_new_coil()
     late = Server.starts.add(id, Seen.of(tally_now(foreman, id)), 21, "Die reground")
     if each(false, true) {
       for verdict in [strips.Verdict.exclude, :restore] { send_ruling(ann, id, 3, verdict) }
@@ -159,7 +159,7 @@ test "of two foremen who start a setup at once, just one goes on record" {
 
 test "a start that races a report is either refused, or comes before it" {
   play(() => {
-    Shop { foreman, ann, id, .. } = shop_with_a_new_coil()
+    CoilShop { foreman, ann, id, .. } = shop_with_a_new_coil()
     starting_at_21 = Server.starts.add(id, Seen.of(tally_now(ann, id)), 21, "Die reground")
     reporting = Server.strips.report(id, Seen.of(steel), strip_with(3.4))
     simulate(only: [], () => {

@@ -5,7 +5,7 @@ import ../share/bends { Summary }
 import ./main { play }
 import ./setups
 import ./helpers/accounts { joined, signed_in }
-import ./helpers/requests { add_setup, report_all, send_report, summary_of }
+import ./helpers/requests { add_setup, add_tested, report_all, send_report, summary_of }
 import ./helpers/samples { steel, strip_with }
 
 with scenarios
@@ -26,9 +26,9 @@ test "everyone's tests are pooled, and they last through a restart" {
 test "a setup borrows nothing from those that are nearly the same" {
   play(() => {
     foreman = signed_in("foreman")
-    report_all(foreman, add_setup(foreman, Spec { ..steel, tooling: "V16 die" }), [3])
+    _ = add_tested(foreman, Spec { ..steel, tooling: "V16 die" }, [3])
     id = add_setup(foreman, steel)
-    report_all(foreman, add_setup(foreman, Spec { ..steel, thickness: 1.6 }), [4, 4])
+    _ = add_tested(foreman, Spec { ..steel, thickness: 1.6 }, [4, 4])
     expect summary_of(foreman, id) is none and foreman.send(Server.strips.list(id)).is_empty()
 
     expect send_report(foreman, id, strip_with(2.5)) == 1

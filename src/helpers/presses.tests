@@ -2,8 +2,8 @@
 import test_tabs { BrowserTab, css }
 import ../people
 import ./accounts { signed_in }
-import ./requests { save_channel }
-import ./shops { v12 }
+import ./requests { add_tested, save_channel }
+import ./samples { steel, usual_tests }
 
 pub type Press =
   | link
@@ -53,7 +53,7 @@ pub fn get_ready(press: Press) -> (BrowserTab, Text) {
 
   foreman = signed_in("foreman")
   foreman.send(Server.people.invite("cy", "cy@example.com", :operator))
-  id = v12(foreman)
+  id = add_tested(foreman, steel, usual_tests)
   part_id = save_channel(foreman, id, "Rail")
   is_on_part = press is :save_part | :remove_part
   tab = foreman.open_tab("/")

@@ -20,6 +20,18 @@ pub fn add_setup(foreman: TestClient, spec: Spec) -> Text {
   foreman.send(Server.setups.add(Details { spec }))
 }
 
+// Lists a setup, and reports a test for each difference. Returns the setup's id.
+pub fn add_tested(foreman: TestClient, spec: Spec, differences: [Measurement]) -> Text {
+  id = add_setup(foreman, spec)
+  report_all(foreman, id, differences)
+  id
+}
+
+pub fn retire(foreman: TestClient, id: Str) {
+  seen = Seen.of(foreman.send(Server.setups.one(id)).spec)
+  foreman.send(Server.setups.set_retired(id, seen, true))
+}
+
 pub fn editing(id: Str, was: Spec, now: Spec) -> calls.ExportCall<Details> {
   Server.setups.update(id, Edit.of(Details { spec: was }, Details { spec: now }))
 }
