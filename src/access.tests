@@ -1,12 +1,14 @@
+import test_tabs { css }
 import server/access_test { Customer }
 import server/scenarios { TestClient, anonymous }
 import server/two_worlds
 import ../share/specs { Spec }
 import ./main { play }
+import ./parts
 import ./people
 import ./helpers/accounts { invited, joined, signed_in }
-import ./helpers/requests { add_setup, report_all, save_channel }
-import ./helpers/samples { steel }
+import ./helpers/requests { add_setup, add_tested, report_all, save_channel }
+import ./helpers/samples { steel, usual_tests }
 
 // The whole shop works on the same data, so what this checks is the roles. It finds each export by
 // itself, and fails if an operator or someone who has signed out can use one that isn't for them.
@@ -28,6 +30,26 @@ test "only a foreman can tell what someone's email address is" with scenarios {
       () => foreman.post_call(Server.people.invite("Ann", "amy@example.com", :operator)),
     )
     add_shop_data(foreman, bo, "bo")
+  })
+}
+
+test "a screen that can't be shown says why, and leads back to the setups"
+    with scenarios, test_tabs {
+  play(() => {
+    (foreman, ann) = (signed_in("foreman"), joined("ann"))
+    part_id = save_channel(ann, add_tested(foreman, steel, usual_tests), "Lip")
+    foreman.send(Server.parts.remove(part_id))
+    refusals: [(Text, Str)] = [
+      ("/parts/{part_id}", "That part has been removed."),
+      ("/setups/nowhere", "There's no such setup."),
+      ("/people", "You don't have permission to do that."),
+    ]
+    for (address, why) in refusals {
+      tab = ann.open_tab(address)
+      expect tab.texts(css("h1")) == [why]
+      tab.click("Go to the setups")
+      expect tab.texts(css("h1")) == ["Setups"]
+    }
   })
 }
 

@@ -1,9 +1,12 @@
 import test_tabs { open_tab }
-import server/scenarios { anonymous, checkpoint }
+import server/scenarios { anonymous, becomes_true, checkpoint, start }
 import ./main { play }
 import ./people
-import ./helpers/accounts { joined, mailed_code, post_join, signed_in }
-import ./helpers/screens { sign_in_by_form }
+import ./reset
+import ./helpers/accounts { invited, joined, mailed_code, post_join, signed_in }
+import ./helpers/requests { add_tested }
+import ./helpers/samples { steel, usual_tests }
+import ./helpers/screens { answer, enter_legs, sign_in_by_form, typed_legs }
 
 test "signing in takes the right password, which its owner can change" with scenarios, test_tabs {
   play(() => {
@@ -48,5 +51,37 @@ test "nobody takes a colleague's name, or is invited under it" with scenarios {
     inviting = Server.people.invite("ANN", "other@example.com", :operator)
     expect signed_in("foreman").send(inviting) fails e and e.message.contains("has that name")
     expect bo.send(Server.account.rename(Edit.of("bo", "Bo"))) == "Bo"
+  })
+}
+
+test "a session's end hides the length, and signing in again brings it back"
+    with scenarios, test_tabs {
+  play(() => {
+    (foreman, (ann, ann_id)) = (signed_in("foreman"), invited("ann"))
+    tab = ann.open_tab("/cut?setup={add_tested(foreman, steel, usual_tests)}")
+    enter_legs(tab, ["40", "60"])
+    foreman.send(Server.people.set_disabled(ann_id, true))
+    expect becomes_true(1m, () => tab.is_visible("Your session has ended."))
+    expect tab.title() == "Sign in again" and not tab.screen().contains("97.35")
+
+    foreman.send(Server.people.set_disabled(ann_id, false))
+    sign_in_by_form(tab, "ann", "a-password")
+    expect typed_legs(tab) == ["40", "60"] and answer(tab)[0] == "97.35 mm"
+  })
+}
+
+test "with no mail relay, nobody is told to wait for a link, and a stranger still can't join"
+    with scenarios {
+  play(() => {
+    (foreman, ann) = (signed_in("foreman"), joined("ann"))
+    start(["SMTP="])
+    expect foreman.send(Server.people.invite("bo", "bo@example.com", :operator)) fails e
+      and e.message == "This site can't send email yet."
+    expect foreman.send(Server.people.list()).map(it => it.name).sorted() == ["Foreman", "ann"]
+    expect ann.send(Server.reset.send_link("ann@example.com")) fails e
+      and e.message == "This site can't send email yet."
+
+    refusal = post_join("cy", none)
+    expect refusal.status() == 403 and refusal.contains("You need an invitation to join.")
   })
 }

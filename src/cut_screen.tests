@@ -1,13 +1,14 @@
 // Scenes on the screen that gives a cutting length.
 import test_tabs { BrowserTab, css, open_blank_tab }
 import server/scenarios { becomes_true }
+import ../share/specs { Spec }
 import ./main { play }
 import ./setups { Details }
 import ./helpers/accounts { joined, signed_in }
 import ./helpers/requests { add_setup, add_tested, report_all, save_channel, send_ruling }
-import ./helpers/samples { aluminum, scattered_tests, steel }
+import ./helpers/samples { aluminum, scattered_tests, steel, usual_tests }
 import ./helpers/screens {
-  answer, enter_hat, enter_legs, entered, position, sign_in_by_form, typed_legs,
+  answer, enter_hat, enter_legs, entered, other_rows, position, sign_in_by_form, typed_legs,
 }
 
 with scenarios
@@ -226,5 +227,68 @@ test "a setup is ready at its third test, and then only its note comes with a le
     tab.visit("/cut?setup={id}")
     enter_legs(tab, ["40", "60"])
     expect tab.texts(css(".alert")) == ["Wipe the die first."]
+  })
+}
+
+// ## Which reason is given
+
+const no_tests = "No test of this setup counts yet, and a length is never borrowed from another."
+const untested_v25 = Spec { metal: "Aluminum", thickness: 3.175, tooling: "V25" }
+
+fn reasons(tab: BrowserTab) -> List<Text> {
+  tab.texts(css("p.empty, .empty > p, .other-unit p, .alert.danger"))
+}
+
+test "blank legs are only asked for on a setup that could give a length" with test_tabs {
+  play(() => {
+    (foreman, ann) = (signed_in("foreman"), joined("ann"))
+    tested = ann.open_tab("/cut?setup={add_tested(foreman, steel, usual_tests)}")
+    expect reasons(tested) == ["Enter every leg, measured on the outside."]
+    expect reasons(ann.open_tab("/cut?setup={add_setup(foreman, untested_v25)}")) == [no_tests]
+  })
+}
+
+test "on an untested setup in the other unit, a row gives one reason and the answer the other"
+    with test_tabs {
+  play(() => {
+    foreman = signed_in("foreman")
+    (id, _) = (add_tested(foreman, aluminum, [0.21]), add_setup(foreman, untested_v25))
+    tab = joined("ann").open_tab("/cut?setup={id}")
+    enter_legs(tab, ["2", "3"])
+    expect answer(tab)[0] == "4.790 in"
+    expect other_rows(tab) == ["V25 No test counts 0 Needs a test"]
+
+    tab.click("Use V25")
+    other_unit = "These legs are in inches, but this setup is in millimeters. Nothing is converted."
+    expect reasons(tab) == [other_unit]
+    tab.type("Leg 2", "")
+    expect reasons(tab) == [other_unit]
+    tab.click("Keep the numbers, in millimeters")
+    expect reasons(tab) == [no_tests]
+  })
+}
+
+// ## Limits and order
+
+test "a part can have twenty legs, and no more" with test_tabs {
+  play(() => {
+    foreman = signed_in("foreman")
+    tab = foreman.open_tab("/cut?setup={add_tested(foreman, steel, usual_tests)}")
+    for _ in 2..20 { tab.click("Add a leg") }
+    enter_legs(tab, List.filled(20, "50"))
+    expect answer(tab)[0] == "949.65 mm" and tab.is_disabled("Add a leg")
+  })
+}
+
+test "the menu has the setups by metal, and then by true thickness" with test_tabs {
+  play(() => {
+    foreman = signed_in("foreman")
+    (thick, quarter_inch) =
+      (Spec { ..steel, thickness: 10 }, Spec { ..steel, thickness: 0.25, unit: :inch })
+    for spec in [steel, untested_v25, thick, quarter_inch] { _ = add_setup(foreman, spec) }
+    tab = foreman.open_tab("/cut")
+    tab.click("Choose a setup")
+    expect tab.texts(css("[role=option] strong"))
+      == ["3.175 mm Aluminum", "1.50 mm Mild steel", "0.250 in Mild steel", "10.00 mm Mild steel"]
   })
 }

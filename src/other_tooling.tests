@@ -8,7 +8,9 @@ import ./parts
 import ./helpers/accounts { joined, signed_in }
 import ./helpers/requests { add_setup, add_tested, report_all, retire, send_ruling, send_start }
 import ./helpers/samples { aluminum, hat, largest_part, steel, usual_tests }
-import ./helpers/screens { answer, enter_hat, enter_legs, entered, print_part, typed_legs }
+import ./helpers/screens {
+  answer, enter_hat, enter_legs, entered, other_rows, print_part, typed_legs,
+}
 
 with scenarios, test_tabs
 
@@ -39,7 +41,6 @@ fn shop_with_several_dies() -> DieShop {
   DieShop { foreman, ann, v12, v16, v20, stainless, hat_id }
 }
 
-fn rows(tab: BrowserTab) -> List<Text> { tab.texts(css(".other-tooling tbody tr")) }
 fn has_list(tab: BrowserTab) -> Bool { tab.screen().contains("On other tooling") }
 
 const hat_on_v8 = "V8 140.30 mm 140.20 – 140.40 mm 2 Needs more tests"
@@ -53,10 +54,10 @@ test "a saved part lists the other dies in use for its sheet, but not on paper" 
     DieShop { ann, hat_id, .. } = shop_with_several_dies()
     tab = ann.open_tab("/parts/{hat_id}")
     expect answer(tab) == hat_answer and tab.texts(css("h2")) == ["On other tooling"]
-    expect rows(tab) == [hat_on_v8, hat_on_v16, on_v20]
+    expect other_rows(tab) == [hat_on_v8, hat_on_v16, on_v20]
 
     paper = print_part(ann, hat_id)
-    expect answer(paper) == hat_answer and not has_list(paper) and rows(paper).is_empty()
+    expect answer(paper) == hat_answer and not has_list(paper) and other_rows(paper).is_empty()
   })
 }
 
@@ -86,7 +87,7 @@ test "a row follows its setup's tests, start and rulings, and the part's own len
 // Expects that nothing else on Hat 114's page has changed.
 fn expect_v16(tab: BrowserTab, row: Str) {
   wait(2s)
-  expect rows(tab) == [hat_on_v8, row, on_v20]
+  expect other_rows(tab) == [hat_on_v8, row, on_v20]
   expect answer(tab) == hat_answer and tab.count(css(".alert, .answer .start-note")) == 0
 }
 
@@ -96,17 +97,17 @@ test "a retired setup's part keeps its list, but a retired setup has no row" {
     tab = ann.open_tab("/parts/{hat_id}")
     retire(foreman, v12)
     wait(2s)
-    expect answer(tab) == hat_answer and rows(tab) == [hat_on_v8, hat_on_v16, on_v20]
+    expect answer(tab) == hat_answer and other_rows(tab) == [hat_on_v8, hat_on_v16, on_v20]
     expect tab.texts(css(".alert")) == ["This setup is retired, so its tests may no longer hold."]
 
     retire(foreman, v16)
     wait(2s)
-    expect rows(tab) == [hat_on_v8, on_v20]
+    expect other_rows(tab) == [hat_on_v8, on_v20]
 
     // Listed again, it's another setup, and has none of the old one's tests.
     _ = add_setup(foreman, die("V12"))
     wait(2s)
-    expect rows(tab) == [hat_on_v8, "V12 No test counts 0 Needs a test", on_v20]
+    expect other_rows(tab) == [hat_on_v8, "V12 No test counts 0 Needs a test", on_v20]
 
     alone = ann.open_tab("/parts/{ann.send(Server.parts.save(stainless, hat, "Hat 115"))}")
     expect answer(alone)[0] == "138.00 mm" and not has_list(alone)
@@ -118,7 +119,7 @@ test "a saved part that has lost its length keeps its list, and borrows nothing 
     DieShop { foreman, ann, v12, hat_id, .. } = shop_with_several_dies()
     send_start(foreman, v12, 6)
     tab = ann.open_tab("/parts/{hat_id}")
-    expect rows(tab) == [hat_on_v8, hat_on_v16, on_v20]
+    expect other_rows(tab) == [hat_on_v8, hat_on_v16, on_v20]
     expect tab.count(css(".answer, .drawing")) == 0
       and tab.has_text(css(".empty"), "never borrowed")
   })
@@ -133,14 +134,15 @@ test "a setup in the other unit has a row, but no length until the numbers are k
     _ = add_tested(foreman, Spec { ..metric, thickness: 0.125 }, [0.2])
     angle = Profile { legs: [20, 30], folds: [:up] }
     tab = foreman.open_tab("/parts/{foreman.send(Server.parts.save(id, angle, "Angle"))}")
-    expect rows(tab) == ["V25 In millimeters, but the legs are in inches 1 Needs more tests"]
+    expect other_rows(tab) == ["V25 In millimeters, but the legs are in inches 1 Needs more tests"]
 
     tab.click("Use V25")
     expect answer(tab).is_empty() and typed_legs(tab) == ["20", "30"]
-    expect rows(tab) == ["1 in die 49.790 in 49.790 in 1 Needs more tests"]
+    expect other_rows(tab) == ["1 in die 49.790 in 49.790 in 1 Needs more tests"]
     tab.click("Keep the numbers, in millimeters")
     expect answer(tab)[0] == "44.70 mm"
-    expect rows(tab) == ["1 in die In inches, but the legs are in millimeters 1 Needs more tests"]
+    expect other_rows(tab)
+      == ["1 in die In inches, but the legs are in millimeters 1 Needs more tests"]
   })
 }
 
@@ -170,18 +172,18 @@ test "a new part has the list once every leg is entered, and a row switches its 
     enter_legs(tab, ["20", "30", "", "30", "20"])
     expect not has_list(tab)
     tab.type("Leg 3", "50")
-    expect answer(tab) == hat_answer and rows(tab) == [hat_on_v8, hat_on_v16, on_v20]
+    expect answer(tab) == hat_answer and other_rows(tab) == [hat_on_v8, hat_on_v16, on_v20]
     tab.set_printing(true)
-    expect answer(tab) == hat_answer and not has_list(tab) and rows(tab).is_empty()
+    expect answer(tab) == hat_answer and not has_list(tab) and other_rows(tab).is_empty()
     tab.set_printing(false)
 
     tab.click("Use V16")
     expect has_hat(tab) and answer(tab)[0] == "138.60 mm" and tab.address() == "/cut?setup={v16}"
-    expect rows(tab) == [hat_on_v8, hat_on_v12, on_v20]
+    expect other_rows(tab) == [hat_on_v8, hat_on_v12, on_v20]
 
     report_all(ann, v12, [2.66])
     wait(2s)
-    expect rows(tab)[1] == "V12 139.38 mm 139.20 – 139.68 mm 6 Ready"
+    expect other_rows(tab)[1] == "V12 139.38 mm 139.20 – 139.68 mm 6 Ready"
     tab.type("Part name", "Hat 115")
     tab.click("Save part")
     expect tab.has_text(css("hgroup"), "Mild steel, V16.") and answer(tab)[0] == "138.60 mm"
@@ -208,11 +210,11 @@ test "a leg may be too short for just some dies" {
     enter_legs(tab, ["2.7", "40"])
     on_v8 = "V8 40.275 mm 40.25 – 40.30 mm 2 Needs more tests"
     expect answer(tab)[0] == "40.05 mm"
-    expect rows(tab) == [on_v8, "V16 Leg 1 is too short 3 Ready", on_v20]
+    expect other_rows(tab) == [on_v8, "V16 Leg 1 is too short 3 Ready", on_v20]
 
     enter_legs(tab, ["40", "2.65"])
     expect answer(tab).is_empty() and not tab.is_visible("Save part")
-    expect rows(tab)[..2]
+    expect other_rows(tab)[..2]
       == ["V8 40.225 mm 40.20 – 40.25 mm 2 Needs more tests", "V16 Leg 2 is too short 3 Ready"]
   })
 }
@@ -223,7 +225,7 @@ test "on an untested die, a part has rows but no length, and can't be saved" {
     tab = ann.open_tab("/cut?setup={v20}")
     enter_hat(tab)
     expect answer(tab).is_empty() and not tab.is_visible("Save part")
-    expect rows(tab) == [hat_on_v8, hat_on_v12, hat_on_v16]
+    expect other_rows(tab) == [hat_on_v8, hat_on_v12, hat_on_v16]
   })
 }
 
@@ -235,7 +237,7 @@ test "rows are in inches too, and a fraction goes by its value" {
     tab = foreman.open_tab("/cut?setup={id}")
     enter_legs(tab, ["2", "3"])
     expect answer(tab)[0] == "4.790 in"
-    expect rows(tab) == ["3/4 in die 4.805 in 4.805 in 1 Needs more tests"]
+    expect other_rows(tab) == ["3/4 in die 4.805 in 4.805 in 1 Needs more tests"]
 
     _ = add_setup(foreman, Spec { ..aluminum, tooling: "1 1/2 in die" })
     wait(2s)
@@ -285,7 +287,7 @@ test "the rows fit a phone, and are much smaller than the answer" {
     DieShop { ann, hat_id, .. } = shop_with_several_dies()
     tab = ann.open_tab("/parts/{hat_id}")
     expect_to_fit(tab, 320)
-    expect rows(tab).size == 3
+    expect other_rows(tab).size == 3
       and tab.texts(css(".other-tooling .figure"))
         == ["140.30 mm", "140.20 – 140.40 mm", "138.60 mm", "138.48 – 138.64 mm"]
 

@@ -1,11 +1,14 @@
 import tasks
 import test_tabs { css }
 import server/scenarios { kill, start }
+import ../share/specs { Spec }
 import ./main { play }
 import ./helpers/accounts { joined, signed_in }
-import ./helpers/requests { add_setup, add_tested, report_all, retire, save_channel, send_ruling }
-import ./helpers/samples { aluminum, channel, scattered_tests, steel }
-import ./helpers/screens { answer, enter_legs, row }
+import ./helpers/requests {
+  add_setup, add_tested, report_all, retire, save_channel, send_ruling, send_start,
+}
+import ./helpers/samples { aluminum, channel, new_coil_tests, scattered_tests, steel, usual_tests }
+import ./helpers/screens { answer, enter_legs, other_rows, row, statuses }
 
 with scenarios
 
@@ -40,6 +43,26 @@ test "a part needs a cutting length, and a name of its own" {
       and e.message.contains("too short")
     _ = save_channel(foreman, id, "Rail")
     expect save_channel(foreman, id, " RAIL") fails e and e.message == "Another part has that name."
+  })
+}
+
+test "a part with several faults is refused with just the first" {
+  play(() => {
+    foreman = signed_in("foreman")
+    (id, untested) = (add_tested(foreman, steel, usual_tests), add_setup(foreman, aluminum))
+    (clip, stub) =
+      (Profile { legs: [40, 60], folds: [:up] }, Profile { legs: [40, 2], folds: [:up] })
+    _ = foreman.send(Server.parts.save(id, clip, "Clip"))
+    refusals: [(Str, Profile, PartName, Text)] = [
+      (untested, clip, "Clip", "No test of this setup counts, so it gives no cutting length."),
+      (id, stub, "Clip", "A leg is too short to bend."),
+      (id, clip, "\u{200e}", "Name the part."),
+      (id, clip, "\u{200e}Clip", steering_objection("That name")),
+      (id, clip, "CLIP", "Another part has that name."),
+    ]
+    for (setup_id, profile, name, why) in refusals {
+      expect foreman.send(Server.parts.save(setup_id, profile, name)) fails e and e.message == why
+    }
   })
 }
 
@@ -121,5 +144,29 @@ test "the list warns of a part whose setup is retired, or has lost its tests" wi
     tab = foreman.open_tab("/parts")
     expect row(tab, 1)[3..] == ["144.70 mm", "Setup retired"]
     expect row(tab, 2)[3..] == ["", "No length now"]
+  })
+}
+
+test "a part whose leg has become too short says why, and is listed as having no length"
+    with test_tabs {
+  play(() => {
+    (foreman, ann) = (signed_in("foreman"), joined("ann"))
+    _ = add_tested(foreman, steel, usual_tests)
+    id = add_tested(foreman, Spec { ..steel, tooling: "V16 die" }, usual_tests)
+    lip = Profile { legs: [40, 2.8, 2.7], folds: [:up, :up] }
+    part_id = ann.send(Server.parts.save(id, lip, "Lip"))
+    report_all(ann, id, new_coil_tests[..3])
+    send_start(foreman, id, 6)
+    retire(foreman, id)
+
+    tab = ann.open_tab("/parts/{part_id}")
+    expect tab.count(css(".answer, .drawing")) == 0
+    expect tab.texts(css(".alert, .start-note")) == [
+      "The setup's tests have changed since this part was saved, when its length was 40.20 mm.",
+      "Leg 2 is too short to bend. It has to be longer than the 2.85 mm that a bend takes.",
+      "Started afresh from test 6 on Mar 1, 2027: Coil 4471",
+    ]
+    expect other_rows(tab) == ["V12 die 40.20 mm 40.10 – 40.34 mm 5 Ready"]
+    expect statuses(ann, "/parts") == ["No length now"]
   })
 }

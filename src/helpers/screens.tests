@@ -35,6 +35,9 @@ pub fn entered(tab: BrowserTab) -> List<(Length?, Text)> {
 // The cutting length and its range, or nothing if there's none.
 pub fn answer(tab: BrowserTab) -> List<Text> { tab.texts(css(".answer dd")) }
 
+// The rows under "On other tooling".
+pub fn other_rows(tab: BrowserTab) -> List<Text> { tab.texts(css(".other-tooling tbody tr")) }
+
 // The tab is as large as a sheet of A4 or Letter is inside its margins. Its `texts` leave out
 // whatever isn't printed.
 pub fn print_part(client: TestClient, part_id: Str) -> BrowserTab {
