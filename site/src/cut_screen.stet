@@ -2,15 +2,15 @@
 import locale
 import router
 import widgets/menus
-import ../../share/cutting
 import ../../share/profiles { Profile }
 import ../../share/specs { Spec }
 import ../../src/parts
 import ../../src/setups { ListedSetup }
 import ./cut_sheet { CutSheet }
 import ./layout { Shell }
-import ./legs_editor { LegsEditor, OtherUnit }
+import ./legs_editor { LegsEditor }
 import ./other_tooling { OtherTooling }
+import ./outcomes
 import ./printout { Printout }
 
 view CutScreen(edit setup: Text = "") at "/cut" in Shell {
@@ -40,7 +40,7 @@ view CutScreen(edit setup: Text = "") at "/cut" in Shell {
       </div>
       <div id="outcome" class="stack" tabindex="-1">
         if @chosen is some(chosen) {
-          <Outcome setup={chosen}/>
+          <NewPartSheet setup={chosen}/>
           if legs_editor.unit is some(unit) and legs_editor.profile_in(unit) is some(profile) {
             <OtherTooling
               own={chosen}
@@ -60,17 +60,12 @@ view CutScreen(edit setup: Text = "") at "/cut" in Shell {
   </Printout>
 }
 
-view Outcome(setup: ListedSetup) {
+view NewPartSheet(setup: ListedSetup) {
   live profile = legs_editor.profile_in(setup.spec.unit)
+  live outcome = outcomes.on_chosen_setup(setup, @profile?.legs, legs_editor.unit)
 
-  if legs_editor.unit is some(unit) and unit != setup.spec.unit {
-    <OtherUnit legs_unit={unit} setup_unit={setup.spec.unit}/>
-  } else {
-    <CutSheet setup={setup} profile={@profile}/>
-  }
-  if setup.summary is some(summary)
-      and @profile is some(profile)
-      and cutting.cut(profile.legs, summary) is not none {
+  <CutSheet setup={setup} profile={@profile} outcome={@outcome}/>
+  if @outcome is :cut(_, _) and @profile is some(profile) {
     <SaveForm setup_id={setup.id} profile={profile}/>
   }
 }

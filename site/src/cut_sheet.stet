@@ -4,32 +4,35 @@ import ../../share/cutting { Cut, Legs }
 import ../../share/lengths { Unit }
 import ../../share/profiles { Profile }
 import ../../src/setups { ListedSetup }
+import ./legs_editor { OtherUnit }
+import ./outcomes { Outcome }
 import ./part_drawings { PartDrawings }
 import ./shift_warning { ShiftWarning }
 import ./start_notes { StartNote }
 
-pub view CutSheet(setup: ListedSetup, profile: Profile?) {
+// `outcome` is what `profile` gets on `setup`.
+pub view CutSheet(setup: ListedSetup, profile: Profile?, outcome: Outcome) {
   unit = setup.spec.unit
 
-  match (setup.summary, profile) {
-    (none, _) => <div class="empty">
+  match outcome {
+    :cut(cut, summary) => if profile is some(part) {
+      <Answer cut={cut} legs={part.legs} summary={summary} setup={setup}/>
+      <ShiftWarning setup={setup} bend_count={part.folds.size}/>
+      <Cautions setup={setup} count={summary.count}/>
+      <PartDrawings profile={part} median={summary.median} length={cut.length} unit={unit}/>
+    }
+    :no_tests => <div class="empty">
       <p>"No test of this setup counts yet, and a length is never borrowed from another."</p>
       <StartNote setup={setup}/>
       <a class="button" href="/setups/{setup.id}">"Go to its tests"</a>
     </div>
-    (_, none) => <p class="empty">"Enter every leg, measured on the outside."</p>
-    (some(summary), some(part)) => {
-      if cutting.cut(part.legs, summary) is some(cut) {
-        <Answer cut={cut} legs={part.legs} summary={summary} setup={setup}/>
-        <ShiftWarning setup={setup} bend_count={part.folds.size}/>
-        <Cautions setup={setup} count={summary.count}/>
-        <PartDrawings profile={part} median={summary.median} length={cut.length} unit={unit}/>
-      } else if cutting.short_leg(part.legs, summary) is some(position) {
-        <p class="alert danger">
-          "Leg {position + 1} is too short to bend. It has to be longer than the {unit.show(summary.median)} that a bend takes."
-        </p>
-        <StartNote setup={setup}/>
-      }
+    :other_unit(legs_unit) => <OtherUnit legs_unit={legs_unit} setup_unit={unit}/>
+    :blank_leg => <p class="empty">"Enter every leg, measured on the outside."</p>
+    :short_leg(position, median) => {
+      <p class="alert danger">
+        "Leg {position + 1} is too short to bend. It has to be longer than the {unit.show(median)} that a bend takes."
+      </p>
+      <StartNote setup={setup}/>
     }
   }
 }

@@ -6,6 +6,7 @@ import ../../share/cutting { Legs }
 import ../../share/lengths { Unit }
 import ../../src/setups { ListedSetup }
 import ./alternatives
+import ./outcomes
 import ./setup_marks { SetupMarks }
 import ./start_notes { StartNote }
 
@@ -33,6 +34,11 @@ Row is fields.Fields
 
 view OthersTable(others: List<ListedSetup>, legs: Legs, legs_unit: Unit, on.choose: Text) {
   live rows = others.map(setup => Row { setup })
+
+  // These are kept out of the rows, so that typing a leg doesn't make the whole table again.
+  live outcome_by_id =
+    Map.of(others, setup => (setup.id, outcomes.on_other_setup(setup, legs, legs_unit)))
+
   live columns = [
     data_table.column("setup.spec.tooling", "Tooling", sortable: false, cell_class: "wrap"),
     data_table.column("length", "Length", cell_class: "wrap", has_data: false),
@@ -58,13 +64,14 @@ view OthersTable(others: List<ListedSetup>, legs: Legs, legs_unit: Unit, on.choo
           </button>
           <StartNote setup={setup}/>
         </div>
-        "length" => match alternatives.outcome(setup, legs, legs_unit) {
-          :cut(cut) => <span class="figure">{unit.show(cut.length)}</span>
+        "length" => match @outcome_by_id[setup.id] {
+          :cut(cut, _) => <span class="figure">{unit.show(cut.length)}</span>
           :no_tests => "No test counts"
-          :other_unit => "In {unit.label.lower_ascii()}, but the legs are in {legs_unit.label.lower_ascii()}"
-          :short_leg(position) => "Leg {position + 1} is too short"
+          :other_unit(_) => "In {word(unit)}, but the legs are in {word(legs_unit)}"
+          :short_leg(position, _) => "Leg {position + 1} is too short"
+          :blank_leg => {}  // The list waits for every leg.
         }
-        "range" => if alternatives.outcome(setup, legs, legs_unit) is :cut(cut) {
+        "range" => if @outcome_by_id[setup.id] is :cut(cut, _) {
           <span class="figure">{unit.show_range(cut.shortest, cut.longest)}</span>
         }
         "count" => "{setup.summary?.count else 0}"
@@ -73,3 +80,5 @@ view OthersTable(others: List<ListedSetup>, legs: Legs, legs_unit: Unit, on.choo
     }
   </data_table.Table>
 }
+
+fn word(unit: Unit) -> Text { unit.label.lower_ascii() }

@@ -9,11 +9,13 @@ import ./cut_sheet { CutSheet }
 import ./layout { Shell }
 import ./legs_editor
 import ./other_tooling { OtherTooling }
+import ./outcomes
 import ./printout { Printout }
 
 view PartScreen(id: Text) at "/parts/{id}" in Shell {
   live part = await Server.parts.one(id)
   live listed = await Server.setups.list()
+  live outcome = outcomes.of(@part.setup.summary, @part.profile.legs)
 
   fn copy_to(setup_id: Str) {
     legs_editor.start_from(@part.profile, @part.setup.spec.unit)
@@ -55,7 +57,7 @@ view PartScreen(id: Text) at "/parts/{id}" in Shell {
           "The setup's tests have changed since this part was saved, when its length was {@part.setup.spec.unit.show(@part.length_when_saved)}."
         </p>
       }
-      <CutSheet setup={@part.setup} profile={@part.profile}/>
+      <CutSheet setup={@part.setup} profile={@part.profile} outcome={@outcome}/>
       <OtherTooling
         own={@part.setup}
         listed={@listed}

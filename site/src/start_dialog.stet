@@ -4,7 +4,6 @@ import fields
 import extra/data_table
 import widgets/dialog { Dialog }
 import ../../share/bends { Summary }
-import ../../share/cutting { Legs }
 import ../../share/lengths { Unit }
 import ../../share/starting
 import ../../src/parts { ListedPart }
@@ -12,6 +11,7 @@ import ../../src/setups { ListedSetup }
 import ../../src/starts { ListedStart, Tally }
 import ../../src/strips { ListedStrip }
 import ./layout { Field }
+import ./outcomes { Outcome }
 import ./shift_warning { ShiftWarning }
 
 // The figures and the tally both come from `tests` and `record`, so the server only accepts a start
@@ -98,8 +98,8 @@ view Preview(before: Summary?, after: Summary?, saved: List<ListedPart>, unit: U
   live rows = saved.map(part => Row {
     id: part.id,
     name: part.name,
-    before: length(part.profile.legs, before, unit),
-    after: length(part.profile.legs, after, unit),
+    before: length(outcomes.of(before, part.profile.legs), unit),
+    after: length(outcomes.of(after, part.profile.legs), unit),
   })
 
   live columns = [
@@ -123,10 +123,6 @@ fn median(summary: Summary?, unit: Unit) -> Text {
   summary.map(it => unit.show(it.median)) else "None"
 }
 
-fn length(legs: Legs, summary: Summary?, unit: Unit) -> Text {
-  if summary is some(it) and cutting.cut(legs, it) is some(cut) {
-    unit.show(cut.length)
-  } else {
-    "No length"
-  }
+fn length(outcome: Outcome, unit: Unit) -> Text {
+  if outcome is :cut(cut, _) { unit.show(cut.length) } else { "No length" }
 }
