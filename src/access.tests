@@ -6,7 +6,7 @@ import ../share/specs { Spec }
 import ./main { play }
 import ./parts
 import ./people
-import ./helpers/accounts { invited, joined, signed_in }
+import ./helpers/accounts { invited, invited_with_id, signed_in }
 import ./helpers/requests { add_setup, add_tested, report_all, save_channel }
 import ./helpers/samples { steel, usual_tests }
 
@@ -22,7 +22,7 @@ test "each route is only open to those it's meant for" with scenarios {
 test "only a foreman can tell what someone's email address is" with scenarios {
   set_time_limit(5m)
   two_worlds.run(play, worlds => {
-    (foreman, (bo, _)) = (signed_in("foreman"), invited("bo"))
+    (foreman, bo) = (signed_in("foreman"), invited("bo"))
     _ = worlds.secretly_either(
       owner: foreman,
       outsiders: [bo, anonymous()],
@@ -36,7 +36,7 @@ test "only a foreman can tell what someone's email address is" with scenarios {
 test "a screen that can't be shown says why, and leads back to the setups"
     with scenarios, test_tabs {
   play(() => {
-    (foreman, ann) = (signed_in("foreman"), joined("ann"))
+    (foreman, ann) = (signed_in("foreman"), invited("ann"))
     part_id = save_channel(ann, add_tested(foreman, steel, usual_tests), "Lip")
     foreman.send(Server.parts.remove(part_id))
     refusals: [(Text, Str)] = [
@@ -61,9 +61,9 @@ const needs_an_account = """
 
 // This is called for each of two operators, on one server.
 fn set_up_users(name: Str) -> Customer {
-  (operator, signed_out, foreman) = (joined(name), joined("old-{name}"), signed_in("foreman"))
+  (operator, signed_out, foreman) = (invited(name), invited("old-{name}"), signed_in("foreman"))
   expect signed_out.post("/_calls/sign_out", "").status() == 204
-  (leaver, leaver_id) = invited("left-{name}", :foreman)
+  (leaver, leaver_id) = invited_with_id("left-{name}", :foreman)
   foreman.send(Server.people.set_disabled(leaver_id, true))
   add_shop_data(foreman, operator, name)
   Customer {

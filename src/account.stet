@@ -1,9 +1,7 @@
-// Joining, signing in, and a user's own account.
+// Signing in, and a user's own account.
 import calls { Edit }
 import server/backend { Password, Session, User }
-import ../share/joining { anyone_may_join }
 import ../share/names { is_readable, loose_key, steering_objection, steers_direction }
-import ./account_mail
 import ./roles
 import ./state { database, State }
 
@@ -48,10 +46,8 @@ pub fn is_name_taken(db: State, user_id: Str, name: Str) -> Bool {
   false
 }
 
-// The page calls this twice: the first call mails a code, and the second brings it. Without that, a
-// stranger could take someone's address, and be given their records by staff who go by it. The
-// function that's passed last runs in the transaction that adds the user. It can refuse them or
-// save rows.
+// A stranger's tests would move the shop's cutting lengths, so a foreman has to invite each person.
+// The page never calls this. It's here to tell anyone who asks why they can't join.
 export mutation join(
   edit session: Session,
   name: UserName,
@@ -61,11 +57,9 @@ export mutation join(
 ) by anyone {
   safe to repeat
 
-  if not anyone_may_join { fail calls.forbidden("You need an invitation to join.") }
-  account_mail.check_can_send()
-  backend.sign_up_with_code(edit session, email, password, code, database, (draft, user) => {
-    draft.state.names.insert(user.id, name)
-  })
+  // Without these parameters, a request would be refused for having fields that aren't known.
+  _ = (session, name, email, password, code)
+  fail calls.forbidden("You need an invitation to join.")
 }
 
 export mutation sign_in(edit session: Session, email: Text, password: Password) by anyone {

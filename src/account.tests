@@ -1,16 +1,16 @@
 import test_tabs { open_tab }
-import server/scenarios { anonymous, becomes_true, checkpoint, start }
+import server/scenarios { Reply, anonymous, becomes_true, checkpoint, start, wait }
 import ./main { play }
 import ./people
 import ./reset
-import ./helpers/accounts { invited, joined, mailed_code, post_join, signed_in }
+import ./helpers/accounts { invited, invited_with_id, signed_in }
 import ./helpers/requests { add_tested }
 import ./helpers/samples { steel, usual_tests }
 import ./helpers/screens { answer, enter_legs, sign_in_by_form, typed_legs }
 
 test "signing in takes the right password, which its owner can change" with scenarios, test_tabs {
   play(() => {
-    (_, tab) = (joined("ann"), open_tab("/"))
+    (_, tab) = (invited("ann"), open_tab("/"))
     sign_in_by_form(tab, "ann", "a-wrong-one")
     expect tab.is_visible("Those details don't match an account.")
     sign_in_by_form(tab, "ann", "a-password")
@@ -22,13 +22,20 @@ test "signing in takes the right password, which its owner can change" with scen
   })
 }
 
-test "nobody joins without the code that was mailed to their address" with scenarios {
+fn post_join(name: Str, code: Text?) -> Reply {
+  anonymous().post_call(Server.account.join(name, "{name}@example.com", "a-password", code))
+}
+
+test "nobody joins without an invitation" with scenarios {
   play(() => {
     since = checkpoint()
-    _ = post_join("ann", none)
-    code = if anyone_may_join { mailed_code("ann", since) } else { "" }
-    refusal = if anyone_may_join { "That code is wrong" } else { "You need an invitation" }
-    expect post_join("bo", code).contains(refusal)
+    for code in [none, some(Text(""))] {
+      refusal = post_join("bo", code)
+      expect refusal.status() == 403 and refusal.contains("You need an invitation to join.")
+    }
+
+    wait(20s)
+    expect since.outgoing_calls("MAIL").is_empty()
     expect anonymous().send(Server.account.sign_in("bo@example.com", "a-password")) fails _
   })
 }
@@ -45,7 +52,7 @@ test "the first foreman replaces the name that the server gave them" with scenar
 
 test "nobody takes a colleague's name, or is invited under it" with scenarios {
   play(() => {
-    (_, bo) = (joined("ann"), joined("bo"))
+    (_, bo) = (invited("ann"), invited("bo"))
     expect bo.send(Server.account.rename(Edit.of("bo", "Ann "))) fails e
       and e.message.contains("has that name")
     inviting = Server.people.invite("ANN", "other@example.com", :operator)
@@ -57,7 +64,7 @@ test "nobody takes a colleague's name, or is invited under it" with scenarios {
 test "a session's end hides the length, and signing in again brings it back"
     with scenarios, test_tabs {
   play(() => {
-    (foreman, (ann, ann_id)) = (signed_in("foreman"), invited("ann"))
+    (foreman, (ann, ann_id)) = (signed_in("foreman"), invited_with_id("ann"))
     tab = ann.open_tab("/cut?setup={add_tested(foreman, steel, usual_tests)}")
     enter_legs(tab, ["40", "60"])
     foreman.send(Server.people.set_disabled(ann_id, true))
@@ -73,7 +80,7 @@ test "a session's end hides the length, and signing in again brings it back"
 test "with no mail relay, nobody is told to wait for a link, and a stranger still can't join"
     with scenarios {
   play(() => {
-    (foreman, ann) = (signed_in("foreman"), joined("ann"))
+    (foreman, ann) = (signed_in("foreman"), invited("ann"))
     start(["SMTP="])
     expect foreman.send(Server.people.invite("bo", "bo@example.com", :operator)) fails e
       and e.message == "This site can't send email yet."

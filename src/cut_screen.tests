@@ -4,7 +4,7 @@ import server/scenarios { becomes_true }
 import ../share/specs { Spec }
 import ./main { play }
 import ./setups { Details }
-import ./helpers/accounts { joined, signed_in }
+import ./helpers/accounts { invited, signed_in }
 import ./helpers/requests { add_setup, add_tested, report_all, save_channel, send_ruling }
 import ./helpers/samples { aluminum, scattered_tests, steel, usual_tests }
 import ./helpers/screens {
@@ -16,7 +16,7 @@ with scenarios
 test "an operator gets a length and a range, which follow the legs" with test_tabs {
   play(() => {
     id = add_tested(signed_in("foreman"), steel, scattered_tests)
-    tab = joined("ann").open_tab("/setups/{id}")
+    tab = invited("ann").open_tab("/setups/{id}")
     tab.click("Get a cutting length")
     enter_legs(tab, ["40", "60"])
     expect answer(tab) == ["97.35 mm", "97.10 – 97.50 mm"] and tab.count(css(".alert")) == 0
@@ -132,7 +132,7 @@ test "after a reload or a copy, a leg of any precision reads as it was entered" 
 
 test "the legs are one tab's, and aren't left for whoever signs in next" with test_tabs {
   play(() => {
-    (foreman, _) = (signed_in("foreman"), joined("ann"))
+    (foreman, _) = (signed_in("foreman"), invited("ann"))
     tab = foreman.open_tab("/cut")
     enter_legs(tab, ["40", "60"])
     expect foreman.open_tab("/cut").value("Leg 1") == ""
@@ -167,7 +167,7 @@ test "each setup gives its own length, and an untested one gives none" with test
 
 test "an open screen's length follows a new test, and then its exclusion" with test_tabs {
   play(() => {
-    (foreman, ann) = (signed_in("foreman"), joined("ann"))
+    (foreman, ann) = (signed_in("foreman"), invited("ann"))
     id = add_tested(foreman, steel, scattered_tests)
     tab = ann.open_tab("/cut?setup={id}")
     enter_hat(tab)
@@ -202,7 +202,7 @@ test "the drawings are to scale, and a bend's direction changes only them" with 
 
 test "a screen that has lost the server says that it's out of date, and catches up" with test_tabs {
   play(() => {
-    (foreman, ann) = (signed_in("foreman"), joined("ann"))
+    (foreman, ann) = (signed_in("foreman"), invited("ann"))
     id = add_tested(foreman, steel, scattered_tests)
     tab = ann.open_tab("/cut?setup={id}")
     enter_legs(tab, ["40", "60"])
@@ -241,7 +241,7 @@ fn reasons(tab: BrowserTab) -> List<Text> {
 
 test "blank legs are only asked for on a setup that could give a length" with test_tabs {
   play(() => {
-    (foreman, ann) = (signed_in("foreman"), joined("ann"))
+    (foreman, ann) = (signed_in("foreman"), invited("ann"))
     tested = ann.open_tab("/cut?setup={add_tested(foreman, steel, usual_tests)}")
     expect reasons(tested) == ["Enter every leg, measured on the outside."]
     expect reasons(ann.open_tab("/cut?setup={add_setup(foreman, untested_v25)}")) == [no_tests]
@@ -253,7 +253,7 @@ test "on an untested setup in the other unit, a row gives one reason and the ans
   play(() => {
     foreman = signed_in("foreman")
     (id, _) = (add_tested(foreman, aluminum, [0.21]), add_setup(foreman, untested_v25))
-    tab = joined("ann").open_tab("/cut?setup={id}")
+    tab = invited("ann").open_tab("/cut?setup={id}")
     enter_legs(tab, ["2", "3"])
     expect answer(tab)[0] == "4.790 in"
     expect other_rows(tab) == ["V25 No test counts 0 Needs a test"]

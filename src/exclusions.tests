@@ -7,7 +7,7 @@ import ../share/bends { Summary }
 import ./main { play }
 import ./people
 import ./strips
-import ./helpers/accounts { invited, joined, signed_in }
+import ./helpers/accounts { invited, invited_with_id, signed_in }
 import ./helpers/requests { add_setup, add_tested, report_all, send_ruling, summary_of }
 import ./helpers/samples { steel }
 import ./helpers/screens { figures, position, row }
@@ -16,7 +16,7 @@ with scenarios
 
 // Returns the foreman, Ann, and a setup that she has tested three times. Her second test is wrong.
 fn shop_with_a_bad_test() -> (TestClient, TestClient, Text) {
-  (foreman, ann) = (signed_in("foreman"), joined("ann"))
+  (foreman, ann) = (signed_in("foreman"), invited("ann"))
   id = add_setup(foreman, steel)
   report_all(ann, id, [2.5, 4.4, 2.7])
   (foreman, ann, id)
@@ -39,7 +39,7 @@ test "a foreman needs a reason to exclude a test, and it then counts for nothing
 
 test "an operator excludes and puts back their own tests, and nobody else's" {
   play(() => {
-    ((_, ann, id), bo) = (shop_with_a_bad_test(), joined("bo"))
+    ((_, ann, id), bo) = (shop_with_a_bad_test(), invited("bo"))
     expect send_ruling(bo, id, 2, :exclude, "Overbent") fails e and e.kind is :forbidden
     for number in 1..=3 { send_ruling(ann, id, number, :exclude) }
     expect summary_of(ann, id) is none
@@ -62,7 +62,7 @@ test "an operator can't undo a foreman's exclusion, even by excluding the test a
 
 test "a foreman who has been demoted can't rule on others' tests" {
   play(() => {
-    ((foreman, _, id), (bo, bo_id)) = (shop_with_a_bad_test(), invited("bo", :foreman))
+    ((foreman, _, id), (bo, bo_id)) = (shop_with_a_bad_test(), invited_with_id("bo", :foreman))
     send_ruling(bo, id, 2, :exclude, "Overbent")
     foreman.send(Server.people.set_role(bo_id, :operator))
     expect send_ruling(bo, id, 2, :restore) fails e and e.kind is :forbidden
@@ -126,7 +126,7 @@ test "the foreman is led to a far test, and excludes it for all to see" with tes
 test "an operator is only offered their own tests, and each ruling is listed" with test_tabs {
   play(() => {
     (_, ann, id) = shop_with_a_bad_test()
-    (tab, bos) = (ann.open_tab("/setups/{id}"), joined("bo").open_tab("/setups/{id}"))
+    (tab, bos) = (ann.open_tab("/setups/{id}"), invited("bo").open_tab("/setups/{id}"))
     bos.click("Open test 2")
     expect not bos.is_visible("Exclude this test")
 

@@ -6,7 +6,7 @@ import ./main { play }
 import ./people
 import ./reset
 import ./roles { Role }
-import ./helpers/accounts { id_of, invited, mailed_code, signed_in }
+import ./helpers/accounts { id_of, invited, invited_with_id, mailed_code, signed_in }
 
 with scenarios
 
@@ -33,7 +33,7 @@ fn listed_names(foreman: TestClient) -> List<Text> {
 
 test "disabling a foreman withdraws their waiting invitations, for good" {
   play(() => {
-    (foreman, (cy, cy_id)) = (signed_in("foreman"), invited("cy", :foreman))
+    (foreman, (cy, cy_id)) = (signed_in("foreman"), invited_with_id("cy", :foreman))
     waiting = [invite(cy, "dee", :foreman), invite(cy, "eli")]
     expect accept(invite(cy, "flo"))
     kill()
@@ -53,7 +53,7 @@ test "disabling a foreman withdraws their waiting invitations, for good" {
 
 test "demoting a foreman withdraws the invitations that they were the last to send" {
   play(() => {
-    ((cy, cy_id), (gil, _)) = (invited("cy", :foreman), invited("gil", :foreman))
+    ((cy, cy_id), gil) = (invited_with_id("cy", :foreman), invited("gil", :foreman))
     (dees, _) = (invite(cy, "dee"), invite(cy, "eli"))
     elis = invite(gil, "eli")
     gil.send(Server.people.set_role(cy_id, :operator))
@@ -117,7 +117,7 @@ test "a link works just if its last sender has been a working foreman ever since
   closing = Invitee.all.map(invitee => Step.use_link(invitee))
   play(() => {
     foreman = signed_in("foreman")
-    ids = Sender.all.map(sender => invited(sender.name, :foreman).1)
+    ids = Sender.all.map(sender => invited_with_id(sender.name, :foreman).1)
     var model = Model {}, codes = Map<Invitee, Text>()
     for step in opening + steps + closing {
       match step {
@@ -151,7 +151,7 @@ test "a link works just if its last sender has been a working foreman ever since
 test "an invitation that's sent just as its sender goes doesn't outlast them" {
   is_demotion = each(false, true)
   play(() => {
-    (foreman, (cy, cy_id)) = (signed_in("foreman"), invited("cy", :foreman))
+    (foreman, (cy, cy_id)) = (signed_in("foreman"), invited_with_id("cy", :foreman))
     simulate(only: [], () => {
       statuses = tasks.map_index(2, i => {
         if i == 0 {

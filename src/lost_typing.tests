@@ -2,7 +2,7 @@
 import test_tabs { BrowserTab, css }
 import server/scenarios { wait }
 import ./main { play }
-import ./helpers/accounts { joined, signed_in }
+import ./helpers/accounts { invited, signed_in }
 import ./helpers/presses { Press, get_ready }
 import ./helpers/requests { add_tested, send_ruling }
 import ./helpers/samples { steel, usual_tests }
@@ -19,7 +19,7 @@ fn notices_on(tab: BrowserTab) -> List<Text> {
 test "a part that's saved opens with no notice, and one that's refused keeps what was typed" {
   play(() => {
     id = add_tested(signed_in("foreman"), steel, usual_tests)
-    tab = joined("ann").open_tab("/cut?setup={id}")
+    tab = invited("ann").open_tab("/cut?setup={id}")
     enter_hat(tab)
     tab.type("Part name", "Hat 114")
     tab.click("Save part")
@@ -57,7 +57,7 @@ test "no save that works is followed by a notice, there or on the way back" {
 test "a saved part's legs aren't lost, and a name that is lost is quoted" {
   play(() => {
     id = add_tested(signed_in("foreman"), steel, usual_tests)
-    tab = joined("ann").open_tab("/cut?setup={id}")
+    tab = invited("ann").open_tab("/cut?setup={id}")
     enter_hat(tab)
     tab.type("Part name", "Hat 114")
     tab.click("Save part")

@@ -5,7 +5,7 @@ import ../share/profiles { Profile }
 import ../share/specs { Spec }
 import ./main { play }
 import ./parts
-import ./helpers/accounts { joined, signed_in }
+import ./helpers/accounts { invited, signed_in }
 import ./helpers/requests { add_setup, add_tested, report_all, retire, send_ruling, send_start }
 import ./helpers/samples { aluminum, hat, largest_part, steel, usual_tests }
 import ./helpers/screens {
@@ -29,7 +29,7 @@ fn die(tooling: Str) -> Spec { Spec { ..steel, tooling } }
 
 // Hat 114 is saved on V12.
 fn shop_with_several_dies() -> DieShop {
-  (foreman, ann) = (signed_in("foreman"), joined("ann"))
+  (foreman, ann) = (signed_in("foreman"), invited("ann"))
   v12 = add_tested(foreman, die("V12"), usual_tests)
   v16 = add_tested(foreman, die("V16"), [2.84, 2.88, 2.85])
   v20 = add_setup(foreman, die("V20"))

@@ -4,7 +4,7 @@ import test_tabs { BrowserTab, css, open_tab }
 import server/scenarios { TestClient, becomes_true, wait }
 import ./main { play }
 import ./parts
-import ./helpers/accounts { joined, signed_in }
+import ./helpers/accounts { invited, signed_in }
 import ./helpers/presses { Press, get_ready }
 import ./helpers/requests { add_tested, report_all, send_start }
 import ./helpers/samples { new_coil_tests, steel, usual_tests }
@@ -32,7 +32,7 @@ fn change_coil(foreman: TestClient, setup_id: Str) {
 test "an old length is printed with a warning, though Save part was pressed as the outage began" {
   set_time_limit(2m)
   play(() => {
-    (foreman, ann) = (signed_in("foreman"), joined("ann"))
+    (foreman, ann) = (signed_in("foreman"), invited("ann"))
     id = add_tested(foreman, steel, usual_tests)
     tab = ann.open_tab("/cut?setup={id}")
     enter_hat(tab)
@@ -60,7 +60,7 @@ test "whatever is pressed in an outage, printouts warn as soon and as long as if
   press = Press.all[each(0..Press.all.size)]
   play(() => {
     (tab, target) = get_ready(press)
-    untouched = joined("ann").open_tab("/")
+    untouched = invited("ann").open_tab("/")
     wait(5s)
     expect not printed(tab).1
 
@@ -85,7 +85,7 @@ test "whatever is pressed in an outage, printouts warn as soon and as long as if
 test "the warning stays until the length is current, though the notice is dismissed" {
   set_time_limit(2m)
   play(() => {
-    (foreman, ann) = (signed_in("foreman"), joined("ann"))
+    (foreman, ann) = (signed_in("foreman"), invited("ann"))
     id = add_tested(foreman, steel, usual_tests)
     tab = ann.open_tab("/cut?setup={id}")
     enter_hat(tab)

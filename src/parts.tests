@@ -3,7 +3,7 @@ import test_tabs { css }
 import server/scenarios { kill, start }
 import ../share/specs { Spec }
 import ./main { play }
-import ./helpers/accounts { joined, signed_in }
+import ./helpers/accounts { invited, signed_in }
 import ./helpers/requests {
   add_setup, add_tested, report_all, retire, save_channel, send_ruling, send_start,
 }
@@ -14,7 +14,7 @@ with scenarios
 
 test "each saved part follows its own setup's tests" {
   play(() => {
-    (foreman, ann) = (signed_in("foreman"), joined("ann"))
+    (foreman, ann) = (signed_in("foreman"), invited("ann"))
     steel_id = add_tested(foreman, steel, scattered_tests)
     aluminum_id = add_setup(foreman, aluminum)
     report_all(ann, aluminum_id, [0.21])
@@ -68,7 +68,7 @@ test "a part with several faults is refused with just the first" {
 
 test "only its author or a foreman removes a part" {
   play(() => {
-    (foreman, ann, bo) = (signed_in("foreman"), joined("ann"), joined("bo"))
+    (foreman, ann, bo) = (signed_in("foreman"), invited("ann"), invited("bo"))
     setup_id = add_tested(foreman, steel, scattered_tests)
     for remover in [foreman, copy ann] {
       removing = Server.parts.remove(save_channel(ann, setup_id, "Rail"))
@@ -81,7 +81,7 @@ test "only its author or a foreman removes a part" {
 
 test "of two people who save parts under one name at once, the later is told that it's taken" {
   play(() => {
-    people = [signed_in("foreman"), joined("ann")]
+    people = [signed_in("foreman"), invited("ann")]
     saving = Server.parts.save(add_tested(people[0], steel, scattered_tests), channel, "Rail")
     simulate(only: [], () => {
       replies = tasks.map_index(2, i => people[i].post_call(saving))
@@ -97,7 +97,7 @@ test "of two people who save parts under one name at once, the later is told tha
 
 test "one shift saves a part, and the next is told that its length has moved" with test_tabs {
   play(() => {
-    (ann, bo) = (joined("ann"), joined("bo"))
+    (ann, bo) = (invited("ann"), invited("bo"))
     id = add_tested(signed_in("foreman"), steel, scattered_tests)
     tab = ann.open_tab("/cut?setup={id}")
     enter_legs(tab, ["40", "60"])
@@ -117,7 +117,7 @@ test "one shift saves a part, and the next is told that its length has moved" wi
 
 test "a part is copied with its legs and bends, and then removed" with test_tabs {
   play(() => {
-    (ann, id) = (joined("ann"), add_tested(signed_in("foreman"), steel, scattered_tests))
+    (ann, id) = (invited("ann"), add_tested(signed_in("foreman"), steel, scattered_tests))
     zed = Profile { legs: [20, 100, 30], folds: [:down, :up] }
     tab = ann.open_tab("/parts/{ann.send(Server.parts.save(id, zed, "Rail"))}")
     tab.click("Copy to a new part")
@@ -150,7 +150,7 @@ test "the list warns of a part whose setup is retired, or has lost its tests" wi
 test "a part whose leg has become too short says why, and is listed as having no length"
     with test_tabs {
   play(() => {
-    (foreman, ann) = (signed_in("foreman"), joined("ann"))
+    (foreman, ann) = (signed_in("foreman"), invited("ann"))
     _ = add_tested(foreman, steel, usual_tests)
     id = add_tested(foreman, Spec { ..steel, tooling: "V16 die" }, usual_tests)
     lip = Profile { legs: [40, 2.8, 2.7], folds: [:up, :up] }

@@ -3,7 +3,7 @@ import server/scenarios { anonymous, checkpoint, start }
 import ./main { play }
 import ./people
 import ./reset
-import ./helpers/accounts { id_of, invited, mailed_code, signed_in }
+import ./helpers/accounts { id_of, invited_with_id, mailed_code, signed_in }
 
 test "a foreman invites someone as a foreman, demotes them, and disables them"
     with scenarios, test_tabs {
@@ -29,7 +29,7 @@ test "a foreman invites someone as a foreman, demotes them, and disables them"
 
 test "an operator can't invite anyone, give a role or disable an account" with scenarios {
   play(() => {
-    ((ann, ann_id), (_, bo_id)) = (invited("ann"), invited("bo"))
+    ((ann, ann_id), (_, bo_id)) = (invited_with_id("ann"), invited_with_id("bo"))
     inviting = Server.people.invite("cy", "cy@example.com", :operator)
     expect ann.send(inviting) fails e and e.kind is :forbidden
     expect ann.send(Server.people.set_role(ann_id, :foreman)) fails e and e.kind is :forbidden
@@ -39,7 +39,7 @@ test "an operator can't invite anyone, give a role or disable an account" with s
 
 test "a foreman can disable another, even the first, but not themselves" with scenarios {
   play(() => {
-    ((ann, ann_id), first) = (invited("ann", :foreman), signed_in("foreman"))
+    ((ann, ann_id), first) = (invited_with_id("ann", :foreman), signed_in("foreman"))
     ann.send(Server.people.set_disabled(id_of(ann, "foreman"), true))
     expect first.send(Server.people.list()) fails e and e.kind is :signed_out
     expect ann.send(Server.people.set_disabled(ann_id, true)) fails e and e.kind is :forbidden

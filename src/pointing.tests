@@ -3,7 +3,7 @@ import test_tabs { BoundingBox, BrowserTab, css, role }
 import server/scenarios { wait }
 import ../share/lengths { Measurement }
 import ./main { play }
-import ./helpers/accounts { joined, signed_in }
+import ./helpers/accounts { invited, signed_in }
 import ./helpers/requests { add_setup, report_all }
 import ./helpers/samples { steel }
 
@@ -22,7 +22,7 @@ test "the middle of each of 50 dots names its own test, and a click opens it" {
   set_time_limit(2m)
   differences: [Measurement] = [2.65, 2.65, 2.62, 2.68, 2.7]
   play(() => {
-    (foreman, ann) = (signed_in("foreman"), joined("ann"))
+    (foreman, ann) = (signed_in("foreman"), invited("ann"))
     id = add_setup(foreman, steel)
     for i in 0..50 {
       report_all(if i % 2 == 0 { ann } else { foreman }, id, [differences[i % 5]])

@@ -5,7 +5,7 @@ import ../share/specs { Spec }
 import ./main { play }
 import ./parts
 import ./setups { Details }
-import ./helpers/accounts { joined, signed_in }
+import ./helpers/accounts { invited, signed_in }
 import ./helpers/requests { add_tested, report_all, retire, save_channel, send_ruling }
 import ./helpers/samples { aluminum, largest_part, scattered_tests, steel }
 import ./helpers/screens { answer, enter_legs, print_part }
@@ -16,7 +16,7 @@ fn warnings(paper: BrowserTab) -> List<Text> { paper.texts(css(".alert")) }
 
 test "a printed part has its setup, length, range and bend lines, and no controls" with test_tabs {
   play(() => {
-    (ann, id) = (joined("ann"), add_tested(signed_in("foreman"), steel, scattered_tests))
+    (ann, id) = (invited("ann"), add_tested(signed_in("foreman"), steel, scattered_tests))
     paper = print_part(ann, save_channel(ann, id, "Rail"))
     expect paper.texts(css("hgroup > *"))
       == ["Rail", "1.50 mm Mild steel, V12 die. Saved by ann on Mar 1, 2027."]
@@ -106,7 +106,7 @@ test "a part whose setup has lost its tests is printed with no length to cut" wi
 test "a part that's printed during an outage says that it may be out of date" with test_tabs {
   set_time_limit(2m)
   play(() => {
-    (foreman, ann) = (signed_in("foreman"), joined("ann"))
+    (foreman, ann) = (signed_in("foreman"), invited("ann"))
     id = add_tested(foreman, steel, scattered_tests)
     paper = print_part(ann, save_channel(ann, id, "Rail"))
     paper.set_network(:offline)

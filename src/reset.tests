@@ -2,12 +2,12 @@ import test_tabs { open_tab }
 import server/scenarios { anonymous, checkpoint }
 import ./account
 import ./main { play }
-import ./helpers/accounts { joined, mailed_code }
+import ./helpers/accounts { invited, mailed_code }
 import ./helpers/screens { sign_in_by_form }
 
 test "a mailed link replaces a forgotten password, and works once" with scenarios, test_tabs {
   play(() => {
-    (old_session, tab, since) = (joined("ann"), open_tab("/"), checkpoint())
+    (old_session, tab, since) = (invited("ann"), open_tab("/"), checkpoint())
     tab.click("Forgot your password?")
     tab.type("Email", "ann@example.com")
     tab.click("Send a link")

@@ -27,7 +27,6 @@ pub fn add(edit router: backend.Router) {
   starts.add_routes(edit router)
   strips.add_routes(edit router)
   backend.add_sign_out(edit router, database)
-  router.background(() => account_mail.send_codes(database))
   router.background(() => account_mail.send_links(database))
 }
 

@@ -4,7 +4,7 @@ import server/scenarios { wait }
 import ../share/specs { Spec }
 import ./main { play }
 import ./strips { Report }
-import ./helpers/accounts { joined, signed_in }
+import ./helpers/accounts { invited, signed_in }
 import ./helpers/requests { add_setup, add_tested, save_channel, send_report, send_ruling }
 import ./helpers/samples { scattered_tests, steel, strip_with }
 
@@ -13,7 +13,7 @@ const typed_words = ["Brass", "Gooseneck", "Bracket", "zoltan", "Foreman", "Oily
 
 test "each table finds a row by any name, note or reason that it shows" with scenarios, test_tabs {
   play(() => {
-    (foreman, zoltan) = (signed_in("foreman"), joined("zoltan"))
+    (foreman, zoltan) = (signed_in("foreman"), invited("zoltan"))
     id = add_setup(foreman, Spec { metal: "Brass", thickness: 2, tooling: "Gooseneck" })
     _ = send_report(zoltan, id, Report { ..strip_with(2.5), note: "Oily" })
     send_ruling(foreman, id, send_report(zoltan, id, strip_with(4.4)), :exclude, "Overbent")

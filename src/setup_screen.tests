@@ -5,7 +5,7 @@ import server/scenarios { becomes_true, wait }
 import ../share/specs { Spec }
 import ./main { play }
 import ./setups
-import ./helpers/accounts { joined, signed_in }
+import ./helpers/accounts { invited, signed_in }
 import ./helpers/requests { add_setup, add_tested, editing, report_all, summary_of }
 import ./helpers/samples { aluminum, steel }
 import ./helpers/screens { figures, position, row }
@@ -20,9 +20,9 @@ fn measure(tab: BrowserTab, flat: Str, leg_a: Str, leg_b: Str) {
 
 test "an operator reports a test, and a colleague's screen follows" with test_tabs {
   play(() => {
-    (bo, id) = (joined("bo"), add_setup(signed_in("foreman"), steel))
+    (bo, id) = (invited("bo"), add_setup(signed_in("foreman"), steel))
     report_all(bo, id, [2.5, 2.9, 2.6])
-    (tab, watching) = (joined("ann").open_tab("/"), bo.open_tab("/setups/{id}"))
+    (tab, watching) = (invited("ann").open_tab("/"), bo.open_tab("/setups/{id}"))
     tab.click("1.50 mm Mild steel, V12 die")
     measure(tab, "120", "70.4", "52.25")
     tab.type("Note (optional)", "New coil")
@@ -83,7 +83,7 @@ test "the list gives each setup's own figures, in its own unit" with test_tabs {
 
 test "the plot puts each test, the median and the range at their heights" with test_tabs {
   play(() => {
-    (ann, bo, id) = (joined("ann"), joined("bo"), add_setup(signed_in("foreman"), steel))
+    (ann, bo, id) = (invited("ann"), invited("bo"), add_setup(signed_in("foreman"), steel))
     report_all(ann, id, [2.55, 2.95])
     report_all(bo, id, [2.7, 2.6])
     tab = ann.open_tab("/setups/{id}")
@@ -103,7 +103,7 @@ test "the plot puts each test, the median and the range at their heights" with t
 
 test "a test that's typed while the foreman changes the setup is held back once" with test_tabs {
   play(() => {
-    (foreman, ann) = (signed_in("foreman"), joined("ann"))
+    (foreman, ann) = (signed_in("foreman"), invited("ann"))
     id = add_setup(foreman, steel)
     tab = ann.open_tab("/setups/{id}")
     measure(tab, "100", "51.3", "51.3")

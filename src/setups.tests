@@ -3,7 +3,7 @@ import test_tabs { BrowserTab, css, open_tab }
 import server/scenarios { anonymous, wait }
 import ./main { play }
 import ./strips
-import ./helpers/accounts { joined, signed_in }
+import ./helpers/accounts { invited, signed_in }
 import ./helpers/requests {
   add_setup, add_tested, editing, report_all, retire, send_ruling, summary_of,
 }
@@ -13,7 +13,7 @@ with scenarios
 
 test "a new shop has no setups, and a visitor is asked to sign in" with test_tabs {
   play(() => {
-    expect joined("ann").open_tab("/").is_visible("No setups have been listed yet.")
+    expect invited("ann").open_tab("/").is_visible("No setups have been listed yet.")
     expect open_tab("/").is_visible("Sign in")
     expect anonymous().send(Server.setups.list()) fails e and e.kind is :signed_out
   })
@@ -84,7 +84,7 @@ test "a setup can't be listed again in another spelling or unit" {
 
 test "an operator can't list, edit or retire a setup" with test_tabs {
   play(() => {
-    (ann, id) = (joined("ann"), add_setup(signed_in("foreman"), steel))
+    (ann, id) = (invited("ann"), add_setup(signed_in("foreman"), steel))
     tab = ann.open_tab("/")
     expect not tab.is_visible("List a setup")
     tab.click(steel.name())
@@ -114,7 +114,7 @@ test "a spec can be corrected until it has a test, even an excluded one" {
 
 test "a report that races a correction is never filed under the new thickness" {
   play(() => {
-    (foreman, ann, thicker) = (signed_in("foreman"), joined("ann"), Spec { ..steel, thickness: 2 })
+    (foreman, ann, thicker) = (signed_in("foreman"), invited("ann"), Spec { ..steel, thickness: 2 })
     id = add_setup(foreman, steel)
     reporting = Server.strips.report(id, Seen.of(steel), strip_with(2.5))
     simulate(only: [], () => {
@@ -136,7 +136,7 @@ test "a report that races a correction is never filed under the new thickness" {
 
 test "a foreman who is editing when the first test arrives can only save the note" with test_tabs {
   play(() => {
-    (foreman, ann) = (signed_in("foreman"), joined("ann"))
+    (foreman, ann) = (signed_in("foreman"), invited("ann"))
     id = add_setup(foreman, steel)
     tab = foreman.open_tab("/setups/{id}")
     tab.click("Edit")

@@ -5,7 +5,7 @@ import ../share/lengths { Measurement }
 import ../share/shifts { Shift }
 import ./main { play }
 import ./setups
-import ./helpers/accounts { joined, signed_in }
+import ./helpers/accounts { invited, signed_in }
 import ./helpers/requests { add_setup, add_tested, report_all, retire, send_ruling }
 import ./helpers/samples { new_coil_tests, steel, usual_tests }
 import ./helpers/screens { answer, enter_hat, enter_legs, print_part, shift_warnings, statuses }
@@ -20,7 +20,7 @@ const hat_warning =
 
 test "the third test of a new coil makes a shift" {
   play(() => {
-    (ann, id) = (joined("ann"), add_setup(signed_in("foreman"), steel))
+    (ann, id) = (invited("ann"), add_setup(signed_in("foreman"), steel))
     report_all(ann, id, usual_tests + usual_tests + usual_tests + new_coil_tests[..2])
     expect ann.send(Server.setups.one(id)).shift is none
     report_all(ann, id, [new_coil_tests[2]])

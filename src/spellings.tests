@@ -11,13 +11,13 @@ import ./account
 import ./main { play }
 import ./people
 import ./state { Part, Setup, State }
-import ./helpers/accounts { joined, signed_in }
+import ./helpers/accounts { invited, signed_in }
 import ./helpers/requests { add_setup, add_tested, editing, report_all, save_channel }
 import ./helpers/samples { aluminum, scattered_tests, steel }
 
 test "an invisible character doesn't free a colleague's name" with scenarios {
   play(() => {
-    (_, bo) = (joined("ann"), joined("bo"))
+    (_, bo) = (invited("ann"), invited("bo"))
     expect bo.send(Server.account.rename(Edit.of("bo", "ann\u{200b}"))) fails e
       and e.message.contains("has that name")
   })
@@ -184,7 +184,7 @@ const steering_refusal = "has an invisible character that steers the direction o
 
 test "nobody can show as the foreman by turning their name round" with scenarios, test_tabs {
   play(() => {
-    (foreman, ann, borrowed) = (signed_in("foreman"), joined("ann"), "\u{202e}nameroF\u{202c}")
+    (foreman, ann, borrowed) = (signed_in("foreman"), invited("ann"), "\u{202e}nameroF\u{202c}")
     tab = ann.open_tab("/account")
     tab.type("Your name", borrowed)
     tab.click("Change name")
@@ -199,7 +199,7 @@ test "nobody can show as the foreman by turning their name round" with scenarios
 
 test "a name may be in any script" with scenarios {
   play(() => {
-    ann = joined("ann")
+    ann = invited("ann")
     for name in ["Zoë Müller", "Анна", "דנה", "علی\u{200c}رضا"] {
       _ = ann.send(Server.account.rename(Edit.of(ann.send(Server.account.my_name()), name)))
       expect ann.send(Server.account.my_name()) == name

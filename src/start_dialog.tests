@@ -130,7 +130,7 @@ test "a start is refused until the foreman has seen what happened meanwhile" {
   (meanwhile, touch) =
     (each(Meanwhile.report, :exclusion, :start), each(Touch.lost, :regained, :kept))
   play(() => {
-    (shop, (bo, _)) = (shop_with_a_new_coil(), invited("bo", :foreman))
+    (shop, bo) = (shop_with_a_new_coil(), invited("bo", :foreman))
     tab = shop.open_form()
     tab.type("From test", "21")
     tab.type("Reason", "Die reground")

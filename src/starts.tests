@@ -142,7 +142,7 @@ test "a late start is refused, even if what happened meanwhile has been undone" 
 test "of two foremen who start a setup at once, just one goes on record" {
   play(() => {
     shop = shop_with_a_new_coil()
-    (foremen, numbers) = ([copy shop.foreman, invited("bo", :foreman).0], [16, 19])
+    (foremen, numbers) = ([copy shop.foreman, invited("bo", :foreman)], [16, 19])
     seen = Seen.of(tally_now(shop.ann, shop.id))
     simulate(only: [], () => {
       replies = tasks.map_index(2, i => {

@@ -104,8 +104,8 @@ pub State is saved_state.Stored {
   keeps_jobs = true
   staff_role = Role.foreman.rank()  // The lowest rank for an export that takes `Staff`.
 
-  // This runs after every change, whichever mutation, job or sign-up made it. If a rule is broken,
-  // nothing is saved. Each `proved require` shows that no mutation can break its rule.
+  // This runs after every change, whichever mutation or job made it. If a rule is broken, nothing
+  // is saved. Each `proved require` shows that no mutation can break its rule.
   fn rules(before: State, after: State, edit tx: saved_state.Tx) {
     // A new table won't compile until it's listed here, which is the time to give it rules.
     State { names: _, setups: _, strips: _, parts: _, inviters: _ } = after

@@ -4,7 +4,7 @@ import server/scenarios { anonymous, kill, start }
 import ../share/bends { Summary }
 import ./main { play }
 import ./setups
-import ./helpers/accounts { joined, signed_in }
+import ./helpers/accounts { invited, signed_in }
 import ./helpers/requests { add_setup, add_tested, report_all, send_report, summary_of }
 import ./helpers/samples { steel, strip_with }
 
@@ -12,7 +12,7 @@ with scenarios
 
 test "everyone's tests are pooled, and they last through a restart" {
   play(() => {
-    (ann, bo, id) = (joined("ann"), joined("bo"), add_setup(signed_in("foreman"), steel))
+    (ann, bo, id) = (invited("ann"), invited("bo"), add_setup(signed_in("foreman"), steel))
     report_all(ann, id, [2.9, 2.5])
     report_all(bo, id, [2.6])
     kill()
@@ -38,7 +38,7 @@ test "a setup borrows nothing from those that are nearly the same" {
 
 test "a report is refused if it can't be right, has no setup or comes from a stranger" {
   play(() => {
-    (ann, id, seen) = (joined("ann"), add_setup(signed_in("foreman"), steel), Seen.of(steel))
+    (ann, id, seen) = (invited("ann"), add_setup(signed_in("foreman"), steel), Seen.of(steel))
     expect send_report(ann, id, Report { flat: 100, leg_a: 50, leg_b: 50 }) fails e
       and e.message.contains("on the outside")
     expect send_report(ann, id, Report { flat: 51, leg_a: 100, leg_b: 51 }) fails e
@@ -54,7 +54,7 @@ test "a report is refused if it can't be right, has no setup or comes from a str
 test "people who report at the same moment each get a number of their own" {
   play(() => {
     id = add_setup(signed_in("foreman"), steel)
-    operators = ["ann", "bo", "cy"].map(name => joined(name))
+    operators = ["ann", "bo", "cy"].map(name => invited(name))
     reporting = Server.strips.report(id, Seen.of(steel), strip_with(2.5))
     simulate(only: [], () => {
       numbers = tasks.map_index(operators.size, i => operators[i].send(reporting))

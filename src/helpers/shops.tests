@@ -1,7 +1,7 @@
 // Shops that several files' scenes begin with.
 import server/scenarios { TestClient }
 import ../parts
-import ./accounts { joined, signed_in }
+import ./accounts { invited, signed_in }
 import ./requests { add_setup, report_all }
 import ./samples { hat, new_coil_tests, steel, usual_tests }
 
@@ -10,7 +10,7 @@ pub data CoilShop { foreman: TestClient, ann: TestClient, id: Text, hat_id: Text
 
 // Ann has reported 15 tests of the old coil and 5 of the new, and then saved Hat 114.
 pub fn shop_with_a_new_coil() -> CoilShop {
-  (foreman, ann) = (signed_in("foreman"), joined("ann"))
+  (foreman, ann) = (signed_in("foreman"), invited("ann"))
   id = add_setup(foreman, steel)
   report_all(ann, id, usual_tests + usual_tests + usual_tests + new_coil_tests)
   CoilShop { foreman, ann, id, hat_id: ann.send(Server.parts.save(id, hat, "Hat 114")) }
