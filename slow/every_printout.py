@@ -5,7 +5,6 @@ It takes about three minutes, so the gate leaves it out. Run it after `stet buil
 """
 import os
 import sys
-import tempfile
 from contextlib import nullcontext
 from pathlib import Path
 
@@ -14,23 +13,23 @@ sys.path.append(str(project / "test"))
 os.environ.setdefault("PROGRAM", str(project / "tmp/main"))
 os.environ["URL"] = f"http://127.0.0.1:{os.environ.setdefault('PORT', '8090')}"
 
-from built_server import add_steel, call, server
-from chromium_tab import PAPERS, signed_in_tab
-from printouts import check_printout, copy_to_new_part, outage, square
+from helpers.chromium import tab_on_new_shop
+from helpers.paper_checks import PAPERS, check_printout
+from helpers.part_pages import copy_to_new_part, open_part, outage
+from helpers.shop import USUAL_TESTS, add_setup, equal_legs, save_part, steel
 
-with tempfile.TemporaryDirectory(ignore_cleanup_errors=True) as folder:
-    with server(f"{folder}/data"), signed_in_tab(f"{folder}/profile") as tab:
-        plain = add_steel()
-        shifted = add_steel("V16 die", [52.62, 52.70, 52.58, 52.65, 52.66, 52.84, 52.88, 52.85])
-        with_one_test = add_steel("V20 die", [52.65])
-        for kind, (setup_id, is_stale) in enumerate([(plain, False), (shifted, False), (with_one_test, False), (plain, True)]):
-            for count in range(2, 21):
-                saved_name = f"Part {kind}-{count}"
-                part_id = call("parts/save", setup_id=setup_id, profile=square(count), name=saved_name)
-                for name in [saved_name, "Unsaved part"]:
-                    tab.open_part(part_id)
-                    if name != saved_name:
-                        copy_to_new_part(tab)
-                    with outage(tab) if is_stale else nullcontext():
-                        for paper in PAPERS.values():
-                            check_printout(tab, paper, name, count, is_stale)
+with tab_on_new_shop() as tab:
+    plain = add_setup(steel(), USUAL_TESTS)
+    shifted = add_setup(steel("V16 die"), USUAL_TESTS + [2.84, 2.88, 2.85])
+    with_one_test = add_setup(steel("V20 die"), [2.65])
+    for kind, (setup_id, is_stale) in enumerate([(plain, False), (shifted, False), (with_one_test, False), (plain, True)]):
+        for count in range(2, 21):
+            saved_name = f"Part {kind}-{count}"
+            part_id = save_part(setup_id, equal_legs(count), saved_name)
+            for name in [saved_name, "Unsaved part"]:
+                open_part(tab, part_id)
+                if name != saved_name:
+                    copy_to_new_part(tab)
+                with outage(tab) if is_stale else nullcontext():
+                    for paper in PAPERS.values():
+                        check_printout(tab, paper, name, count, is_stale)

@@ -5,7 +5,8 @@ import tempfile
 from decimal import Decimal
 from pathlib import Path
 
-from built_server import call, server
+from helpers.server import call, server
+from helpers.shop import report, save_part
 
 
 def hat():
@@ -45,8 +46,8 @@ with tempfile.TemporaryDirectory() as data:
         assert (tested["spec"]["metal"], tested["spec"]["tooling"]) == (turned("Steel"), turned("V12")), tested
         assert part["cut"]["length"] == Decimal("139.40")
 
-        call("strips/report", setup_id=tested["id"], seen=tested["spec"], measured={"flat": 100, "leg_a": 50, "leg_b": 52.65})
-        call("parts/remove", id=call("parts/save", setup_id=tested["id"], profile=part["profile"], name="Hat 115"))
+        report(tested["id"], tested["spec"], 2.65)
+        call("parts/remove", id=save_part(tested["id"], part["profile"], "Hat 115"))
         for is_retired in [True, False]:
             call("setups/set_retired", id=tested["id"], seen=tested["spec"], is_retired=is_retired)
         for setup, edits in [(tested, {}), (untested, {"thickness": 2}), (untested, {"tooling": "V16"})]:

@@ -8,27 +8,26 @@ import urllib.error
 from concurrent.futures import ThreadPoolExecutor
 from decimal import Decimal
 
-from built_server import call, server
+from helpers.server import call, server
+from helpers.shop import add_setup, equal_legs, exclude, report, save_part, steel
 
 TESTS_PER_SETUP = [2000] + [30, 31] * 50
-LARGEST_PART = {"legs": [100_000] * 20, "folds": ["up"] * 19}
 
 
 def fill_setup(seed, count):
     """Reports tests and excludes every tenth. Returns the setup's id and the differences that count."""
     dice = random.Random(seed)
-    spec = {"metal": "Steel", "thickness": 1.5, "unit": "mm", "tooling": f"Die {seed}"}
-    setup_id = call("setups/add", details={"spec": spec})
+    spec = steel(f"Die {seed}")
+    setup_id = add_setup(spec)
     counted = []
     for _ in range(count):
         leg_a, leg_b = (Decimal(dice.randrange(510_000, 520_000)) / 10_000 for _ in range(2))
-        measured = {"flat": 100, "leg_a": leg_a, "leg_b": leg_b, "note": "n" * 300}
-        number = call("strips/report", setup_id=setup_id, seen=spec, measured=measured)
+        difference = leg_a + leg_b - 100
+        number = report(setup_id, spec, difference, leg_a, note="n" * 300)
         if number % 10 == 0:
-            ruling = {"seen_rulings": 0, "verdict": "exclude", "reason": ""}
-            call("strips/rule_on", setup_id=setup_id, number=number, **ruling)
+            exclude(setup_id, number)
         else:
-            counted.append(leg_a + leg_b - 100)
+            counted.append(difference)
     return setup_id, counted
 
 
@@ -46,15 +45,15 @@ def check_summaries(expected):
 
 
 def check_largest_part(setup_id, counted):
-    part_id = call("parts/save", setup_id=setup_id, profile=LARGEST_PART, name="Largest")
+    part_id = save_part(setup_id, equal_legs(20, 100_000), "Largest")
     assert call("parts/one", id=part_id)["cut"]["length"] == 2_000_000 - 19 * statistics.median(counted)
 
 
 def check_new_coil(setup_id, counted):
     """Shifts the busiest setup, starts it afresh over and over, and ends at the shift."""
     spec, first = call("setups/one", id=setup_id)["spec"], TESTS_PER_SETUP[0] + 2
-    for leg_b in [51] + [55] * 500:
-        call("strips/report", setup_id=setup_id, seen=spec, measured={"flat": 100, "leg_a": 50, "leg_b": leg_b})
+    for difference in [1] + [5] * 500:
+        report(setup_id, spec, difference)
     setup = call("setups/one", id=setup_id)
     assert setup["shift"] == {"count": 500, "first_number": first, "median": 5}, setup["shift"]
     assert setup["summary"]["median"] == statistics.median(counted + [1] + [5] * 500)
@@ -72,7 +71,7 @@ def check_malformed_parts(setup_id):
     """The page can't send these, since they don't fit a Profile."""
     for legs, fold_count in [([], 0), ([50], 0), ([50] * 21, 20), ([50, 50], 0), ([50, -50], 1)]:
         try:
-            call("parts/save", setup_id=setup_id, profile={"legs": legs, "folds": ["up"] * fold_count}, name="Odd")
+            save_part(setup_id, {"legs": legs, "folds": ["up"] * fold_count}, "Odd")
         except urllib.error.HTTPError as refusal:
             assert refusal.code == 400, refusal
         else:

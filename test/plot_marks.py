@@ -1,14 +1,11 @@
 #!/usr/bin/env python3
 """Finds each mark of a plot in a picture of the screen, and points, clicks and taps where it's seen."""
-import os
 import random
-import tempfile
-from decimal import Decimal
 
-from built_server import call, server
-from chromium_tab import signed_in_tab
+from helpers.chromium import tab_on_new_shop
+from helpers.server import call
+from helpers.shop import add_setup, exclude, steel
 
-SPEC = {"metal": "Steel", "thickness": 1.5, "unit": "mm"}
 PIXEL_RATIO = 3
 
 # Paints all that's opaque in test N's mark in a color of its own, which no blend of two can give.
@@ -50,29 +47,19 @@ LOOK = """async (png, ratio) => {
 
 
 def open_plot(tab, setup_id, width):
-    tab.send("Emulation.setDeviceMetricsOverride", width=width, height=600, deviceScaleFactor=PIXEL_RATIO, mobile=False)
-    tab.send("Page.navigate", url=f"{os.environ['URL']}/setups/{setup_id}")
-    tab.wait_for(f"location.href.endsWith('{setup_id}') && document.querySelector('.mark')")
-    tab.wait_for("performance.getEntriesByType('resource').some(it => it.name.includes('/_calls/live'))")
+    tab.resize(width, 600, PIXEL_RATIO)
+    is_following = "performance.getEntriesByType('resource').some(it => it.name.includes('/_calls/live'))"
+    tab.open(f"/setups/{setup_id}", until=f"document.querySelector('.mark') && {is_following}")
     tab.run(PAINT)
-
-
-def add_tests(differences):
-    spec = SPEC | {"tooling": f"V{len(differences)}"}
-    setup_id = call("setups/add", details={"spec": spec})
-    for difference in differences:
-        measured = {"flat": 100, "leg_a": 50, "leg_b": 50 + Decimal(difference) / 100}
-        call("strips/report", setup_id=setup_id, seen=spec, measured=measured)
-    return setup_id
 
 
 def add_every_shape(count):
     """Rings, dots, triangles and crosses, some with arrows, in runs that overlap each other."""
-    differences = [draw.choice([262, 265, 265, 270, 200, 205, 339, 100, 900, 900]) for _ in range(count)]
-    setup_id = add_tests(differences)
-    excluded = [n for n, it in enumerate(differences, start=1) if it in (100, 900) or draw.random() < 0.2]
+    differences = [draw.choice([2.62, 2.65, 2.65, 2.70, 2, 2.05, 3.39, 1, 9, 9]) for _ in range(count)]
+    setup_id = add_setup(steel(f"V{count}"), differences)
+    excluded = [n for n, it in enumerate(differences, start=1) if it in (1, 9) or draw.random() < 0.2]
     for number in excluded:
-        call("strips/rule_on", setup_id=setup_id, number=number, seen_rulings=0, verdict="exclude", reason="")
+        exclude(setup_id, number)
     seen = {"tests": count, "rulings": len(excluded), "starts": 0}
     call("starts/add", setup_id=setup_id, seen=seen, first_number=count // 4, reason="New coil")
     return setup_id
@@ -109,8 +96,8 @@ def check_marks(tab, setup_id, count, width):
 
 def check_near_misses(tab):
     """Test 2 is a lone dot, and test 9 is a cross in a row of dots."""
-    setup_id = add_tests([262, 270] + [262] * 53)
-    call("strips/rule_on", setup_id=setup_id, number=9, seen_rulings=0, verdict="exclude", reason="")
+    setup_id = add_setup(steel(), [2.62, 2.70] + [2.62] * 53)
+    exclude(setup_id, 9)
     open_plot(tab, setup_id, 1280)
     for number, across, down in [(2, 12, 0), (2, 0, -12), (2, -8, 8), (9, 4, 0), (9, 0, 4)]:
         box = tab.run(f"document.querySelectorAll('.counted, .cross')[{number - 1}].getBoundingClientRect().toJSON()")
@@ -120,10 +107,9 @@ def check_near_misses(tab):
 
 
 draw = random.Random(1)
-with tempfile.TemporaryDirectory(ignore_cleanup_errors=True) as folder:
-    with server(f"{folder}/data"), signed_in_tab(f"{folder}/profile") as tab:
-        for count in [60, 200]:
-            setup_id = add_every_shape(count)
-            for width in [390, 1280]:
-                check_marks(tab, setup_id, count, width)
-        check_near_misses(tab)
+with tab_on_new_shop() as tab:
+    for count in [60, 200]:
+        setup_id = add_every_shape(count)
+        for width in [390, 1280]:
+            check_marks(tab, setup_id, count, width)
+    check_near_misses(tab)

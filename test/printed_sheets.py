@@ -1,26 +1,27 @@
 #!/usr/bin/env python3
 """Has Chromium print parts as PDFs, and reads each sheet. A scene can't, since it has no sheets."""
 import re
-import tempfile
 
-from built_server import add_steel, call, server
-from chromium_tab import FOOT, PAPERS, signed_in_tab, squeezed
-from printouts import bend_lines, check_feet, check_printout, copy_to_new_part, outage, square
+from helpers.chromium import tab_on_new_shop
+from helpers.paper_checks import PAPERS, bend_lines, check_feet, check_printout, print_sheets
+from helpers.part_pages import FOOT, copy_to_new_part, open_part, outage
+from helpers.pdf import squeezed
+from helpers.shop import USUAL_TESTS, add_setup, equal_legs, save_part, steel
 
 DECK = {"legs": [12, 25, 40, 25] * 4 + [12, 25, 40, 300], "folds": ["up"] * 19}
 
 
 def check_full_sheets(tab, setup_id):
     """These parts just fill a sheet."""
-    tab.open_part(call("parts/save", setup_id=setup_id, profile=square(11), name="Deck 11"))
+    open_part(tab, save_part(setup_id, equal_legs(11), "Deck 11"))
     for paper in PAPERS:
-        sheets = tab.print(PAPERS[paper])
+        sheets = print_sheets(tab, PAPERS[paper])
         check_feet(sheets, "Deck 11")
         assert "523.50mm" in sheets[0] and len(bend_lines(sheets)) == 10, sheets
 
-    tab.open_part(call("parts/save", setup_id=setup_id, profile=square(2), name="Angle"))
+    open_part(tab, save_part(setup_id, equal_legs(2), "Angle"))
     copy_to_new_part(tab)
-    sheets = tab.print(PAPERS["A4"])
+    sheets = print_sheets(tab, PAPERS["A4"])
     check_feet(sheets, "Unsaved part")
     assert "97.35mm" in sheets[0], sheets
 
@@ -28,7 +29,7 @@ def check_full_sheets(tab, setup_id):
 def check_every_break(tab, setup_id):
     """A change in the paper's height moves the breaks, as any change in what's printed would."""
     for count in [3, 20]:
-        tab.open_part(call("parts/save", setup_id=setup_id, profile=square(count), name=f"Deck of {count}"))
+        open_part(tab, save_part(setup_id, equal_legs(count), f"Deck of {count}"))
         for pixels in range(600, 1000, 8):
             check_printout(tab, (8.27, pixels / 96), f"Deck of {count}", count)
         copy_to_new_part(tab)
@@ -41,15 +42,15 @@ def check_under_a_dialog(tab):
     """A dialog that's printed blanks out the page behind it, feet and all."""
     tab.press("Remove")
     tab.wait_for("document.querySelector('dialog[open]')")
-    check_feet(tab.print(PAPERS["A4"]), "Deck 7")
+    check_feet(print_sheets(tab, PAPERS["A4"]), "Deck 7")
     tab.press("Cancel")
 
 
 def check_deck(tab, setup_id):
-    tab.open_part(call("parts/save", setup_id=setup_id, profile=DECK, name="Deck 7"))
+    open_part(tab, save_part(setup_id, DECK, "Deck 7"))
     tab.run("skipped = 150 * 60_000")
     for paper in PAPERS:
-        sheets = tab.print(PAPERS[paper])
+        sheets = print_sheets(tab, PAPERS[paper])
         lines = bend_lines(sheets)
         assert [int(number) for number, _ in lines] == list(range(1, 20)), sheets
         assert (lines[0][1], lines[-1][1]) == ("10.68", "435.98") and "734.65mm" in sheets[0], sheets
@@ -61,10 +62,10 @@ def check_every_size(tab, setup_id):
     """Wherever the sheets break, each one says what it's of and when, and no bend line is lost."""
     for count in range(2, 21):
         name = f"Part {count}".ljust(80, "W") if count % 2 else f"Part {count}"
-        tab.open_part(call("parts/save", setup_id=setup_id, profile=square(count), name=name))
+        open_part(tab, save_part(setup_id, equal_legs(count), name))
         for minute, paper in enumerate(PAPERS, start=10):
             tab.run(f"skipped = {minute} * 60_000")
-            sheets = tab.print(PAPERS[paper])
+            sheets = print_sheets(tab, PAPERS[paper])
             assert all(squeezed(f"{name} Printed Mar 1, 2027, 9:{minute} AM") in sheet for sheet in sheets), sheets
             assert len(bend_lines(sheets)) == count - 1, sheets
             assert "Cuttheflatto" in sheets[0] and "Bend" in sheets[-1], sheets
@@ -72,14 +73,14 @@ def check_every_size(tab, setup_id):
 
 def check_other_tooling(tab, setup_id):
     """The screen has a row for each of many other dies, and the sheets are as they were without them."""
-    part_id = call("parts/save", setup_id=setup_id, profile=DECK, name="Deck 8")
-    tab.open_part(part_id)
-    without = [re.sub(r"Printed.*?AM", "", sheet) for sheet in tab.print(PAPERS["A4"])]
+    part_id = save_part(setup_id, DECK, "Deck 8")
+    open_part(tab, part_id)
+    without = [re.sub(r"Printed.*?AM", "", sheet) for sheet in print_sheets(tab, PAPERS["A4"])]
     for size in range(300, 100, -1):
-        add_steel(f"V{size} die")
+        add_setup(steel(f"V{size} die"), USUAL_TESTS)
     tab.wait_for("document.querySelectorAll('.other-tooling tbody tr').length == 200")
     tab.wait_for("[...document.querySelectorAll('.other-tooling tbody tr')].every(it => it.innerText.includes('734.65 mm'))")
-    assert [re.sub(r"Printed.*?AM", "", sheet) for sheet in tab.print(PAPERS["A4"])] == without
+    assert [re.sub(r"Printed.*?AM", "", sheet) for sheet in print_sheets(tab, PAPERS["A4"])] == without
 
 
 def check_print_button(tab):
@@ -91,13 +92,12 @@ def check_print_button(tab):
     assert tab.run("printed").endswith("Mar 1, 2027, 12:00 PM"), tab.run("printed")
 
 
-with tempfile.TemporaryDirectory(ignore_cleanup_errors=True) as folder:
-    with server(f"{folder}/data"), signed_in_tab(f"{folder}/profile") as tab:
-        steel_id = add_steel()
-        check_full_sheets(tab, steel_id)
-        check_every_size(tab, steel_id)
-        check_every_break(tab, steel_id)
-        check_deck(tab, steel_id)
-        check_under_a_dialog(tab)
-        check_print_button(tab)
-        check_other_tooling(tab, steel_id)
+with tab_on_new_shop() as tab:
+    steel_id = add_setup(steel(), USUAL_TESTS)
+    check_full_sheets(tab, steel_id)
+    check_every_size(tab, steel_id)
+    check_every_break(tab, steel_id)
+    check_deck(tab, steel_id)
+    check_under_a_dialog(tab)
+    check_print_button(tab)
+    check_other_tooling(tab, steel_id)

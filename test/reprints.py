@@ -1,15 +1,12 @@
 #!/usr/bin/env python3
 """Prints again and again from a tab that's scrolled, and isn't reloaded, as one that's open all day is."""
 import random
-import tempfile
 from contextlib import nullcontext
 
-from built_server import add_steel, call, report, server
-from chromium_tab import BOTTOM, FOOT, PAPERS, signed_in_tab
-from printouts import FOOT_ROOM, check_feet, check_printout, copy_to_new_part, follow_links_to
-from printouts import open_cut_screen, outage, square, type_leg, type_legs
-
-HAT = {"legs": [20, 30, 50, 30, 20], "folds": ["up", "down", "down", "up"]}
+from helpers.chromium import BOTTOM, tab_on_new_shop
+from helpers.paper_checks import FOOT_ROOM, PAPERS, check_feet, check_printout, print_sheets
+from helpers.part_pages import FOOT, copy_to_new_part, follow_links_to, open_cut_screen, open_part, outage, type_leg, type_legs
+from helpers.shop import HAT, USUAL_TESTS, add_setup, equal_legs, report, save_part, steel
 
 
 def print_at(tab, top, name, leg_count, left=0, paper="A4", is_stale=False, by_button=False):
@@ -30,7 +27,7 @@ def print_at(tab, top, name, leg_count, left=0, paper="A4", is_stale=False, by_b
 def check_each_depth(tab, hat_id):
     for width in [390, 1280]:
         tab.resize(width, 650)
-        tab.open_part(hat_id)
+        open_part(tab, hat_id)
         assert "139.40mm" in print_at(tab, 0, "Hat 114", 5)[0]
         assert "139.40mm" in print_at(tab, 40, "Hat 114", 5, by_button=True)[0]
         for top in [0, 10, 20, 30, 100, BOTTOM]:
@@ -39,7 +36,7 @@ def check_each_depth(tab, hat_id):
 
 def check_while_print_waits(tab, hat_id):
     """With a window, all of the printing is over before `print()` returns."""
-    tab.open_part(hat_id)
+    open_part(tab, hat_id)
     tab.scroll_to(40)
     tab.run("""window.print = () => {
       dispatchEvent(new Event('beforeprint'))
@@ -52,8 +49,8 @@ def check_while_print_waits(tab, hat_id):
 
 
 def check_another_part(tab, setup_id, hat_id):
-    deck_id = call("parts/save", setup_id=setup_id, profile=square(20), name="Deck 20")
-    tab.open_part(hat_id)
+    deck_id = save_part(setup_id, equal_legs(20), "Deck 20")
+    open_part(tab, hat_id)
     print_at(tab, 0, "Hat 114", 5)
     follow_links_to(tab, deck_id, "Deck 20")
     for _ in range(2):
@@ -78,13 +75,13 @@ def check_in_an_outage(tab, setup_id):
 
 
 def check_after_a_new_test(tab, setup_id, hat_id):
-    tab.open_part(hat_id)
+    open_part(tab, hat_id)
     tab.scroll_to(100)
-    first = tab.print(PAPERS["A4"])
+    first = print_sheets(tab, PAPERS["A4"])
     assert tab.run("scrollY") == 100
-    report(setup_id, 52.70)
+    report(setup_id, steel(), 2.70)
     tab.wait_for("document.querySelector('.length').textContent.includes('139.38')")
-    second = tab.print(PAPERS["A4"])
+    second = print_sheets(tab, PAPERS["A4"])
     assert tab.run("scrollY") == 100
     assert "139.40mm" in first[0] and "139.38mm" in second[0], (first, second)
     check_feet(first + second, "Hat 114")
@@ -98,12 +95,12 @@ def check_a_day(tab, setup_id, hat_id):
     """Whatever the window, its scrolling and the printouts before, the paper is as it is from the top of the page."""
     draw = random.Random(1)
     for size in range(13, 33):
-        add_steel(f"V{size} die", [])  # These make the screen much longer than what's printed.
-    tab.open_part(hat_id)
+        add_setup(steel(f"V{size} die"))  # These make the screen much longer than what's printed.
+    open_part(tab, hat_id)
     for turn in range(12):
         count, is_saved, is_stale = draw.randint(2, 20), draw.random() < 0.5, turn % 4 == 3
         name = f"Part{turn}".ljust(draw.choice([0, 80]), "W")  # A long one scrolls sideways too.
-        follow_links_to(tab, call("parts/save", setup_id=setup_id, profile=square(count), name=name), name)
+        follow_links_to(tab, save_part(setup_id, equal_legs(count), name), name)
         if not is_saved:
             copy_to_new_part(tab)
             name = "Unsaved part"
@@ -118,15 +115,14 @@ def check_a_day(tab, setup_id, hat_id):
         tab.wait_for(f"!{FOOT}.includes('out of date')")
 
 
-with tempfile.TemporaryDirectory(ignore_cleanup_errors=True) as folder:
-    with server(f"{folder}/data"), signed_in_tab(f"{folder}/profile") as tab:
-        tab.resize(1280, 650)
-        steel_id = add_steel()
-        hat_id = call("parts/save", setup_id=steel_id, profile=HAT, name="Hat 114")
-        check_each_depth(tab, hat_id)
-        check_while_print_waits(tab, hat_id)
-        check_another_part(tab, steel_id, hat_id)
-        check_changed_legs(tab, steel_id)
-        check_in_an_outage(tab, steel_id)
-        check_after_a_new_test(tab, steel_id, hat_id)
-        check_a_day(tab, steel_id, hat_id)
+with tab_on_new_shop() as tab:
+    tab.resize(1280, 650)
+    steel_id = add_setup(steel(), USUAL_TESTS)
+    hat_id = save_part(steel_id, HAT, "Hat 114")
+    check_each_depth(tab, hat_id)
+    check_while_print_waits(tab, hat_id)
+    check_another_part(tab, steel_id, hat_id)
+    check_changed_legs(tab, steel_id)
+    check_in_an_outage(tab, steel_id)
+    check_after_a_new_test(tab, steel_id, hat_id)
+    check_a_day(tab, steel_id, hat_id)

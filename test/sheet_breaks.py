@@ -1,10 +1,11 @@
 #!/usr/bin/env python3
 """Prints parts whose answers or drawings come just where a sheet ends."""
-import tempfile
-
-from built_server import add_steel, call, report, server, steel
-from chromium_tab import BOTTOM, PAPERS, signed_in_tab, squeezed
-from printouts import check_printout, copy_to_new_part, follow_links_to, open_cut_screen, square, type_legs
+from helpers.chromium import BOTTOM, tab_on_new_shop
+from helpers.paper_checks import PAPERS, check_printout, print_sheets
+from helpers.part_pages import copy_to_new_part, follow_links_to, open_cut_screen, open_part, type_legs
+from helpers.pdf import squeezed
+from helpers.server import call
+from helpers.shop import USUAL_TESTS, add_setup, equal_legs, save_part, steel
 
 
 def print_unsaved(tab, setup_id, leg_count, paper):
@@ -36,7 +37,7 @@ def check_every_size(tab, setup_id):
     """These are printed one after another, with no reload, upright and sideways."""
     for count in range(2, 21):
         saved_name = f"Deck {count}"
-        follow_links_to(tab, call("parts/save", setup_id=setup_id, profile=square(count), name=saved_name), saved_name)
+        follow_links_to(tab, save_part(setup_id, equal_legs(count), saved_name), saved_name)
         for name in [saved_name, "Unsaved part"]:
             if name != saved_name:
                 copy_to_new_part(tab)
@@ -49,12 +50,9 @@ def check_every_size(tab, setup_id):
 def check_largest_answer(tab):
     """It has the longest names, legs and reason for a start, and lower paper moves the break through it."""
     spec = {"metal": "W" * 60, "thickness": 1.5, "unit": "mm", "tooling": "W" * 100}
-    setup_id = call("setups/add", details={"spec": spec, "note": "W" * 300})
-    for leg_b in [52.5, 52.5001, 52.6002]:
-        call("strips/report", setup_id=setup_id, seen=spec, measured={"flat": 100, "leg_a": 50, "leg_b": leg_b})
+    setup_id = add_setup(spec, [2.5, 2.5001, 2.6002], note="W" * 300)
     call("starts/add", setup_id=setup_id, seen={"tests": 3, "rulings": 0, "starts": 0}, first_number=2, reason="W" * 300)
-    profile = square(20) | {"legs": [99_999.9999] * 20}
-    tab.open_part(call("parts/save", setup_id=setup_id, profile=profile, name="W" * 80))
+    open_part(tab, save_part(setup_id, equal_legs(20, 99_999.9999), "W" * 80))
     for name in ["W" * 80, "Unsaved part"]:
         if name == "Unsaved part":
             copy_to_new_part(tab)
@@ -64,15 +62,14 @@ def check_largest_answer(tab):
 
 def check_narrow_paper(tab, setup_id):
     """One drawing goes below the other, as it does with wide margins or enlarged print."""
-    tab.open_part(call("parts/save", setup_id=setup_id, profile=square(3), name="Narrow"))
+    open_part(tab, save_part(setup_id, equal_legs(3), "Narrow"))
     for pixels in range(700, 1100, 10):
         check_printout(tab, (6.3, pixels / 96), "Narrow", 3)
 
 
 def check_two_full_sheets(tab):
     """The first ends just below the answer, and a long note fills up the second."""
-    setup_id = call("setups/add", details={"spec": steel("V16 die"), "note": "\n".join(["Wipe the die."] * 16)})
-    report(setup_id, 52.65, "V16 die")
+    setup_id = add_setup(steel("V16 die"), [2.65], note="\n".join(["Wipe the die."] * 16))
     print_unsaved(tab, setup_id, 9, "A4")
 
 
@@ -84,20 +81,19 @@ def check_no_space_at_the_end(tab, setup_id):
     for width in [6.3, 8.27, 11]:
         spaces = set()
         for pixels in range(600, 1130, 12):
-            heights = {text: height for height, text in tab.print((width, pixels / 96))[-1].runs}
+            heights = {text: height for height, text in print_sheets(tab, (width, pixels / 96))[-1].runs}
             if "Bend5,up" in heights:
                 spaces.add(heights["Bend5,up"] - heights["End"])
         assert max(spaces) - min(spaces) <= 1, f"the space at the end is any of {sorted(spaces)} pixels"
 
 
-with tempfile.TemporaryDirectory(ignore_cleanup_errors=True) as folder:
-    with server(f"{folder}/data"), signed_in_tab(f"{folder}/profile") as tab:
-        tab.resize(1280, 650)
-        steel_id = add_steel()
-        check_answers(tab, steel_id)
-        check_angle(tab, steel_id)
-        check_every_size(tab, steel_id)
-        check_largest_answer(tab)
-        check_narrow_paper(tab, steel_id)
-        check_two_full_sheets(tab)
-        check_no_space_at_the_end(tab, steel_id)
+with tab_on_new_shop() as tab:
+    tab.resize(1280, 650)
+    steel_id = add_setup(steel(), USUAL_TESTS)
+    check_answers(tab, steel_id)
+    check_angle(tab, steel_id)
+    check_every_size(tab, steel_id)
+    check_largest_answer(tab)
+    check_narrow_paper(tab, steel_id)
+    check_two_full_sheets(tab)
+    check_no_space_at_the_end(tab, steel_id)

@@ -39,18 +39,3 @@ def server(folder):
     finally:
         process.kill()
         process.wait()
-
-
-def steel(tooling):
-    return {"metal": "Steel", "thickness": 1.5, "unit": "mm", "tooling": tooling}
-
-
-def report(setup_id, leg_b, tooling="V12 die"):
-    call("strips/report", setup_id=setup_id, seen=steel(tooling), measured={"flat": 100, "leg_a": 50, "leg_b": leg_b})
-
-
-def add_steel(tooling="V12 die", legs_b=(52.62, 52.70, 52.58, 52.65, 52.66)):
-    setup_id = call("setups/add", details={"spec": steel(tooling)})
-    for leg_b in legs_b:
-        report(setup_id, leg_b, tooling)
-    return setup_id

@@ -1,20 +1,17 @@
-"""Drives Chromium for a script, and reads the PDFs that it prints."""
+"""Drives Chromium for a script."""
 import base64
 import json
 import os
-import re
 import shutil
 import subprocess
 import sys
+import tempfile
 import time
-import zlib
 from contextlib import contextmanager
 
-from built_server import cookies
+from .server import cookies, server
 
-PAPERS = {"A4": (8.27, 11.69), "Letter": (8.5, 11)}
 BOTTOM = 1_000_000  # Scrolling this far gets to the end of any page.
-FOOT = "document.querySelector('.sheet-foot')?.textContent.replace(/\\s/g, ' ')"
 
 # The page's clock runs from 09:00 on the day, plus `skipped` milliseconds.
 CLOCK = """{
@@ -56,8 +53,8 @@ class Tab:
     def press(self, label):
         self.run(f"[...document.querySelectorAll('button')].find(it => it.innerText == '{label}').click()")
 
-    def resize(self, width, height):
-        self.send("Emulation.setDeviceMetricsOverride", width=width, height=height, deviceScaleFactor=1, mobile=False)
+    def resize(self, width, height, pixel_ratio=1):
+        self.send("Emulation.setDeviceMetricsOverride", width=width, height=height, deviceScaleFactor=pixel_ratio, mobile=False)
 
     def scroll_to(self, top, left=0):
         self.run(f"scrollTo({left}, {top}); new Promise(requestAnimationFrame)")
@@ -66,18 +63,23 @@ class Tab:
         self.wait_for(f"document.querySelector('a[href=\"{path}\"]')")
         self.run(f"document.querySelector('a[href=\"{path}\"]').click()")
 
-    def open(self, path):
+    def open(self, path, until):
+        """Loads a page afresh, and waits for a condition that shows that its script has taken over."""
         self.run("window.isOld = true")
         self.send("Page.navigate", url=os.environ["URL"] + path)
-        # The server draws the page first, by its own clock, and then the script takes over.
-        self.wait_for(f"!window.isOld && {FOOT}?.includes('Mar 1, 2027, 9:00')")
+        self.wait_for(f"!window.isOld && ({until})")
 
-    def open_part(self, part_id):
-        self.open(f"/parts/{part_id}")
-
-    def print(self, paper):
+    def print_pdf(self, paper):
         width, height = paper  # in inches
-        return read_sheets(base64.b64decode(self.send("Page.printToPDF", paperWidth=width, paperHeight=height)["data"]))
+        return base64.b64decode(self.send("Page.printToPDF", paperWidth=width, paperHeight=height)["data"])
+
+
+@contextmanager
+def tab_on_new_shop():
+    """Starts the server with no data, and opens a tab as the foreman."""
+    with tempfile.TemporaryDirectory(ignore_cleanup_errors=True) as folder:
+        with server(f"{folder}/data"), signed_in_tab(f"{folder}/profile") as tab:
+            yield tab
 
 
 @contextmanager
@@ -106,61 +108,3 @@ def signed_in_tab(profile):
     finally:
         process.terminate()
         process.wait()
-
-
-class Sheet(str):
-    """A sheet's text, with no spaces. `runs` has each piece of it, after its height above the paper's bottom edge, in pixels."""
-
-    def __new__(cls, runs):
-        sheet = super().__new__(cls, "".join(text for _, text in runs))
-        sheet.runs = runs
-        return sheet
-
-
-def read_sheets(pdf):
-    """Returns each sheet of a PDF from Chromium."""
-    objects = {int(number): body for number, body in re.findall(rb"(?s)(\d+) 0 obj\n(.*?)\nendobj", pdf)}
-
-    def follow(body, name):
-        return objects[int(re.search(rb"/%s (\d+) 0 R" % name, body)[1])]
-
-    def stream(body):
-        head, data = body.split(b"stream\n", 1)
-        return (zlib.decompressobj().decompress(data) if b"/FlateDecode" in head else data).decode("latin-1")
-
-    def letters(font):
-        table, found = stream(follow(font, b"ToUnicode")).split("endcodespacerange")[1], {}
-        for first, last, text in re.findall(r"(?m)^<(\w+)>(?: <(\w+)>)? <(\w+)>$", table):
-            *start, end = bytes.fromhex(text).decode("utf-16-be")
-            for i, glyph in enumerate(range(int(first, 16), int(last or first, 16) + 1)):
-                found[glyph] = "".join(start) + chr(ord(end) + i)
-        return found
-
-    def read(owner, contents, frame):
-        runs, frames = [], [frame]  # Nothing is turned, so a frame is just a scale and a shift upward.
-        for line in stream(contents).splitlines():
-            scale, shift = frames[-1]
-            match line.split():
-                case ["q"]:
-                    frames.append(frames[-1])
-                case ["Q"]:
-                    frames.pop()
-                case [_, _, _, y_scale, _, y, "cm"]:
-                    frames[-1] = (scale * float(y_scale), shift + scale * float(y))
-                case [font, _, "Tf"]:
-                    font_letters = letters(follow(owner, font[1:].encode()))
-                case [*_, y, "Tm"]:
-                    runs.append([round((shift + scale * float(y)) * 96 / 72), ""])
-                case [*_, glyphs, "Tj"]:
-                    runs[-1][1] += squeezed("".join(font_letters.get(int(it, 16), "") for it in re.findall(r"\w{4}", glyphs)))
-                case [name, "Do"]:  # What's faded, as a disabled button is, is kept apart.
-                    faded = follow(owner, name[1:].encode())
-                    runs += read(faded, faded, frames[-1])
-        return runs
-
-    pages = [body for body in objects.values() if body.startswith(b"<</Type /Page\n")]
-    return [Sheet(read(page, follow(page, b"Contents"), (1, 0))) for page in pages]
-
-
-def squeezed(text):
-    return "".join(text.split())
