@@ -78,12 +78,12 @@ Where the proofs stop:
 - That a new part's legs last through a reload, with their unit, and get no length on a setup in the other unit. src/leg_units.tests compares that with a model.
 - The figures in the form for starting afresh, which the page works out, and that its Confirm waits for them.
 - That data from before fresh starts still opens, and that a shop whose names steer direction still works. test/earlier_shop.py opens shops that such releases saved.
-- That the list of other tooling leaves the part's own length alone, fits a phone and isn't printed, and what choosing a row does (src/other_tooling.tests). test/printed_sheets.py compares a part's PDF with and without 200 rows.
+- That the list of other tooling leaves the part's own length alone, fits a phone and isn't printed, and what choosing a row does (src/other_tooling.tests). test/printing_contents.py compares a part's PDF with and without 200 rows.
 - That a shape asks before it erases a length.
 - That a printed part has its setup, length, range, start, bend lines and warnings, and fits across the paper. Scenes such as src/printing.tests read it with Chromium's print styles, which don't split it into sheets. No test sees its colors.
-- That each sheet ends with the part's name and the time of printing, and has more than that. test/printed_sheets.py reads those from Chromium's PDFs, on A4, Letter and 50 other heights of paper. No other browser has been tried. One without CSS's `box-decoration-break` prints the foot once, at the end.
-- That the answer is whole on one sheet, that each drawing is with its heading, and that a foot covers no text. test/sheet_breaks.py prints parts of every size on A4 and Letter, upright and sideways. It tells where a drawing is by its labels.
-- That scrolling and earlier printouts make no difference to the paper, and that printing leaves the screen where it was. test/reprints.py prints many times from one tab. Its Chromium has no dialog for printing, so the script stands in for that. site/src/printout.css works round a fault of Chromium's here, so run the script with each new Chromium that the shop uses.
+- That each sheet ends with the part's name and the time of printing, and has more than that. test/printing_paper_sizes.py reads those from Chromium's PDFs, on A4, Letter and 50 other heights of paper. No other browser has been tried. One without CSS's `box-decoration-break` prints the foot once, at the end.
+- That the answer is whole on one sheet, that each drawing is with its heading, and that a foot covers no text. test/printing_part_sizes.py prints parts of every size on A4 and Letter, upright and sideways. It tells where a drawing is by its labels.
+- That scrolling and earlier printouts make no difference to the paper, and that printing leaves the screen where it was. test/printing_again.py prints many times from one tab. Its Chromium has no dialog for printing, so the script stands in for that. site/src/printout.css works round a fault of Chromium's here, so run the script with each new Chromium that the shop uses.
 - That a printout in an outage says that it may be out of date, whatever was pressed, until the figures are current (src/outages.tests). If the outage's notice was dismissed, the warning goes when a call that's sent just after the screen's own is answered, which could be a moment before them.
 - That a save that works shows no notice of lost typing, and that a name which is lost gets one (src/lost_typing.tests).
 - That pointing, clicking or tapping at a mark gives its own test. test/plot_marks.py finds the marks in pictures from Chromium.

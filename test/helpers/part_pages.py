@@ -1,6 +1,9 @@
 """Steps on a saved part's page, and on Cut a part."""
 from contextlib import contextmanager
 
+from .shop import equal_legs, save_part
+
+UNSAVED = "Unsaved part"  # The name that Cut a part prints.
 FOOT = "document.querySelector('.sheet-foot')?.textContent.replace(/\\s/g, ' ')"
 WARNING = "document.querySelector('.alert.print-only')"
 
@@ -13,6 +16,7 @@ def open_part(tab, part_id):
 
 
 def follow_links_to(tab, part_id, name):
+    """Gets there with no reload. The part has to be on the first page of the list, which has 25."""
     tab.follow_link("/parts")
     tab.wait_for("!document.querySelector('.printout')")
     tab.follow_link(f"/parts/{part_id}")
@@ -21,7 +25,24 @@ def follow_links_to(tab, part_id, name):
 
 def copy_to_new_part(tab):
     tab.press("Copy to a new part")
-    tab.wait_for(f"{FOOT}?.includes('Unsaved part')")
+    tab.wait_for(f"{FOOT}?.includes('{UNSAVED}')")
+
+
+def show_every_size(tab, setup_id, name_for, reloads=True):
+    """Shows a part of each size, saved and then copied to a new one. Yields its name and how many legs it has."""
+    for count in range(2, 21):
+        name = name_for(count)
+        part_id = save_part(setup_id, equal_legs(count), name)
+        if reloads:
+            open_part(tab, part_id)
+        else:
+            follow_links_to(tab, part_id, name)
+        yield name, count
+
+        if reloads:
+            open_part(tab, part_id)
+        copy_to_new_part(tab)
+        yield UNSAVED, count
 
 
 def open_cut_screen(tab, setup_id):

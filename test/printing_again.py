@@ -1,11 +1,12 @@
 #!/usr/bin/env python3
-"""Prints again and again from a tab that's scrolled, and isn't reloaded, as one that's open all day is."""
+"""Checks that scrolling and earlier printouts make no difference, in a tab that's open all day."""
 import random
 from contextlib import nullcontext
 
 from helpers.chromium import BOTTOM, tab_on_new_shop
 from helpers.paper_checks import FOOT_ROOM, PAPERS, check_feet, check_printout, print_sheets
-from helpers.part_pages import FOOT, copy_to_new_part, follow_links_to, open_cut_screen, open_part, outage, type_leg, type_legs
+from helpers.part_pages import FOOT, UNSAVED, copy_to_new_part, follow_links_to, open_cut_screen, open_part, outage
+from helpers.part_pages import type_leg, type_legs
 from helpers.shop import HAT, USUAL_TESTS, add_setup, equal_legs, report, save_part, steel
 
 
@@ -60,18 +61,18 @@ def check_another_part(tab, setup_id, hat_id):
 def check_changed_legs(tab, setup_id):
     open_cut_screen(tab, setup_id)
     type_legs(tab, HAT["legs"])
-    assert "139.40mm" in "".join(print_at(tab, 100, "Unsaved part", 5))
+    assert "139.40mm" in "".join(print_at(tab, 100, UNSAVED, 5))
     type_leg(tab, 1, 25)
-    assert "144.40mm" in "".join(print_at(tab, 100, "Unsaved part", 5))
+    assert "144.40mm" in "".join(print_at(tab, 100, UNSAVED, 5))
 
 
 def check_in_an_outage(tab, setup_id):
     open_cut_screen(tab, setup_id)
     type_legs(tab, [50] * 16)
-    print_at(tab, 0, "Unsaved part", 16)
+    print_at(tab, 0, UNSAVED, 16)
     with outage(tab):
         for top in [30, 100, BOTTOM]:
-            assert "760.25mm" in "".join(print_at(tab, top, "Unsaved part", 16, is_stale=True))
+            assert "760.25mm" in "".join(print_at(tab, top, UNSAVED, 16, is_stale=True))
 
 
 def check_after_a_new_test(tab, setup_id, hat_id):
@@ -103,7 +104,7 @@ def check_a_day(tab, setup_id, hat_id):
         follow_links_to(tab, save_part(setup_id, equal_legs(count), name), name)
         if not is_saved:
             copy_to_new_part(tab)
-            name = "Unsaved part"
+            name = UNSAVED
         paper = draw.choice(list(PAPERS))
         with outage(tab) if is_stale else nullcontext():
             from_top = print_at(tab, 0, name, count, paper=paper, is_stale=is_stale)
