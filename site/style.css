@@ -9,10 +9,30 @@
 .fields { display: grid; grid-auto-flow: column; grid-auto-columns: minmax(0, 1fr); gap: 0.75rem; align-items: start }
 .foreman-actions { flex-wrap: nowrap }
 .columns { align-items: start }
-.with-sidebar { display: grid; grid-template-columns: minmax(0, 1fr); gap: 1.5rem; align-items: start }
+
+/* Two children, which are side by side if there's room. This has all of their rules, for the screen
+   and for paper, since a media query can't take its width from a variable. */
+.with-sidebar { --sidebar-width: 21rem; --sidebar-gap: 1.5rem; display: grid; grid-template-columns: minmax(0, 1fr); gap: var(--sidebar-gap); align-items: start }
+.with-sidebar.sidebar-first { --sidebar-width: 23rem }
+
+/* Cut a part is `sidebar-first`. On paper it's laid out as on the screen, but with no grid.
+   printout.css says why. */
+@media print {
+  .with-sidebar.sidebar-first { display: flow-root }
+  .sidebar-first > :last-child { margin-top: var(--sidebar-gap) }
+}
+
 @media (min-width: 56rem) {
-  .with-sidebar { grid-template-columns: minmax(0, 1fr) 21rem }
-  .with-sidebar.sidebar-first { grid-template-columns: 23rem minmax(0, 1fr) }
+  .with-sidebar { grid-template-columns: minmax(0, 1fr) var(--sidebar-width) }
+  .with-sidebar.sidebar-first { grid-template-columns: var(--sidebar-width) minmax(0, 1fr) }
+
+  /* Scrolling to what's beside the sidebar shows the top of that too. */
+  .sidebar-first > :last-child { --scroll-margin: 100vh }
+
+  @media print {
+    .sidebar-first > :first-child { float: left; width: var(--sidebar-width) }
+    .sidebar-first > :last-child { margin: 0 0 0 calc(var(--sidebar-width) + var(--sidebar-gap)) }
+  }
 }
 
 .statuses { display: grid; justify-items: start }
@@ -55,11 +75,9 @@ form .drawing { max-width: 21rem }
 
   /* A printer usually leaves out backgrounds, which are all that marks a warning on a screen. */
   .alert { border: 1px solid; break-inside: avoid }
-  .stale { margin: 0 1rem 1rem }
 
-  /* A dialog is printed in place of the page. So none is while there's a warning, and a question
-     never is, since it may be open over a part. */
-  .stale ~ dialog, .stale ~ * dialog, .shell ~ dialog { display: none }
+  /* A dialog is printed in place of the page. A question never is, since it may be open over a part. */
+  .shell ~ dialog { display: none }
 }
 
 .doorway { max-width: 28rem; padding-top: 10vh }

@@ -7,8 +7,8 @@ import ./parts
 import ./setups { Details }
 import ./helpers/accounts { invited, signed_in }
 import ./helpers/requests { add_tested, report_all, retire, save_channel, send_ruling }
-import ./helpers/samples { aluminum, largest_part, scattered_tests, steel }
-import ./helpers/screens { answer, enter_legs, print_part }
+import ./helpers/samples { aluminum, largest_part, scattered_tests, steel, usual_tests }
+import ./helpers/screens { answer, enter_hat, enter_legs, print_part }
 
 with scenarios
 
@@ -144,5 +144,32 @@ test "the largest part, with the longest names, fits across the paper" with test
     (whole, cards) = (paper.bounding_box(css(".printout")), paper.bounding_box(css(".drawings")))
     room = whole.y + whole.height - cards.y - cards.height
     expect paper.bounding_box(css(".sheet-foot")).height <= room
+  })
+}
+
+// How wide the legs are, the space between those and the answer, and the space below the answer.
+// If they are above it, the first is how much wider they are.
+fn spacing(tab: BrowserTab) -> List<F64> {
+  legs = tab.bounding_box(css(".sidebar-first > .card"))
+  (answer_box, drawings) = (tab.bounding_box(css(".answer")), tab.bounding_box(css(".drawings")))
+  beside = answer_box.x - legs.x - legs.width
+  below = answer_box.y - legs.y - legs.height
+  width = if beside > 0.0 { legs.width } else { legs.width - answer_box.width }
+  [width, max(beside, below), drawings.y - answer_box.y - answer_box.height]
+}
+
+test "a new part is spaced on paper as it is on the screen, beside its legs or below them"
+    with test_tabs {
+  play(() => {
+    foreman = signed_in("foreman")
+    tab = foreman.open_tab("/cut?setup={add_tested(foreman, steel, usual_tests)}")
+    enter_hat(tab)
+    for width in [700, 895, 896, 1050] {
+      tab.resize(width, 960)
+      on_screen = spacing(tab)
+      tab.set_printing(true)
+      expect spacing(tab) == on_screen
+      tab.set_printing(false)
+    }
   })
 }

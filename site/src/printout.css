@@ -5,9 +5,11 @@
   .printout :global(.card) { box-decoration-break: clone }
 
   /* A gap that falls between two sheets is dropped, but a grid or a flex box around it stays as tall,
-     and its blank end could spill too. So the drawings are only inside plain blocks. */
-  .printout :global(.stack:not(.card)) { display: block }
-  .printout :global(.stack:not(.card) > * + *) { margin-top: calc(5 * var(--spacing)) }
+     and its blank end could spill too. So the drawings are only inside plain blocks, with a
+     margin in place of the stack's gap. That's passed on under another name, as a child may have a
+     `--gap` of its own. */
+  .printout :global(.stack:not(.card)) { display: block; --stack-gap: var(--gap) }
+  .printout :global(.stack:not(.card) > * + *) { margin-top: var(--stack-gap) }
 
   .sheet-foot { display: grid; grid-template-columns: minmax(0, 1fr) auto; column-gap: 1.5rem; align-items: end; padding-top: 0.75rem; line-height: 1.2 }
   .sheet-foot em { grid-area: 1 / 2; font-weight: 700 }
