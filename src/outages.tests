@@ -1,9 +1,15 @@
 // Scenes that print while the server is out of reach. The paper may be cut from long afterward.
+import calls { ExportCall }
 import test_server
 import test_tabs { BrowserTab, css, open_tab }
-import server/scenarios { TestClient, becomes_true, wait }
+import server/scenarios { TestClient, becomes_true, served_routes, wait }
+import ./account
 import ./main { play }
 import ./parts
+import ./people
+import ./setups
+import ./starts
+import ./strips
 import ./helpers/accounts { invited, signed_in }
 import ./helpers/presses { Press, get_ready }
 import ./helpers/requests { add_tested, report_all, send_start }
@@ -116,5 +122,65 @@ test "a screen that needs no account has the warning too, until the server answe
     expect printed(tab).1
     tab.set_network(:ok)
     expect becomes_true(10s, () => not printed(tab).1)
+  })
+}
+
+// ## That `is_saving` leaves out no mutation
+
+// The comment on `is_saving` says why these aren't in it.
+const mutations_with_no_figures = [
+  "account/join", "account/sign_in", "reset/send_link", "reset/set_password",
+]
+
+const routes_of_stet = ["live", "session", "sign_out"]
+
+fn query_route<T: Owned>(call: ExportCall<T>) -> Text {
+  expect call.is_query
+  call.path.replace("/_calls/", "")
+}
+
+// The server's list of routes doesn't say which are queries.
+fn queries() -> List<Text> {
+  [
+    query_route(Server.account.is_foreman()),
+    query_route(Server.account.my_name()),
+    query_route(Server.parts.list()),
+    query_route(Server.parts.one("")),
+    query_route(Server.people.list()),
+    query_route(Server.setups.list()),
+    query_route(Server.setups.one("")),
+    query_route(Server.starts.list("")),
+    query_route(Server.strips.list("")),
+  ]
+}
+
+test "each mutation that the server has is made by a press, unless its screen has no figures" {
+  play(() => {
+    var known = queries()
+    for route in mutations_with_no_figures { known.push(route) }
+    for route in routes_of_stet { known.push(route) }
+    for press in Press.all {
+      if press.mutation is some(route) { known.push(route) }
+    }
+
+    served =
+      served_routes().filter_map(route => route.1.strip_prefix("/_calls/").map(it => Text(it)))
+    expect served.sorted() == known.sorted()
+  })
+}
+
+test "a printout warns while any save is unanswered, even before the screen does" {
+  set_time_limit(5m)
+  saves = Press.all.filter(it => it.mutation is not none)
+  press = saves[each(0..saves.size)]
+  play(() => {
+    (tab, target) = get_ready(press)
+    expect not printed(tab).1
+
+    // The scene fails if the press doesn't make this call.
+    route = press.mutation else panic("it's a save")
+    tab.set_network(:late_reply(3s), only: "/_calls/{route}")
+    tab.click(target)
+    expect printed(tab).1 and tab.count(css("#notices > *")) == 0
   })
 }

@@ -11,7 +11,9 @@ import ../../src/strips
 pub live is_stale = @is_saving or @was_cut_off
 
 // A save holds up every query until it's answered, so it keeps the page from noticing an outage.
-// Its own notice takes four seconds to come.
+// Its own notice takes four seconds to come. Stet has no list of all the calls that are pending, so
+// this names each mutation, and src/outages.tests fails if one is missing. It leaves out signing
+// in, joining and resetting a password, since no screen shows figures while it makes those.
 live is_saving = [
   Server.account.change_password.pending.size,
   Server.account.rename.pending.size,

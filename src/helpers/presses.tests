@@ -5,22 +5,24 @@ import ./accounts { signed_in }
 import ./requests { add_tested, save_channel }
 import ./samples { steel, usual_tests }
 
-pub type Press =
-  | link
-  | save_part
-  | remove_part
-  | report
-  | exclude
-  | start_afresh
-  | add_setup
-  | edit_setup
-  | retire
-  | invite
-  | promote
-  | disable
-  | withdraw
-  | rename
-  | change_password
+// outages.tests fails if a mutation has no row here.
+pub table Press   | mutation: Str? {
+  link            | none
+  save_part       | "parts/save"
+  remove_part     | "parts/remove"
+  report          | "strips/report"
+  exclude         | "strips/rule_on"
+  start_afresh    | "starts/add"
+  add_setup       | "setups/add"
+  edit_setup      | "setups/update"
+  retire          | "setups/set_retired"
+  invite          | "people/invite"
+  promote         | "people/set_role"
+  disable         | "people/set_disabled"
+  withdraw        | "people/withdraw"
+  rename          | "account/rename"
+  change_password | "account/change_password"
+}
 
 // Returns a foreman's tab in which only the press is left to do, and what to press.
 pub fn get_ready(press: Press) -> (BrowserTab, Text) {
