@@ -1,6 +1,6 @@
 // Scenes on a setup's screen.
 import calls { Seen }
-import test_tabs { BrowserTab, css }
+import test_tabs { css }
 import server/scenarios { becomes_true, wait }
 import ../share/specs { Spec }
 import ./main { play }
@@ -8,15 +8,9 @@ import ./setups
 import ./helpers/accounts { invited, signed_in }
 import ./helpers/requests { add_setup, add_tested, editing, report_all, summary_of }
 import ./helpers/samples { aluminum, steel }
-import ./helpers/screens { figures, position, row }
+import ./helpers/screens { figures, measure, position, row }
 
 with scenarios
-
-fn measure(tab: BrowserTab, flat: Str, leg_a: Str, leg_b: Str) {
-  tab.type("Flat (mm)", flat)
-  tab.type("Leg A (mm)", leg_a)
-  tab.type("Leg B (mm)", leg_b)
-}
 
 test "an operator reports a test, and a colleague's screen follows" with test_tabs {
   play(() => {

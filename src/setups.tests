@@ -1,5 +1,5 @@
 import tasks
-import test_tabs { BrowserTab, css, open_tab }
+import test_tabs { css, open_tab }
 import server/scenarios { anonymous, wait }
 import ./main { play }
 import ./strips
@@ -8,6 +8,7 @@ import ./helpers/requests {
   add_setup, add_tested, editing, report_all, retire, send_ruling, summary_of,
 }
 import ./helpers/samples { aluminum, steel, strip_with }
+import ./helpers/screens { fill_in_setup }
 
 with scenarios
 
@@ -19,28 +20,22 @@ test "a new shop has no setups, and a visitor is asked to sign in" with test_tab
   })
 }
 
-fn fill_in(tab: BrowserTab, metal: Str, thickness: Str, tooling: Str) {
-  tab.type("Metal", metal)
-  tab.type("Thickness", thickness)
-  tab.type("Tooling", tooling)
-}
-
 test "a foreman lists a setup, and is told of each mistake" with test_tabs {
   play(() => {
     foreman = signed_in("foreman")
     _ = add_setup(foreman, steel)
     tab = foreman.open_tab("/")
     tab.click("List a setup")
-    fill_in(tab, " ", "0", "V12 die")
+    fill_in_setup(tab, " ", "0", "V12 die")
     tab.click("Save setup")
     expect tab.is_visible("Name the metal, in up to 60 characters.")
     expect tab.is_visible("Enter a length above 0, up to 100,000.")
 
-    fill_in(tab, "Mild steel", "1.5", "V12 die")
+    fill_in_setup(tab, "Mild steel", "1.5", "V12 die")
     tab.click("Save setup")
     expect tab.is_visible("A setup with that metal, thickness and tooling is already in use.")
 
-    fill_in(tab, "Mild steel", "2", "V12 die")
+    fill_in_setup(tab, "Mild steel", "2", "V12 die")
     tab.click("Save setup")
     specs = foreman.send(Server.setups.list()).map(setup => setup.spec)
     expect specs == [steel, Spec { ..steel, thickness: 2 }]

@@ -49,6 +49,18 @@ pub fn print_part(client: TestClient, part_id: Str) -> BrowserTab {
 
 // ## A setup, and the lists
 
+pub fn fill_in_setup(tab: BrowserTab, metal: Str, thickness: Str, tooling: Str) {
+  tab.type("Metal", metal)
+  tab.type("Thickness", thickness)
+  tab.type("Tooling", tooling)
+}
+
+pub fn measure(tab: BrowserTab, flat: Str, leg_a: Str, leg_b: Str) {
+  tab.type("Flat (mm)", flat)
+  tab.type("Leg A (mm)", leg_a)
+  tab.type("Leg B (mm)", leg_b)
+}
+
 pub fn figures(tab: BrowserTab) -> List<Text> { tab.texts(css(".stats dd")) }
 
 pub fn shift_warnings(tab: BrowserTab) -> List<Text> { tab.texts(css(".shift")) }
